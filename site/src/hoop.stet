@@ -1,0 +1,101 @@
+// One hoop. It stays level, rolls around her on its inner edge, and slides along her slopes.
+import math { tau }
+
+import ./body { Body, tick }
+import ./contact { Meeting }
+import ./orbits { Bearing, Orbits, full_turn }
+import ./plane { Point, angle_of, heading, origin, point, quarter_turn }
+
+// Gravity is gentler than on Earth, so that a hand on a mouse can keep up.
+pub const gravity = 7.0
+
+// The part of its speed that a hoop loses in a second, in the air and on the floor.
+const air_drag = 0.5
+const floor_drag = 7.0
+
+// Her clothes give a little, so a hoop that's this near is still touching her.
+const cloth = 0.002
+
+pub const micrometers_per_meter = 1_000_000.0
+
+// A hoop's radius is to its inner edge.
+pub table Kind | label: Str | radius: F64 {
+  gold         | "Gold"     | 0.52
+  coral        | "Coral"    | 0.47
+  sky          | "Sky"      | 0.42
+  mint         | "Mint"     | 0.38
+  lilac        | "Lilac"    | 0.34
+}
+
+pub data Hoop {
+  kind: Kind,
+  // The height of its underside. It's in whole micrometers, so that no rounding can blur which of
+  // two hoops is on top.
+  level: Int,
+  center: Point = origin,
+  velocity: Point = origin,
+  climb: F64 = 0.0,
+  // How far it has turned about its own center, and how fast, in radians.
+  turn: F64 = 0.0,
+  spin: F64 = 0.0,
+  // How hard she's pushing it, in meters a second squared.
+  pressure: F64 = 0.0,
+  orbits: Orbits = Orbits(),
+}
+
+pub fn Hoop.height(self) -> F64 { F64(@level) / micrometers_per_meter }
+
+// Where the hoop's center is, seen from her center line. It touches her on the opposite side.
+pub fn Hoop.offset(self, body: Body) -> Point { @center - body.center_at(@height()) }
+
+// How far from her center line the hoop's center can get.
+pub fn Hoop.slack(self, body: Body) -> F64 { @kind.radius - body.radius_at(@height()) }
+
+// Sends it rolling around her, at `tempo` turns a second. A negative tempo is counterclockwise.
+pub fn Hoop.fling(edit self, body: Body, tempo: F64) {
+  rolling = quarter_turn(@offset(body)) * (tempo * tau)
+  @velocity = rolling + body.velocity_at(@height())
+  @spin = tempo * tau * @slack(body) / @kind.radius
+  @climb = 0.0
+}
+
+// Moves it for one tick. Its level is left to the stack, which knows where the other hoops are.
+pub fn Hoop.fly(edit self, body: Body, is_down: Bool) {
+  claim @kind == old @kind and @level == old @level
+
+  keeps = 1.0 - tick * (if is_down { floor_drag } else { air_drag })
+  @velocity = @velocity * keeps
+  @spin *= keeps
+  @climb -= gravity * tick
+
+  contact = @meet(body)
+  @center += @velocity * tick
+  @turn = (@turn + @spin * tick).floor_mod(tau)
+  @orbits = @orbits.after(if is_down { none } else { contact })
+}
+
+// Lets her body shove the hoop, and returns where they touch.
+fn Hoop.meet(edit self, body: Body) -> Bearing? {
+  (center, height) = (@center + @velocity * tick, @height() + @climb * tick)
+  outward = (body.center_at(height) - center).normalize() else point(0.0, -1.0)
+  around = quarter_turn(outward)
+  overlap = overlap_at(body, @kind, center, height)
+  slope = (overlap - overlap_at(body, @kind, center, height + 0.001)) / 0.001
+  slip = (@velocity - body.velocity_at(height)).dot(around) + @spin * @kind.radius
+
+  shove = Meeting { overlap, slope, slip, climb: @climb }.shove()
+  @velocity += outward * shove.push + around * shove.rub_around
+  @spin += shove.rub_around / @kind.radius
+  @climb += slope * shove.push + shove.rub_up
+  @pressure = shove.push / tick
+
+  if overlap > -cloth { bearing_of(outward) } else { none }
+}
+
+fn overlap_at(body: Body, kind: Kind, center: Point, height: F64) -> F64 {
+  (center - body.center_at(height)).length() + body.radius_at(height) - kind.radius
+}
+
+fn bearing_of(direction: Point) -> Bearing {
+  angle_of(direction).to_degrees().round().to_int_clamped(-180, 180).floor_mod(full_turn)
+}

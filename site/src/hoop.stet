@@ -9,8 +9,8 @@ import ./plane { Point, angle_of, heading, origin, point, quarter_turn }
 // Gravity is gentler than on Earth, so that a hand on a mouse can keep up.
 pub const gravity = 7.0
 
-// The part of its speed that a hoop loses in a second, in the air and on the floor.
-const air_drag = 0.5
+// The part of its speed that a hoop loses for each meter of air, and for each second on the floor.
+const air_drag = 0.04
 const floor_drag = 7.0
 
 // Her clothes give a little, so a hoop that's this near is still touching her.
@@ -63,7 +63,7 @@ pub fn Hoop.fling(edit self, body: Body, tempo: F64) {
 pub fn Hoop.fly(edit self, body: Body, is_down: Bool) {
   claim @kind == old @kind and @level == old @level
 
-  keeps = 1.0 - tick * (if is_down { floor_drag } else { air_drag })
+  keeps = 1.0 - tick * (if is_down { floor_drag } else { air_drag * @velocity.length() })
   @velocity = @velocity * keeps
   @spin *= keeps
   @climb -= gravity * tick

@@ -24,7 +24,7 @@ test "stepping into a hoop pushes it, and stepping away leaves it behind" {
 }
 
 test "a whirling hoop is lifted on top of her hips, and pressed down beneath them" {
-  var above = resting(:sky, 0.96, Body {}), below = resting(:sky, 0.65, Body {})
+  var above = resting(:sky, 0.9, Body {}), below = resting(:sky, 0.6, Body {})
   above.fling(Body {}, 2.0)
   below.fling(Body {}, 2.0)
   above.fly(Body {}, false)
@@ -55,7 +55,7 @@ test "however they meet, she only ever sends a hoop's touching side away from he
   outfit = Outfit { coat: F64(coat) / 100.0 }
   var hoop = resting(kind, F64(cm) / 100.0, Body { outfit })
   hoop.velocity = point(F64(speed.0), F64(speed.1)) / 4.0
-  unshoved = hoop.velocity * (1.0 - tick * air_drag)
+  unshoved = hoop.velocity * (1.0 - tick * air_drag * hoop.velocity.length())
   body = Body { outfit, hips: point(F64(hips.0), F64(hips.1)) / 100.0 }
   toward_contact = -(hoop.offset(body) + unshoved * tick)
 

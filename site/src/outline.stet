@@ -5,15 +5,15 @@ pub const coat_hem = 0.58
 pub const knees = 0.45
 pub const shoulders = 1.39
 
-pub const lowest_belt = 0.85
+pub const lowest_belt = 0.8
 pub const highest_belt = 1.2
 
 // Her own radius every 7 cm, from her heels to just above her shoulders.
 const figure_spacing = 0.07
 
 const figure: List<F64> = [
-  0.080, 0.072, 0.076, 0.090, 0.102, 0.104, 0.102, 0.112, 0.132, 0.153, 0.173, 0.189, 0.196, 0.182,
-  0.149, 0.119, 0.112, 0.126, 0.143, 0.146, 0.150,
+  0.080, 0.072, 0.076, 0.090, 0.102, 0.104, 0.102, 0.116, 0.143, 0.173, 0.198, 0.210, 0.196, 0.165,
+  0.139, 0.121, 0.112, 0.122, 0.141, 0.146, 0.150,
 ]
 
 // The coat's bulk and the belt's tightness each run from 0, for none, to 1.
@@ -30,7 +30,7 @@ pub fn Outfit.radius_at(self, height: F64) -> F64 {
 }
 
 // How much of her hips' movement a slice shares. Her feet stay planted, and her head barely moves.
-pub fn sway_at(height: F64) -> F64 { ramp(height, 0.15, 0.98) - 0.8 * ramp(height, 1.05, 1.7) }
+pub fn sway_at(height: F64) -> F64 { ramp(height, 0.15, 0.9) - 0.8 * ramp(height, 1.05, 1.7) }
 
 // Rises smoothly from 0 at `from` to 1 at `to`.
 pub fn ramp(value: F64, from: F64, to: F64) -> F64 {

@@ -1,9 +1,9 @@
-const hips = 0.84
+const hips = 0.77
 const waist = 1.12
 
 test "in her dress, she is narrow at the waist and wide at the hips" {
   expect Outfit {}.radius_at(waist).is_near(0.112, 1e-6)
-  expect Outfit {}.radius_at(hips).is_near(0.196, 1e-6)
+  expect Outfit {}.radius_at(hips).is_near(0.21, 1e-6)
 }
 
 test "the whole coat hides her waist, and leaves her legs alone" {

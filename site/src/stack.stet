@@ -1,0 +1,150 @@
+// The hoops that are around her, from top to bottom. Every change of height goes through here.
+import ./body { Body, tick }
+import ./hoop { Hoop, Kind, micrometers_per_meter }
+import ./orbits { Orbits }
+import ./plane { limited, origin, point }
+
+// These are in micrometers. Her arms stop a hoop from climbing past the ceiling.
+pub const thickness = 24_000
+pub const ceiling = 1_270_000
+
+// A knock that's faster than this, in meters a second, gives back part of its speed.
+const soft_knock = 0.4
+const bounce = 0.45
+
+pub type Kinds = List<Kind> where 1 <= it.size <= 5
+
+pub type Stack { pub readonly hoops: List<Hoop> }
+  claim 1 <= @hoops.size <= 5
+  claim is_in_order(@hoops)
+
+// Each hoop is wholly above all that come after it, and none is through the floor or her arms.
+spec fn is_in_order(hoops: [Hoop]) -> Bool {
+  every lower in 0..hoops.size {
+    0 <= hoops[lower].level <= ceiling
+      and every upper in 0..lower { hoops[upper].level >= hoops[lower].level + thickness }
+  }
+}
+
+spec fn are_same_hoops(before: [Hoop], after: [Hoop]) -> Bool {
+  before.size == after.size and every i in 0..before.size { before[i].kind == after[i].kind }
+}
+
+// The hoops start in her hands.
+pub fn Stack.new(kinds: Kinds, body: Body) -> Stack {
+  claim result.hoops.size == kinds.size
+  claim every i in 0..kinds.size { result.hoops[i].kind == kinds[i] }
+
+  var hoops = List<Hoop>()
+  for i, kind in kinds {
+    var hoop = Hoop { kind, level: held_level(i, kinds.size) }
+    hoop.center = body.center_at(hoop.height()) + point(0.0, hoop.slack(body))
+    hoops.push(hoop)
+  }
+
+  Stack { hoops }
+}
+
+// She holds them 4 cm apart, with the middle of the stack at her waist.
+fn held_level(index: Int, count: Int) -> Int { 1_090_000 + 20_000 * (count - 1) - 40_000 * index }
+
+// Whether the hoop is on the floor, or on the pile of hoops that's there.
+pub fn Stack.is_down(self, index: Int) -> Bool { is_piled(@hoops, index) }
+
+fn is_piled(hoops: [Hoop], index: Int) -> Bool {
+  hoops[index].level <= (hoops.size - 1 - index) * thickness + 5_000
+}
+
+pub fn Stack.are_all_down(self) -> Bool { @is_down(0) }
+
+// Lets the hoops fly for a tick. Returns the speed of the hardest knock, or 0 if there was none.
+pub fn Stack.advance(edit self, body: Body) -> F64 {
+  claim are_same_hoops(old @hoops, @hoops)
+
+  for i in 0..@hoops.size {
+    is_down = is_piled(@hoops, i)
+    @hoops[i].fly(body, is_down)
+  }
+
+  var climbs = @hoops.map(hoop => hoop.climb)
+  knock = collide(@hoops, edit climbs)
+  for i in 0..@hoops.size { @hoops[i].climb = climbs[i] }
+  move_levels(edit @hoops, @hoops.map(hoop => hoop.level + micrometers(hoop.climb * tick)))
+  knock
+}
+
+// For a tick, she lifts the hoops toward her waist and holds them against her back.
+pub fn Stack.gather(edit self, body: Body) {
+  claim are_same_hoops(old @hoops, @hoops)
+  claim every hoop in @hoops { hoop.orbits.count == 0 }
+
+  count = @hoops.size
+  lifted = List.filled_by(count, i => (31 * @hoops[i].level + held_level(i, count)) / 32)
+  move_levels(edit @hoops, lifted)
+  for edit hoop in @hoops {
+    slack = hoop.slack(body)
+    offset = limited(hoop.offset(body).mix(point(0.0, slack), 0.1), slack)
+    center = body.center_at(hoop.height()) + offset
+    hoop = Hoop { kind: hoop.kind, level: hoop.level, turn: hoop.turn, center }
+  }
+}
+
+pub fn Stack.is_gathered(self) -> Bool {
+  @hoops.all(hoop => hoop.velocity == origin and hoop.orbits == Orbits())
+    and (@hoops[0].level - held_level(0, @hoops.size)).abs() < 10_000
+}
+
+pub fn Stack.fling(edit self, body: Body, tempo: F64) {
+  claim are_same_hoops(old @hoops, @hoops)
+
+  for edit hoop in @hoops { hoop.fling(body, tempo) }
+}
+
+// Puts each hoop at the level that it wants, or as near as the others allow. The physics proposes
+// the levels, and this keeps the order whatever they are.
+fn move_levels(edit hoops: List<Hoop>, wanted: [Int]) {
+  require hoops.size <= 5, wanted.size == hoops.size
+
+  claim are_same_hoops(old hoops, hoops) and is_in_order(hoops)
+
+  var floor = 0
+  for i in reverse 0..hoops.size {
+    hoops[i].level = wanted[i].clamp(floor, ceiling - i * thickness)
+    floor = hoops[i].level + thickness
+  }
+}
+
+// Shares out the climbs of hoops that are about to meet, so that one can carry another up or weigh
+// it down. Returns the speed of the hardest knock.
+fn collide(hoops: [Hoop], edit climbs: List<F64>) -> F64 {
+  last = hoops.size - 1
+  var knock = 0.0
+  for _ in 0..2 * hoops.size {
+    climbs[0] = min(climbs[0], speed_to_cross(ceiling - hoops[0].level))
+    for upper in 0..last {
+      gap = hoops[upper].level - hoops[upper + 1].level - thickness
+      change = rebound(climbs[upper + 1] - climbs[upper], gap, edit knock)
+      climbs[upper] += change / 2.0
+      climbs[upper + 1] -= change / 2.0
+    }
+
+    climbs[last] += rebound(-climbs[last], hoops[last].level, edit knock)
+  }
+
+  knock
+}
+
+// How much of a closing speed has to go, for two things not to overlap after this tick.
+fn rebound(closing: F64, gap: Int, edit hardest_knock: F64) -> F64 {
+  excess = closing - speed_to_cross(gap)
+  if excess <= 0.0 { return 0.0 }
+  if closing < soft_knock { return excess }
+  hardest_knock = max(hardest_knock, closing)
+  closing * (1.0 + bounce)
+}
+
+fn speed_to_cross(gap: Int) -> F64 { F64(gap) / micrometers_per_meter / tick }
+
+fn micrometers(meters: F64) -> Int {
+  (meters * micrometers_per_meter).round().to_int_clamped(-ceiling, ceiling)
+}

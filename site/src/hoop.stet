@@ -4,7 +4,7 @@ import math { tau }
 import ./body { Body, tick }
 import ./contact { Meeting }
 import ./orbits { Bearing, Orbits, full_turn }
-import ./plane { Point, angle_of, heading, origin, point, quarter_turn }
+import ./plane { Point, angle_of, limited, origin, point, quarter_turn }
 
 // Gravity is gentler than on Earth, so that a hand on a mouse can keep up.
 pub const gravity = 7.0
@@ -38,6 +38,9 @@ pub data Hoop {
   // How far it has turned about its own center, and how fast, in radians.
   turn: F64 = 0.0,
   spin: F64 = 0.0,
+  // How many times a second it goes around her, which is negative if that's counterclockwise. Even
+  // a hoop that's keeping up surges and lags, so this is averaged over about half a second.
+  tempo: F64 = 0.0,
   // How hard she's pushing it, in meters a second squared.
   pressure: F64 = 0.0,
   orbits: Orbits = Orbits(),
@@ -51,12 +54,18 @@ pub fn Hoop.offset(self, body: Body) -> Point { @center - body.center_at(@height
 // How far from her center line the hoop's center can get.
 pub fn Hoop.slack(self, body: Body) -> F64 { @kind.radius - body.radius_at(@height()) }
 
-// Sends it rolling around her, at `tempo` turns a second. A negative tempo is counterclockwise.
+fn Hoop.tempo_now(self, body: Body) -> F64 {
+  offset = @offset(body)
+  sweep = offset.cross(@velocity - body.velocity_at(@height()))
+  sweep / max(offset.length_squared(), 0.0001) / tau
+}
+
+// Sends it rolling around her at this tempo.
 pub fn Hoop.fling(edit self, body: Body, tempo: F64) {
   rolling = quarter_turn(@offset(body)) * (tempo * tau)
   @velocity = rolling + body.velocity_at(@height())
   @spin = tempo * tau * @slack(body) / @kind.radius
-  @climb = 0.0
+  @tempo = tempo
 }
 
 // Moves it for one tick. Its level is left to the stack, which knows where the other hoops are.
@@ -71,7 +80,16 @@ pub fn Hoop.fly(edit self, body: Body, is_down: Bool) {
   contact = @meet(body)
   @center += @velocity * tick
   @turn = (@turn + @spin * tick).floor_mod(tau)
+  @tempo += (@tempo_now(body) - @tempo) * 2.0 * tick
   @orbits = @orbits.after(if is_down { none } else { contact })
+}
+
+// If another hoop stopped this one from riding up a slope, it's left a little way inside her.
+pub fn Hoop.move_clear(edit self, body: Body) {
+  claim @kind == old @kind and @level == old @level
+
+  offset = @offset(body)
+  @center += limited(offset, @slack(body)) - offset
 }
 
 // Lets her body shove the hoop, and returns where they touch.

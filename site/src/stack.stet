@@ -70,6 +70,7 @@ pub fn Stack.advance(edit self, body: Body) -> F64 {
   knock = collide(@hoops, edit climbs)
   for i in 0..@hoops.size { @hoops[i].climb = climbs[i] }
   move_levels(edit @hoops, @hoops.map(hoop => hoop.level + micrometers(hoop.climb * tick)))
+  for edit hoop in @hoops { hoop.move_clear(body) }
   knock
 }
 

@@ -1,0 +1,131 @@
+// The whole dance: who is moving her hips, and when she gathers the hoops and lets them fly.
+import ./body { Body, tick }
+import ./gesture { Gesture, Shape }
+import ./hand { Hand }
+import ./hoop { Hoop, Kind }
+import ./outline { Outfit, knees }
+import ./plane { Point, origin }
+import ./routine { Routine }
+import ./stack { Kinds, Stack }
+
+pub type Lead = player(Hand) | herself(Routine) | nobody
+
+// While she holds the hoops, she waits for a loop to send them off with.
+pub type Grip = waiting | ready | released
+
+pub type Happening = orbit(Kind) | knock(speed: F64)
+
+pub type Dance {
+  pub readonly body: Body,
+  pub readonly stack: Stack,
+  pub readonly lead: Lead = :nobody,
+  pub readonly grip: Grip = :waiting,
+  // The last gesture, and how far through it she is.
+  pub readonly gesture: Gesture,
+  pub readonly phase: F64 = 0.0,
+  pub readonly is_players_gesture: Bool = false,
+  // What she's been asked to wear. Her body takes a moment to change into it.
+  pub outfit: Outfit = Outfit {},
+  // For how many seconds all the hoops have been on the floor.
+  seconds_down: F64 = 0.0,
+}
+
+pub fn Dance.new(kinds: Kinds) -> Dance {
+  gesture = Gesture { shape: Shape.oval(1.0), width: 0.16, tempo: 1.3 }
+  var dance = Dance { body: Body {}, stack: Stack(kinds, Body {}), gesture }
+  dance.start_over()
+  dance
+}
+
+// She gathers the hoops, and dances the last gesture by herself.
+pub fn Dance.start_over(edit self) {
+  @grip = :ready
+  @lead = :herself(Routine(@body, @gesture, @phase))
+}
+
+// Other hoops, or another order, make a new stack.
+pub fn Dance.change_hoops(edit self, kinds: Kinds) {
+  @stack = Stack(kinds, @body)
+  if @lead is :player(_) { @grip = :waiting } else { @start_over() }
+}
+
+// The player can join in with a loop of their own that's going well. For any other, they'd have to
+// guess its direction and tempo, so she gathers the hoops and waits for theirs.
+pub fn Dance.take_hold(edit self) {
+  if not (@is_players_gesture and @are_all_in_step()) { @grip = :waiting }
+  @lead = :player(Hand(@body))
+}
+
+// She carries on with the last gesture, from the point in it that suits the hoops.
+pub fn Dance.let_go(edit self) {
+  if @lead is not :player(_) { return }
+  if @grip != :released or @stack.are_all_down() { return @start_over() }
+
+  var toward_hoops = origin
+  for hoop in @stack.hoops.filter(hoop => hoop.height() > knees) {
+    toward_hoops += hoop.offset(@body)
+  }
+
+  @phase = @gesture.shape.phase_toward(toward_hoops)
+  @lead = :herself(Routine(@body, @gesture, @phase))
+}
+
+pub fn Dance.tempo(self) -> F64 {
+  if @lead is :herself(routine) { routine.tempo } else { @gesture.tempo }
+}
+
+// Whether the hoop is above her knees, touching her, and keeping up with her hips.
+pub fn Dance.is_in_step(self, hoop: Hoop) -> Bool {
+  is_keeping_up = hoop.tempo * @gesture.shape.way() > 0.8 * @tempo()
+  hoop.height() > knees and hoop.orbits.contact is not none and is_keeping_up
+}
+
+pub fn Dance.are_all_in_step(self) -> Bool { @stack.hoops.all(hoop => @is_in_step(hoop)) }
+
+// One tick, in which the player's hand moved by `drag`.
+pub fn Dance.advance(edit self, drag: Point, edit happenings: List<Happening>) {
+  @body.outfit += (@outfit - @body.outfit) * 0.03
+  last_phase = @phase
+  @phase = (@phase + @tempo() * tick).floor_mod(1.0)
+  @move_hips(drag)
+  if @grip == :released { @fly(edit happenings) } else { @hold(last_phase) }
+}
+
+fn Dance.move_hips(edit self, drag: Point) {
+  match edit @lead {
+    :herself(routine) => routine.lead(edit @body, @gesture, @phase)
+    :nobody => @body.move_hips(@body.hips * 0.98)
+    :player(hand) => {
+      found = hand.lead(edit @body, drag) else return
+      (@gesture, @phase) = (found.gesture, found.phase)
+      @is_players_gesture = true
+      if @grip == :waiting { @grip = :ready }
+    }
+  }
+}
+
+// The hoops hang in front of her, so she lets go as her hips pass across the front of the loop.
+fn Dance.hold(edit self, last_phase: F64) {
+  shape = @gesture.shape
+  @stack.gather(@body)
+  is_passing = shape.at(last_phase).x * shape.way() > 0.0 >= shape.at(@phase).x * shape.way()
+  if @grip == :ready and is_passing and @stack.is_gathered() {
+    @stack.fling(@body, @tempo() * shape.way())
+    @grip = :released
+  }
+}
+
+fn Dance.fly(edit self, edit happenings: List<Happening>) {
+  counts = @stack.hoops.map(hoop => hoop.orbits.count)
+  knock = @stack.advance(@body)
+  if knock > 0.0 { happenings.push(:knock(knock)) }
+  for i, hoop in @stack.hoops {
+    if hoop.orbits.count > counts[i] { happenings.push(:orbit(hoop.kind)) }
+  }
+
+  @seconds_down = if @stack.are_all_down() { @seconds_down + tick } else { 0.0 }
+  if @seconds_down > 0.0 and @lead is :herself(_) { @lead = :nobody }
+
+  // A player who's still dragging gets another go.
+  if @seconds_down > 1.2 and @lead is :player(_) { @grip = :waiting }
+}

@@ -1,0 +1,130 @@
+import math { tau }
+
+import ./outline { shoulders }
+import ./plane { heading, point }
+
+const three: Kinds = [:gold, :sky, :lilac]
+
+fn pass(edit dance: Dance, seconds: F64) -> List<Happening> {
+  var happenings = List<Happening>()
+  for _ in 0..(seconds * 240.0).to_int_clamped() { dance.advance(origin, edit happenings) }
+  happenings
+}
+
+// Drags in circles as a hand does, with its tempo and size wandering by about a tenth.
+fn circle(edit dance: Dance, width: F64, tempo: F64, seconds: F64) {
+  var happenings = List<Happening>(), angle = 0.0, hand = point(width / 2.0, 0.0)
+  for count in 0..(seconds * 240.0).to_int_clamped() {
+    t = F64(count) * tick
+    angle += tau * tempo * tick * (1.0 + 0.06 * (1.7 * t).sin() + 0.06 * (7.3 * t).sin())
+    next = heading(angle) * (width / 2.0 * (1.0 + 0.1 * (2.9 * t).sin()))
+    dance.advance(next - hand, edit happenings)
+    hand = next
+  }
+}
+
+fn counts(dance: Dance) -> List<Int> { dance.stack.hoops.map(hoop => hoop.orbits.count) }
+
+test "by herself she keeps the hoops up, and every orbit is reported once" {
+  var dance = Dance(three)
+  happenings = pass(edit dance, 20.5)
+
+  // She lets go a quarter of the way into the first of 26.65 loops.
+  expect counts(dance) == [26, 26, 26] and dance.are_all_in_step()
+  expect happenings.count(it => it == :orbit(:sky)) == 26
+}
+
+type Centimeters = Int where 12 <= it <= 40
+type Tenths = Int where 13 <= it <= 25
+
+test "an unsteady hand keeps them up either way round, and she carries on when it lets go" (
+  cm: Centimeters,
+  tenths: Tenths,
+  is_clockwise: Bool,
+) {
+  var dance = Dance(three)
+  dance.take_hold()
+  circle(edit dance, F64(cm) / 100.0, F64(if is_clockwise { tenths } else { -tenths }) / 10.0, 6.0)
+  expect dance.are_all_in_step()
+  dance.let_go()
+  _ = pass(edit dance, 4.0)
+  expect dance.are_all_in_step() and counts(dance).all(count => count >= 10)
+}
+
+test "she holds the hoops until there's been a loop" {
+  var dance = Dance(three)
+  _ = pass(edit dance, 3.0)
+  dance.take_hold()
+  _ = pass(edit dance, 5.0)
+  expect dance.grip == :waiting and counts(dance) == [0, 0, 0]
+}
+
+test "a hand that stops lets them fall, and then she picks them up for another go" {
+  var dance = Dance(three)
+  dance.take_hold()
+  circle(edit dance, 0.2, 1.5, 4.0)
+  happenings = pass(edit dance, 15.0)
+  expect happenings.any(it => it is :knock(_))
+  expect dance.grip == :waiting and dance.stack.is_gathered()
+}
+
+test "she catches the hoops after a hand that hesitates before letting go" {
+  for tenths in 0..5 {
+    var dance = Dance(three)
+    dance.take_hold()
+    circle(edit dance, 0.2, 1.6, 4.0)
+    _ = pass(edit dance, F64(tenths) / 10.0)
+    dance.let_go()
+    _ = pass(edit dance, 6.0)
+    expect dance.are_all_in_step()
+  }
+}
+
+test "a player can rejoin their own loop without losing its orbits" {
+  var dance = Dance(three)
+  dance.take_hold()
+  circle(edit dance, 0.2, 1.5, 4.0)
+  dance.let_go()
+  _ = pass(edit dance, 2.0)
+  dance.take_hold()
+  expect dance.grip == :released
+}
+
+type Jerk = Int where -20 <= it <= 20
+type Move = drag(Jerk, Jerk) | hold | let_go | start_over | dress(coat: Bool, belt: Bool) | wait
+
+fn make(edit dance: Dance, move: Move) -> Point {
+  match move {
+    :drag(x, y) => return point(F64(x), F64(y)) / 2000.0
+    :hold => dance.take_hold()
+    :let_go => dance.let_go()
+    :start_over => dance.start_over()
+    :dress(coat, belt) => {
+      dance.outfit = Outfit {
+        coat: if coat { 1.0 } else { 0.0 },
+        belt: if belt { 1.0 } else { 0.0 },
+      }
+    }
+    :wait => {}
+  }
+
+  origin
+}
+
+test "whatever is done to her, she stays inside every hoop, and only a touching hoop orbits" (
+  moves: List<Move>,
+) {
+  var dance = Dance([:lilac, :gold, :mint])
+  for move in moves {
+    drag = make(edit dance, move)
+    for _ in 0..60 {
+      var happenings = List<Happening>()
+      dance.advance(drag, edit happenings)
+      for hoop in dance.stack.hoops {
+        gap = hoop.slack(dance.body) - hoop.offset(dance.body).length()
+        expect gap > -1e-9 and hoop.height() < shoulders
+        if happenings.has(:orbit(hoop.kind)) { expect gap < 0.005 }
+      }
+    }
+  }
+}

@@ -1,0 +1,28 @@
+// How she moves by herself. She eases into each gesture, so that her hips never jump.
+import ./body { Body, tick }
+import ./gesture { Gesture }
+import ./plane { Point }
+
+// The part of a change of width that she makes in a tick, and the most that her tempo can change.
+// A hoop would be left behind by a sudden change of tempo.
+const easing = 0.03
+const tempo_step = 0.3 * tick
+
+pub type Routine {
+  pub readonly width: F64,
+  pub readonly tempo: F64,
+  // How far her hips still are from the gesture's path.
+  stray: Point,
+}
+
+pub fn Routine.new(body: Body, gesture: Gesture, phase: F64) -> Routine {
+  stray = body.hips - gesture.shape.at(phase) * gesture.width
+  Routine { width: gesture.width, tempo: gesture.tempo, stray }
+}
+
+pub fn Routine.lead(edit self, edit body: Body, gesture: Gesture, phase: F64) {
+  @width += (gesture.width - @width) * easing
+  @tempo += (gesture.tempo - @tempo).clamp(-tempo_step, tempo_step)
+  @stray = @stray * (1.0 - easing)
+  body.move_hips(gesture.shape.at(phase) * @width + @stray)
+}

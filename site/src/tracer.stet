@@ -36,8 +36,8 @@ pub fn Tracer.add(edit self, hips: Point) -> Loop? {
 
   found = @loop_to_turn()
   self = Tracer {
-    last_piece: if @has_turned { @piece[..@furthest] } else { [] },
-    piece: @piece[@furthest..],
+    last_piece: if @has_turned { copy @piece[..@furthest] } else { [] },
+    piece: copy @piece[@furthest..],
     has_turned: (@piece[@furthest].x - @piece[0].x) * @way >= turning_distance,
     way: -@way,
     furthest: @piece.size - 1 - @furthest,

@@ -1,0 +1,73 @@
+// Draws the stage: the room, the dancer, and the hoops around her.
+import browser
+import math { pi, tau }
+
+import ../body { Body }
+import ../dance { Dance }
+import ../hoop { Hoop, micrometers_per_meter }
+import ../plane { Point, origin, point }
+import ../stack { thickness }
+import ./dancer { Arms, draw_dancer }
+import ./ink { Pen, Sheet, color_of, glow, project, stroke, tilt, trace_oval }
+import ./room { draw_room }
+
+const tube = F64(thickness) / micrometers_per_meter
+
+// As large as she can be drawn, with room for her raised arm and the widest hoop's swing.
+pub fn pixels_per_meter(width: F64, height: F64) -> F64 { min(width / 2.0, height / 2.55) }
+
+pub fn draw_stage(sheet: Sheet, dance: Dance, arms: Arms) {
+  pen = sheet.pen
+  scale = pixels_per_meter(sheet.width, sheet.height)
+  pen.save()
+  pen.translate(sheet.width / 2.0, sheet.height / 2.0 + 0.8 * scale)
+  pen.scale(scale, scale)
+  draw_room(pen)
+  draw_shadows(pen, dance)
+
+  // Each hoop is drawn whole behind her, and then its near part is drawn again.
+  for hoop in dance.stack.hoops.reversed() { draw_hoop(pen, hoop) }
+  draw_dancer(pen, dance, arms)
+  for hoop in dance.stack.hoops.reversed() { draw_near_part(pen, hoop, dance.body) }
+  pen.restore()
+}
+
+fn draw_shadows(pen: Pen, dance: Dance) {
+  glow(pen, project(dance.body.hips * 0.6, 0.0), 0.36, 0.11, "20 8 6", 0.6)
+  for hoop in dance.stack.hoops {
+    height = hoop.height()
+    trace_oval(pen, project(hoop.center, -0.006), hoop.kind.radius, hoop.kind.radius * tilt)
+    stroke(pen, "rgb(20 8 6 / {(0.42 - 0.24 * height).to_fixed(3)})", tube + 0.02 * height)
+  }
+}
+
+fn draw_hoop(pen: Pen, hoop: Hoop) {
+  center = project(hoop.center, hoop.height() + tube / 2.0)
+  radius = hoop.kind.radius + tube / 2.0
+  trace_oval(pen, center, radius, radius * tilt)
+  stroke(pen, "rgb(20 12 20 / 0.55)", tube)
+  stroke(pen, color_of(hoop.kind), tube * 0.78)
+
+  // Bands of tape show it turning.
+  pen.line_cap = :butt
+  for band in 0..5 {
+    start = hoop.turn + tau * F64(band) / 5.0
+    pen.begin_path()
+    pen.ellipse(center.x, center.y, radius, radius * tilt, 0, start, start + 0.13)
+    stroke(pen, "#fffaf0", tube * 0.78)
+  }
+
+  pen.line_cap = :round
+  trace_oval(pen, center - point(0.0, tube * 0.2), radius, radius * tilt)
+  stroke(pen, "rgb(255 255 255 / 0.3)", tube * 0.16)
+}
+
+fn draw_near_part(pen: Pen, hoop: Hoop, body: Body) {
+  beside_her = project(body.center_at(hoop.height()), hoop.height() + tube / 2.0)
+  pen.save()
+  pen.begin_path()
+  pen.rect(beside_her.x - 0.8, beside_her.y, 1.6, 1)
+  pen.clip()
+  draw_hoop(pen, hoop)
+  pen.restore()
+}

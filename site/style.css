@@ -2,5 +2,34 @@
 
 @palette { color: #e9b04a; gray: cool }
 
-.stage { height: 100dvh }
-.stage canvas { display: block; width: 100%; height: 100% }
+:root {
+  --font-heading: "Iowan Old Style", "Palatino Linotype", Palatino, Georgia, "Liberation Serif", serif;
+  --cream: #fbefd9;
+}
+
+.stage { position: relative; height: 100dvh }
+
+.stage canvas {
+  display: block;
+  width: 100%;
+  height: 100%;
+  cursor: grab;
+  touch-action: none;
+  user-select: none;
+}
+
+.stage canvas.dragging { cursor: grabbing }
+
+.remark {
+  position: absolute;
+  inset: 0.9rem 1rem auto;
+  margin: 0;
+  color: var(--cream);
+  font: italic 1.25rem/1.25 var(--font-heading);
+  text-align: center;
+  text-shadow: 0 1px 6px #081418;
+  pointer-events: none;
+}
+
+.remark::before { content: "“" }
+.remark::after { content: "”" }

@@ -1,23 +1,80 @@
-// The stage, where she dances.
+// The stage, where she dances and the player drags her hips.
 import browser
 
 import ./draw/ink { fresh_sheet }
-import ./draw/scene { draw_stage }
+import ./draw/scene { draw_stage, draw_trail, pixels_per_meter }
+import ./plane { Point, point }
+import ./remarks { remark_on }
 import ./studio
+
+// Her hips move this much of the way that the pointer does, so that a small loop is easy to draw.
+const gearing = 0.55
+
+const trail_frames = 24
+
+// The pointer that has hold of her, with where it is and where it's been, in pixels.
+data Drag { pointer: Int, at: Point, trail: List<Point> = [] }
+
+var drag: Drag? = none
+
+fn press(event: PointerEvent) {
+  if event.button != 0 or @drag is not none { return }
+  @drag = Drag { pointer: event.id, at: point(event.x, event.y) }
+  studio.take_hold()
+}
+
+fn move(event: PointerEvent) {
+  if edit @drag is some(drag) and drag.pointer == event.id {
+    at = point(event.x, event.y)
+    studio.drag_by((at - drag.at) * gearing / pixels_per_meter(event.width, event.height))
+    drag.at = at
+  }
+}
+
+fn lift(event: PointerEvent) {
+  if @drag?.pointer == event.id { end_drag() }
+}
+
+fn end_drag() {
+  @drag = none
+  studio.let_go()
+}
+
+// A button that's let go in another window is never reported.
+task end_drag_on_leaving {
+  loop {
+    await Window.wait_for(["blur"])
+    end_drag()
+  }
+}
 
 fn paint(canvas: HTMLCanvasElement) {
   loop {
     _ = await Window.next_frame()
-    if fresh_sheet(canvas) is some(sheet) { draw_stage(sheet, studio.dance, studio.arms) }
+    sheet = fresh_sheet(canvas) else continue
+    draw_stage(sheet, studio.dance, studio.arms)
+    if edit @drag is some(drag) {
+      drag.trail.push(drag.at)
+      if drag.trail.size > trail_frames { _ = drag.trail.remove(0) }
+      draw_trail(sheet.pen, drag.trail)
+    }
   }
 }
 
 pub view Stage() {
+  live remark = remark_on(studio.dance)
+
   <div class="stage">
     <canvas
       role="img"
       aria-label="The dancer and her hoops"
+      class.dragging={@drag is not none}
       on.mount={await paint(element)}
+      on.pointerdown={press(event)}
+      on.pointermove={move(event)}
+      on.pointerup={lift(event)}
+      on.pointercancel={lift(event)}
     ></canvas>
+    <p class="remark" role="status">{@remark}</p>
   </div>
 }

@@ -14,7 +14,7 @@ const pearl = "#fff6e6"
 pub const neck: List<Mark> = [
   Mark {
     color: skin,
-    path: "M-3.3-11 Q-3-3-6-2 L-14 1 Q-18 3-17 8 L-14 16 H14 L17 8 Q18 3 14 1 L6-2 Q3-3 3.3-11Z",
+    path: "M-3.3-11 Q-3-3-6-2 L-14 1 Q-17 3-15 7 L-12 14 H12 L15 7 Q17 3 14 1 L6-2 Q3-3 3.3-11Z",
   },
   Mark { color: shaded_skin, path: "M-3.3-11 H3.3 L3.3-5.5 Q0-3.5-3.2-6.5Z" },
   Mark { color: wrinkle, line: 0.35, path: "M-10 2.6 Q-6 2-2.5 3.4 M10 2.6 Q6 2 2.5 3.4" },
@@ -117,7 +117,7 @@ pub const slipper: List<Mark> = [
 
 // The origin is the hollow of her throat.
 pub const coat_shoulders: List<Mark> = [
-  Mark { color: "#c8955c", path: "M-16 1 Q-8-3-5-2 L0 12 L5-2 Q8-3 16 1 L16.5 15 H-16.5Z" },
+  Mark { color: "#c8955c", path: "M-16 1 Q-8-3-5-2 L0 12 L5-2 Q8-3 16 1 L15 14 H-15Z" },
 ]
 
 pub const coat_collar: List<Mark> = [

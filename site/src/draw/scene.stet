@@ -8,7 +8,7 @@ import ../hoop { Hoop, micrometers_per_meter }
 import ../plane { Point, origin, point }
 import ../stack { thickness }
 import ./dancer { Arms, draw_dancer }
-import ./ink { Pen, Sheet, color_of, glow, project, stroke, tilt, trace_oval }
+import ./ink { Pen, Sheet, color_of, glow, project, stroke, tilt, trace_line, trace_oval }
 import ./room { draw_room }
 
 const tube = F64(thickness) / micrometers_per_meter
@@ -30,6 +30,15 @@ pub fn draw_stage(sheet: Sheet, dance: Dance, arms: Arms) {
   draw_dancer(pen, dance, arms)
   for hoop in dance.stack.hoops.reversed() { draw_near_part(pen, hoop, dance.body) }
   pen.restore()
+}
+
+// The last moments of a drag, in pixels, which taper away behind the pointer.
+pub fn draw_trail(pen: Pen, trail: [Point]) {
+  for i in 1..trail.size {
+    freshness = F64(i) / F64(trail.size)
+    trace_line(pen, trail[i - 1..i + 1])
+    stroke(pen, "rgb(255 236 200 / {(0.7 * freshness).to_fixed(3)})", 0.5 + 3.5 * freshness)
+  }
 }
 
 fn draw_shadows(pen: Pen, dance: Dance) {

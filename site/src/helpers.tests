@@ -1,0 +1,29 @@
+import math { tau }
+import test_tabs { BrowserTab, css, open_tab, wait }
+
+pub const stage = ".stage canvas"
+
+// A low frame rate makes a long dance quick to test, and doesn't change the physics.
+pub fn open_studio() -> BrowserTab {
+  tab = open_tab("/")
+  tab.resize(1280, 720)
+  tab.set_frame_rate(10)
+  tab
+}
+
+pub fn remark(tab: BrowserTab) -> Text { tab.texts(css(".remark")).join("") }
+
+// Presses on the stage, and draws circles 100 pixels across. Each has 16 steps of 40 ms, which
+// makes 1.56 loops a second. It leaves the button down.
+pub fn draw_circles(tab: BrowserTab, loops: Int, way: F64 = 1.0) {
+  tab.set_frame_rate(25)
+  tab.point_at(css(stage), 250.0, 400.0)
+  tab.pointer_down()
+  for step in 1..=loops * 16 {
+    angle = way * tau * F64(step) / 16.0
+    tab.point_at(css(stage), 200.0 + 50.0 * angle.cos(), 400.0 + 50.0 * angle.sin())
+    wait(40ms)
+  }
+
+  tab.set_frame_rate(10)
+}

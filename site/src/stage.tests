@@ -1,0 +1,41 @@
+import test_tabs { css, open_blank_tab, wait }
+
+import ./helpers { draw_circles, open_studio, remark, stage }
+
+with test_tabs
+
+const invitation = "Drag anywhere in a loop, dear, and my hips will follow."
+const waiting = "Round and round, dear, either way. I’ll let go when I feel it."
+
+test "circles either way keep the hoops up, and she carries on when the player lets go" {
+  tab = open_studio()
+  expect remark(tab) == invitation
+  draw_circles(tab, 5, way: each(1.0, -1.0))
+  expect remark(tab) == "That’s it! Let go when you like, and I’ll carry on."
+  tab.pointer_up()
+  wait(5s)
+  expect remark(tab) == "I have your loop now."
+}
+
+test "a press with no loop has her wait, and then go back to her own" {
+  tab = open_studio()
+  tab.point_at(css(stage), 200.0, 400.0)
+  tab.pointer_down()
+  wait(2s)
+  expect remark(tab) == waiting
+  tab.pointer_up()
+  wait(3s)
+  expect remark(tab) == invitation
+}
+
+test "a second finger doesn't end a drag, but the browser's taking the touch does" {
+  tab = open_blank_tab()
+  tab.add_touch_screen()
+  tab.visit("/")
+  tab.finger_down(css(stage), 200.0, 300.0)
+  tab.finger_down(css(stage), 100.0, 300.0, finger: 2)
+  tab.finger_up(finger: 2)
+  expect remark(tab) == waiting
+  tab.cancel_touch()
+  expect remark(tab) == invitation
+}

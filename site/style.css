@@ -4,32 +4,80 @@
 
 :root {
   --font-heading: "Iowan Old Style", "Palatino Linotype", Palatino, Georgia, "Liberation Serif", serif;
+  --font-size: 14px;
   --cream: #fbefd9;
+  --wall: #0d1b20;
+  --rule: #24393f;
+  --faded: #9db3b5;
 }
 
-.stage { position: relative; height: 100dvh }
+body { margin: 0; background: var(--wall) }
 
-.stage canvas {
-  display: block;
-  width: 100%;
-  height: 100%;
-  cursor: grab;
-  touch-action: none;
-  user-select: none;
-}
-
-.stage canvas.dragging { cursor: grabbing }
-
-.remark {
-  position: absolute;
-  inset: 0.9rem 1rem auto;
-  margin: 0;
+/* The stage fills the window, with what to watch on its left and what to change on its right. */
+.studio {
+  display: grid;
+  grid-template:
+    "title theater controls" auto
+    "instruments theater controls" 1fr
+    / minmax(15rem, 21%) minmax(0, 1fr) minmax(20rem, 23%);
   color: var(--cream);
-  font: italic 1.25rem/1.25 var(--font-heading);
-  text-align: center;
-  text-shadow: 0 1px 6px #081418;
+  background: var(--wall);
+}
+
+.studio > header { grid-area: title; padding: 1.25rem 1.25rem 0 }
+.theater { grid-area: theater; position: relative; height: max(100dvh, 36rem) }
+.controls { grid-area: controls }
+.instruments { grid-area: instruments }
+
+.controls, .instruments {
+  display: flex;
+  flex-direction: column;
+  gap: 1.25rem;
+  padding: 1.25rem;
+}
+
+h1 { margin: 0; font: 400 1.9rem/1.05 var(--font-heading) }
+h1 em { display: block; color: #f0bd62 }
+header p, .note { margin: 0.5rem 0 0; color: var(--faded); line-height: 1.4 }
+.note { font-size: 0.8rem }
+
+h2 {
+  margin: 0 0 0.5rem;
+  padding-bottom: 0.3rem;
+  border-bottom: 1px solid var(--rule);
+  font: 400 1.15rem/1.2 var(--font-heading);
+}
+
+.rack > li { padding-block: 0.2rem; border-color: var(--rule); background: #12242a }
+
+.transport {
+  position: absolute;
+  inset: auto 0.5rem 1rem;
+  display: flex;
+  flex-wrap: wrap;
+  justify-content: center;
+  gap: 0.5rem;
   pointer-events: none;
 }
 
-.remark::before { content: "“" }
-.remark::after { content: "”" }
+.transport > * { pointer-events: auto }
+
+@media (max-width: 68rem) {
+  .studio {
+    grid-template:
+      "theater title" auto
+      "theater controls" 1fr
+      "instruments instruments" auto
+      / minmax(0, 1fr) 20rem;
+  }
+
+  h1 em { display: inline }
+  .instruments { display: grid; grid-template-columns: repeat(auto-fit, minmax(16rem, 1fr)) }
+}
+
+@media (max-width: 44rem) {
+  .studio { grid-template: "title" "theater" "controls" "instruments" / minmax(0, 1fr) }
+  .studio > header { padding: 0.9rem 1.25rem }
+  h1 { font-size: 1.6rem }
+  .theater { height: 36rem }
+}

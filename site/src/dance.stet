@@ -13,6 +13,8 @@ pub type Lead = player(Hand) | herself(Routine) | nobody
 // While she holds the hoops, she waits for a loop to send them off with.
 pub type Grip = waiting | ready | released
 
+pub type Trend = held | climbing | level | sinking | down
+
 pub type Happening = orbit(Kind) | knock(speed: F64)
 
 pub type Dance {
@@ -41,6 +43,12 @@ pub fn Dance.new(kinds: Kinds) -> Dance {
 pub fn Dance.start_over(edit self) {
   @grip = :ready
   @lead = :herself(Routine(@body, @gesture, @phase))
+}
+
+// Changes the size or the tempo of the last gesture, and keeps its shape.
+pub fn Dance.adjust(edit self, width: F64, tempo: F64) {
+  (@gesture.width, @gesture.tempo) = (width, tempo)
+  if @lead is :nobody or (@lead is :herself(_) and @grip != :released) { @start_over() }
 }
 
 // Other hoops, or another order, make a new stack.
@@ -81,6 +89,13 @@ pub fn Dance.is_in_step(self, hoop: Hoop) -> Bool {
 }
 
 pub fn Dance.are_all_in_step(self) -> Bool { @stack.hoops.all(hoop => @is_in_step(hoop)) }
+
+pub fn Dance.trend(self, index: Int) -> Trend {
+  drift = @stack.hoops[index].drift
+  if @grip != :released { return :held }
+  if @stack.is_down(index) { return :down }
+  if drift > 0.015 { :climbing } else if drift < -0.015 { :sinking } else { :level }
+}
 
 // One tick, in which the player's hand moved by `drag`.
 pub fn Dance.advance(edit self, drag: Point, edit happenings: List<Happening>) {

@@ -7,7 +7,7 @@ import ./orbits { Bearing, Orbits, full_turn }
 import ./plane { Point, angle_of, limited, origin, point, quarter_turn }
 
 // Gravity is gentler than on Earth, so that a hand on a mouse can keep up.
-pub const gravity = 7.0
+pub const gravity = 5.5
 
 // The part of its speed that a hoop loses for each meter of air, and for each second on the floor.
 const air_drag = 0.04
@@ -41,6 +41,8 @@ pub data Hoop {
   // How many times a second it goes around her, which is negative if that's counterclockwise. Even
   // a hoop that's keeping up surges and lags, so this is averaged over about half a second.
   tempo: F64 = 0.0,
+  // Its climb, averaged in the same way.
+  drift: F64 = 0.0,
   // How hard she's pushing it, in meters a second squared.
   pressure: F64 = 0.0,
   orbits: Orbits = Orbits(),
@@ -75,12 +77,14 @@ pub fn Hoop.fly(edit self, body: Body, is_down: Bool) {
   keeps = 1.0 - tick * (if is_down { floor_drag } else { air_drag * @velocity.length() })
   @velocity = @velocity * keeps
   @spin *= keeps
-  @climb -= gravity * tick
 
+  // Friction goes by the climb that it really has, so gravity's share of this tick comes after.
   contact = @meet(body)
+  @climb -= gravity * tick
   @center += @velocity * tick
   @turn = (@turn + @spin * tick).floor_mod(tau)
   @tempo += (@tempo_now(body) - @tempo) * 2.0 * tick
+  @drift += (@climb - @drift) * 2.0 * tick
   @orbits = @orbits.after(if is_down { none } else { contact })
 }
 

@@ -3,10 +3,8 @@ import ./body { Body, tick }
 import ./gesture { Gesture }
 import ./plane { Point }
 
-// The part of a change of width that she makes in a tick, and the most that her tempo can change.
-// A hoop would be left behind by a sudden change of tempo.
+// The part of a change of width that she makes in a tick.
 const easing = 0.03
-const tempo_step = 0.3 * tick
 
 pub type Routine {
   pub readonly width: F64,
@@ -22,6 +20,9 @@ pub fn Routine.new(body: Body, gesture: Gesture, phase: F64) -> Routine {
 
 pub fn Routine.lead(edit self, edit body: Body, gesture: Gesture, phase: F64) {
   @width += (gesture.width - @width) * easing
+
+  // A sudden change of tempo would leave the hoops behind, and the more so in a small loop.
+  tempo_step = 3.0 * @width * tick
   @tempo += (gesture.tempo - @tempo).clamp(-tempo_step, tempo_step)
   @stray = @stray * (1.0 - easing)
   body.move_hips(gesture.shape.at(phase) * @width + @stray)

@@ -42,7 +42,7 @@ test "a quicker loop carries a hoop higher, and a large hoop rides above a small
 
 test "the coat needs a quick loop, and then a hoop climbs to her arms" {
   expect height_of(:sky, Outfit { coat: 1.0 }, 1.2) == 0.0
-  expect height_of(:sky, Outfit { coat: 1.0 }, 2.5) == 1.27
+  expect height_of(:sky, Outfit { coat: 1.0 }, 3.0) == 1.27
 }
 
 test "a belt over the coat holds a hoop at a tempo that would otherwise drop it" {

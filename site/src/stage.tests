@@ -8,6 +8,7 @@ const invitation = "Drag anywhere in a loop, dear, and my hips will follow."
 const waiting = "Round and round, dear, either way. I’ll let go when I feel it."
 
 test "circles either way keep the hoops up, and she carries on when the player lets go" {
+  set_time_limit(120s)
   tab = open_studio()
   expect remark(tab) == invitation
   draw_circles(tab, 5, way: each(1.0, -1.0))

@@ -2,10 +2,16 @@
 import ./body { tick }
 import ./dance { Dance, Happening }
 import ./draw/dancer { arms_for }
+import ./outline { Outfit }
 import ./plane { Point, origin }
+import ./stack { Kinds }
 
 pub var dance = Dance([:gold, :sky, :lilac])
 pub var arms = arms_for(@dance)
+
+// She starts by herself, unless the visitor has asked for less motion.
+pub var is_paused = Window.matches_media("(prefers-reduced-motion: reduce)")
+pub var is_slow_motion = false
 
 // The part of a tick that the last frame had left over.
 var spare_seconds = 0.0
@@ -15,20 +21,39 @@ var drag = origin
 
 pub fn take_hold() {
   @drag = origin
+  @is_paused = false
   @dance.take_hold()
 }
 
 pub fn drag_by(meters: Point) { @drag += meters }
 pub fn let_go() { @dance.let_go() }
 
+pub fn start_over() {
+  @is_paused = false
+  @dance.start_over()
+}
+
+pub fn toggle_pause() { @is_paused = not @is_paused }
+pub fn toggle_slow_motion() { @is_slow_motion = not @is_slow_motion }
+
+pub fn adjust_loop(width: F64, tempo: F64) { @dance.adjust(width, tempo) }
+pub fn change_hoops(kinds: Kinds) { @dance.change_hoops(kinds) }
+
+pub fn wear(outfit: Outfit) { @dance.outfit = outfit }
+
 task keep_time {
+  run while not @is_paused
+
   var last_frame = await Window.next_frame()
   loop {
     now = await Window.next_frame()
 
     // A hidden tab gets no frames, so a long gap counts as a short one.
-    advance(min(now - last_frame, 100.0) / 1000.0)
+    seconds = min(now - last_frame, 100.0) / 1000.0
     last_frame = now
+
+    // A hand can't be slowed down, so slow motion is only for her own dancing.
+    advance(if @is_slow_motion and @dance.lead is not :player(_) { seconds / 4.0 } else { seconds })
   }
 }
 

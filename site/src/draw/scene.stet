@@ -14,13 +14,13 @@ import ./room { draw_room }
 const tube = F64(thickness) / micrometers_per_meter
 
 // As large as she can be drawn, with room for her raised arm and the widest hoop's swing.
-pub fn pixels_per_meter(width: F64, height: F64) -> F64 { min(width / 2.0, height / 2.55) }
+pub fn pixels_per_meter(width: F64, height: F64) -> F64 { min(width / 2.0, height / 2.7) }
 
 pub fn draw_stage(sheet: Sheet, dance: Dance, arms: Arms) {
   pen = sheet.pen
   scale = pixels_per_meter(sheet.width, sheet.height)
   pen.save()
-  pen.translate(sheet.width / 2.0, sheet.height / 2.0 + 0.8 * scale)
+  pen.translate(sheet.width / 2.0, sheet.height / 2.0 + 0.88 * scale)
   pen.scale(scale, scale)
   draw_room(pen)
   draw_shadows(pen, dance)

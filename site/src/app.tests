@@ -1,0 +1,83 @@
+import test_tabs { BrowserTab, css, open_blank_tab, wait }
+
+import ./helpers { open_studio, remark }
+
+with test_tabs
+
+fn orbits(tab: BrowserTab) -> List<Text> { tab.texts(css(".orbits")) }
+fn trends(tab: BrowserTab) -> List<Text> { tab.texts(css(".trend")) }
+fn readings(tab: BrowserTab) -> List<Text> { tab.texts(css(".reading")) }
+
+test "the hoops make one orbit for each of her loops, and settle by size" {
+  tab = open_studio()
+  expect readings(tab) == ["16.0 cm", "1.30 a second", "none", "none", "109 cm"]
+
+  // She lets go a quarter of the way into the first of 13.78 loops.
+  wait(10.6s)
+  expect orbits(tab) == ["13 orbits", "13 orbits", "13 orbits"]
+
+  // Each settles where her slope times its outward pull equals gravity. For Gold, the pull is
+  // (2π × 1.3)² × (0.52 - 0.12 + 0.08) = 32, so the slope is 0.17, which she has at 106 cm.
+  expect trends(tab) == ["level at 106 cm", "level at 104 cm", "level at 100 cm"]
+}
+
+test "the coat sinks the hoops, and a quick tempo then sends them up it" {
+  tab = open_studio()
+  tab.click("Gold hoop")
+  tab.type("Coat", "1")
+  wait(2s)
+  expect trends(tab).all(trend => trend.starts_with("sinking"))
+  wait(15s)
+  expect trends(tab) == ["on the floor", "on the floor"]
+  expect remark(tab) == "Down they all come. Shall we go again?"
+
+  tab.type("Tempo", "2.6")
+  expect readings(tab) == ["16.0 cm", "2.60 a second", "100% bulk", "none", "109 cm"]
+  wait(2s)
+  expect trends(tab).all(trend => trend.starts_with("climbing"))
+}
+
+test "the belt can be moved once she's wearing it, and the hoops follow it down" {
+  tab = open_studio()
+  expect tab.is_disabled("Belt height")
+  tab.click("Sky hoop")
+  tab.click("Lilac hoop")
+  tab.type("Belt", "1")
+  tab.type("Belt height", "1")
+  wait(5s)
+  expect readings(tab)[3..] == ["100% tight", "100 cm"]
+  expect trends(tab) == ["level at 100 cm"]
+}
+
+test "choosing a hoop starts a new dance, and the last one can't be taken away" {
+  tab = open_studio()
+  wait(3s)
+  tab.click("Coral hoop")
+  expect orbits(tab) == List.filled(4, "0 orbits")
+  for name in ["Gold", "Sky", "Lilac"] { tab.click("{name} hoop") }
+  expect tab.is_disabled("Coral hoop") and tab.is_checked("Coral hoop")
+  expect tab.count(css("[data-hoop=coral] .orbits")) == 1 and orbits(tab).size == 1
+}
+
+test "pausing stops the count, slow motion quarters it, and starting over clears it" {
+  tab = open_studio()
+  wait(3s)
+  tab.click("Pause")
+  wait(3s)
+  expect orbits(tab)[0] == "3 orbits"
+  tab.click("Slow motion")
+  tab.click("Play")
+  wait(6s)
+  expect orbits(tab)[0] == "5 orbits"
+  tab.click("Start over")
+  wait(300ms)
+  expect orbits(tab)[0] == "0 orbits" and trends(tab)[0] == "in her hands"
+}
+
+test "she waits for a visitor who has asked for less motion" {
+  tab = open_blank_tab()
+  tab.set_reduced_motion(true)
+  tab.visit("/")
+  wait(2s)
+  expect trends(tab)[0] == "in her hands" and tab.is_visible("Play")
+}

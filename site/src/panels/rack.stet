@@ -1,0 +1,88 @@
+// The list of hoops. It chooses which she dances with, and shows how each is doing.
+import icons { Icon }
+import extra/sortable { Sortable }
+
+import ../dance { Trend }
+import ../draw/ink { color_of }
+import ../hoop { Kind }
+import ../stack { Kinds }
+import ../studio
+import ../wording { centimeters }
+
+// Every hoop, from top to bottom, including those that she isn't using.
+var order: List<Kind> = Kind.all
+
+live worn = studio.dance.stack.hoops.map(hoop => hoop.kind)
+
+fn toggle(toggled: Kind) {
+  chosen = @worn
+  restack(@order.filter(kind => chosen.has(kind) != (kind == toggled)))
+}
+
+fn reorder(move: sortable.Move<Kind>) {
+  chosen = @worn
+  move.apply(edit @order, kind => kind)
+  restack(@order.filter(kind => chosen.has(kind)))
+}
+
+// Moving a hoop that she isn't using shouldn't interrupt her.
+fn restack(chosen: List<Kind>) {
+  if chosen != @worn and Kinds.of(chosen) is some(kinds) { studio.change_hoops(kinds) }
+}
+
+pub view Rack() {
+  <section>
+    <h2>"Her hoops, from the top"</h2>
+    <Sortable
+      class="rack"
+      label="Hoops"
+      items={@order}
+      id={kind => kind}
+      name={kind => kind.label}
+      by_handle_only
+      on.move={reorder(value)}
+    >
+      view row(kind) { <HoopRow kind={kind}/> }
+    </Sortable>
+    <p class="note">"Choosing or moving a hoop starts a new dance."</p>
+  </section>
+}
+
+view HoopRow(kind: Kind) {
+  live place = @worn.find(kind)
+
+  <div class="hoop" data-hoop={kind.name} style.--hoop={color_of(kind)}>
+    <label>
+      <input
+        type="checkbox"
+        aria-label="{kind.label} hoop"
+        checked={@place is not none}
+        disabled={@worn == [kind]}
+        on.change={toggle(kind)}
+      />
+      <span class="name">
+        {kind.label} <small>"{centimeters(2.0 * kind.radius, places: 0)} across"</small>
+      </span>
+    </label>
+    if @place is some(index) and studio.dance.stack.hoops.get(index) is some(hoop) {
+      <span class="figures">
+        <span class="orbits">{hoop.orbits.count.with_noun("orbit", "orbits")}</span>
+        <small class="trend">
+          <Progress trend={studio.dance.trend(index)} height={hoop.height()}/>
+        </small>
+      </span>
+    }
+  </div>
+}
+
+view Progress(trend: Trend, height: F64) {
+  live at = centimeters(height, places: 0)
+
+  match trend {
+    :held => "in her hands"
+    :down => "on the floor"
+    :level => "level at {@at}"
+    :climbing => <span class="climbing"><Icon name={icons.arrow_up}/>"climbing, {@at}"</span>
+    :sinking => <span class="sinking"><Icon name={icons.arrow_down}/>"sinking, {@at}"</span>
+  }
+}

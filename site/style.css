@@ -60,6 +60,7 @@ h2 {
   pointer-events: none;
 }
 
+.transport .primary { min-width: 9.5rem }
 .transport > * { pointer-events: auto }
 
 @media (max-width: 68rem) {

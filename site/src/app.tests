@@ -81,3 +81,26 @@ test "she waits for a visitor who has asked for less motion" {
   wait(2s)
   expect trends(tab)[0] == "in her hands" and tab.is_visible("Play")
 }
+
+test "each repeat is a twentieth smaller, and she can be held at any size" {
+  tab = open_studio()
+  tab.type("Tempo", "2")
+  wait(3s)
+  tab.click("Smaller each time")
+
+  // Ten repeats leave 16 cm × 0.95¹⁰.
+  wait(5.25s)
+  expect readings(tab)[0] == "9.6 cm"
+  tab.click("Hold this size")
+  wait(3s)
+  expect readings(tab)[0] == "9.6 cm" and tab.is_visible("Smaller each time")
+}
+
+test "she shrinks her loop until the hoops are down, and says how small she got" {
+  tab = open_studio()
+  tab.click("Smaller each time")
+  wait(50s)
+  expect trends(tab).all(trend => trend == "on the floor")
+  expect remark(tab) == "I kept up with a loop just 4.0 cm across. Can you find me a smaller one?"
+  expect readings(tab)[0] == "16.0 cm"
+}

@@ -1,11 +1,12 @@
 // The whole dance: who is moving her hips, and when she gathers the hoops and lets them fly.
 import ./body { Body, tick }
-import ./gesture { Gesture, Shape }
+import ./gesture { Gesture, Shape, narrowest }
 import ./hand { Hand }
 import ./hoop { Hoop, Kind }
 import ./outline { Outfit, knees }
 import ./plane { Point, origin }
 import ./routine { Routine }
+import ./shrinking { Pace, Shrinking }
 import ./stack { Kinds, Stack }
 
 pub type Lead = player(Hand) | herself(Routine) | nobody
@@ -15,7 +16,7 @@ pub type Grip = waiting | ready | released
 
 pub type Trend = held | climbing | level | sinking | down
 
-pub type Happening = orbit(Kind) | knock(speed: F64)
+pub type Happening = orbit(Kind) | knock(speed: F64) | least(width: F64)
 
 pub type Dance {
   pub readonly body: Body,
@@ -26,8 +27,11 @@ pub type Dance {
   pub readonly gesture: Gesture,
   pub readonly phase: F64 = 0.0,
   pub readonly is_players_gesture: Bool = false,
+  // This stays after the hoops have fallen, to tell how small she got.
+  pub readonly shrinking: Shrinking? = none,
   // What she's been asked to wear. Her body takes a moment to change into it.
   pub outfit: Outfit = Outfit {},
+  pace: Pace = Pace(0),
   // For how many seconds all the hoops have been on the floor.
   seconds_down: F64 = 0.0,
 }
@@ -42,12 +46,30 @@ pub fn Dance.new(kinds: Kinds) -> Dance {
 // She gathers the hoops, and dances the last gesture by herself.
 pub fn Dance.start_over(edit self) {
   @grip = :ready
+  @shrinking = none
   @lead = :herself(Routine(@body, @gesture, @phase))
+}
+
+// She repeats the last gesture, smaller each time, until the hoops are all down.
+pub fn Dance.shrink(edit self) {
+  if @lead is :player(_) { return }
+  is_settled = @are_all_in_step() and @tempo().is_near(@gesture.tempo, 0.2)
+  if not is_settled { @start_over() }
+  @shrinking = Shrinking(@gesture.width)
+  @pace = Pace(@stack.hoops.size)
+}
+
+pub fn Dance.is_shrinking(self) -> Bool { @shrinking is not none and @lead is :herself(_) }
+
+// The width of the loop that she's aiming for.
+pub fn Dance.width(self) -> F64 {
+  if @is_shrinking() and @shrinking is some(shrinking) { shrinking.width } else { @gesture.width }
 }
 
 // Changes the size or the tempo of the last gesture, and keeps its shape.
 pub fn Dance.adjust(edit self, width: F64, tempo: F64) {
-  (@gesture.width, @gesture.tempo) = (width, tempo)
+  (@gesture.width, @gesture.tempo) = (max(width, narrowest), tempo)
+  @shrinking = none
   if @lead is :nobody or (@lead is :herself(_) and @grip != :released) { @start_over() }
 }
 
@@ -61,6 +83,7 @@ pub fn Dance.change_hoops(edit self, kinds: Kinds) {
 // guess its direction and tempo, so she gathers the hoops and waits for theirs.
 pub fn Dance.take_hold(edit self) {
   if not (@is_players_gesture and @are_all_in_step()) { @grip = :waiting }
+  @shrinking = none
   @lead = :player(Hand(@body))
 }
 
@@ -107,8 +130,9 @@ pub fn Dance.advance(edit self, drag: Point, edit happenings: List<Happening>) {
 }
 
 fn Dance.move_hips(edit self, drag: Point) {
+  width = @width()
   match edit @lead {
-    :herself(routine) => routine.lead(edit @body, @gesture, @phase)
+    :herself(routine) => routine.lead(edit @body, Gesture { ..@gesture, width }, @phase)
     :nobody => @body.move_hips(@body.hips * 0.98)
     :player(hand) => {
       found = hand.lead(edit @body, drag) else return
@@ -138,9 +162,19 @@ fn Dance.fly(edit self, edit happenings: List<Happening>) {
     if hoop.orbits.count > counts[i] { happenings.push(:orbit(hoop.kind)) }
   }
 
+  if @is_shrinking() { @count_repeats(edit happenings) }
+
   @seconds_down = if @stack.are_all_down() { @seconds_down + tick } else { 0.0 }
   if @seconds_down > 0.0 and @lead is :herself(_) { @lead = :nobody }
 
   // A player who's still dragging gets another go.
   if @seconds_down > 1.2 and @lead is :player(_) { @grip = :waiting }
+}
+
+fn Dance.count_repeats(edit self, edit happenings: List<Happening>) {
+  if not @pace.follow(@tempo(), @stack.hoops) { return }
+  (width, have_kept_up) = (@width(), @are_all_in_step() and not @pace.has_slipped())
+  if edit @shrinking is some(shrinking) and shrinking.end_repeat(have_kept_up) {
+    happenings.push(:least(width))
+  }
 }

@@ -90,8 +90,55 @@ test "a player can rejoin their own loop without losing its orbits" {
   expect dance.grip == :released
 }
 
+// The least width that she finds, in centimeters, having shrunk her loop until the hoops are down.
+fn least(kinds: Kinds, outfit: Outfit, tempo: F64, from: F64 = 0.16) -> F64? {
+  var dance = Dance(kinds)
+  dance.outfit = outfit
+  dance.adjust(from, tempo)
+  _ = pass(edit dance, 2.0)
+  dance.shrink()
+  _ = pass(edit dance, 120.0)
+  expect dance.stack.are_all_down() and dance.lead is :nobody and dance.width() == from
+  (try dance.shrinking?.least) * 100.0
+}
+
+test "her hips really do move less with each repeat" {
+  var dance = Dance(three)
+  dance.adjust(0.2, 2.0)
+  _ = pass(edit dance, 2.0)
+  dance.shrink()
+  _ = pass(edit dance, 0.45)
+  for repeat in 0..20 {
+    expect (2.0 * dance.body.hips.length()).is_near(0.2 * 0.95.powi(repeat), 0.001)
+    _ = pass(edit dance, 0.5)
+  }
+}
+
+test "a small hoop needs less motion than a large one" {
+  expect (least([:lilac], Outfit {}, 1.6) else 99.0)
+    < (least([:gold], Outfit {}, 1.6) else 0.0) / 2.0
+}
+
+test "a loop that's too small from the start sets no record while the hoop coasts" {
+  for tempo in [1.3, 2.0, 4.0] {
+    var dance = Dance([each(Kind.all)])
+    dance.outfit = Outfit { belt: 1.0 }
+    dance.adjust(0.005, tempo)
+    dance.shrink()
+    expect not pass(edit dance, 30.0).any(it => it is :least(_))
+  }
+}
+
 type Jerk = Int where -20 <= it <= 20
-type Move = drag(Jerk, Jerk) | hold | let_go | start_over | dress(coat: Bool, belt: Bool) | wait
+
+type Move =
+  | drag(Jerk, Jerk)
+  | hold
+  | let_go
+  | start_over
+  | shrink
+  | dress(coat: Bool, belt: Bool)
+  | wait
 
 fn make(edit dance: Dance, move: Move) -> Point {
   match move {
@@ -99,6 +146,7 @@ fn make(edit dance: Dance, move: Move) -> Point {
     :hold => dance.take_hold()
     :let_go => dance.let_go()
     :start_over => dance.start_over()
+    :shrink => dance.shrink()
     :dress(coat, belt) => {
       dance.outfit = Outfit {
         coat: if coat { 1.0 } else { 0.0 },

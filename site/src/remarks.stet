@@ -1,11 +1,12 @@
 // What she says. It tells the player what's happening, and what to try.
 import ./dance { Dance }
+import ./wording { centimeters }
 
 pub fn remark_on(dance: Dance) -> Text {
   match dance.lead {
     :player(_) => coaching(dance)
-    :herself(_) => musing(dance)
-    :nobody => "Down they all come. Shall we go again?"
+    :herself(_) => if dance.is_shrinking() { concentrating(dance) } else { musing(dance) }
+    :nobody => verdict(dance)
   }
 }
 
@@ -25,6 +26,25 @@ fn musing(dance: Dance) -> Text {
     return "Oh dear. That’s not enough for all of them."
   }
 
-  if dance.is_players_gesture { return "I have your loop now." }
+  if dance.is_players_gesture {
+    return "I have your loop now. Shall I try it smaller each time?"
+  }
+
   "Drag anywhere in a loop, dear, and my hips will follow."
+}
+
+fn concentrating(dance: Dance) -> Text {
+  if dance.grip == :released and not dance.are_all_in_step() { return "Ah. There they go." }
+  if dance.width() > 0.09 { return "The same again, only a little smaller." }
+  if dance.width() > 0.05 {
+    "Smaller still. It’s all in the timing."
+  } else {
+    "Hush. I’m hardly moving."
+  }
+}
+
+fn verdict(dance: Dance) -> Text {
+  shrinking = dance.shrinking else return "Down they all come. Shall we go again?"
+  least = shrinking.least else return "Over too soon to count. Start me wider, or quicker."
+  "I kept up with a loop just {centimeters(least)} across. Can you find me a smaller one?"
 }

@@ -15,7 +15,7 @@ test "circles either way keep the hoops up, and she carries on when the player l
   expect remark(tab) == "That’s it! Let go when you like, and I’ll carry on."
   tab.pointer_up()
   wait(5s)
-  expect remark(tab) == "I have your loop now."
+  expect remark(tab) == "I have your loop now. Shall I try it smaller each time?"
 }
 
 test "a press with no loop has her wait, and then go back to her own" {

@@ -33,6 +33,13 @@ pub fn start_over() {
   @dance.start_over()
 }
 
+pub fn shrink() {
+  @is_paused = false
+  @dance.shrink()
+}
+
+pub fn stop_shrinking() { @dance.adjust(@dance.width(), @dance.gesture.tempo) }
+
 pub fn toggle_pause() { @is_paused = not @is_paused }
 pub fn toggle_slow_motion() { @is_slow_motion = not @is_slow_motion }
 

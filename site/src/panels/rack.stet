@@ -15,18 +15,16 @@ var order: List<Kind> = Kind.all
 live worn = studio.dance.stack.hoops.map(hoop => hoop.kind)
 
 fn toggle(toggled: Kind) {
-  chosen = @worn
-  restack(@order.filter(kind => chosen.has(kind) != (kind == toggled)))
+  restack(@order.filter(kind => @worn.has(kind) != (kind == toggled)))
 }
 
 fn reorder(move: sortable.Move<Kind>) {
-  chosen = @worn
   move.apply(edit @order, kind => kind)
-  restack(@order.filter(kind => chosen.has(kind)))
+  restack(@order.filter(kind => @worn.has(kind)))
 }
 
 // Moving a hoop that she isn't using shouldn't interrupt her.
-fn restack(chosen: List<Kind>) {
+fn restack(take chosen: List<Kind>) {
   if chosen != @worn and Kinds.of(chosen) is some(kinds) { studio.change_hoops(kinds) }
 }
 

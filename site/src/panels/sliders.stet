@@ -5,7 +5,7 @@ import ../studio
 import ../wording { belt_words, centimeters, coat_words }
 
 pub view LoopPanel() {
-  live width = studio.dance.gesture.width
+  live width = studio.dance.width()
   live tempo = studio.dance.gesture.tempo
 
   <section>

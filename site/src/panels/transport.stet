@@ -5,6 +5,12 @@ import ../studio
 
 pub view Transport() {
   <div class="transport">
+    <button
+      class="primary"
+      on.click={if studio.dance.is_shrinking() { studio.stop_shrinking() } else { studio.shrink() }}
+    >
+      if studio.dance.is_shrinking() { "Hold this size" } else { "Smaller each time" }
+    </button>
     <button on.click={studio.start_over()}><Icon name={icons.rotate_ccw}/>"Start over"</button>
     <button
       class="icon"

@@ -19,6 +19,7 @@ body { margin: 0; background: var(--wall) }
   grid-template:
     "title theater controls" auto
     "instruments theater controls" 1fr
+    "footer footer footer" auto
     / minmax(15rem, 21%) minmax(0, 1fr) minmax(20rem, 23%);
   color: var(--cream);
   background: var(--wall);
@@ -28,6 +29,16 @@ body { margin: 0; background: var(--wall) }
 .theater { grid-area: theater; position: relative; height: max(100dvh, 36rem) }
 .controls { grid-area: controls }
 .instruments { grid-area: instruments }
+
+.studio > footer {
+  grid-area: footer;
+  display: grid;
+  grid-template-columns: repeat(auto-fit, minmax(min(30rem, 100%), 1fr));
+  align-items: start;
+  gap: 2rem 3rem;
+  padding: 2rem 1.25rem 3rem;
+  border-top: 1px solid var(--rule);
+}
 
 .controls, .instruments {
   display: flex;
@@ -69,6 +80,7 @@ h2 {
       "theater title" auto
       "theater controls" 1fr
       "instruments instruments" auto
+      "footer footer" auto
       / minmax(0, 1fr) 20rem;
   }
 
@@ -77,7 +89,7 @@ h2 {
 }
 
 @media (max-width: 44rem) {
-  .studio { grid-template: "title" "theater" "controls" "instruments" / minmax(0, 1fr) }
+  .studio { grid-template: "title" "theater" "controls" "instruments" "footer" / minmax(0, 1fr) }
   .studio > header { padding: 0.9rem 1.25rem }
   h1 { font-size: 1.6rem }
   .theater { height: 36rem }

@@ -1,6 +1,7 @@
 // Hoops on an Old Dancer: sway her hips to keep the hoops circling.
 import widgets/tooltips
 
+import ./panels/findings { Findings }
 import ./panels/rack { Rack }
 import ./panels/sliders { LoopPanel, Wardrobe }
 import ./panels/transport { Transport }
@@ -21,6 +22,9 @@ view Page() {
       <Wardrobe/>
       <Rack/>
     </div>
+    <footer>
+      <Findings/>
+    </footer>
     <tooltips.Tooltips/>
   </main>
 }

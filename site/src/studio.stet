@@ -3,6 +3,7 @@ import ./body { tick }
 import ./dance { Dance, Happening }
 import ./draw/dancer { arms_for }
 import ./outline { Outfit }
+import ./panels/findings
 import ./plane { Point, origin }
 import ./stack { Kinds }
 
@@ -15,6 +16,9 @@ pub var is_slow_motion = false
 
 // The part of a tick that the last frame had left over.
 var spare_seconds = 0.0
+
+// Tells this shrinking from the others in her notebook.
+var run = 0
 
 // How far the player has dragged since the last tick, in meters.
 var drag = origin
@@ -35,6 +39,7 @@ pub fn start_over() {
 
 pub fn shrink() {
   @is_paused = false
+  @run = Random.below(1_000_000_000)
   @dance.shrink()
 }
 
@@ -69,6 +74,10 @@ fn advance(seconds: F64) {
   @spare_seconds += seconds - F64(ticks) * tick
   var happenings = List<Happening>()
   for _ in 0..ticks { @dance.advance(@drag / F64(ticks), edit happenings) }
+  for happening in happenings {
+    if happening is :least(width) { findings.note_least(@run, width, @dance) }
+  }
+
   if ticks > 0 { @drag = origin }
   @arms += (arms_for(@dance) - @arms) * min(9.0 * seconds, 1.0)
 }

@@ -1,4 +1,5 @@
 // How figures are put into words.
+import ./outline { Outfit }
 
 pub fn centimeters(meters: F64, places: Int = 1) -> Text {
   "{(meters * 100.0).to_fixed(places)} cm"
@@ -10,6 +11,18 @@ pub fn coat_words(bulk: F64) -> Text {
 
 pub fn belt_words(tight: F64) -> Text {
   if tight == 0.0 { "none" } else { "{percent(tight)} tight" }
+}
+
+pub fn tempo_words(tempo: F64) -> Text { "{tempo.to_fixed(2)} a second" }
+
+pub fn outfit_words(outfit: Outfit) -> Text {
+  var pieces = List<Text>()
+  if outfit.coat > 0.0 { pieces.push("coat at {coat_words(outfit.coat)}") }
+  if outfit.belt > 0.0 {
+    pieces.push("belt {belt_words(outfit.belt)} at {centimeters(outfit.belt_height, places: 0)}")
+  }
+
+  if pieces.is_empty() { "her dress" } else { pieces.join(", ") }
 }
 
 fn percent(part: F64) -> Text { "{(part * 100.0).to_fixed(0)}%" }

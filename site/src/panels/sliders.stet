@@ -2,7 +2,8 @@
 import ../gesture { narrowest, quickest, slowest, widest }
 import ../outline { Outfit, highest_belt, lowest_belt }
 import ../studio
-import ../wording { belt_words, centimeters, coat_words }
+import ./findings
+import ../wording { belt_words, centimeters, coat_words, tempo_words }
 
 pub view LoopPanel() {
   live width = studio.dance.width()
@@ -21,13 +22,14 @@ pub view LoopPanel() {
     />
     <Slider
       label="Tempo"
-      shown="{@tempo.to_fixed(2)} a second"
+      shown={tempo_words(@tempo)}
       amount={@tempo}
       low={slowest}
       high={quickest}
       step={0.05}
       on.slide={studio.adjust_loop(@width, value)}
     />
+    if findings.least is some(least) { <p class="note">"Her smallest so far is {centimeters(least)}."</p> }
   </section>
 }
 

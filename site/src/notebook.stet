@@ -1,0 +1,28 @@
+// Her notebook has a line for each time that she shrank a loop, with the least that worked.
+import fields
+import json { Json }
+
+const most_entries = 50
+
+// `run` tells one shrinking from another. The width is in meters.
+pub data Entry { run: Int, width: F64, tempo: F64, hoops: Text, outfit: Text }
+pub Entry is Json
+pub Entry is fields.Fields
+
+pub data Notebook { entries: List<Entry> = [] }
+pub Notebook is Json
+
+// A run is noted again with each smaller repeat, so nothing is lost if it's interrupted.
+pub fn Notebook.note(edit self, entry: Entry) {
+  claim @entries.last() is some(last) and last.run == entry.run
+
+  @entries.retain(other => other.run != entry.run)
+  if @entries.size >= most_entries and @entries.max_by(other => other.width) is some(widest) {
+    run = widest.run
+    @entries.retain(other => other.run != run)
+  }
+
+  @entries.push(entry)
+}
+
+pub fn Notebook.least(self) -> F64? { @entries.min_by(entry => entry.width)?.width }

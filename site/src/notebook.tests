@@ -1,0 +1,14 @@
+fn entry(run: Int, width: F64) -> Entry { Entry { run, width, tempo: 1.0, hoops: "", outfit: "" } }
+
+test "a run has one line, however often it's noted" {
+  var notebook = Notebook {}
+  expect notebook.least() is none
+  for (run, width) in [(1, 0.05), (1, 0.04), (2, 0.07)] { notebook.note(entry(run, width)) }
+  expect notebook.entries == [entry(1, 0.04), entry(2, 0.07)] and notebook.least() == 0.04
+}
+
+test "a full notebook drops its widest loop, and keeps the newest and the best" {
+  var notebook = Notebook {}
+  for run in 1..=51 { notebook.note(entry(run, F64(run))) }
+  expect notebook.entries.map(it => it.run) == List.filled_by(49, i => i + 1) + [51]
+}

@@ -1,0 +1,52 @@
+// Her notebook, which is kept in the browser.
+import storage
+import extra/data_table
+
+import ../dance { Dance }
+import ../notebook { Entry, Notebook }
+import ../wording { centimeters, outfit_words, tempo_words }
+
+live saved = storage.slot("notebook", Notebook {})
+
+pub live least = @saved.value.least()
+
+pub fn note_least(run: Int, width: F64, dance: Dance) {
+  hoops = dance.stack.hoops.map(hoop => hoop.kind.label).join(", ")
+  entry = Entry { run, width, tempo: dance.tempo(), hoops, outfit: outfit_words(dance.outfit) }
+  @saved.change(notebook => notebook.note(entry))
+}
+
+pub view Findings() {
+  live columns = [
+    data_table.column("width", "Smallest loop", numeric: true),
+    data_table.column("tempo", "Tempo", numeric: true),
+    data_table.column("hoops", "Hoops, from the top"),
+    data_table.column("outfit", "Wearing"),
+  ]
+  live table = data_table.table(
+    @saved.value.entries,
+    entry => "{entry.run}",
+    @columns,
+    default_sort: "width",
+    is_paged: false,
+  )
+
+  <section class="findings">
+    <h2>"Her notebook"</h2>
+    if @least is none {
+      <p class="note">
+        "Nothing yet. Press “Smaller each time”, and she’ll note the smallest loop that every hoop kept up with."
+      </p>
+    } else {
+      <data_table.Table table={@table} label="Smallest loops">
+        view cell(entry, field) {
+          match field {
+            "width" => "{centimeters(entry.width)}"
+            "tempo" => "{tempo_words(entry.tempo)}"
+            else => "{@table.cell_text(entry, field)}"
+          }
+        }
+      </data_table.Table>
+    }
+  </section>
+}

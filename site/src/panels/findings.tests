@@ -1,0 +1,44 @@
+import test_tabs { BrowserTab, css, wait }
+
+import ../helpers { open_studio, remark }
+
+with test_tabs
+
+fn cells(tab: BrowserTab) -> List<Text> { tab.texts(css(".findings td")) }
+
+test "the notebook lists each run's least loop, smallest first, and outlasts a reload" {
+  set_time_limit(120s)
+  tab = open_studio()
+  expect tab.has_text(css(".findings"), "Nothing yet.")
+  tab.type("Tempo", "2")
+  tab.type("Belt", "0.5")
+  wait(3s)
+
+  // She's stopped during the eleventh repeat, so the last whole one was 16 cm × 0.95⁹.
+  tab.click("Smaller each time")
+  wait(5.25s)
+  tab.click("Hold this size")
+  first: List<Text> = ["10.1 cm", "2.00 a second", "Gold, Sky, Lilac", "belt 50% tight at 109 cm"]
+  expect cells(tab) == first
+
+  // This run starts where that one was held, so its ninth repeat is 16 cm × 0.95¹⁸.
+  tab.click("Gold hoop")
+  tab.type("Belt", "0")
+  wait(2s)
+  tab.click("Smaller each time")
+  wait(4.75s)
+  tab.reload()
+  second: List<Text> = ["6.4 cm", "2.00 a second", "Sky, Lilac", "her dress"]
+  expect cells(tab) == second + first
+  expect tab.is_visible("Her smallest so far is 6.4 cm.")
+}
+
+test "a loop that never held the hoops isn't noted" {
+  tab = open_studio()
+  tab.type("Tempo", "0.5")
+  tab.click("Start over")
+  tab.click("Smaller each time")
+  wait(10s)
+  expect remark(tab) == "Over too soon to count. Start me wider, or quicker."
+  expect tab.has_text(css(".findings"), "Nothing yet.")
+}

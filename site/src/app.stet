@@ -2,6 +2,7 @@
 import widgets/tooltips
 
 import ./panels/findings { Findings }
+import ./panels/instruments { Instruments }
 import ./panels/rack { Rack }
 import ./panels/sliders { LoopPanel, Wardrobe }
 import ./panels/transport { Transport }
@@ -22,6 +23,7 @@ view Page() {
       <Wardrobe/>
       <Rack/>
     </div>
+    <Instruments/>
     <footer>
       <Findings/>
     </footer>

@@ -1,7 +1,7 @@
 // A gesture is one closed loop of her hips, which she can repeat at any size and tempo.
 import math { tau }
 
-import ./plane { Point, origin, point }
+import ./plane { Point, origin, point, quarter_turn }
 
 // Widths are in meters, across the loop. A tempo is in loops a second.
 pub const narrowest = 0.01
@@ -40,6 +40,11 @@ pub fn Shape.points(self) -> List<Point> { List.filled_by(64, i => @at(F64(i) / 
 // This is 1 if the loop runs clockwise from above, and -1 if it runs the other way.
 pub fn Shape.way(self) -> F64 {
   if @waves[0].cosine.cross(@waves[0].sine) >= 0.0 { 1.0 } else { -1.0 }
+}
+
+// The radius of the circle that's most like it, which is the part that drives a hoop.
+pub fn Shape.mean_radius(self) -> F64 {
+  (@waves[0].cosine - quarter_turn(@waves[0].sine) * @way()).length() / 2.0
 }
 
 // The phase at which the loop is furthest out in this direction.

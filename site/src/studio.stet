@@ -2,12 +2,14 @@
 import ./body { tick }
 import ./dance { Dance, Happening }
 import ./draw/dancer { arms_for }
+import ./history { History }
 import ./outline { Outfit }
 import ./panels/findings
 import ./plane { Point, origin }
 import ./stack { Kinds }
 
 pub var dance = Dance([:gold, :sky, :lilac])
+pub var history = History()
 pub var arms = arms_for(@dance)
 
 // She starts by herself, unless the visitor has asked for less motion.
@@ -49,9 +51,12 @@ pub fn toggle_pause() { @is_paused = not @is_paused }
 pub fn toggle_slow_motion() { @is_slow_motion = not @is_slow_motion }
 
 pub fn adjust_loop(width: F64, tempo: F64) { @dance.adjust(width, tempo) }
-pub fn change_hoops(kinds: Kinds) { @dance.change_hoops(kinds) }
-
 pub fn wear(outfit: Outfit) { @dance.outfit = outfit }
+
+pub fn change_hoops(kinds: Kinds) {
+  @dance.change_hoops(kinds)
+  @history = History()
+}
 
 task keep_time {
   run while not @is_paused
@@ -73,7 +78,11 @@ fn advance(seconds: F64) {
   ticks = ((@spare_seconds + seconds) / tick).floor().to_int_clamped(0, 100)
   @spare_seconds += seconds - F64(ticks) * tick
   var happenings = List<Happening>()
-  for _ in 0..ticks { @dance.advance(@drag / F64(ticks), edit happenings) }
+  for _ in 0..ticks {
+    @dance.advance(@drag / F64(ticks), edit happenings)
+    @history.follow(@dance)
+  }
+
   for happening in happenings {
     if happening is :least(width) { findings.note_least(@run, width, @dance) }
   }

@@ -1,0 +1,82 @@
+import test_tabs { BrowserTab, TestColor, css, wait }
+
+import ../helpers { open_studio, stage }
+
+with test_tabs
+
+const gold = TestColor { r: 255, g: 200, b: 69, a: 255 }
+const lilac = TestColor { r: 201, g: 162, b: 255, a: 255 }
+const outline = TestColor { r: 69, g: 96, b: 104, a: 255 }
+
+// The color in the chart at a height, so many pixels from its right edge.
+fn chart_color(tab: BrowserTab, from_right: F64, cm: F64) -> TestColor {
+  chart = css(".heights canvas")
+  box = tab.bounding_box(chart)
+  y = box.height - 8.0 - (box.height - 16.0) * cm / 135.0
+  tab.color_at(chart, box.width - from_right, y)
+}
+
+test "the chart has each hoop at its height, with its bar below it" {
+  tab = open_studio()
+
+  // In a short window, the hoops' dots overlap.
+  tab.resize(1280, 1200)
+  wait(10s)
+  expect chart_color(tab, 106.0, 106.0) == gold and chart_color(tab, 106.0, 100.0) == lilac
+
+  // Gold climbs from the top of her hips up to where it is, and nowhere else.
+  expect chart_color(tab, 98.0, 90.0) == gold and chart_color(tab, 98.0, 103.0) == gold
+  expect chart_color(tab, 98.0, 70.0) != gold and chart_color(tab, 98.0, 110.0) != gold
+  expect chart_color(tab, 86.0, 90.0) == lilac and chart_color(tab, 86.0, 103.0) != lilac
+}
+
+test "the chart's outline takes on the coat" {
+  tab = open_studio()
+  wait(200ms)
+
+  // This is 24 cm from her center line, which is outside her dress and inside the coat.
+  expect chart_color(tab, 8.0, 65.0) != outline
+  tab.type("Coat", "1")
+  wait(1s)
+  expect chart_color(tab, 8.0, 65.0) == outline
+}
+
+test "from above, her hips trace a loop of the width that's shown" {
+  tab = open_studio()
+  tab.resize(1280, 1200)
+  tab.type("Width", "0.3")
+  wait(12s)
+  view = css(".above canvas")
+  box = tab.bounding_box(view)
+  radius = 0.15 * min(box.width, box.height) / 0.9
+
+  // Her body and the hoops cover part of the path, but never much of it.
+  on_path = [(1.0, 0.0), (-1.0, 0.0), (0.0, 1.0), (0.0, -1.0)].count(((x, y)) => {
+    [-1.0, 0.0].any(nudge => {
+      color = tab.color_at(
+        view,
+        box.width / 2.0 + x * radius + nudge,
+        box.height / 2.0 + y * radius + nudge,
+      )
+      color.a > 100 and color.r > 170 and color.g > 130
+    })
+  })
+
+  expect on_path >= 3
+}
+
+test "the stage shows a hoop in front of her at its height" {
+  tab = open_studio()
+  for name in ["Sky", "Lilac"] { tab.click("{name} hoop") }
+  tab.point_at(css(stage), 100.0, 100.0)
+  tab.pointer_down()
+  wait(8s)
+
+  // She holds it at 109 cm against her back, so its near side is 94 cm in front of her. Seen from
+  // a little above, that's 0.27 × 0.94 m lower. Her feet are 0.88 m below the stage's middle.
+  box = tab.bounding_box(css(stage))
+  y = box.height / 2.0 + box.height / 2.7 * (0.88 - 1.102 + 0.27 * 0.94)
+  expect [-30.0, 0.0, 30.0].any(x => [0.0, 1.0].any(dy => {
+    tab.color_at(css(stage), box.width / 2.0 + x, y + dy) == gold
+  }))
+}

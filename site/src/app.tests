@@ -104,3 +104,32 @@ test "she shrinks her loop until the hoops are down, and says how small she got"
   expect remark(tab) == "I kept up with a loop just 4.0 cm across. Can you find me a smaller one?"
   expect readings(tab)[0] == "16.0 cm"
 }
+
+fn names(tab: BrowserTab) -> List<Text> { tab.texts(css(".hoop:has(:checked) b")) }
+
+test "a lesson sets every control, and she stops explaining it once one is changed" {
+  tab = open_studio()
+  tab.click("Pause")
+  tab.click("Show me")
+  tab.click("A ride for the little one")
+  wait(3s)
+  expect readings(tab) == ["14.0 cm", "1.70 a second", "100% bulk", "none", "109 cm"]
+  expect names(tab) == ["Lilac", "Gold"] and orbits(tab) != ["0 orbits", "0 orbits"]
+  expect remark(tab) == "Alone, Lilac would slide off this coat. Gold carries her."
+  tab.click("Sky hoop")
+  expect names(tab) == ["Lilac", "Sky", "Gold"] and not remark(tab).contains("Lilac")
+}
+
+test "moving one of her hoops starts a new dance in that order, and moving a spare one doesn't" {
+  tab = open_studio()
+  wait(3s)
+  tab.focus("Move Coral")
+  for key in ["space", "up", "space"] { tab.press(key) }
+  expect tab.texts(css(".hoop b"))[..2] == ["Coral", "Gold"] and orbits(tab)[0] != "0 orbits"
+
+  tab.focus("Move Gold")
+  for key in ["space", "down", "space"] { tab.press(key) }
+  expect names(tab) == ["Sky", "Gold", "Lilac"]
+  tab.click("Pause")
+  expect orbits(tab)[0] == "0 orbits"
+}

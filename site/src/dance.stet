@@ -3,6 +3,7 @@ import ./body { Body, tick }
 import ./gesture { Gesture, Shape, narrowest }
 import ./hand { Hand }
 import ./hoop { Hoop, Kind }
+import ./lessons { Setting }
 import ./outline { Outfit, knees }
 import ./plane { Point, origin }
 import ./routine { Routine }
@@ -71,6 +72,18 @@ pub fn Dance.adjust(edit self, width: F64, tempo: F64) {
   (@gesture.width, @gesture.tempo) = (max(width, narrowest), tempo)
   @shrinking = none
   if @lead is :nobody or (@lead is :herself(_) and @grip != :released) { @start_over() }
+}
+
+pub fn Dance.perform(edit self, setting: Setting) {
+  (@outfit, @body.outfit) = (setting.outfit, setting.outfit)
+  @gesture = setting.gesture
+  @is_players_gesture = false
+  @stack = Stack(setting.hoops, @body)
+  @start_over()
+}
+
+pub fn Dance.setting(self) -> Setting {
+  Setting { hoops: @stack.hoops.map(hoop => hoop.kind), outfit: @outfit, gesture: @gesture }
 }
 
 // Other hoops, or another order, make a new stack.

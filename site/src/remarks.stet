@@ -1,11 +1,12 @@
 // What she says. It tells the player what's happening, and what to try.
 import ./dance { Dance }
+import ./lessons { Lesson, explanation }
 import ./wording { centimeters }
 
-pub fn remark_on(dance: Dance) -> Text {
+pub fn remark_on(dance: Dance, lesson: Lesson?) -> Text {
   match dance.lead {
     :player(_) => coaching(dance)
-    :herself(_) => if dance.is_shrinking() { concentrating(dance) } else { musing(dance) }
+    :herself(_) => if dance.is_shrinking() { concentrating(dance) } else { musing(dance, lesson) }
     :nobody => verdict(dance)
   }
 }
@@ -21,11 +22,12 @@ fn coaching(dance: Dance) -> Text {
   "Wider, and keep the beat. They’re getting away from us."
 }
 
-fn musing(dance: Dance) -> Text {
+fn musing(dance: Dance, lesson: Lesson?) -> Text {
   if dance.grip == :released and not dance.are_all_in_step() {
     return "Oh dear. That’s not enough for all of them."
   }
 
+  if lesson is some(shown) { return explanation(shown) }
   if dance.is_players_gesture {
     return "I have your loop now. Shall I try it smaller each time?"
   }

@@ -62,7 +62,7 @@ fn paint(canvas: HTMLCanvasElement) {
 }
 
 pub view Stage() {
-  live remark = remark_on(studio.dance)
+  live remark = remark_on(studio.dance, studio.lesson)
 
   <div class="stage">
     <canvas

@@ -3,6 +3,7 @@ import ./body { tick }
 import ./dance { Dance, Happening }
 import ./draw/dancer { arms_for }
 import ./history { History }
+import ./lessons { Lesson, setting_of }
 import ./outline { Outfit }
 import ./panels/findings
 import ./plane { Point, origin }
@@ -18,6 +19,11 @@ pub var is_slow_motion = false
 
 // The part of a tick that the last frame had left over.
 var spare_seconds = 0.0
+
+var last_lesson: Lesson? = none
+
+// A lesson is over as soon as anything about it is changed.
+pub live lesson = if @last_lesson is some(last) and @dance.setting() == setting_of(last) { @last_lesson } else { none }
 
 // Tells this shrinking from the others in her notebook.
 var run = 0
@@ -55,6 +61,13 @@ pub fn wear(outfit: Outfit) { @dance.outfit = outfit }
 
 pub fn change_hoops(kinds: Kinds) {
   @dance.change_hoops(kinds)
+  @history = History()
+}
+
+pub fn show(lesson: Lesson) {
+  @is_paused = false
+  @last_lesson = lesson
+  @dance.perform(setting_of(lesson))
   @history = History()
 }
 

@@ -21,3 +21,4 @@
 .figures { font-variant-numeric: tabular-nums; text-align: end; white-space: nowrap }
 .climbing { color: #8fe6b8 }
 .sinking { color: #ffab91 }
+.name b { font-weight: 500 }

@@ -9,18 +9,29 @@ import ../stack { Kinds }
 import ../studio
 import ../wording { centimeters }
 
-// Every hoop, from top to bottom, including those that she isn't using.
-var order: List<Kind> = Kind.all
+// The order that the player last left the list in.
+var arranged: List<Kind> = Kind.all
 
 live worn = studio.dance.stack.hoops.map(hoop => hoop.kind)
 
+// Every hoop, including those that she isn't using. A lesson may have put hers in another order.
+live order = with_order_of(@worn, @arranged)
+
+fn with_order_of(chosen: [Kind], kinds: [Kind]) -> List<Kind> {
+  List.filled_by(kinds.size, i => {
+    if chosen.has(kinds[i]) { chosen[kinds[..i].count(kind => chosen.has(kind))] } else { kinds[i] }
+  })
+}
+
 fn toggle(toggled: Kind) {
-  restack(@order.filter(kind => @worn.has(kind) != (kind == toggled)))
+  @arranged = @order
+  restack(@arranged.filter(kind => @worn.has(kind) != (kind == toggled)))
 }
 
 fn reorder(move: sortable.Move<Kind>) {
-  move.apply(edit @order, kind => kind)
-  restack(@order.filter(kind => @worn.has(kind)))
+  @arranged = @order
+  move.apply(edit @arranged, kind => kind)
+  restack(@arranged.filter(kind => @worn.has(kind)))
 }
 
 // Moving a hoop that she isn't using shouldn't interrupt her.
@@ -59,7 +70,7 @@ view HoopRow(kind: Kind) {
         on.change={toggle(kind)}
       />
       <span class="name">
-        {kind.label} <small>"{centimeters(2.0 * kind.radius, places: 0)} across"</small>
+        <b>{kind.label}</b> <small>"{centimeters(2.0 * kind.radius, places: 0)} across"</small>
       </span>
     </label>
     if @place is some(index) and studio.dance.stack.hoops.get(index) is some(hoop) {

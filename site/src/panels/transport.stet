@@ -1,6 +1,8 @@
 // The buttons under the stage.
 import icons { Icon }
+import widgets/menus
 
+import ../lessons { Lesson }
 import ../studio
 
 pub view Transport() {
@@ -11,7 +13,15 @@ pub view Transport() {
     >
       if studio.dance.is_shrinking() { "Hold this size" } else { "Smaller each time" }
     </button>
-    <button on.click={studio.start_over()}><Icon name={icons.rotate_ccw}/>"Start over"</button>
+    <menus.Menu popup_label="Lessons">
+      view label() { "Show me" <Icon name={icons.chevron_up}/> }
+      for lesson in Lesson.all {
+        <menus.MenuItem on.click={studio.show(lesson)}>{lesson.title}</menus.MenuItem>
+      }
+    </menus.Menu>
+    <button class="icon" aria-label="Start over" data-tip="Start over" on.click={studio.start_over()}>
+      <Icon name={icons.rotate_ccw}/>
+    </button>
     <button
       class="icon"
       aria-label={if studio.is_paused { "Play" } else { "Pause" }}

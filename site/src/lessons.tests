@@ -1,0 +1,22 @@
+import ./dance { Dance, Happening }
+import ./plane { origin }
+
+fn after_a_minute(setting: Setting) -> Dance {
+  var dance = Dance([:gold]), happenings = List<Happening>()
+  dance.perform(setting)
+  for _ in 0..240 * 60 { dance.advance(origin, edit happenings) }
+  dance
+}
+
+test "every lesson keeps its hoops up" {
+  expect after_a_minute(setting_of(each(Lesson.all))).are_all_in_step()
+}
+
+test "the hoops climb the coat almost to her arms" {
+  expect after_a_minute(setting_of(:climb)).stack.hoops.all(hoop => hoop.height() > 1.22)
+}
+
+test "Lilac does need Gold, and the waltz does need the belt" {
+  expect after_a_minute(Setting { ..setting_of(:ride), hoops: [:lilac] }).stack.are_all_down()
+  expect after_a_minute(Setting { ..setting_of(:waltz), outfit: Outfit {} }).stack.are_all_down()
+}

@@ -133,3 +133,14 @@ test "moving one of her hoops starts a new dance in that order, and moving a spa
   tab.click("Pause")
   expect orbits(tab)[0] == "0 orbits"
 }
+
+test "sound is off until it's asked for, and a dance plays out with it on" {
+  tab = open_studio()
+  expect tab.attribute("Sound", "aria-pressed") == "false"
+  tab.click("Sound")
+  wait(2s)
+  tab.type("Width", "0.01")
+  wait(15s)
+  expect tab.attribute("Sound", "aria-pressed") == "true"
+  expect remark(tab) == "Down they all come. Shall we go again?"
+}

@@ -7,6 +7,7 @@ import ./lessons { Lesson, setting_of }
 import ./outline { Outfit }
 import ./panels/findings
 import ./plane { Point, origin }
+import ./sound
 import ./stack { Kinds }
 
 pub var dance = Dance([:gold, :sky, :lilac])
@@ -96,10 +97,15 @@ fn advance(seconds: F64) {
     @history.follow(@dance)
   }
 
-  for happening in happenings {
-    if happening is :least(width) { findings.note_least(@run, width, @dance) }
-  }
-
+  for happening in happenings { respond_to(happening) }
   if ticks > 0 { @drag = origin }
   @arms += (arms_for(@dance) - @arms) * min(9.0 * seconds, 1.0)
+}
+
+fn respond_to(happening: Happening) {
+  match happening {
+    :orbit(kind) => sound.chime(kind, @dance.stack.hoops[0].orbits.count)
+    :knock(speed) => sound.clatter(speed)
+    :least(width) => findings.note_least(@run, width, @dance)
+  }
 }

@@ -3,6 +3,7 @@ import icons { Icon }
 import widgets/menus
 
 import ../lessons { Lesson }
+import ../sound
 import ../studio
 
 pub view Transport() {
@@ -38,6 +39,9 @@ pub view Transport() {
       on.click={studio.toggle_slow_motion()}
     >
       <Icon name={icons.snail}/>
+    </button>
+    <button class="icon" aria-label="Sound" data-tip="Sound" aria-pressed={sound.is_on} on.click={sound.toggle()}>
+      <Icon name={if sound.is_on { icons.volume_2 } else { icons.volume_x }}/>
     </button>
   </div>
 }

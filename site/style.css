@@ -23,10 +23,11 @@ body { margin: 0; background: var(--wall) }
     / minmax(15rem, 21%) minmax(0, 1fr) minmax(20rem, 23%);
   color: var(--cream);
   background: var(--wall);
+  --border: var(--rule);
 }
 
 .studio > header { grid-area: title; padding: 1.25rem 1.25rem 0 }
-.theater { grid-area: theater; position: relative; height: max(100dvh, 36rem) }
+.theater { grid-area: theater; position: relative; display: flex; flex-direction: column; min-height: max(100dvh, 36rem) }
 .controls { grid-area: controls }
 .instruments { grid-area: instruments }
 
@@ -51,6 +52,8 @@ h1 { margin: 0; font: 400 1.9rem/1.05 var(--font-heading) }
 h1 em { display: block; color: #f0bd62 }
 header p, .note { margin: 0.5rem 0 0; color: var(--faded); line-height: 1.4 }
 .note { font-size: 0.8rem }
+.secret p { max-width: 38rem; margin: 0.7rem 0 0; color: var(--faded); line-height: 1.5 }
+.secret b { color: var(--cream); font-weight: 600 }
 
 h2 {
   margin: 0 0 0.5rem;
@@ -60,6 +63,9 @@ h2 {
 }
 
 .rack > li { padding-block: 0.2rem; border-color: var(--rule); background: #12242a }
+
+.findings tr { --row-background: var(--wall) }
+.findings th { background: var(--wall) }
 
 .transport {
   position: absolute;
@@ -92,5 +98,8 @@ h2 {
   .studio { grid-template: "title" "theater" "controls" "instruments" "footer" / minmax(0, 1fr) }
   .studio > header { padding: 0.9rem 1.25rem }
   h1 { font-size: 1.6rem }
-  .theater { height: 36rem }
+  .theater { min-height: min(40rem, 100vw + 14rem) }
+  .transport { position: static; padding: 0.75rem 1.25rem 0 }
+  .transport > button { flex: 1 }
+  .transport > button:not(.icon) { flex-basis: 45% }
 }

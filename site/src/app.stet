@@ -26,7 +26,26 @@ view Page() {
     <Instruments/>
     <footer>
       <Findings/>
+      <Secret/>
     </footer>
     <tooltips.Tooltips/>
   </main>
+}
+
+view Secret() {
+  <section class="secret">
+    <h2>"Her secret"</h2>
+    <p>
+      <b>"Tempo holds a hoop up. "</b>
+      "Whirling presses it against her, and the slope of a hip or a coat turns some of that pressure upward. A wide hoop presses harder, so it rides higher."
+    </p>
+    <p>
+      <b>"Width only keeps it going. "</b>
+      "Her hips stay a little ahead of the hoop, and give back the speed that it loses. A small, slow hoop loses very little."
+    </p>
+    <p>
+      <b>"The rules. "</b>
+      "She can push a hoop, but never pull it. Hoops never pass through one another. An orbit counts only if the hoop touches her all the way around."
+    </p>
+  </section>
 }

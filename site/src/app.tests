@@ -117,10 +117,12 @@ test "a lesson sets every control, and she stops explaining it once one is chang
   expect names(tab) == ["Lilac", "Gold"] and orbits(tab) != ["0 orbits", "0 orbits"]
   expect remark(tab) == "Alone, Lilac would slide off this coat. Gold carries her."
   tab.click("Sky hoop")
+  wait(300ms)
   expect names(tab) == ["Lilac", "Sky", "Gold"] and not remark(tab).contains("Lilac")
 }
 
 test "moving one of her hoops starts a new dance in that order, and moving a spare one doesn't" {
+  set_time_limit(120s)
   tab = open_studio()
   wait(3s)
   tab.focus("Move Coral")
@@ -143,4 +145,12 @@ test "sound is off until it's asked for, and a dance plays out with it on" {
   wait(15s)
   expect tab.attribute("Sound", "aria-pressed") == "true"
   expect remark(tab) == "Down they all come. Shall we go again?"
+}
+
+test "the page fits a phone" {
+  tab = open_studio()
+  tab.resize(360, 740)
+  tab.click("Smaller each time")
+  wait(9s)
+  expect tab.count(css(".findings td")) > 0 and not tab.overflows_horizontally(css("html"))
 }

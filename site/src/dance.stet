@@ -86,6 +86,11 @@ pub fn Dance.setting(self) -> Setting {
   Setting { hoops: @stack.hoops.map(hoop => hoop.kind), outfit: @outfit, gesture: @gesture }
 }
 
+pub fn Dance.finish_dressing(edit self) {
+  @body.outfit = @outfit
+  @stack.make_room_for(@body)
+}
+
 // Other hoops, or another order, make a new stack.
 pub fn Dance.change_hoops(edit self, kinds: Kinds) {
   @stack = Stack(kinds, @body)
@@ -118,10 +123,10 @@ pub fn Dance.tempo(self) -> F64 {
   if @lead is :herself(routine) { routine.tempo } else { @gesture.tempo }
 }
 
-// Whether the hoop is above her knees, touching her, and keeping up with her hips.
+// Whether the hoop is above her knees and keeping up with her hips. It may skip off her for a
+// moment, which costs it an orbit but isn't a slip.
 pub fn Dance.is_in_step(self, hoop: Hoop) -> Bool {
-  is_keeping_up = hoop.tempo * @gesture.shape.way() > 0.8 * @tempo()
-  hoop.height() > knees and hoop.orbits.contact is not none and is_keeping_up
+  hoop.height() > knees and hoop.tempo * @gesture.shape.way() > 0.8 * @tempo()
 }
 
 pub fn Dance.are_all_in_step(self) -> Bool { @stack.hoops.all(hoop => @is_in_step(hoop)) }

@@ -32,7 +32,9 @@ pub fn chime(kind: Kind, beat: Int) {
 // A hoop's knock has partials that aren't in tune, and no two knocks are alike.
 pub fn clatter(speed: F64) {
   frequency = 380.0 + F64(Random.below(300))
-  for partial in [1.0, 2.7, 5.2] { play(frequency * partial, min(0.1 * speed, 0.2) / partial, 0.07) }
+  for partial in [1.0, 2.7, 5.2] {
+    play(frequency * partial, min(0.1 * speed, 0.2) / partial, 0.07)
+  }
 }
 
 fn play(frequency: F64, loudness: F64, seconds: F64) {

@@ -70,8 +70,14 @@ pub fn Stack.advance(edit self, body: Body) -> F64 {
   knock = collide(@hoops, edit climbs)
   for i in 0..@hoops.size { @hoops[i].climb = climbs[i] }
   move_levels(edit @hoops, @hoops.map(hoop => hoop.level + micrometers(hoop.climb * tick)))
-  for edit hoop in @hoops { hoop.move_clear(body) }
+  @make_room_for(body)
   knock
+}
+
+pub fn Stack.make_room_for(edit self, body: Body) {
+  claim are_same_hoops(old @hoops, @hoops)
+
+  for edit hoop in @hoops { hoop.move_clear(body) }
 }
 
 // For a tick, she lifts the hoops toward her waist and holds them against her back.

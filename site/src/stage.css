@@ -1,7 +1,7 @@
-.stage { position: relative; height: 100% }
+.stage { position: relative; flex: 1; min-height: 0 }
 
 .stage canvas {
-  display: block;
+  position: absolute;
   width: 100%;
   height: 100%;
   cursor: grab;
@@ -24,3 +24,39 @@
 
 .remark::before { content: "“" }
 .remark::after { content: "”" }
+
+/* A hand goes round at a good size and tempo, until the player has tried it. */
+.cue {
+  position: absolute;
+  top: 58%;
+  left: max(1rem, 50% - 16rem);
+  display: grid;
+  place-items: center;
+  width: 5rem;
+  height: 5rem;
+  border: 1.5px dashed rgb(251 239 217 / 0.5);
+  border-radius: 50%;
+  color: var(--cream);
+  font: italic 1rem var(--font-heading);
+  pointer-events: none;
+}
+
+.cue span {
+  position: absolute;
+  margin: 1.3rem 0 0 0.3rem;
+  font-size: 1.4rem;
+  transform: translateX(2.5rem);
+}
+
+@media (prefers-reduced-motion: no-preference) {
+  .cue span { animation: circle 0.77s linear infinite }
+}
+
+@media (max-width: 44rem) {
+  .remark { font-size: 1.1rem }
+}
+
+@keyframes circle {
+  from { transform: rotate(0turn) translateX(2.5rem) rotate(0turn) }
+  to { transform: rotate(1turn) translateX(2.5rem) rotate(-1turn) }
+}

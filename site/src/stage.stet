@@ -1,5 +1,6 @@
 // The stage, where she dances and the player drags her hips.
 import browser
+import icons { Icon }
 
 import ./draw/ink { fresh_sheet }
 import ./draw/scene { draw_stage, draw_trail, pixels_per_meter }
@@ -16,10 +17,12 @@ const trail_frames = 24
 data Drag { pointer: Int, at: Point, trail: List<Point> = [] }
 
 var drag: Drag? = none
+var has_dragged = false
 
 fn press(event: PointerEvent) {
   if event.button != 0 or @drag is not none { return }
   @drag = Drag { pointer: event.id, at: point(event.x, event.y) }
+  @has_dragged = true
   studio.take_hold()
 }
 
@@ -63,6 +66,15 @@ fn paint(canvas: HTMLCanvasElement) {
 
 pub view Stage() {
   live remark = remark_on(studio.dance, studio.lesson)
+  var said = @remark
+
+  // A hoop that's on the edge of slipping would make her stammer, so a remark has to last a moment.
+  task speak {
+    restart on @remark
+
+    await sleep(200ms)
+    @said = @remark
+  }
 
   <div class="stage">
     <canvas
@@ -75,6 +87,9 @@ pub view Stage() {
       on.pointerup={lift(event)}
       on.pointercancel={lift(event)}
     ></canvas>
-    <p class="remark" role="status">{@remark}</p>
+    <p class="remark" role="status">{@said}</p>
+    if not @has_dragged {
+      <div class="cue" aria-hidden="true"><span><Icon name={icons.pointer}/></span>"drag"</div>
+    }
   </div>
 }

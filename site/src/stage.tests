@@ -10,12 +10,18 @@ const waiting = "Round and round, dear, either way. I’ll let go when I feel it
 test "circles either way keep the hoops up, and she carries on when the player lets go" {
   set_time_limit(120s)
   tab = open_studio()
-  expect remark(tab) == invitation
+  expect remark(tab) == invitation and tab.count(css(".cue")) == 1
   draw_circles(tab, 5, way: each(1.0, -1.0))
   expect remark(tab) == "That’s it! Let go when you like, and I’ll carry on."
   tab.pointer_up()
   wait(5s)
   expect remark(tab) == "I have your loop now. Shall I try it smaller each time?"
+  expect tab.count(css(".cue")) == 0
+
+  // The stage has 720 / 2.7 pixels to a meter, so 100 pixels at a gearing of 0.55 are 20.6 cm. The
+  // drag's corners take off 5%, and the give in her hips another 5%.
+  figures = tab.texts(css(".reading")).map(text => text.cut(' ').0.to_float() else 0.0)
+  expect figures[0].is_near(18.6, 0.5) and figures[1].is_near(1.56, 0.05)
 }
 
 test "a press with no loop has her wait, and then go back to her own" {
@@ -36,7 +42,9 @@ test "a second finger doesn't end a drag, but the browser's taking the touch doe
   tab.finger_down(css(stage), 200.0, 300.0)
   tab.finger_down(css(stage), 100.0, 300.0, finger: 2)
   tab.finger_up(finger: 2)
+  wait(300ms)
   expect remark(tab) == waiting
   tab.cancel_touch()
+  wait(300ms)
   expect remark(tab) == invitation
 }

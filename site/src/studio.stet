@@ -24,7 +24,11 @@ var spare_seconds = 0.0
 var last_lesson: Lesson? = none
 
 // A lesson is over as soon as anything about it is changed.
-pub live lesson = if @last_lesson is some(last) and @dance.setting() == setting_of(last) { @last_lesson } else { none }
+pub live lesson = if @last_lesson is some(last) and @dance.setting() == setting_of(last) {
+  @last_lesson
+} else {
+  none
+}
 
 // Tells this shrinking from the others in her notebook.
 var run = 0
@@ -58,7 +62,11 @@ pub fn toggle_pause() { @is_paused = not @is_paused }
 pub fn toggle_slow_motion() { @is_slow_motion = not @is_slow_motion }
 
 pub fn adjust_loop(width: F64, tempo: F64) { @dance.adjust(width, tempo) }
-pub fn wear(outfit: Outfit) { @dance.outfit = outfit }
+
+pub fn wear(outfit: Outfit) {
+  @dance.outfit = outfit
+  if @is_paused { @dance.finish_dressing() }
+}
 
 pub fn change_hoops(kinds: Kinds) {
   @dance.change_hoops(kinds)

@@ -20,7 +20,10 @@ pub fn draw_from_above(sheet: Sheet, dance: Dance, history: History) {
   pen.scale(scale, scale)
 
   hoops = dance.stack.hoops.reversed()
-  for hoop in hoops { dot(pen, dance.body.center_at(hoop.height()), dance.body.radius_at(hoop.height()), "#5e2036") }
+  for hoop in hoops {
+    dot(pen, dance.body.center_at(hoop.height()), dance.body.radius_at(hoop.height()), "#5e2036")
+  }
+
   draw_hips_path(pen, history)
   dot(pen, dance.body.hips, 0.011, "#fbefd9")
   for hoop in hoops { draw_hoop(pen, hoop, dance.body) }

@@ -5,7 +5,7 @@ import ../dance { Dance }
 import ../gesture { Gesture }
 import ../history { History, most_samples }
 import ../lift { would_climb }
-import ../outline { Outfit }
+import ../outline { Outfit, knees }
 import ../plane { point }
 import ./ink { Sheet, color_of, dot, fill, stroke, trace_line }
 
@@ -35,6 +35,7 @@ pub fn draw_heights(sheet: Sheet, dance: Dance, history: History) {
     line = List.filled_by(history.samples.size, i => {
       point(start + step * F64(i), y_of(sheet, history.samples[i].heights[place]))
     })
+
     trace_line(sheet.pen, line)
     stroke(sheet.pen, color_of(hoop.kind), 1.5)
     dot(sheet.pen, point(now_x(sheet), y_of(sheet, hoop.height())), 2.5, color_of(hoop.kind))
@@ -61,10 +62,12 @@ fn draw_outline(sheet: Sheet, outfit: Outfit) {
     height = F64(cm) / 100.0
     point(middle + outfit.radius_at(height) * outline_width / 0.62, y_of(sheet, height))
   })
+
   trace_line(sheet.pen, right + right.reversed().map(at => point(2.0 * middle - at.x, at.y)))
   fill(sheet.pen, "#456068")
 }
 
+// Below her knees she moves too little for a hoop to keep up, so there are no bars there.
 fn draw_bars(sheet: Sheet, dance: Dance) {
   gesture = Gesture { ..dance.gesture, width: dance.width(), tempo: dance.tempo() }
   for place, hoop in dance.stack.hoops {
@@ -72,7 +75,7 @@ fn draw_bars(sheet: Sheet, dance: Dance) {
     sheet.pen.begin_path()
     for cm in 0..top_cm {
       height = F64(cm) / 100.0
-      if would_climb(hoop.kind, height + 0.005, dance.body.outfit, gesture) {
+      if height > knees and would_climb(hoop.kind, height + 0.005, dance.body.outfit, gesture) {
         sheet.pen.rect(x, y_of(sheet, height), 4, y_of(sheet, height + 0.01) - y_of(sheet, height))
       }
     }

@@ -20,8 +20,8 @@ pub view Findings() {
   live columns = [
     data_table.column("width", "Smallest loop", numeric: true),
     data_table.column("tempo", "Tempo", numeric: true),
-    data_table.column("hoops", "Hoops, from the top"),
-    data_table.column("outfit", "Wearing"),
+    data_table.column("hoops", "Hoops", cell_class: "wrap"),
+    data_table.column("outfit", "Wearing", cell_class: "wrap"),
   ]
   live table = data_table.table(
     @saved.value.entries,

@@ -30,7 +30,7 @@ test "the notebook lists each run's least loop, smallest first, and outlasts a r
   tab.reload()
   second: List<Text> = ["6.4 cm", "2.00 a second", "Sky, Lilac", "her dress"]
   expect cells(tab) == second + first
-  expect tab.is_visible("Her smallest so far is 6.4 cm.")
+  expect tab.is_visible("smallest yet: 6.4 cm")
 }
 
 test "a loop that never held the hoops isn't noted" {

@@ -30,9 +30,10 @@ test "the chart has each hoop at its height, with its bar below it" {
   expect chart_color(tab, 86.0, 90.0) == lilac and chart_color(tab, 86.0, 103.0) != lilac
 }
 
-test "the chart's outline takes on the coat" {
+test "the chart's outline takes on the coat, even while she's paused" {
   tab = open_studio()
   wait(200ms)
+  tab.click("Pause")
 
   // This is 24 cm from her center line, which is outside her dress and inside the coat.
   expect chart_color(tab, 8.0, 65.0) != outline

@@ -22,3 +22,4 @@
 .climbing { color: #8fe6b8 }
 .sinking { color: #ffab91 }
 .name b { font-weight: 500 }
+.hoop input::before, .hoop input::after { content: none }

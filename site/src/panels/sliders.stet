@@ -2,15 +2,18 @@
 import ../gesture { narrowest, quickest, slowest, widest }
 import ../outline { Outfit, highest_belt, lowest_belt }
 import ../studio
-import ./findings
 import ../wording { belt_words, centimeters, coat_words, tempo_words }
+import ./findings
 
 pub view LoopPanel() {
   live width = studio.dance.width()
   live tempo = studio.dance.gesture.tempo
 
   <section>
-    <h2>"Her loop"</h2>
+    <div class="heading">
+      <h2>"Her loop"</h2>
+      if findings.least is some(least) { <p class="note">"smallest yet: {centimeters(least)}"</p> }
+    </div>
     <Slider
       label="Width"
       shown={centimeters(@width)}
@@ -29,7 +32,6 @@ pub view LoopPanel() {
       step={0.05}
       on.slide={studio.adjust_loop(@width, value)}
     />
-    if findings.least is some(least) { <p class="note">"Her smallest so far is {centimeters(least)}."</p> }
   </section>
 }
 

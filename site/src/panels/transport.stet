@@ -20,7 +20,12 @@ pub view Transport() {
         <menus.MenuItem on.click={studio.show(lesson)}>{lesson.title}</menus.MenuItem>
       }
     </menus.Menu>
-    <button class="icon" aria-label="Start over" data-tip="Start over" on.click={studio.start_over()}>
+    <button
+      class="icon"
+      aria-label="Start over"
+      data-tip="Start over"
+      on.click={studio.start_over()}
+    >
       <Icon name={icons.rotate_ccw}/>
     </button>
     <button
@@ -40,7 +45,13 @@ pub view Transport() {
     >
       <Icon name={icons.snail}/>
     </button>
-    <button class="icon" aria-label="Sound" data-tip="Sound" aria-pressed={sound.is_on} on.click={sound.toggle()}>
+    <button
+      class="icon"
+      aria-label="Sound"
+      data-tip="Sound"
+      aria-pressed={sound.is_on}
+      on.click={sound.toggle()}
+    >
       <Icon name={if sound.is_on { icons.volume_2 } else { icons.volume_x }}/>
     </button>
   </div>

@@ -100,6 +100,6 @@ h2 {
   h1 { font-size: 1.6rem }
   .theater { min-height: min(40rem, 100vw + 14rem) }
   .transport { position: static; padding: 0.75rem 1.25rem 0 }
-  .transport > button { flex: 1 }
+  .transport > button { flex: 1 0 20% }
   .transport > button:not(.icon) { flex-basis: 45% }
 }

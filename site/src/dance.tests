@@ -11,12 +11,16 @@ fn pass(edit dance: Dance, seconds: F64) -> List<Happening> {
   happenings
 }
 
-// Drags in circles as a hand does, with its tempo and size wandering by about a tenth.
 fn circle(edit dance: Dance, width: F64, tempo: F64, seconds: F64) {
+  circle_at(edit dance, width, seconds, _ => tempo)
+}
+
+// Drags in circles as a hand does, with its tempo and size wandering by about a tenth.
+fn circle_at(edit dance: Dance, width: F64, seconds: F64, tempo: fn(F64) -> F64) {
   var happenings = List<Happening>(), angle = 0.0, hand = point(width / 2.0, 0.0)
   for count in 0..(seconds * 240.0).to_int_clamped() {
     t = F64(count) * tick
-    angle += tau * tempo * tick * (1.0 + 0.06 * (1.7 * t).sin() + 0.06 * (7.3 * t).sin())
+    angle += tau * tempo(t) * tick * (1.0 + 0.06 * (1.7 * t).sin() + 0.06 * (7.3 * t).sin())
     next = heading(angle) * (width / 2.0 * (1.0 + 0.1 * (2.9 * t).sin()))
     dance.advance(next - hand, edit happenings)
     hand = next
@@ -78,6 +82,16 @@ test "she catches the hoops after a hand that hesitates before letting go" {
     _ = pass(edit dance, 6.0)
     expect dance.are_all_in_step()
   }
+}
+
+test "a hand may start slowly, and slow to a stop before it lets go" {
+  (width, seconds) = (each(0.14, 0.25), 6.0 + 0.1 * F64(each(0..6)))
+  var dance = Dance(three)
+  dance.take_hold()
+  circle_at(edit dance, width, seconds, t => min(min(0.5 + 0.5 * t, 1.5), 3.0 * (seconds - t)))
+  dance.let_go()
+  _ = pass(edit dance, 15.0)
+  expect dance.are_all_in_step()
 }
 
 test "a player can rejoin their own loop without losing its orbits" {

@@ -13,16 +13,16 @@ pub fn open_studio() -> BrowserTab {
 
 pub fn remark(tab: BrowserTab) -> Text { tab.texts(css(".remark")).join("") }
 
-// Presses on the stage, and draws circles 100 pixels across. Each has 8 steps of 80 ms, which
+// Presses on the stage, and draws circles 100 pixels across. Each has 8 steps, and at 80 ms that
 // makes 1.56 loops a second. It leaves the button down.
-pub fn draw_circles(tab: BrowserTab, loops: Int, way: F64 = 1.0) {
+pub fn draw_circles(tab: BrowserTab, loops: Int, way: F64 = 1.0, step_time: Duration = 80ms) {
   tab.set_frame_rate(25)
   tab.point_at(css(stage), 250.0, 400.0)
   tab.pointer_down()
   for step in 1..=loops * 8 {
     angle = way * tau * F64(step) / 8.0
     tab.point_at(css(stage), 200.0 + 50.0 * angle.cos(), 400.0 + 50.0 * angle.sin())
-    wait(80ms)
+    wait(step_time)
   }
 
   tab.set_frame_rate(10)

@@ -18,3 +18,12 @@ pub fn would_climb(kind: Kind, height: F64, outfit: Outfit, gesture: Gesture) ->
 fn orbit_radius(kind: Kind, height: F64, outfit: Outfit, swing: F64) -> F64 {
   kind.radius - outfit.radius_at(height) + swing * sway_at(height)
 }
+
+// Whether there's anywhere above her knees that would hold the hoop up.
+pub fn has_footing(kind: Kind, outfit: Outfit, gesture: Gesture) -> Bool {
+  for cm in 50..=125 {
+    if would_climb(kind, F64(cm) / 100.0, outfit, gesture) { return true }
+  }
+
+  false
+}

@@ -1,6 +1,7 @@
 // What she says. It tells the player what's happening, and what to try.
 import ./dance { Dance }
 import ./lessons { Lesson, explanation }
+import ./lift { has_footing }
 import ./wording { centimeters }
 
 pub fn remark_on(dance: Dance, lesson: Lesson?) -> Text {
@@ -17,8 +18,11 @@ fn coaching(dance: Dance) -> Text {
   }
 
   if dance.stack.are_all_down() { return "Never mind. Keep circling, and I’ll pick them up." }
+  if not dance.stack.hoops.all(hoop => has_footing(hoop.kind, dance.outfit, dance.gesture)) {
+    return "Quicker, dear. They need speed to climb."
+  }
+
   if dance.are_all_in_step() { return "That’s it! Let go when you like, and I’ll carry on." }
-  if dance.gesture.tempo < 1.1 { return "Quicker, dear. They need speed to climb." }
   "Wider, and keep the beat. They’re getting away from us."
 }
 

@@ -11,7 +11,7 @@ import ./studio
 // Her hips move this much of the way that the pointer does, so that a small loop is easy to draw.
 const gearing = 0.55
 
-const trail_frames = 24
+const trail_frames = 36
 
 // The pointer that has hold of her, with where it is and where it's been, in pixels.
 data Drag { pointer: Int, at: Point, trail: List<Point> = [] }

@@ -48,3 +48,11 @@ test "a second finger doesn't end a drag, but the browser's taking the touch doe
   wait(300ms)
   expect remark(tab) == invitation
 }
+
+test "she asks for a quicker loop if the player's is too slow for what she's wearing" {
+  set_time_limit(120s)
+  tab = open_studio()
+  tab.type("Coat", "1")
+  draw_circles(tab, 3, step_time: 100ms)
+  expect remark(tab) == "Quicker, dear. They need speed to climb."
+}

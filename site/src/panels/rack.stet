@@ -1,5 +1,4 @@
 // The list of hoops. It chooses which she dances with, and shows how each is doing.
-import icons { Icon }
 import extra/sortable { Sortable }
 
 import ../dance { Trend }
@@ -91,7 +90,7 @@ view Progress(trend: Trend, height: F64) {
     :held => "in her hands"
     :down => "on the floor"
     :level => "level at {@at}"
-    :climbing => <span class="climbing"><Icon name={icons.arrow_up}/>"climbing, {@at}"</span>
-    :sinking => <span class="sinking"><Icon name={icons.arrow_down}/>"sinking, {@at}"</span>
+    :climbing => <span class="climbing">"climbing, {@at}"</span>
+    :sinking => <span class="sinking">"sinking, {@at}"</span>
   }
 }

@@ -154,3 +154,8 @@ test "the page fits a phone" {
   wait(9s)
   expect tab.count(css(".findings td")) > 0 and not tab.overflows_horizontally(css("html"))
 }
+
+test "nothing that's clicked at random breaks the page" {
+  set_time_limit(120s)
+  open_studio().run_random_steps(30)
+}

@@ -34,7 +34,7 @@ pub fn Meeting.shove(self) -> Shove {
   claim if not (@overlap > 0.0) { result == Shove {} }
   claim if 1e-6 <= @overlap <= 1.0 and @slope.abs() <= 100.0 { result.push > 0.0 }
 
-  // Rubbing never speeds a slide up.
+  // Rubbing never speeds up a slide around her.
   claim if @slip >= 0.0 { result.rub_around <= 0.0 } else { result.rub_around >= 0.0 }
 
   // On a slope, the hoop gets clear partly by rising, so it takes less of a push.

@@ -8,7 +8,7 @@ import ./outline { Outfit, knees }
 import ./plane { Point, origin }
 import ./routine { Routine }
 import ./shrinking { Pace, Shrinking }
-import ./stack { Kinds, Stack }
+import ./stack { Kinds, Stack, are_same_hoops }
 
 pub type Lead = player(Hand) | herself(Routine) | nobody
 
@@ -140,6 +140,9 @@ pub fn Dance.trend(self, index: Int) -> Trend {
 
 // One tick, in which the player's hand moved by `drag`.
 pub fn Dance.advance(edit self, drag: Point, edit happenings: List<Happening>) {
+  // A stack's hoops are listed from the top, so this says that none has passed another.
+  claim are_same_hoops(old @stack.hoops, @stack.hoops)
+
   @body.outfit += (@outfit - @body.outfit) * 0.03
   last_phase = @phase
   @phase = (@phase + @tempo() * tick).floor_mod(1.0)

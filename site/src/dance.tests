@@ -185,7 +185,8 @@ test "whatever is done to her, she stays inside every hoop, and only a touching 
       for hoop in dance.stack.hoops {
         gap = hoop.slack(dance.body) - hoop.offset(dance.body).length()
         expect gap > -1e-9 and hoop.height() < shoulders
-        if happenings.has(:orbit(hoop.kind)) { expect gap < 0.005 }
+        if hoop.orbits.contact is not none { expect gap < 0.005 }
+        if happenings.has(:orbit(hoop.kind)) { expect hoop.orbits.contact is not none }
       }
     }
   }

@@ -73,6 +73,8 @@ pub fn Hoop.fling(edit self, body: Body, tempo: F64) {
 // Moves it for one tick. Its level is left to the stack, which knows where the other hoops are.
 pub fn Hoop.fly(edit self, body: Body, is_down: Bool) {
   claim @kind == old @kind and @level == old @level
+  claim @orbits == (old @orbits).after(@orbits.contact)
+  claim if is_down { @orbits.contact is none }
 
   keeps = 1.0 - tick * (if is_down { floor_drag } else { air_drag * @velocity.length() })
   @velocity = @velocity * keeps

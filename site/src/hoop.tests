@@ -41,6 +41,15 @@ test "a hoop that's flung without spin is soon rolling" {
   expect (hoop.spin * 0.52).is_near(hoop.velocity.length(), 0.02)
 }
 
+test "a hoop that's left inside her is pushed clear, and one that's clear isn't drawn in" {
+  var inside = resting(:sky, 1.0, Body {}), clear = resting(:sky, 1.0, Body {})
+  start = inside.center
+  inside.move_clear(Body { hips: point(0.0, -0.01) })
+  clear.move_clear(Body { hips: point(0.0, 0.01) })
+  expect (inside.center - start - point(0.0, -0.01)).length() < 1e-9
+  expect clear.center == start
+}
+
 type Centimeters = Int where -16 <= it <= 16
 type Height = Int where 0 <= it <= 130
 type Percent = Int where 0 <= it <= 100

@@ -26,7 +26,7 @@ spec fn is_in_order(hoops: [Hoop]) -> Bool {
   }
 }
 
-spec fn are_same_hoops(before: [Hoop], after: [Hoop]) -> Bool {
+pub spec fn are_same_hoops(before: [Hoop], after: [Hoop]) -> Bool {
   before.size == after.size and every i in 0..before.size { before[i].kind == after[i].kind }
 }
 

@@ -81,3 +81,23 @@ test "the stage shows a hoop in front of her at its height" {
     tab.color_at(css(stage), box.width / 2.0 + x, y + dy) == gold
   }))
 }
+
+test "from above, her hips go the way that they're dragged" {
+  tab = open_studio()
+  tab.resize(1280, 1200)
+  tab.point_at(css(stage), 100.0, 400.0)
+  tab.pointer_down()
+  wait(3s)
+  tab.point_at(css(stage), 300.0, 600.0)
+  wait(300ms)
+
+  view = css(".above canvas")
+  box = tab.bounding_box(view)
+  scale = min(box.width, box.height) / 0.9
+  her = TestColor { r: 94, g: 32, b: 54, a: 255 }
+  corners = [(0.14, 0.14), (0.14, -0.14), (-0.14, 0.14), (-0.14, -0.14)]
+  is_her = corners.map(
+    ((x, y)) => tab.color_at(view, box.width / 2.0 + x * scale, box.height / 2.0 + y * scale) == her
+  )
+  expect is_her == [true, false, false, false]
+}

@@ -24,6 +24,11 @@ test "the chart has each hoop at its height, with its bar below it" {
   wait(10s)
   expect chart_color(tab, 106.0, 106.0) == gold and chart_color(tab, 106.0, 100.0) == lilac
 
+  // Its line is thin and may be blended, so this looks for its hue a little way back in time.
+  expect [99.8, 100.0, 100.2].any(
+    cm => chart_color(tab, 120.0, cm).b > 240 and chart_color(tab, 120.0, cm).r > 190
+  )
+
   // Gold climbs from the top of her hips up to where it is, and nowhere else.
   expect chart_color(tab, 98.0, 90.0) == gold and chart_color(tab, 98.0, 103.0) == gold
   expect chart_color(tab, 98.0, 70.0) != gold and chart_color(tab, 98.0, 110.0) != gold

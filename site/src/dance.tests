@@ -73,7 +73,7 @@ test "a hand that stops lets them fall, and then she picks them up for another g
 }
 
 test "she catches the hoops after a hand that hesitates before letting go" {
-  for tenths in 0..=12 {
+  for tenths in 0..=18 {
     var dance = Dance(three)
     dance.take_hold()
     circle(edit dance, 0.2, 1.6, 4.0)

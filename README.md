@@ -28,7 +28,7 @@ It's written in Stet, whose pages are experimental. It has been tried only in Ch
 
 **An orbit counts only when it goes all the way around in contact.**
 - Proved: the count rises just when unbroken contact has rolled a net 360°, and losing contact throws away the part that was done. After a break, a hoop gets no orbit while any eighth of the way round is still untouched.
-- Only tested: finding whether and where a hoop touches her. Within 2 mm counts as touching, and a hoop on the floor never does.
+- Only tested: finding whether and where a hoop touches her. Within 2 mm at the end of a tick counts as touching, and a hoop on the floor never does.
 
 It's also proved that each repeat's width is less than the last, until it's zero. That her hips follow that width is only tested, and so is everything else: how hoops climb and sink, finding a loop in a drag, the notebook, and what the page shows.
 

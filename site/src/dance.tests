@@ -94,6 +94,29 @@ test "a hand may start slowly, and slow to a stop before it lets go" {
   expect dance.are_all_in_step()
 }
 
+// The hoops knock each other off the belt's slopes, after her shove for the tick has been given.
+test "a hoop that ends a tick more than 2 mm from her has lost its orbit, even in a wild drag" {
+  var dance = Dance([:gold, :coral, :sky, :mint, :lilac]), happenings = List<Happening>()
+  dance.outfit = Outfit { coat: 1.0, belt: 1.0, belt_height: 0.94 }
+  dance.take_hold()
+  step = tau * each(3.9, -3.9) * tick
+  var near_misses = 0
+  for count in 0..240 * 5 {
+    drag = (heading(step * F64(count + 1)) - heading(step * F64(count))) * 0.16
+    dance.advance(drag, edit happenings)
+    for hoop in dance.stack.hoops {
+      gap = hoop.slack(dance.body) - hoop.offset(dance.body).length()
+      if gap > 0.002 {
+        expect hoop.orbits.contact is none and hoop.orbits.swept == 0
+      }
+
+      if 0.002 < gap < 0.004 and hoop.pressure > 0.0 { near_misses += 1 }
+    }
+  }
+
+  expect near_misses > 0 and counts(dance).any(count => count >= 15)
+}
+
 test "a player can rejoin their own loop without losing its orbits" {
   var dance = Dance(three)
   dance.take_hold()
@@ -185,7 +208,7 @@ test "whatever is done to her, she stays inside every hoop, and only a touching 
       for hoop in dance.stack.hoops {
         gap = hoop.slack(dance.body) - hoop.offset(dance.body).length()
         expect gap > -1e-9 and hoop.height() < shoulders
-        if hoop.orbits.contact is not none { expect gap < 0.005 }
+        if hoop.orbits.contact is not none { expect gap <= 0.002 }
         if happenings.has(:orbit(hoop.kind)) { expect hoop.orbits.contact is not none }
       }
     }

@@ -73,21 +73,18 @@ pub fn Hoop.fling(edit self, body: Body, tempo: F64) {
 // Moves it for one tick. Its level is left to the stack, which knows where the other hoops are.
 pub fn Hoop.fly(edit self, body: Body, is_down: Bool) {
   claim @kind == old @kind and @level == old @level
-  claim @orbits == (old @orbits).after(@orbits.contact)
-  claim if is_down { @orbits.contact is none }
 
   keeps = 1.0 - tick * (if is_down { floor_drag } else { air_drag * @velocity.length() })
   @velocity = @velocity * keeps
   @spin *= keeps
 
   // Friction goes by the climb that it really has, so gravity's share of this tick comes after.
-  contact = @meet(body)
+  @meet(body)
   @climb -= gravity * tick
   @center += @velocity * tick
   @turn = (@turn + @spin * tick).floor_mod(tau)
   @tempo += (@tempo_now(body) - @tempo) * 2.0 * tick
   @drift += (@climb - @drift) * 2.0 * tick
-  @orbits = @orbits.after(if is_down { none } else { contact })
 }
 
 // If another hoop stopped this one from riding up a slope, it's left a little way inside her.
@@ -98,8 +95,20 @@ pub fn Hoop.move_clear(edit self, body: Body) {
   @center += limited(offset, @slack(body)) - offset
 }
 
-// Lets her body shove the hoop, and returns where they touch.
-fn Hoop.meet(edit self, body: Body) -> Bearing? {
+// Looks at whether and where it touches her. This has to come last in a tick, since a knock from
+// another hoop can take it off her even as she shoves it.
+pub fn Hoop.follow_contact(edit self, body: Body, is_down: Bool) {
+  claim @kind == old @kind and @level == old @level
+  claim @orbits == (old @orbits).after(@orbits.contact)
+  claim if is_down { @orbits.contact is none }
+
+  offset = @offset(body)
+  is_touching = not is_down and @slack(body) - offset.length() <= cloth
+  @orbits = @orbits.after(if is_touching { bearing_of(-offset) } else { none })
+}
+
+// Lets her body shove the hoop.
+fn Hoop.meet(edit self, body: Body) {
   (center, height) = (@center + @velocity * tick, @height() + @climb * tick)
   outward = (body.center_at(height) - center).normalize() else point(0.0, -1.0)
   around = quarter_turn(outward)
@@ -112,8 +121,6 @@ fn Hoop.meet(edit self, body: Body) -> Bearing? {
   @spin += shove.rub_around / @kind.radius
   @climb += slope * shove.push + shove.rub_up
   @pressure = shove.push / tick
-
-  if overlap > -cloth { bearing_of(outward) } else { none }
 }
 
 fn overlap_at(body: Body, kind: Kind, center: Point, height: F64) -> F64 {

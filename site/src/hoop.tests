@@ -1,4 +1,5 @@
 import ./outline { Outfit }
+import ./plane { heading }
 
 // A hoop at this height whose inner edge rests on her back.
 fn resting(kind: Kind, height: F64, body: Body) -> Hoop {
@@ -7,9 +8,15 @@ fn resting(kind: Kind, height: F64, body: Body) -> Hoop {
   hoop
 }
 
+// A tick in which the hoop keeps its level, and is off the floor.
+fn pass_tick(edit hoop: Hoop, body: Body) {
+  hoop.fly(body, false)
+  hoop.follow_contact(body, false)
+}
+
 test "a hoop that isn't touching her just falls, whatever she does" {
   var hoop = Hoop { kind: :gold, level: 1_000_000 }
-  hoop.fly(Body { hips: point(0.1, 0.0), hips_velocity: point(3.0, 1.0) }, false)
+  pass_tick(edit hoop, Body { hips: point(0.1, 0.0), hips_velocity: point(3.0, 1.0) })
   expect hoop.velocity == origin and hoop.spin == 0.0 and hoop.pressure == 0.0
   expect hoop.climb == -gravity * tick
   expect hoop.orbits.contact is none
@@ -17,10 +24,27 @@ test "a hoop that isn't touching her just falls, whatever she does" {
 
 test "stepping into a hoop pushes it, and stepping away leaves it behind" {
   var pushed = resting(:sky, 1.0, Body {}), left = resting(:sky, 1.0, Body {})
-  pushed.fly(Body { hips: point(0.0, -0.004) }, false)
-  left.fly(Body { hips: point(0.0, 0.004) }, false)
+  pass_tick(edit pushed, Body { hips: point(0.0, -0.004) })
+  pass_tick(edit left, Body { hips: point(0.0, 0.004) })
   expect pushed.velocity.y < -0.5 and pushed.orbits.contact == 270
   expect left.velocity == origin and left.orbits.contact is none
+}
+
+// Where a hoop touches her, if its nearest part is this far from her waist, on this side of her.
+fn contact_at(side: Int, gap: F64, is_down: Bool = false) -> Bearing? {
+  // Her waist is 11.2 cm in radius, and at 112 cm up it has 97.4% of her hips' movement.
+  body = Body { hips: point(0.1, -0.05) }
+  center = body.hips * 0.974165 - heading(F64(side).to_radians()) * (0.42 - 0.112 - gap)
+  var hoop = Hoop { kind: :sky, level: 1_120_000, center }
+  hoop.follow_contact(body, is_down)
+  hoop.orbits.contact
+}
+
+test "a hoop touches her within 2 mm and no further, on whichever side it's nearest" {
+  for side in 0..360 {
+    expect contact_at(side, 0.0) == side and contact_at(side, 0.00199) == side
+    expect contact_at(side, 0.00201) is none and contact_at(side, 0.0, is_down: true) is none
+  }
 }
 
 test "a whirling hoop is lifted on top of her hips, and pressed down beneath them" {

@@ -71,6 +71,11 @@ pub fn Stack.advance(edit self, body: Body) -> F64 {
   for i in 0..@hoops.size { @hoops[i].climb = climbs[i] }
   move_levels(edit @hoops, @hoops.map(hoop => hoop.level + micrometers(hoop.climb * tick)))
   @make_room_for(body)
+  for i in 0..@hoops.size {
+    is_down = is_piled(@hoops, i)
+    @hoops[i].follow_contact(body, is_down)
+  }
+
   knock
 }
 

@@ -6,7 +6,13 @@ import ./panels/instruments { Instruments }
 import ./panels/rack { Rack }
 import ./panels/sliders { LoopPanel, Wardrobe }
 import ./panels/transport { Transport }
+import ./stack { Stack }
 import ./stage { Stage }
+import ./studio
+
+// Once the page is open, only choosing hoops or showing a lesson starts a new stack. So no other
+// control can go around the dance's claims.
+claim never uses Stack.new except [studio.first_dance, studio.change_hoops, studio.show]
 
 view Page() {
   <main class="studio dark">

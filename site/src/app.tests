@@ -37,6 +37,22 @@ test "the coat sinks the hoops, and a quick tempo then sends them up it" {
   expect trends(tab).all(trend => trend.starts_with("climbing"))
 }
 
+test "each hoop's row has its own count, which stops when it falls" {
+  tab = open_studio()
+  tab.click("Sky hoop")
+  tab.type("Coat", "1")
+  tab.type("Tempo", "1.7")
+  tab.click("Start over")
+
+  // She lets go partway into the first of 34 loops. Lilac keeps up until it slides off the coat.
+  wait(20s)
+  expect tab.texts(css("[data-hoop=gold] .orbits")) == ["33 orbits"]
+  fallen = tab.texts(css("[data-hoop=lilac] .orbits")).join("")
+  expect trends(tab)[1] == "on the floor" and 0 < (fallen.cut(' ').0.to_int() else 0) < 33
+  wait(10s)
+  expect orbits(tab) == ["50 orbits", fallen]
+}
+
 test "the belt can be moved once she's wearing it, and the hoops follow it down" {
   tab = open_studio()
   expect tab.is_disabled("Belt height")

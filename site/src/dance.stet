@@ -2,13 +2,14 @@
 import ./body { Body, tick }
 import ./gesture { Gesture, Shape, narrowest }
 import ./hand { Hand }
-import ./hoop { Hoop, Kind }
+import ./hoop { Hoop, Kind, gap_between }
 import ./lessons { Setting }
+import ./orbits { Orbits }
 import ./outline { Outfit, knees }
 import ./plane { Point, origin }
 import ./routine { Routine }
 import ./shrinking { Pace, Shrinking }
-import ./stack { Kinds, Stack, are_same_hoops }
+import ./stack { Kinds, Stack, are_counted, are_fresh, are_same_hoops, keep_levels_and_orbits }
 
 pub type Lead = player(Hand) | herself(Routine) | nobody
 
@@ -36,8 +37,18 @@ pub type Dance {
   // For how many seconds all the hoops have been on the floor.
   seconds_down: F64 = 0.0,
 }
+  // A stack's hoops are listed from the top, so this says that none ever passes another.
+  claim every pub method except [perform, change_hoops] {
+    are_same_hoops(old @stack.hoops, @stack.hoops)
+  }
+  // Only a tick can raise or lower a hoop, or count any part of an orbit.
+  claim every pub method except [perform, change_hoops, advance] {
+    keep_levels_and_orbits(old @stack.hoops, @stack.hoops)
+  }
 
 pub fn Dance.new(kinds: Kinds) -> Dance {
+  claim are_fresh(result.stack.hoops, kinds)
+
   gesture = Gesture { shape: Shape.oval(1.0), width: 0.16, tempo: 1.3 }
   var dance = Dance { body: Body {}, stack: Stack(kinds, Body {}), gesture }
   dance.start_over()
@@ -75,6 +86,8 @@ pub fn Dance.adjust(edit self, width: F64, tempo: F64) {
 }
 
 pub fn Dance.perform(edit self, setting: Setting) {
+  claim are_fresh(@stack.hoops, setting.hoops)
+
   (@outfit, @body.outfit) = (setting.outfit, setting.outfit)
   @gesture = setting.gesture
   @is_players_gesture = false
@@ -93,6 +106,8 @@ pub fn Dance.finish_dressing(edit self) {
 
 // Other hoops, or another order, make a new stack.
 pub fn Dance.change_hoops(edit self, kinds: Kinds) {
+  claim are_fresh(@stack.hoops, kinds)
+
   @stack = Stack(kinds, @body)
   if @lead is :player(_) { @grip = :waiting } else { @start_over() }
 }
@@ -140,8 +155,18 @@ pub fn Dance.trend(self, index: Int) -> Trend {
 
 // One tick, in which the player's hand moved by `drag`.
 pub fn Dance.advance(edit self, drag: Point, edit happenings: List<Happening>) {
-  // A stack's hoops are listed from the top, so this says that none has passed another.
-  claim are_same_hoops(old @stack.hoops, @stack.hoops)
+  claim if old @grip == :released {
+    are_counted(old @stack.hoops, @stack.hoops, @body)
+  } else {
+    every hoop in @stack.hoops { hoop.orbits == Orbits() }
+  }
+
+  // A hoop that's off her or on the floor has nothing toward its next orbit, and gains none.
+  claim every i, hoop in @stack.hoops {
+    if gap_between(hoop, @body) > 0.002 or hoop.level == 0 {
+      hoop.orbits.swept == 0 and hoop.orbits.count <= (old @stack.hoops)[i].orbits.count
+    }
+  }
 
   @body.outfit += (@outfit - @body.outfit) * 0.03
   last_phase = @phase

@@ -56,6 +56,19 @@ pub fn Hoop.offset(self, body: Body) -> Point { @center - body.center_at(@height
 // How far from her center line the hoop's center can get.
 pub fn Hoop.slack(self, body: Body) -> F64 { @kind.radius - body.radius_at(@height()) }
 
+// How far the hoop's inner edge is from her, where they're nearest.
+pub spec fn gap_between(hoop: Hoop, body: Body) -> F64 {
+  height = F64(hoop.level) / 1e6
+  hoop.kind.radius - body.radius_at(height) - (hoop.center - body.center_at(height)).length()
+}
+
+// Whether the hoop's orbits have had just one more look, at where it is now. Within 2 mm is
+// touching, unless it's on the floor.
+pub spec fn is_counted(before: Orbits, hoop: Hoop, body: Body, is_down: Bool) -> Bool {
+  is_touching = not is_down and gap_between(hoop, body) <= 0.002
+  hoop.orbits == before.after(if is_touching { bearing_of(-hoop.offset(body)) } else { none })
+}
+
 fn Hoop.tempo_now(self, body: Body) -> F64 {
   offset = @offset(body)
   sweep = offset.cross(@velocity - body.velocity_at(@height()))
@@ -64,6 +77,8 @@ fn Hoop.tempo_now(self, body: Body) -> F64 {
 
 // Sends it rolling around her at this tempo.
 pub fn Hoop.fling(edit self, body: Body, tempo: F64) {
+  claim @kind == old @kind and @level == old @level and @orbits == old @orbits
+
   rolling = quarter_turn(@offset(body)) * (tempo * tau)
   @velocity = rolling + body.velocity_at(@height())
   @spin = tempo * tau * @slack(body) / @kind.radius
@@ -72,7 +87,7 @@ pub fn Hoop.fling(edit self, body: Body, tempo: F64) {
 
 // Moves it for one tick. Its level is left to the stack, which knows where the other hoops are.
 pub fn Hoop.fly(edit self, body: Body, is_down: Bool) {
-  claim @kind == old @kind and @level == old @level
+  claim @kind == old @kind and @level == old @level and @orbits == old @orbits
 
   keeps = 1.0 - tick * (if is_down { floor_drag } else { air_drag * @velocity.length() })
   @velocity = @velocity * keeps
@@ -89,7 +104,7 @@ pub fn Hoop.fly(edit self, body: Body, is_down: Bool) {
 
 // If another hoop stopped this one from riding up a slope, it's left a little way inside her.
 pub fn Hoop.move_clear(edit self, body: Body) {
-  claim @kind == old @kind and @level == old @level
+  claim @kind == old @kind and @level == old @level and @orbits == old @orbits
 
   offset = @offset(body)
   @center += limited(offset, @slack(body)) - offset
@@ -98,9 +113,8 @@ pub fn Hoop.move_clear(edit self, body: Body) {
 // Looks at whether and where it touches her. This has to come last in a tick, since a knock from
 // another hoop can take it off her even as she shoves it.
 pub fn Hoop.follow_contact(edit self, body: Body, is_down: Bool) {
-  claim @kind == old @kind and @level == old @level
-  claim @orbits == (old @orbits).after(@orbits.contact)
-  claim if is_down { @orbits.contact is none }
+  claim identical(self, Hoop { ..old self, orbits: @orbits })
+  claim is_counted(old @orbits, self, body, is_down)
 
   offset = @offset(body)
   is_touching = not is_down and @slack(body) - offset.length() <= cloth

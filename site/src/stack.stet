@@ -1,6 +1,6 @@
 // The hoops that are around her, from top to bottom. Every change of height goes through here.
 import ./body { Body, tick }
-import ./hoop { Hoop, Kind, micrometers_per_meter }
+import ./hoop { Hoop, Kind, is_counted, micrometers_per_meter }
 import ./orbits { Orbits }
 import ./plane { limited, origin, point }
 
@@ -17,6 +17,8 @@ pub type Kinds = List<Kind> where 1 <= it.size <= 5
 pub type Stack { pub readonly hoops: List<Hoop> }
   claim 1 <= @hoops.size <= 5
   claim is_in_order(@hoops)
+  claim every pub method { are_same_hoops(old @hoops, @hoops) }
+  claim every pub method except [advance, gather] { keep_levels_and_orbits(old @hoops, @hoops) }
 
 // Each hoop is wholly above all that come after it, and none is through the floor or her arms.
 spec fn is_in_order(hoops: [Hoop]) -> Bool {
@@ -30,10 +32,30 @@ pub spec fn are_same_hoops(before: [Hoop], after: [Hoop]) -> Bool {
   before.size == after.size and every i in 0..before.size { before[i].kind == after[i].kind }
 }
 
+pub spec fn keep_levels_and_orbits(before: [Hoop], after: [Hoop]) -> Bool {
+  before.size == after.size and every i in 0..before.size {
+    before[i].level == after[i].level and before[i].orbits == after[i].orbits
+  }
+}
+
+// Just these hoops, in this order, with no orbit counted or begun.
+pub spec fn are_fresh(hoops: [Hoop], kinds: [Kind]) -> Bool {
+  hoops.size == kinds.size
+    and every i in 0..kinds.size { hoops[i].kind == kinds[i] and hoops[i].orbits == Orbits() }
+}
+
+// Each hoop's orbits have had one more look. A hoop is down if it's within 5 mm of lying on the
+// floor, or on all the hoops below it.
+pub spec fn are_counted(before: [Hoop], after: [Hoop], body: Body) -> Bool {
+  before.size == after.size and every i in 0..after.size {
+    is_down = after[i].level - (after.size - 1 - i) * thickness <= 5_000
+    is_counted(before[i].orbits, after[i], body, is_down)
+  }
+}
+
 // The hoops start in her hands.
 pub fn Stack.new(kinds: Kinds, body: Body) -> Stack {
-  claim result.hoops.size == kinds.size
-  claim every i in 0..kinds.size { result.hoops[i].kind == kinds[i] }
+  claim are_fresh(result.hoops, kinds)
 
   var hoops = List<Hoop>()
   for i, kind in kinds {
@@ -59,7 +81,7 @@ pub fn Stack.are_all_down(self) -> Bool { @is_down(0) }
 
 // Lets the hoops fly for a tick. Returns the speed of the hardest knock, or 0 if there was none.
 pub fn Stack.advance(edit self, body: Body) -> F64 {
-  claim are_same_hoops(old @hoops, @hoops)
+  claim are_counted(old @hoops, @hoops, body)
 
   for i in 0..@hoops.size {
     is_down = is_piled(@hoops, i)
@@ -80,15 +102,12 @@ pub fn Stack.advance(edit self, body: Body) -> F64 {
 }
 
 pub fn Stack.make_room_for(edit self, body: Body) {
-  claim are_same_hoops(old @hoops, @hoops)
-
   for edit hoop in @hoops { hoop.move_clear(body) }
 }
 
 // For a tick, she lifts the hoops toward her waist and holds them against her back.
 pub fn Stack.gather(edit self, body: Body) {
-  claim are_same_hoops(old @hoops, @hoops)
-  claim every hoop in @hoops { hoop.orbits.count == 0 }
+  claim every hoop in @hoops { hoop.orbits == Orbits() }
 
   count = @hoops.size
   lifted = List.filled_by(count, i => (31 * @hoops[i].level + held_level(i, count)) / 32)
@@ -107,8 +126,6 @@ pub fn Stack.is_gathered(self) -> Bool {
 }
 
 pub fn Stack.fling(edit self, body: Body, tempo: F64) {
-  claim are_same_hoops(old @hoops, @hoops)
-
   for edit hoop in @hoops { hoop.fling(body, tempo) }
 }
 

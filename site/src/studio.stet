@@ -10,7 +10,9 @@ import ./plane { Point, origin }
 import ./sound
 import ./stack { Kinds }
 
-pub var dance = Dance([:gold, :sky, :lilac])
+pub fn first_dance() -> Dance { Dance([:gold, :sky, :lilac]) }
+
+pub var dance = first_dance()
 pub var history = History()
 pub var arms = arms_for(@dance)
 

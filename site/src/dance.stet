@@ -9,7 +9,9 @@ import ./outline { Outfit, knees }
 import ./plane { Point, origin }
 import ./routine { Routine }
 import ./shrinking { Pace, Shrinking }
-import ./stack { Kinds, Stack, are_counted, are_fresh, are_same_hoops, keep_levels_and_orbits }
+import ./stack {
+  Kinds, Stack, are_counted, are_fresh, are_left_alone, are_only_cleared, are_same_hoops,
+}
 
 pub type Lead = player(Hand) | herself(Routine) | nobody
 
@@ -41,9 +43,12 @@ pub type Dance {
   claim every pub method except [perform, change_hoops] {
     are_same_hoops(old @stack.hoops, @stack.hoops)
   }
-  // Only a tick can raise or lower a hoop, or count any part of an orbit.
+  // Only a tick can move a hoop or count any part of an orbit, though a coat may push one clear.
   claim every pub method except [perform, change_hoops, advance] {
-    keep_levels_and_orbits(old @stack.hoops, @stack.hoops)
+    are_only_cleared(old @stack.hoops, @stack.hoops, @body)
+  }
+  claim every pub method except [perform, change_hoops, advance, finish_dressing] {
+    identical(@stack, old @stack)
   }
 
 pub fn Dance.new(kinds: Kinds) -> Dance {
@@ -157,6 +162,7 @@ pub fn Dance.trend(self, index: Int) -> Trend {
 pub fn Dance.advance(edit self, drag: Point, edit happenings: List<Happening>) {
   claim if old @grip == :released {
     are_counted(old @stack.hoops, @stack.hoops, @body)
+      and are_left_alone(old @stack.hoops, @stack.hoops, @body)
   } else {
     every hoop in @stack.hoops { hoop.orbits == Orbits() }
   }

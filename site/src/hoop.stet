@@ -56,10 +56,39 @@ pub fn Hoop.offset(self, body: Body) -> Point { @center - body.center_at(@height
 // How far from her center line the hoop's center can get.
 pub fn Hoop.slack(self, body: Body) -> F64 { @kind.radius - body.radius_at(@height()) }
 
-// How far the hoop's inner edge is from her, where they're nearest.
+// How far a hoop's inner edge is from her, where they're nearest.
+spec fn gap_at(body: Body, kind: Kind, center: Point, height: F64) -> F64 {
+  kind.radius - body.radius_at(height) - (center - body.center_at(height)).length()
+}
+
 pub spec fn gap_between(hoop: Hoop, body: Body) -> F64 {
-  height = F64(hoop.level) / 1e6
-  hoop.kind.radius - body.radius_at(height) - (hoop.center - body.center_at(height)).length()
+  gap_at(body, hoop.kind, hoop.center, F64(hoop.level) / 1e6)
+}
+
+// The hoop after a tick of nothing but drag, as it would be if she weren't there.
+spec fn coasted(hoop: Hoop, is_down: Bool) -> Hoop {
+  keeps = 1.0 - tick * (if is_down { floor_drag } else { air_drag * hoop.velocity.length() })
+  velocity = hoop.velocity * keeps
+  Hoop { ..hoop, velocity, spin: hoop.spin * keeps, center: hoop.center + velocity * tick }
+}
+
+spec fn is_way_clear(hoop: Hoop, body: Body, is_down: Bool) -> Bool {
+  height = F64(hoop.level) / 1e6 + hoop.climb * tick
+  gap_at(body, hoop.kind, coasted(hoop, is_down).center, height) >= 0.0
+}
+
+// Whether a hoop that she isn't in the way of has just coasted, as seen from above. Its place is
+// only let off if it has come to a level where that would be inside her.
+pub spec fn is_left_alone(before: Hoop, after: Hoop, body: Body, is_down: Bool) -> Bool {
+  free = coasted(before, is_down)
+  if is_way_clear(before, body, is_down) {
+    identical(after.velocity, free.velocity)
+      and identical(after.spin, free.spin)
+      and after.pressure == 0.0
+      and if gap_between(Hoop { ..free, level: after.level }, body) >= 0.0 {
+        identical(after.center, free.center)
+      }
+  }
 }
 
 // Whether the hoop's orbits have had just one more look, at where it is now. Within 2 mm is
@@ -88,6 +117,12 @@ pub fn Hoop.fling(edit self, body: Body, tempo: F64) {
 // Moves it for one tick. Its level is left to the stack, which knows where the other hoops are.
 pub fn Hoop.fly(edit self, body: Body, is_down: Bool) {
   claim @kind == old @kind and @level == old @level and @orbits == old @orbits
+  claim if is_way_clear(old self, body, is_down) {
+    free = coasted(old self, is_down)
+    identical((@center, @velocity, @spin), (free.center, free.velocity, free.spin))
+      and identical(@climb, old @climb - gravity * tick)
+      and @pressure == 0.0
+  }
 
   keeps = 1.0 - tick * (if is_down { floor_drag } else { air_drag * @velocity.length() })
   @velocity = @velocity * keeps
@@ -104,10 +139,11 @@ pub fn Hoop.fly(edit self, body: Body, is_down: Bool) {
 
 // If another hoop stopped this one from riding up a slope, it's left a little way inside her.
 pub fn Hoop.move_clear(edit self, body: Body) {
-  claim @kind == old @kind and @level == old @level and @orbits == old @orbits
+  claim identical(self, Hoop { ..old self, center: @center })
+  claim if gap_between(old self, body) >= 0.0 { identical(self, old self) }
 
   offset = @offset(body)
-  @center += limited(offset, @slack(body)) - offset
+  if offset.length() > @slack(body) { @center += limited(offset, @slack(body)) - offset }
 }
 
 // Looks at whether and where it touches her. This has to come last in a tick, since a knock from
@@ -123,6 +159,18 @@ pub fn Hoop.follow_contact(edit self, body: Body, is_down: Bool) {
 
 // Lets her body shove the hoop.
 fn Hoop.meet(edit self, body: Body) {
+  claim identical(self, Hoop {
+    ..old self,
+    velocity: @velocity,
+    spin: @spin,
+    climb: @climb,
+    pressure: @pressure,
+  })
+
+  claim if old gap_at(body, @kind, @center + @velocity * tick, @height() + @climb * tick) >= 0.0 {
+    @pressure == 0.0 and identical(self, Hoop { ..old self, pressure: @pressure })
+  }
+
   (center, height) = (@center + @velocity * tick, @height() + @climb * tick)
   outward = (body.center_at(height) - center).normalize() else point(0.0, -1.0)
   around = quarter_turn(outward)
@@ -131,14 +179,18 @@ fn Hoop.meet(edit self, body: Body) {
   slip = (@velocity - body.velocity_at(height)).dot(around) + @spin * @kind.radius
 
   shove = Meeting { overlap, slope, slip, climb: @climb }.shove()
+  @pressure = shove.push / tick
+  if shove.push == 0.0 { return }
+
   @velocity += outward * shove.push + around * shove.rub_around
   @spin += shove.rub_around / @kind.radius
   @climb += slope * shove.push + shove.rub_up
-  @pressure = shove.push / tick
 }
 
 fn overlap_at(body: Body, kind: Kind, center: Point, height: F64) -> F64 {
-  (center - body.center_at(height)).length() + body.radius_at(height) - kind.radius
+  claim if gap_at(body, kind, center, height) >= 0.0 { result <= 0.0 }
+
+  (center - body.center_at(height)).length() - (kind.radius - body.radius_at(height))
 }
 
 fn bearing_of(direction: Point) -> Bearing {

@@ -1,6 +1,6 @@
 // The hoops that are around her, from top to bottom. Every change of height goes through here.
 import ./body { Body, tick }
-import ./hoop { Hoop, Kind, is_counted, micrometers_per_meter }
+import ./hoop { Hoop, Kind, gap_between, is_counted, is_left_alone, micrometers_per_meter }
 import ./orbits { Orbits }
 import ./plane { limited, origin, point }
 
@@ -32,7 +32,7 @@ pub spec fn are_same_hoops(before: [Hoop], after: [Hoop]) -> Bool {
   before.size == after.size and every i in 0..before.size { before[i].kind == after[i].kind }
 }
 
-pub spec fn keep_levels_and_orbits(before: [Hoop], after: [Hoop]) -> Bool {
+spec fn keep_levels_and_orbits(before: [Hoop], after: [Hoop]) -> Bool {
   before.size == after.size and every i in 0..before.size {
     before[i].level == after[i].level and before[i].orbits == after[i].orbits
   }
@@ -44,12 +44,30 @@ pub spec fn are_fresh(hoops: [Hoop], kinds: [Kind]) -> Bool {
     and every i in 0..kinds.size { hoops[i].kind == kinds[i] and hoops[i].orbits == Orbits() }
 }
 
-// Each hoop's orbits have had one more look. A hoop is down if it's within 5 mm of lying on the
-// floor, or on all the hoops below it.
+// Whether a hoop is within 5 mm of lying on the floor, or on a pile of all the hoops below it.
+spec fn lies_down(hoop: Hoop, hoops_below: Int) -> Bool {
+  hoop.level - hoops_below * thickness <= 5_000
+}
+
+// Each hoop's orbits have had one more look.
 pub spec fn are_counted(before: [Hoop], after: [Hoop], body: Body) -> Bool {
   before.size == after.size and every i in 0..after.size {
-    is_down = after[i].level - (after.size - 1 - i) * thickness <= 5_000
-    is_counted(before[i].orbits, after[i], body, is_down)
+    is_counted(before[i].orbits, after[i], body, lies_down(after[i], after.size - 1 - i))
+  }
+}
+
+// Each hoop that she isn't in the way of has just coasted.
+pub spec fn are_left_alone(before: [Hoop], after: [Hoop], body: Body) -> Bool {
+  before.size == after.size and every i in 0..after.size {
+    is_left_alone(before[i], after[i], body, lies_down(before[i], before.size - 1 - i))
+  }
+}
+
+// No hoop has changed, except for the place of one that was inside her.
+pub spec fn are_only_cleared(before: [Hoop], after: [Hoop], body: Body) -> Bool {
+  before.size == after.size and every i in 0..after.size {
+    identical(after[i], Hoop { ..before[i], center: after[i].center })
+      and if gap_between(before[i], body) >= 0.0 { identical(after[i], before[i]) }
   }
 }
 
@@ -82,6 +100,7 @@ pub fn Stack.are_all_down(self) -> Bool { @is_down(0) }
 // Lets the hoops fly for a tick. Returns the speed of the hardest knock, or 0 if there was none.
 pub fn Stack.advance(edit self, body: Body) -> F64 {
   claim are_counted(old @hoops, @hoops, body)
+  claim are_left_alone(old @hoops, @hoops, body)
 
   for i in 0..@hoops.size {
     is_down = is_piled(@hoops, i)
@@ -102,6 +121,8 @@ pub fn Stack.advance(edit self, body: Body) -> F64 {
 }
 
 pub fn Stack.make_room_for(edit self, body: Body) {
+  claim are_only_cleared(old @hoops, @hoops, body)
+
   for edit hoop in @hoops { hoop.move_clear(body) }
 }
 

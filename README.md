@@ -43,7 +43,8 @@ It's all in site/src.
 | Files | What they do |
 |-|-|
 | outline, body | Her shape, and how it bends |
-| contact, hoop, orbits, stack | The physics, and the three rules |
+| rules | The three rules, as the proofs state them |
+| contact, hoop, orbits, stack | The physics that keeps them |
 | gesture, tracer, hand, routine, shrinking | Finding a loop, and repeating it |
 | dance | Joins those, one tick at a time |
 | lift, lessons, remarks, notebook, history | What the page explains and remembers |

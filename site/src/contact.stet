@@ -27,7 +27,7 @@ pub type Shove {
 }
   // She never pulls.
   claim @push >= 0.0
-  claim @rub_around.abs() <= grip * @push and @rub_up.abs() <= grip * @push
+  claim @rub_around.abs() <= 0.8 * @push and @rub_up.abs() <= 0.8 * @push
 
 pub fn Meeting.shove(self) -> Shove {
   // She does nothing at all to a hoop that she doesn't touch.

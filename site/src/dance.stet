@@ -2,16 +2,15 @@
 import ./body { Body, tick }
 import ./gesture { Gesture, Shape, narrowest }
 import ./hand { Hand }
-import ./hoop { Hoop, Kind, gap_between }
+import ./hoop { Hoop, Kind }
 import ./lessons { Setting }
 import ./orbits { Orbits }
 import ./outline { Outfit, knees }
 import ./plane { Point, origin }
 import ./routine { Routine }
+import ./rules
 import ./shrinking { Pace, Shrinking }
-import ./stack {
-  Kinds, Stack, are_counted, are_fresh, are_left_alone, are_only_cleared, are_same_hoops,
-}
+import ./stack { Kinds, Stack }
 
 pub type Lead = player(Hand) | herself(Routine) | nobody
 
@@ -41,18 +40,18 @@ pub type Dance {
 }
   // A stack's hoops are listed from the top, so this says that none ever passes another.
   claim every pub method except [perform, change_hoops] {
-    are_same_hoops(old @stack.hoops, @stack.hoops)
+    rules.are_same_hoops(old @stack.hoops, @stack.hoops)
   }
   // Only a tick can move a hoop or count any part of an orbit, though a coat may push one clear.
   claim every pub method except [perform, change_hoops, advance] {
-    are_only_cleared(old @stack.hoops, @stack.hoops, @body)
+    rules.are_only_cleared(old @stack.hoops, @stack.hoops, @body)
   }
   claim every pub method except [perform, change_hoops, advance, finish_dressing] {
     identical(@stack, old @stack)
   }
 
 pub fn Dance.new(kinds: Kinds) -> Dance {
-  claim are_fresh(result.stack.hoops, kinds)
+  claim rules.are_fresh(result.stack.hoops, kinds)
 
   gesture = Gesture { shape: Shape.oval(1.0), width: 0.16, tempo: 1.3 }
   var dance = Dance { body: Body {}, stack: Stack(kinds, Body {}), gesture }
@@ -91,7 +90,7 @@ pub fn Dance.adjust(edit self, width: F64, tempo: F64) {
 }
 
 pub fn Dance.perform(edit self, setting: Setting) {
-  claim are_fresh(@stack.hoops, setting.hoops)
+  claim rules.are_fresh(@stack.hoops, setting.hoops)
 
   (@outfit, @body.outfit) = (setting.outfit, setting.outfit)
   @gesture = setting.gesture
@@ -111,7 +110,7 @@ pub fn Dance.finish_dressing(edit self) {
 
 // Other hoops, or another order, make a new stack.
 pub fn Dance.change_hoops(edit self, kinds: Kinds) {
-  claim are_fresh(@stack.hoops, kinds)
+  claim rules.are_fresh(@stack.hoops, kinds)
 
   @stack = Stack(kinds, @body)
   if @lead is :player(_) { @grip = :waiting } else { @start_over() }
@@ -161,15 +160,15 @@ pub fn Dance.trend(self, index: Int) -> Trend {
 // One tick, in which the player's hand moved by `drag`.
 pub fn Dance.advance(edit self, drag: Point, edit happenings: List<Happening>) {
   claim if old @grip == :released {
-    are_counted(old @stack.hoops, @stack.hoops, @body)
-      and are_left_alone(old @stack.hoops, @stack.hoops, @body)
+    rules.are_counted(old @stack.hoops, @stack.hoops, @body)
+      and rules.are_left_alone(old @stack.hoops, @stack.hoops, @body)
   } else {
     every hoop in @stack.hoops { hoop.orbits == Orbits() }
   }
 
   // A hoop that's off her or on the floor has nothing toward its next orbit, and gains none.
   claim every i, hoop in @stack.hoops {
-    if gap_between(hoop, @body) > 0.002 or hoop.level == 0 {
+    if rules.gap_between(hoop, @body) > 0.002 or hoop.level == 0 {
       hoop.orbits.swept == 0 and hoop.orbits.count <= (old @stack.hoops)[i].orbits.count
     }
   }

@@ -5,13 +5,14 @@ import ./body { Body, tick }
 import ./contact { Meeting }
 import ./orbits { Bearing, Orbits, full_turn }
 import ./plane { Point, angle_of, limited, origin, point, quarter_turn }
+import ./rules
 
 // Gravity is gentler than on Earth, so that a hand on a mouse can keep up.
 pub const gravity = 5.5
 
 // The part of its speed that a hoop loses for each meter of air, and for each second on the floor.
-const air_drag = 0.04
-const floor_drag = 7.0
+pub const air_drag = 0.04
+pub const floor_drag = 7.0
 
 // Her clothes give a little, so a hoop that's this near is still touching her.
 const cloth = 0.002
@@ -56,48 +57,6 @@ pub fn Hoop.offset(self, body: Body) -> Point { @center - body.center_at(@height
 // How far from her center line the hoop's center can get.
 pub fn Hoop.slack(self, body: Body) -> F64 { @kind.radius - body.radius_at(@height()) }
 
-// How far a hoop's inner edge is from her, where they're nearest.
-spec fn gap_at(body: Body, kind: Kind, center: Point, height: F64) -> F64 {
-  kind.radius - body.radius_at(height) - (center - body.center_at(height)).length()
-}
-
-pub spec fn gap_between(hoop: Hoop, body: Body) -> F64 {
-  gap_at(body, hoop.kind, hoop.center, F64(hoop.level) / 1e6)
-}
-
-// The hoop after a tick of nothing but drag, as it would be if she weren't there.
-spec fn coasted(hoop: Hoop, is_down: Bool) -> Hoop {
-  keeps = 1.0 - tick * (if is_down { floor_drag } else { air_drag * hoop.velocity.length() })
-  velocity = hoop.velocity * keeps
-  Hoop { ..hoop, velocity, spin: hoop.spin * keeps, center: hoop.center + velocity * tick }
-}
-
-spec fn is_way_clear(hoop: Hoop, body: Body, is_down: Bool) -> Bool {
-  height = F64(hoop.level) / 1e6 + hoop.climb * tick
-  gap_at(body, hoop.kind, coasted(hoop, is_down).center, height) >= 0.0
-}
-
-// Whether a hoop that she isn't in the way of has just coasted, as seen from above. Its place is
-// only let off if it has come to a level where that would be inside her.
-pub spec fn is_left_alone(before: Hoop, after: Hoop, body: Body, is_down: Bool) -> Bool {
-  free = coasted(before, is_down)
-  if is_way_clear(before, body, is_down) {
-    identical(after.velocity, free.velocity)
-      and identical(after.spin, free.spin)
-      and after.pressure == 0.0
-      and if gap_between(Hoop { ..free, level: after.level }, body) >= 0.0 {
-        identical(after.center, free.center)
-      }
-  }
-}
-
-// Whether the hoop's orbits have had just one more look, at where it is now. Within 2 mm is
-// touching, unless it's on the floor.
-pub spec fn is_counted(before: Orbits, hoop: Hoop, body: Body, is_down: Bool) -> Bool {
-  is_touching = not is_down and gap_between(hoop, body) <= 0.002
-  hoop.orbits == before.after(if is_touching { bearing_of(-hoop.offset(body)) } else { none })
-}
-
 fn Hoop.tempo_now(self, body: Body) -> F64 {
   offset = @offset(body)
   sweep = offset.cross(@velocity - body.velocity_at(@height()))
@@ -117,8 +76,8 @@ pub fn Hoop.fling(edit self, body: Body, tempo: F64) {
 // Moves it for one tick. Its level is left to the stack, which knows where the other hoops are.
 pub fn Hoop.fly(edit self, body: Body, is_down: Bool) {
   claim @kind == old @kind and @level == old @level and @orbits == old @orbits
-  claim if is_way_clear(old self, body, is_down) {
-    free = coasted(old self, is_down)
+  claim if rules.is_way_clear(old self, body, is_down) {
+    free = rules.coasted(old self, is_down)
     identical((@center, @velocity, @spin), (free.center, free.velocity, free.spin))
       and identical(@climb, old @climb - gravity * tick)
       and @pressure == 0.0
@@ -140,7 +99,7 @@ pub fn Hoop.fly(edit self, body: Body, is_down: Bool) {
 // If another hoop stopped this one from riding up a slope, it's left a little way inside her.
 pub fn Hoop.move_clear(edit self, body: Body) {
   claim identical(self, Hoop { ..old self, center: @center })
-  claim if gap_between(old self, body) >= 0.0 { identical(self, old self) }
+  claim if rules.gap_between(old self, body) >= 0.0 { identical(self, old self) }
 
   offset = @offset(body)
   if offset.length() > @slack(body) { @center += limited(offset, @slack(body)) - offset }
@@ -150,7 +109,7 @@ pub fn Hoop.move_clear(edit self, body: Body) {
 // another hoop can take it off her even as she shoves it.
 pub fn Hoop.follow_contact(edit self, body: Body, is_down: Bool) {
   claim identical(self, Hoop { ..old self, orbits: @orbits })
-  claim is_counted(old @orbits, self, body, is_down)
+  claim rules.is_counted(old @orbits, self, body, is_down)
 
   offset = @offset(body)
   is_touching = not is_down and @slack(body) - offset.length() <= cloth
@@ -167,7 +126,8 @@ fn Hoop.meet(edit self, body: Body) {
     pressure: @pressure,
   })
 
-  claim if old gap_at(body, @kind, @center + @velocity * tick, @height() + @climb * tick) >= 0.0 {
+  claim if old rules.gap_at(body, @kind, @center + @velocity * tick, @height() + @climb * tick)
+      >= 0.0 {
     @pressure == 0.0 and identical(self, Hoop { ..old self, pressure: @pressure })
   }
 
@@ -188,11 +148,11 @@ fn Hoop.meet(edit self, body: Body) {
 }
 
 fn overlap_at(body: Body, kind: Kind, center: Point, height: F64) -> F64 {
-  claim if gap_at(body, kind, center, height) >= 0.0 { result <= 0.0 }
+  claim if rules.gap_at(body, kind, center, height) >= 0.0 { result <= 0.0 }
 
   (center - body.center_at(height)).length() - (kind.radius - body.radius_at(height))
 }
 
-fn bearing_of(direction: Point) -> Bearing {
+pub fn bearing_of(direction: Point) -> Bearing {
   angle_of(direction).to_degrees().round().to_int_clamped(-180, 180).floor_mod(full_turn)
 }

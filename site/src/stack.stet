@@ -1,8 +1,9 @@
 // The hoops that are around her, from top to bottom. Every change of height goes through here.
 import ./body { Body, tick }
-import ./hoop { Hoop, Kind, gap_between, is_counted, is_left_alone, micrometers_per_meter }
+import ./hoop { Hoop, Kind, micrometers_per_meter }
 import ./orbits { Orbits }
 import ./plane { limited, origin, point }
+import ./rules
 
 // These are in micrometers. Her arms stop a hoop from climbing past the ceiling.
 pub const thickness = 24_000
@@ -16,64 +17,15 @@ pub type Kinds = List<Kind> where 1 <= it.size <= 5
 
 pub type Stack { pub readonly hoops: List<Hoop> }
   claim 1 <= @hoops.size <= 5
-  claim is_in_order(@hoops)
-  claim every pub method { are_same_hoops(old @hoops, @hoops) }
-  claim every pub method except [advance, gather] { keep_levels_and_orbits(old @hoops, @hoops) }
-
-// Each hoop is wholly above all that come after it, and none is through the floor or her arms.
-spec fn is_in_order(hoops: [Hoop]) -> Bool {
-  every lower in 0..hoops.size {
-    0 <= hoops[lower].level <= ceiling
-      and every upper in 0..lower { hoops[upper].level >= hoops[lower].level + thickness }
+  claim rules.is_in_order(@hoops)
+  claim every pub method { rules.are_same_hoops(old @hoops, @hoops) }
+  claim every pub method except [advance, gather] {
+    rules.keep_levels_and_orbits(old @hoops, @hoops)
   }
-}
-
-pub spec fn are_same_hoops(before: [Hoop], after: [Hoop]) -> Bool {
-  before.size == after.size and every i in 0..before.size { before[i].kind == after[i].kind }
-}
-
-spec fn keep_levels_and_orbits(before: [Hoop], after: [Hoop]) -> Bool {
-  before.size == after.size and every i in 0..before.size {
-    before[i].level == after[i].level and before[i].orbits == after[i].orbits
-  }
-}
-
-// Just these hoops, in this order, with no orbit counted or begun.
-pub spec fn are_fresh(hoops: [Hoop], kinds: [Kind]) -> Bool {
-  hoops.size == kinds.size
-    and every i in 0..kinds.size { hoops[i].kind == kinds[i] and hoops[i].orbits == Orbits() }
-}
-
-// Whether a hoop is within 5 mm of lying on the floor, or on a pile of all the hoops below it.
-spec fn lies_down(hoop: Hoop, hoops_below: Int) -> Bool {
-  hoop.level - hoops_below * thickness <= 5_000
-}
-
-// Each hoop's orbits have had one more look.
-pub spec fn are_counted(before: [Hoop], after: [Hoop], body: Body) -> Bool {
-  before.size == after.size and every i in 0..after.size {
-    is_counted(before[i].orbits, after[i], body, lies_down(after[i], after.size - 1 - i))
-  }
-}
-
-// Each hoop that she isn't in the way of has just coasted.
-pub spec fn are_left_alone(before: [Hoop], after: [Hoop], body: Body) -> Bool {
-  before.size == after.size and every i in 0..after.size {
-    is_left_alone(before[i], after[i], body, lies_down(before[i], before.size - 1 - i))
-  }
-}
-
-// No hoop has changed, except for the place of one that was inside her.
-pub spec fn are_only_cleared(before: [Hoop], after: [Hoop], body: Body) -> Bool {
-  before.size == after.size and every i in 0..after.size {
-    identical(after[i], Hoop { ..before[i], center: after[i].center })
-      and if gap_between(before[i], body) >= 0.0 { identical(after[i], before[i]) }
-  }
-}
 
 // The hoops start in her hands.
 pub fn Stack.new(kinds: Kinds, body: Body) -> Stack {
-  claim are_fresh(result.hoops, kinds)
+  claim rules.are_fresh(result.hoops, kinds)
 
   var hoops = List<Hoop>()
   for i, kind in kinds {
@@ -99,8 +51,8 @@ pub fn Stack.are_all_down(self) -> Bool { @is_down(0) }
 
 // Lets the hoops fly for a tick. Returns the speed of the hardest knock, or 0 if there was none.
 pub fn Stack.advance(edit self, body: Body) -> F64 {
-  claim are_counted(old @hoops, @hoops, body)
-  claim are_left_alone(old @hoops, @hoops, body)
+  claim rules.are_counted(old @hoops, @hoops, body)
+  claim rules.are_left_alone(old @hoops, @hoops, body)
 
   for i in 0..@hoops.size {
     is_down = is_piled(@hoops, i)
@@ -121,7 +73,7 @@ pub fn Stack.advance(edit self, body: Body) -> F64 {
 }
 
 pub fn Stack.make_room_for(edit self, body: Body) {
-  claim are_only_cleared(old @hoops, @hoops, body)
+  claim rules.are_only_cleared(old @hoops, @hoops, body)
 
   for edit hoop in @hoops { hoop.move_clear(body) }
 }
@@ -155,7 +107,7 @@ pub fn Stack.fling(edit self, body: Body, tempo: F64) {
 fn move_levels(edit hoops: List<Hoop>, wanted: [Int]) {
   require hoops.size <= 5, wanted.size == hoops.size
 
-  claim are_same_hoops(old hoops, hoops) and is_in_order(hoops)
+  claim rules.are_same_hoops(old hoops, hoops) and rules.is_in_order(hoops)
 
   var floor = 0
   for i in reverse 0..hoops.size {

@@ -1,5 +1,7 @@
 // All that her body can do to a hoop. It can push, and while it pushes it can rub.
 import ./body { tick }
+import ./plane { Point, quarter_turn }
+import ./rules
 
 // Friction is at most this part of the push.
 const grip = 0.8
@@ -44,6 +46,13 @@ pub fn Meeting.shove(self) -> Shove {
   // A ring's spin takes up as much of the slip as its travel does, so half is enough to stop it.
   rub_around = within(grip * push, -@slip / 2.0)
   Shove { push, rub_around, rub_up: within(grip * push, -@climb * push / creep_speed) }
+}
+
+// A hoop's velocity after the shove. `outward` is the direction that her surface faces there.
+pub fn Shove.added_to(self, velocity: Point, outward: Point) -> Point {
+  claim if @push <= 50.0 { rules.is_not_held_back(velocity, result, outward) }
+
+  velocity + (outward * @push + quarter_turn(outward) * @rub_around)
 }
 
 fn within(limit: F64, wanted: F64) -> F64 {

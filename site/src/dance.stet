@@ -42,10 +42,7 @@ pub type Dance {
   claim every pub method except [perform, change_hoops] {
     rules.are_same_hoops(old @stack.hoops, @stack.hoops)
   }
-  // Only a tick can move a hoop or count any part of an orbit, though a coat may push one clear.
-  claim every pub method except [perform, change_hoops, advance] {
-    rules.are_only_cleared(old @stack.hoops, @stack.hoops, @body)
-  }
+  // These four have claims of their own. Nothing else moves a hoop, or counts any part of an orbit.
   claim every pub method except [perform, change_hoops, advance, finish_dressing] {
     identical(@stack, old @stack)
   }
@@ -104,6 +101,8 @@ pub fn Dance.setting(self) -> Setting {
 }
 
 pub fn Dance.finish_dressing(edit self) {
+  claim rules.are_only_cleared(old @stack.hoops, @stack.hoops, @body)
+
   @body.outfit = @outfit
   @stack.make_room_for(@body)
 }
@@ -161,10 +160,13 @@ pub fn Dance.trend(self, index: Int) -> Trend {
 pub fn Dance.advance(edit self, drag: Point, edit happenings: List<Happening>) {
   claim if old @grip == :released {
     rules.are_counted(old @stack.hoops, @stack.hoops, @body)
-      and rules.are_left_alone(old @stack.hoops, @stack.hoops, @body)
+      and rules.are_only_pushed(old @stack.hoops, @stack.hoops, @body)
   } else {
     every hoop in @stack.hoops { hoop.orbits == Orbits() }
   }
+
+  // She never takes the hoops back in her hands by herself, until they're all on the floor.
+  claim if old @grip == :released and @grip != :released { @stack.are_all_down() }
 
   // A hoop that's off her or on the floor has nothing toward its next orbit, and gains none.
   claim every i, hoop in @stack.hoops {

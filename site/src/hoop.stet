@@ -57,6 +57,8 @@ pub fn Hoop.offset(self, body: Body) -> Point { @center - body.center_at(@height
 // How far from her center line the hoop's center can get.
 pub fn Hoop.slack(self, body: Body) -> F64 { @kind.radius - body.radius_at(@height()) }
 
+fn Hoop.room(self, body: Body) -> F64 { room_at(body, @kind, @center, @height()) }
+
 fn Hoop.tempo_now(self, body: Body) -> F64 {
   offset = @offset(body)
   sweep = offset.cross(@velocity - body.velocity_at(@height()))
@@ -76,11 +78,10 @@ pub fn Hoop.fling(edit self, body: Body, tempo: F64) {
 // Moves it for one tick. Its level is left to the stack, which knows where the other hoops are.
 pub fn Hoop.fly(edit self, body: Body, is_down: Bool) {
   claim @kind == old @kind and @level == old @level and @orbits == old @orbits
+  claim rules.is_only_shoved(old self, self, body, is_down)
+  claim identical(@center, old @center + @velocity * tick)
   claim if rules.is_way_clear(old self, body, is_down) {
-    free = rules.coasted(old self, is_down)
-    identical((@center, @velocity, @spin), (free.center, free.velocity, free.spin))
-      and identical(@climb, old @climb - gravity * tick)
-      and @pressure == 0.0
+    identical(@climb, old @climb - gravity * tick)
   }
 
   keeps = 1.0 - tick * (if is_down { floor_drag } else { air_drag * @velocity.length() })
@@ -99,10 +100,15 @@ pub fn Hoop.fly(edit self, body: Body, is_down: Bool) {
 // If another hoop stopped this one from riding up a slope, it's left a little way inside her.
 pub fn Hoop.move_clear(edit self, body: Body) {
   claim identical(self, Hoop { ..old self, center: @center })
-  claim if rules.gap_between(old self, body) >= 0.0 { identical(self, old self) }
+  claim rules.is_only_cleared(old @center, self, body)
 
-  offset = @offset(body)
-  if offset.length() > @slack(body) { @center += limited(offset, @slack(body)) - offset }
+  if @room(body) < 0.0 { @center = cleared(@center, @offset(body), @slack(body)) }
+}
+
+fn cleared(center: Point, offset: Point, slack: F64) -> Point {
+  claim if slack >= 0.01 { rules.is_not_held_back(center, result, -offset) }
+
+  center + (limited(offset, slack) - offset)
 }
 
 // Looks at whether and where it touches her. This has to come last in a tick, since a knock from
@@ -111,9 +117,8 @@ pub fn Hoop.follow_contact(edit self, body: Body, is_down: Bool) {
   claim identical(self, Hoop { ..old self, orbits: @orbits })
   claim rules.is_counted(old @orbits, self, body, is_down)
 
-  offset = @offset(body)
-  is_touching = not is_down and @slack(body) - offset.length() <= cloth
-  @orbits = @orbits.after(if is_touching { bearing_of(-offset) } else { none })
+  is_touching = not is_down and @room(body) <= cloth
+  @orbits = @orbits.after(if is_touching { bearing_of(-@offset(body)) } else { none })
 }
 
 // Lets her body shove the hoop.
@@ -126,31 +131,36 @@ fn Hoop.meet(edit self, body: Body) {
     pressure: @pressure,
   })
 
-  claim if old rules.gap_at(body, @kind, @center + @velocity * tick, @height() + @climb * tick)
-      >= 0.0 {
+  spec height_ahead = old (@height() + @climb * tick)
+  spec center_ahead = old (@center + @velocity * tick)
+  claim if rules.gap_at(body, @kind, center_ahead, height_ahead) >= 0.0 {
     @pressure == 0.0 and identical(self, Hoop { ..old self, pressure: @pressure })
+  }
+
+  claim if (body.center_at(height_ahead) - center_ahead).normalize() is some(direction)
+      and @pressure <= 10_000.0 {
+    rules.is_not_held_back(old @velocity, @velocity, direction)
   }
 
   (center, height) = (@center + @velocity * tick, @height() + @climb * tick)
   outward = (body.center_at(height) - center).normalize() else point(0.0, -1.0)
   around = quarter_turn(outward)
-  overlap = overlap_at(body, @kind, center, height)
-  slope = (overlap - overlap_at(body, @kind, center, height + 0.001)) / 0.001
+  overlap = -room_at(body, @kind, center, height)
+  slope = (overlap + room_at(body, @kind, center, height + 0.001)) / 0.001
   slip = (@velocity - body.velocity_at(height)).dot(around) + @spin * @kind.radius
 
   shove = Meeting { overlap, slope, slip, climb: @climb }.shove()
   @pressure = shove.push / tick
   if shove.push == 0.0 { return }
 
-  @velocity += outward * shove.push + around * shove.rub_around
+  @velocity = shove.added_to(@velocity, outward)
   @spin += shove.rub_around / @kind.radius
   @climb += slope * shove.push + shove.rub_up
 }
 
-fn overlap_at(body: Body, kind: Kind, center: Point, height: F64) -> F64 {
-  claim if rules.gap_at(body, kind, center, height) >= 0.0 { result <= 0.0 }
-
-  (center - body.center_at(height)).length() - (kind.radius - body.radius_at(height))
+// The room between her and a hoop that's there, which is negative if they'd overlap.
+fn room_at(body: Body, kind: Kind, center: Point, height: F64) -> F64 {
+  kind.radius - body.radius_at(height) - (center - body.center_at(height)).length()
 }
 
 pub fn bearing_of(direction: Point) -> Bearing {

@@ -39,34 +39,57 @@ pub spec fn gap_between(hoop: Hoop, body: Body) -> F64 {
 }
 
 // The hoop after a tick of nothing but drag, as it would be if she weren't there.
-pub spec fn coasted(hoop: Hoop, is_down: Bool) -> Hoop {
+spec fn coasted(hoop: Hoop, is_down: Bool) -> Hoop {
   keeps = 1.0 - tick * (if is_down { floor_drag } else { air_drag * hoop.velocity.length() })
   velocity = hoop.velocity * keeps
   Hoop { ..hoop, velocity, spin: hoop.spin * keeps, center: hoop.center + velocity * tick }
 }
 
+// The height that a hoop would have after a tick at its present climb.
+spec fn height_ahead(hoop: Hoop) -> F64 { F64(hoop.level) / 1e6 + hoop.climb * tick }
+
 pub spec fn is_way_clear(hoop: Hoop, body: Body, is_down: Bool) -> Bool {
-  height = F64(hoop.level) / 1e6 + hoop.climb * tick
-  gap_at(body, hoop.kind, coasted(hoop, is_down).center, height) >= 0.0
+  gap_at(body, hoop.kind, coasted(hoop, is_down).center, height_ahead(hoop)) >= 0.0
 }
 
-// Whether a hoop that she isn't in the way of has just coasted, as seen from above. Its place is
-// only let off if it has come to a level where that would be inside her.
-spec fn is_left_alone(before: Hoop, after: Hoop, body: Body, is_down: Bool) -> Bool {
+// The proofs about directions allow for rounding, so they need a limit. This is far beyond any
+// length in meters, or speed in meters a second, that a dance has.
+pub spec fn is_ordinary(vector: Point) -> Bool {
+  vector.x.abs() <= 100.0 and vector.y.abs() <= 100.0
+}
+
+// Whether a velocity has lost nothing in this direction, beyond rounding.
+pub spec fn is_not_held_back(before: Point, after: Point, direction: Point) -> Bool {
+  opaque
+  if is_ordinary(before) and is_ordinary(direction) { (after - before).dot(direction) >= -1e-6 }
+}
+
+// Whether a tick has left a hoop's motion alone, or else sent its touching side away from her.
+pub spec fn is_only_shoved(before: Hoop, after: Hoop, body: Body, is_down: Bool) -> Bool {
   free = coasted(before, is_down)
   if is_way_clear(before, body, is_down) {
-    identical(after.velocity, free.velocity)
-      and identical(after.spin, free.spin)
-      and after.pressure == 0.0
-      and if gap_between(Hoop { ..free, level: after.level }, body) >= 0.0 {
-        identical(after.center, free.center)
-      }
+    identical((after.velocity, after.spin), (free.velocity, free.spin)) and after.pressure == 0.0
+  } else if (body.center_at(height_ahead(before)) - free.center).normalize() is some(outward) {
+    if after.pressure <= 10_000.0 { is_not_held_back(free.velocity, after.velocity, outward) }
   }
 }
 
-pub spec fn are_left_alone(before: [Hoop], after: [Hoop], body: Body) -> Bool {
+// Whether a hoop has stayed at `center`. If that's inside her, it may have been moved the way that
+// frees it, which brings its center toward hers.
+pub spec fn is_only_cleared(center: Point, hoop: Hoop, body: Body) -> Bool {
+  height = F64(hoop.level) / 1e6
+  if gap_at(body, hoop.kind, center, height) >= 0.0 { return identical(hoop.center, center) }
+  slack = hoop.kind.radius - body.radius_at(height)
+  if slack >= 0.01 {
+    is_not_held_back(center, hoop.center, -(center - body.center_at(height)))
+  }
+}
+
+// Seen from above, a tick has done nothing to any hoop but shove it, move it and clear it.
+pub spec fn are_only_pushed(before: [Hoop], after: [Hoop], body: Body) -> Bool {
   before.size == after.size and every i in 0..after.size {
-    is_left_alone(before[i], after[i], body, lies_down(before[i], before.size - 1 - i))
+    is_only_shoved(before[i], after[i], body, lies_down(before[i], before.size - 1 - i))
+      and is_only_cleared(before[i].center + after[i].velocity * tick, after[i], body)
   }
 }
 
@@ -74,7 +97,7 @@ pub spec fn are_left_alone(before: [Hoop], after: [Hoop], body: Body) -> Bool {
 pub spec fn are_only_cleared(before: [Hoop], after: [Hoop], body: Body) -> Bool {
   before.size == after.size and every i in 0..after.size {
     identical(after[i], Hoop { ..before[i], center: after[i].center })
-      and if gap_between(before[i], body) >= 0.0 { identical(after[i], before[i]) }
+      and is_only_cleared(before[i].center, after[i], body)
   }
 }
 

@@ -52,7 +52,7 @@ pub fn Stack.are_all_down(self) -> Bool { @is_down(0) }
 // Lets the hoops fly for a tick. Returns the speed of the hardest knock, or 0 if there was none.
 pub fn Stack.advance(edit self, body: Body) -> F64 {
   claim rules.are_counted(old @hoops, @hoops, body)
-  claim rules.are_left_alone(old @hoops, @hoops, body)
+  claim rules.are_only_pushed(old @hoops, @hoops, body)
 
   for i in 0..@hoops.size {
     is_down = is_piled(@hoops, i)

@@ -1,4 +1,4 @@
-import ./outline { Outfit }
+import ./outline { Outfit, sway_at }
 import ./plane { heading }
 
 // A hoop at this height whose inner edge rests on her back.
@@ -54,6 +54,42 @@ test "a whirling hoop is lifted on top of her hips, and pressed down beneath the
   above.fly(Body {}, false)
   below.fly(Body {}, false)
   expect above.climb > 0.0 and below.climb < -gravity * tick
+}
+
+// What a tick adds to the speed of a hoop that's heading 1 mm into her back, outward and upward.
+fn shove_on(body: Body, height: F64, climb: F64) -> (F64, F64) {
+  var hoop = resting(:coral, height, body)
+  hoop.level -= (climb * tick * micrometers_per_meter).round().to_int_clamped()
+  hoop.center.y += 0.001
+  hoop.climb = climb
+  hoop.fly(body, false)
+  (-hoop.velocity.y, hoop.climb - climb + gravity * tick)
+}
+
+test "she pushes square to her surface at every height, and just enough to clear the hoop" {
+  outfit = each(Outfit {}, Outfit { coat: 1.0 }, Outfit { coat: 1.0, belt: 1.0, belt_height: 0.8 })
+  body = Body { outfit, hips: point(0.0, each(0.0, 0.16, -0.16)) }
+  var steepest = 0.0
+  for cm in 1..=127 {
+    (low, high) = (F64(cm) / 100.0 + 0.0004, F64(cm) / 100.0 + 0.0006)
+    widening = outfit.radius_at(high) - outfit.radius_at(low)
+    lean = (body.hips.y * (sway_at(high) - sway_at(low)) - widening) / (high - low)
+    steepest = min(steepest, lean)
+
+    (outward, upward) = shove_on(body, F64(cm) / 100.0, 0.0)
+    expect (upward / outward).is_near(lean, 0.002)
+    expect ((outward + lean * upward) * tick).is_near(0.001, 1e-5)
+  }
+
+  // The coat's hem is nearly a shelf.
+  expect outfit.coat == 0.0 or steepest < -4.0
+}
+
+test "friction holds back a hoop that slides up or down her, by at most 0.8 of the push" {
+  // On the coat, her surface leans in by 18 cm in a meter.
+  (climb, friction) = each((0.09, -0.2), (-0.18, 0.4), (1.2, -0.8), (-1.2, 0.8))
+  (outward, upward) = shove_on(Body { outfit: Outfit { coat: 1.0 } }, 1.0, climb)
+  expect (upward / outward).is_near(0.18 + friction, 1e-6)
 }
 
 test "a hoop that's flung without spin is soon rolling" {

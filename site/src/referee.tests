@@ -1,0 +1,208 @@
+// A referee watches whole dances, and checks every tick against plain physics. It covers what the
+// proofs leave out: heights, the size of a push, and which way round a hoop has really gone.
+import math { pi, tau }
+
+import ./body { Body, tick }
+import ./dance { Dance, Happening }
+import ./hoop { Hoop, Kind }
+import ./outline { Outfit }
+import ./plane { Point, heading, origin }
+import ./stack { Kinds }
+
+// The angle in degrees that a hoop has rolled in unbroken contact since its last orbit.
+type Referee { rolled: List<F64> = List.filled(5, 0.0), orbits_seen: Int = 0 }
+
+fn gap(body: Body, kind: Kind, center: Point, height: F64) -> F64 {
+  kind.radius - body.radius_at(height) - (center - body.center_at(height)).length()
+}
+
+fn gap_now(dance: Dance, index: Int) -> F64 {
+  hoop = dance.stack.hoops[index]
+  gap(dance.body, hoop.kind, hoop.center, hoop.height())
+}
+
+fn is_on_floor(hoops: [Hoop], index: Int) -> Bool {
+  hoops[index].level <= 24_000 * (hoops.size - 1 - index) + 5_000
+}
+
+// Checks the push on one hoop. Returns the climb that it would have if there were no other hoops.
+fn check_push(before: Hoop, after: Hoop, body: Body, was_down: Bool) -> F64 {
+  drag = if was_down { 7.0 } else { 0.04 * before.velocity.length() }
+  coasting = before.velocity * (1.0 - drag * tick)
+  (center, height) = (before.center + coasting * tick, before.height() + before.climb * tick)
+  room = gap(body, before.kind, center, height)
+  lean = (gap(body, before.kind, center, height + 0.001) - room) / 0.001
+  push = max(-room, 0.0) / tick / (1.0 + lean * lean)
+
+  outward = (body.center_at(height) - center).normalize_or_zero()
+  change = after.velocity - coasting
+  expect change.dot(outward).is_near(push, 1e-9) and (after.pressure * tick).is_near(push, 1e-9)
+  expect change.cross(outward).abs() <= 0.8 * push + 1e-9
+
+  // It goes where its speed takes it, and then no further than it needs to be clear of her.
+  moved = before.center + after.velocity * tick
+  depth = max(-gap(body, after.kind, moved, after.height()), 0.0)
+  freeing = (body.center_at(after.height()) - moved).normalize_or_zero() * depth
+  expect (after.center - moved - freeing).length() < 1e-9
+
+  // The proofs about directions hold within these limits.
+  expect after.velocity.length() < 100.0 and after.center.length() < 10.0
+  expect after.pressure < 10_000.0 and after.slack(body) > 0.01
+
+  before.climb + push * (lean - (before.climb / 0.45).clamp(-0.8, 0.8)) - 5.5 * tick
+}
+
+// Whatever else changed a climb was passed between near neighbors, who can only push each other.
+fn check_knocks(before: [Hoop], after: [Hoop], lone_climbs: [F64]) {
+  // Her arms can press down on the hoops at the top, by any amount.
+  var is_under_arms = 1_270_000 - before[0].level < 50_000
+  var from_above = 0.0, is_free_above = not is_under_arms
+  for i, hoop in after {
+    from_below = from_above + hoop.climb - lone_climbs[i]
+    surface = if before.get(i + 1) is some(next) { next.level + 24_000 } else { 0 }
+    is_free_below = before[i].level - surface >= 50_000
+    if not is_under_arms { expect from_below > -1e-6 }
+    if is_free_below { expect from_below < 1e-6 }
+    if is_free_above and is_free_below {
+      expect (hoop.height() - before[i].height()).is_near(lone_climbs[i] * tick, 1e-6)
+    }
+
+    is_under_arms = is_under_arms and not is_free_below
+    (from_above, is_free_above) = (if is_free_below { 0.0 } else { from_below }, is_free_below)
+  }
+}
+
+// Contacts are counted in whole degrees, so an orbit may come up to a degree early or late.
+fn Referee.check_orbit(edit self, before: Dance, after: Dance, index: Int) -> Bool {
+  (was, now) = (before.stack.hoops[index], after.stack.hoops[index])
+  is_touching = gap_now(after, index) <= 0.002 and not is_on_floor(after.stack.hoops, index)
+  expect (now.orbits.contact is not none) == is_touching
+
+  (from, to) = (was.offset(before.body), now.offset(after.body))
+  stride = from.cross(to).atan2(from.dot(to)) * 180.0 / pi
+
+  // A contact that jumps more than 45° hasn't rolled. Within a degree of that, either answer is
+  // fair.
+  has_rolled = if stride.abs().is_near(45.0, 1.0) {
+    now.orbits.swept != 0 or now.orbits.count > was.orbits.count
+  } else {
+    stride.abs() < 45.0
+  }
+
+  is_unbroken = is_touching and was.orbits.contact is not none and has_rolled
+  @rolled[index] = if is_unbroken { @rolled[index] + stride } else { 0.0 }
+
+  if now.orbits.count == was.orbits.count {
+    expect @rolled[index].abs() < 361.0
+    return false
+  }
+
+  expect now.orbits.count == was.orbits.count + 1 and @rolled[index].abs() > 359.0
+  @rolled[index] -= if @rolled[index] > 0.0 { 360.0 } else { -360.0 }
+  @orbits_seen += 1
+  true
+}
+
+fn Referee.watch_tick(edit self, edit dance: Dance, drag: Point) {
+  before = copy dance
+  var happenings = List<Happening>()
+  dance.advance(drag, edit happenings)
+  (was, now) = (before.stack.hoops, dance.stack.hoops)
+  for i in 0..now.size { expect gap_now(dance, i) > -1e-9 }
+  if before.grip != :released {
+    expect happenings.is_empty()
+    return
+  }
+
+  lone_climbs =
+    List.filled_by(now.size, i => check_push(was[i], now[i], dance.body, is_on_floor(was, i)))
+  check_knocks(was, now, lone_climbs)
+  for i, hoop in now {
+    chimes = if @check_orbit(before, dance, i) { 1 } else { 0 }
+    expect happenings.count(it => it == :orbit(hoop.kind)) == chimes
+  }
+}
+
+// The player's hand goes round in a circle, which only moves her if it has taken hold.
+fn Referee.watch(edit self, edit dance: Dance, ticks: Int, width: F64 = 0.0, tempo: F64 = 0.0) {
+  step = tau * tempo * tick
+  for count in 0..ticks {
+    drag = (heading(step * F64(count + 1)) - heading(step * F64(count))) * (width / 2.0)
+    @watch_tick(edit dance, drag)
+  }
+}
+
+const all_five: Kinds = [:gold, :coral, :sky, :mint, :lilac]
+
+test "the rules hold from the first orbit to the clatter, as she shrinks her loop" {
+  var dance = Dance(each(all_five, [:lilac, :gold], [:sky])), referee = Referee {}
+  dance.outfit = each(Outfit {}, Outfit { coat: 1.0 })
+  dance.adjust(0.08, 2.6)
+  dance.shrink()
+  referee.watch(edit dance, 240 * 30)
+  expect referee.orbits_seen >= 10 and dance.stack.are_all_down()
+}
+
+test "the rules hold while a wild drag rattles five hoops in a tight belt" {
+  var dance = Dance(all_five), referee = Referee {}
+  dance.outfit = Outfit { coat: 1.0, belt: 1.0, belt_height: 0.94 }
+  dance.take_hold()
+  referee.watch(edit dance, 240 * 5, width: 0.32, tempo: each(3.9, -3.9))
+  expect referee.orbits_seen >= 30
+}
+
+type Notch = Int where 0 <= it <= 20
+
+// A slider's value, at one of 21 notches.
+fn between(low: F64, high: F64, notch: Notch) -> F64 { low + (high - low) * F64(notch) / 20.0 }
+
+type Move =
+  | circle(width: Notch, tempo: Notch, is_clockwise: Bool)
+  | jerk(side: Notch)
+  | let_go
+  | start_over
+  | shrink
+  | adjust(width: Notch, tempo: Notch)
+  | dress(coat: Notch, belt: Notch, height: Notch, is_paused: Bool)
+  | choose(top: Kind, others: Notch)
+
+type Moves = List<Move> where it.size <= 8
+
+fn Referee.play(edit self, edit dance: Dance, move: Move) {
+  match move {
+    :circle(width, tempo, is_clockwise) => {
+      if dance.lead is not :player(_) { dance.take_hold() }
+      speed = between(1.0, 4.5, tempo) * (if is_clockwise { 1.0 } else { -1.0 })
+      @watch(edit dance, 720, width: between(0.05, 0.5, width), tempo: speed)
+    }
+    :jerk(side) => {
+      if dance.lead is not :player(_) { dance.take_hold() }
+      @watch_tick(edit dance, heading(between(0.0, tau, side)))
+    }
+    :let_go => dance.let_go()
+    :start_over => dance.start_over()
+    :shrink => dance.shrink()
+    :adjust(width, tempo) => dance.adjust(between(0.01, 0.32, width), between(0.5, 4.0, tempo))
+    :dress(coat, belt, height, is_paused) => {
+      dance.outfit = Outfit {
+        coat: between(0.0, 1.0, coat),
+        belt: between(0.0, 1.0, belt),
+        belt_height: between(0.8, 1.2, height),
+      }
+
+      if is_paused { dance.finish_dressing() }
+    }
+    :choose(top, others) => {
+      below = Kind.all.filter(kind => kind != top and (others >> Int(kind)) % 2 == 0)
+      dance.change_hoops(Kinds.of([top] + below) else panic("there are only five hoops"))
+    }
+  }
+
+  @watch(edit dance, 360)
+}
+
+test "the rules hold at every tick, whatever the player does" (moves: Moves) {
+  var dance = Dance([:gold, :sky, :lilac]), referee = Referee {}
+  referee.watch(edit dance, 120)
+  for move in moves { referee.play(edit dance, move) }
+}

@@ -1,4 +1,4 @@
-import test_tabs { css, open_blank_tab, wait }
+import test_tabs { TestColor, css, open_blank_tab, wait }
 
 import ./helpers { draw_circles, open_studio, remark, stage }
 
@@ -55,4 +55,27 @@ test "she asks for a quicker loop if the player's is too slow for what she's wea
   tab.type("Coat", "1")
   draw_circles(tab, 3, step_time: 100ms)
   expect remark(tab) == "Quicker, dear. They need speed to climb."
+}
+
+test "where two hoops cross in front of her, the higher covers the lower" {
+  // With less motion, she stands still and holds the hoops as they start.
+  tab = open_blank_tab()
+  tab.set_reduced_motion(true)
+  tab.visit("/")
+  tab.resize(1800, 1400)
+  for name in ["Coral", "Sky", "Lilac"] { tab.click("{name} hoop") }
+  wait(200ms)
+
+  // Each rests on her back, so the middle of Gold's tube is a circle of radius 53.2 cm, whose
+  // center is 40.8 cm in front of her and 112.2 cm up. Coral's is 48.2, 35.3 and 108.2 cm. From a
+  // little above, they cross 26 cm to each side, and Coral shows 1.1 cm below Gold in the middle.
+  box = tab.bounding_box(css(stage))
+  scale = min(box.width / 2.0, box.height / 2.7)
+  colors = [(-0.26, 0.0), (0.26, 0.0), (0.0, 0.014)].map(((x, below)) => {
+    y = 0.88 - 1.122 + 0.27 * (0.408 + (0.532 * 0.532 - x * x).sqrt()) + 0.002 + below
+    tab.color_at(css(stage), box.width / 2.0 + x * scale, box.height / 2.0 + y * scale)
+  })
+
+  gold = TestColor { r: 255, g: 200, b: 69, a: 255 }
+  expect colors == [gold, gold, TestColor { r: 255, g: 138, b: 102, a: 255 }]
 }

@@ -17,6 +17,17 @@ const tube = F64(thickness) / micrometers_per_meter
 pub fn pixels_per_meter(width: F64, height: F64) -> F64 { min(width / 2.0, height / 2.7) }
 
 pub fn draw_stage(sheet: Sheet, dance: Dance, arms: Arms) {
+  // The stage is seen from above, so wherever two hoops cross, the higher has to be painted last.
+  claim before draw_hoop(_, hoop) {
+    draw_dancer called or every draw_hoop(_, earlier) returned _ { earlier.level < hoop.level }
+  }
+
+  claim draw_near_part.calls.size == dance.stack.hoops.size
+  claim before draw_near_part(_, hoop, _) {
+    draw_dancer called
+      and every draw_near_part(_, earlier, _) returned _ { earlier.level < hoop.level }
+  }
+
   pen = sheet.pen
   scale = pixels_per_meter(sheet.width, sheet.height)
   pen.save()
@@ -71,11 +82,13 @@ fn draw_hoop(pen: Pen, hoop: Hoop) {
   stroke(pen, "rgb(255 255 255 / 0.3)", tube * 0.16)
 }
 
+// The clip is as wide as any hoop's swing, so a lower hoop is never redrawn where a higher one
+// isn't.
 fn draw_near_part(pen: Pen, hoop: Hoop, body: Body) {
   beside_her = project(body.center_at(hoop.height()), hoop.height() + tube / 2.0)
   pen.save()
   pen.begin_path()
-  pen.rect(beside_her.x - 0.8, beside_her.y, 1.6, 1)
+  pen.rect(-2, beside_her.y, 4, 1)
   pen.clip()
   draw_hoop(pen, hoop)
   pen.restore()

@@ -49,6 +49,32 @@ test "a second finger doesn't end a drag, but the browser's taking the touch doe
   expect remark(tab) == invitation
 }
 
+// Hiding the tab takes the focus from its window.
+test "a drag ends whenever the window loses focus, and another can then begin" {
+  tab = open_studio()
+  for _ in 0..2 {
+    tab.point_at(css(stage), 200.0, 400.0)
+    tab.pointer_down()
+    wait(500ms)
+    expect remark(tab) == waiting and tab.count(css("canvas.dragging")) == 1
+    tab.hide()
+    tab.show()
+    tab.point_at(css(stage), 300.0, 300.0)
+    wait(500ms)
+    expect remark(tab) == invitation and tab.count(css("canvas.dragging")) == 0
+    tab.pointer_up()
+  }
+}
+
+test "losing focus without a drag doesn't interrupt her" {
+  tab = open_studio()
+  wait(3s)
+  tab.hide()
+  tab.show()
+  wait(200ms)
+  expect tab.texts(css(".orbits")) == List.filled(3, "3 orbits")
+}
+
 test "she asks for a quicker loop if the player's is too slow for what she's wearing" {
   set_time_limit(120s)
   tab = open_studio()

@@ -21,14 +21,17 @@ pub type Shrinking {
 pub fn Shrinking.new(width: F64) -> Shrinking {
   require 0.0 <= width <= 1.0
 
+  claim result.width == width and result.repeats == 0 and result.least is none
+
   Shrinking { width }
 }
 
 // Returns whether the repeat that has just ended is the new least.
 pub fn Shrinking.end_repeat(edit self, have_kept_up: Bool) -> Bool {
   claim if old @width > 0.0 { @width < old @width } else { @width == 0.0 }
-  claim if old @width >= vanishing_width { @width >= 0.9 * old @width }
-  claim result == (have_kept_up and @repeats >= repeats_to_trust and old @width > 0.0)
+  claim if old @width >= 0.001 { @width == 0.95 * old @width }
+  claim @repeats == old @repeats + 1
+  claim result == (have_kept_up and @repeats > 7 and old @width > 0.0)
   claim if result { @least == old @width } else { identical(@least, old @least) }
 
   @repeats += 1

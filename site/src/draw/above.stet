@@ -13,6 +13,11 @@ const meters_across = 0.9
 const fades = 10
 
 pub fn draw_from_above(sheet: Sheet, dance: Dance, history: History) {
+  // A higher hoop covers a lower one.
+  claim before draw_hoop(_, hoop, _) {
+    every draw_hoop(_, earlier, _) returned _ { earlier.level < hoop.level }
+  }
+
   pen = sheet.pen
   scale = min(sheet.width, sheet.height) / meters_across
   pen.save()

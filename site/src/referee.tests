@@ -39,6 +39,10 @@ fn check_push(before: Hoop, after: Hoop, body: Body, was_down: Bool) -> F64 {
   expect change.dot(outward).is_near(push, 1e-9) and (after.pressure * tick).is_near(push, 1e-9)
   expect change.cross(outward).abs() <= 0.8 * push + 1e-9
 
+  // The rub that turns its path turns its rim by as much.
+  rim_change = (after.spin - before.spin * (1.0 - drag * tick)) * before.kind.radius
+  expect rim_change.is_near(outward.cross(change), 1e-9)
+
   // It goes where its speed takes it, and then no further than it needs to be clear of her.
   moved = before.center + after.velocity * tick
   depth = max(-gap(body, after.kind, moved, after.height()), 0.0)
@@ -190,7 +194,10 @@ fn Referee.play(edit self, edit dance: Dance, move: Move) {
         belt_height: between(0.8, 1.2, height),
       }
 
-      if is_paused { dance.finish_dressing() }
+      if is_paused {
+        dance.finish_dressing()
+        for i in 0..dance.stack.hoops.size { expect gap_now(dance, i) > -1e-9 }
+      }
     }
     :choose(top, others) => {
       below = Kind.all.filter(kind => kind != top and (others >> Int(kind)) % 2 == 0)

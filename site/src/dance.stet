@@ -168,6 +168,13 @@ pub fn Dance.advance(edit self, drag: Point, edit happenings: List<Happening>) {
   // She never takes the hoops back in her hands by herself, until they're all on the floor.
   claim if old @grip == :released and @grip != :released { @stack.are_all_down() }
 
+  // A repeat only sets a record if every hoop is above her knees, and going round with her.
+  claim if not identical(@shrinking?.least, old @shrinking?.least) {
+    every hoop in @stack.hoops {
+      hoop.height() > 0.45 and hoop.tempo * @gesture.shape.way() > 0.8 * @tempo()
+    }
+  }
+
   // A hoop that's off her or on the floor has nothing toward its next orbit, and gains none.
   claim every i, hoop in @stack.hoops {
     if rules.gap_between(hoop, @body) > 0.002 or hoop.level == 0 {

@@ -156,6 +156,11 @@ test "a small hoop needs less motion than a large one" {
     < (least([:gold], Outfit {}, 1.6) else 0.0) / 2.0
 }
 
+test "the hoop that needs the most motion sets the record for them all" {
+  alone = least([:gold], Outfit {}, 1.6) else 0.0
+  expect (least([:gold, :lilac], Outfit {}, 1.6) else 99.0).is_near(alone, 0.1 * alone)
+}
+
 test "a loop that's too small from the start sets no record while the hoop coasts" {
   for tempo in [1.3, 2.0, 4.0] {
     var dance = Dance([each(Kind.all)])

@@ -151,6 +151,16 @@ test "her hips really do move less with each repeat" {
   }
 }
 
+test "taking hold of her ends the shrinking for good" {
+  var dance = Dance(three)
+  dance.shrink()
+  _ = pass(edit dance, 3.0)
+  dance.take_hold()
+  circle(edit dance, 0.2, 1.5, 4.0)
+  dance.let_go()
+  expect dance.are_all_in_step() and not dance.is_shrinking()
+}
+
 test "a small hoop needs less motion than a large one" {
   expect (least([:lilac], Outfit {}, 1.6) else 99.0)
     < (least([:gold], Outfit {}, 1.6) else 0.0) / 2.0

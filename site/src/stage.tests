@@ -66,9 +66,10 @@ test "a drag ends whenever the window loses focus, and another can then begin" {
   }
 }
 
-test "losing focus without a drag doesn't interrupt her" {
+test "neither a right click nor losing focus without a drag interrupts her" {
   tab = open_studio()
   wait(3s)
+  tab.right_click(css(stage))
   tab.hide()
   tab.show()
   wait(200ms)

@@ -17,20 +17,33 @@ It's written in Stet, whose pages are experimental. It has been tried only in Ch
 
 ## The rules
 
+The dance moves in ticks, 240 to a second. The proofs take her outline and her sway as given, and those are only tested.
+
 **Hoops never pass through one another.**
-- Proved: each hoop is always at least one hoop's thickness above the next, none is below the floor, and no tick of the dance changes their order. That holds whatever the physics proposes.
-- Choosing other hoops, or moving one in the list, starts a new dance with a new stack.
+- Proved: each hoop is always at least its thickness, 24 mm, above the next, and none is below the floor. That holds whatever the physics proposes.
+- Proved: nothing that's done to a dance changes the order, whether it's a tick, taking hold, letting go, shrinking, adjusting, dressing or starting over.
+- Choosing other hoops, moving one in the list or showing a lesson starts a new dance. It's proved to have just the hoops that were asked for, in that order, and the compiler checks that the page has no other way to replace them. Which hoops the list asks for is only tested.
+- Proved: the stage and the view from above paint the hoops from the bottom up. Where the paint lands is only tested.
 
 **Her body can only push a hoop.**
+- Proved, for a whole tick as seen from above: a hoop that she isn't in the way of just coasts, and her shove never draws any other back toward where it touches her. A hoop then goes where its speed takes it. It's moved further only if that's inside her, and never against the way that frees it.
+- Proved: between ticks nothing moves a hoop, except that dressing may move one that's inside her, under the same rule.
 - Proved: the push that's worked out for a contact is never negative. It's zero if there's no overlap, and above zero for any ordinary overlap. Friction is at most 0.8 of the push in each of its two directions.
-- Only tested: measuring the overlap, applying the push outward and along her slope, and moving a hoop clear when another has wedged it against her.
-- Between dances she gathers, holds and flings the hoops with her hands. No orbit is counted while she holds them.
+- The proofs about directions allow a millionth for rounding. They stop at absurd figures, such as 100 m/s or a push of 10,000 m/s², and tests check that dances stay below those.
+- Only tested: everything up and down, which is the push along her slope, falling and the hoops' knocks. So are the size of the shove that a hoop gets, and that it ends each tick clear of her.
+- Between dances she gathers, holds and flings the hoops with her hands. It's proved that a tick never takes them back into her hands until they're all down.
 
 **An orbit counts only when it goes all the way around in contact.**
-- Proved: the count rises just when unbroken contact has rolled a net 360°, and losing contact throws away the part that was done. After a break, a hoop gets no orbit while any eighth of the way round is still untouched.
-- Only tested: finding whether and where a hoop touches her. Within 2 mm at the end of a tick counts as touching, and a hoop on the floor never does.
+- A hoop is touching her if a tick ends with it within 2 mm of her, and more than 5 mm above the floor or the pile that's there. So a hoop that rattles, as five do in a tight belt at the quickest tempos, can circle her and count few orbits.
+- Proved: every tick of a flying hoop finds its contact by that rule, and its count rises just when unbroken contact has rolled a net 360°. Losing contact, or a jump of over 45°, throws away the part that was done. After a break, a hoop gets no orbit while any eighth of the way round is still untouched.
+- Proved: nothing else changes a count, except that it's zero in a new dance and after each tick that she holds the hoops.
+- Only tested: the angle at which a hoop touches her, which is rounded to a degree, and that the list and the chimes report each hoop's own count.
 
-It's also proved that each repeat's width is less than the last, until it's zero. That her hips follow that width is only tested, and so is everything else: how hoops climb and sink, finding a loop in a drag, the notebook, and what the page shows.
+**Smaller each time.**
+- Proved: each repeat's width is 5% less than the last, until it's under a millimeter and then zero. The first seven repeats set no record, and nor does one that ends with any hoop below her knees or going at under 80% of her tempo.
+- Only tested: that her hips follow that width, that a hoop which has slipped half a turn spoils the record, and the notebook.
+
+Everything else is only tested too: how hoops climb and sink, finding a loop in a drag, and what the page shows. A referee, in site/src/referee.tests, plays generated sessions and checks every tick against plain physics.
 
 ## The model
 

@@ -10,8 +10,7 @@ import ./stack { Stack }
 import ./stage { Stage }
 import ./studio
 
-// Once the page is open, only choosing hoops or showing a lesson starts a new stack. So no other
-// control can go around the dance's claims.
+// A new stack would go around the dance's claims, so the page has just these ways to start one.
 claim never uses Stack.new except [studio.first_dance, studio.change_hoops, studio.show]
 
 view Page() {

@@ -22,7 +22,7 @@ The dance moves in ticks, 240 to a second. The proofs take her outline and her s
 **Hoops never pass through one another.**
 - Proved: each hoop is always at least its thickness, 24 mm, above the next, and none is below the floor. That holds whatever the physics proposes.
 - Proved: nothing that's done to a dance changes the order, whether it's a tick, taking hold, letting go, shrinking, adjusting, dressing or starting over.
-- Choosing other hoops, moving one in the list or showing a lesson starts a new dance. It's proved to have just the hoops that were asked for, in that order, and the compiler checks that the page has no other way to replace them. Which hoops the list asks for is only tested.
+- Choosing other hoops, moving one in the list or showing a lesson starts a new dance. It's proved to have just the hoops that were asked for, in that order, and the compiler checks that only those and the page's opening make a new stack. Which hoops the list asks for is only tested.
 - Proved: the stage and the view from above paint the hoops from the bottom up. Where the paint lands is only tested.
 
 **Her body can only push a hoop.**

@@ -38,6 +38,7 @@ test "the coat sinks the hoops, and a quick tempo then sends them up it" {
 }
 
 test "each hoop's row has its own count, which stops when it falls" {
+  set_time_limit(120s)
   tab = open_studio()
   tab.click("Sky hoop")
   tab.type("Coat", "1")

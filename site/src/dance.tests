@@ -117,6 +117,16 @@ test "a hoop that ends a tick more than 2 mm from her has lost its orbit, even i
   expect near_misses > 0 and counts(dance).any(count => count >= 15)
 }
 
+test "a hoop that's whirled at her quickest tempo holds its height without shaking" {
+  var dance = Dance([:gold]), happenings = List<Happening>()
+  dance.adjust(0.16, 4.0)
+  _ = pass(edit dance, 8.0)
+  for _ in 0..240 {
+    dance.advance(origin, edit happenings)
+    expect dance.are_all_in_step() and dance.stack.hoops[0].climb.abs() < 0.001
+  }
+}
+
 test "a player can rejoin their own loop without losing its orbits" {
   var dance = Dance(three)
   dance.take_hold()

@@ -36,8 +36,10 @@ pub fn Meeting.shove(self) -> Shove {
   claim if not (@overlap > 0.0) { result == Shove {} }
   claim if 1e-6 <= @overlap <= 1.0 and @slope.abs() <= 100.0 { result.push > 0.0 }
 
-  // Rubbing never speeds up a slide around her.
-  claim if @slip >= 0.0 { result.rub_around <= 0.0 } else { result.rub_around >= 0.0 }
+  // Rubbing can slow a slide or stop it, but never drives one. A rub around her changes the slip
+  // twice over, by the hoop's travel and by its spin.
+  claim rules.only_slows(@slip / 2.0, result.rub_around)
+  claim rules.only_slows(@climb, result.rub_up)
 
   // On a slope, the hoop gets clear partly by rising, so it takes less of a push.
   push = @overlap / tick / (1.0 + @slope * @slope)

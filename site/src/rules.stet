@@ -64,6 +64,12 @@ pub spec fn is_not_held_back(before: Point, after: Point, direction: Point) -> B
   if is_ordinary(before) and is_ordinary(direction) { (after - before).dot(direction) >= -1e-6 }
 }
 
+// Whether a change to a speed leaves it somewhere between what it was and standing still.
+pub spec fn only_slows(speed: F64, change: F64) -> Bool {
+  if speed >= 0.0 { return -speed <= change <= 0.0 }
+  if speed < 0.0 { 0.0 <= change <= -speed } else { change == 0.0 }
+}
+
 // Whether a tick has left a hoop's motion alone, or else sent its touching side away from her.
 pub spec fn is_only_shoved(before: Hoop, after: Hoop, body: Body, is_down: Bool) -> Bool {
   free = coasted(before, is_down)

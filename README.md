@@ -28,7 +28,7 @@ The dance moves in ticks, 240 to a second. The proofs take her outline and her s
 **Her body can only push a hoop.**
 - Proved, for a whole tick as seen from above: a hoop that she isn't in the way of just coasts, and her shove never draws any other back toward where it touches her. A hoop then goes where its speed takes it. It's moved further only if that's inside her, and never against the way that frees it.
 - Proved: between ticks nothing moves a hoop, except that dressing may move one that's inside her, under the same rule.
-- Proved: the push that's worked out for a contact is never negative. It's zero if there's no overlap, and above zero for any ordinary overlap. Friction is at most 0.8 of the push in each of its two directions.
+- Proved: the push that's worked out for a contact is never negative. It's zero if there's no overlap, and above zero for any ordinary overlap. In each of its two directions, the friction that's worked out is at most 0.8 of the push, and can slow or stop a slide but never drive one.
 - The proofs about directions allow a millionth for rounding. They stop at absurd figures, such as 100 m/s or a push of 10,000 m/s², and tests check that dances stay below those.
 - Only tested: everything up and down, which is the push along her slope, falling and the hoops' knocks. So are the size of the shove that a hoop gets, and that it ends each tick clear of her.
 - Between dances she gathers, holds and flings the hoops with her hands. It's proved that a tick never takes them back into her hands until they're all down.

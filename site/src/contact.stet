@@ -47,7 +47,10 @@ pub fn Meeting.shove(self) -> Shove {
 
   // A ring's spin takes up as much of the slip as its travel does, so half is enough to stop it.
   rub_around = within(grip * push, -@slip / 2.0)
-  Shove { push, rub_around, rub_up: within(grip * push, -@climb * push / creep_speed) }
+
+  // A hard push stops the creep within a tick, and more friction than that would turn it back.
+  rub_up = within(grip * push, within(@climb.abs(), -@climb * push / creep_speed))
+  Shove { push, rub_around, rub_up }
 }
 
 // A hoop's velocity after the shove. `outward` is the direction that her surface faces there.

@@ -101,8 +101,10 @@ test "a hoop that ends a tick more than 2 mm from her has lost its orbit, even i
   dance.take_hold()
   step = tau * each(3.9, -3.9) * tick
   var near_misses = 0
-  for count in 0..240 * 5 {
-    drag = (heading(step * F64(count + 1)) - heading(step * F64(count))) * 0.16
+  for count in 0..240 * 10 {
+    // After five seconds, the hand doubles back every half second.
+    stride = if count < 240 * 5 or count / 120 % 2 == 0 { step } else { -step }
+    drag = (heading(stride * F64(count + 1)) - heading(stride * F64(count))) * 0.16
     dance.advance(drag, edit happenings)
     for hoop in dance.stack.hoops {
       gap = hoop.slack(dance.body) - hoop.offset(dance.body).length()

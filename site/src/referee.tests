@@ -53,7 +53,10 @@ fn check_push(before: Hoop, after: Hoop, body: Body, was_down: Bool) -> F64 {
   expect after.velocity.length() < 100.0 and after.center.length() < 10.0
   expect after.pressure < 10_000.0 and after.slack(body) > 0.01
 
-  before.climb + push * (lean - (before.climb / 0.45).clamp(-0.8, 0.8)) - 5.5 * tick
+  // Friction can stop a climb, but not turn it back.
+  speed = before.climb.abs()
+  friction = (push * (before.climb / 0.45).clamp(-0.8, 0.8)).clamp(-speed, speed)
+  before.climb + push * lean - friction - 5.5 * tick
 }
 
 // Whatever else changed a climb was passed between near neighbors, who can only push each other.

@@ -129,6 +129,14 @@ test "a hoop that's whirled at her quickest tempo holds its height without shaki
   }
 }
 
+test "hoops that a belt presses together ride in silence" {
+  var dance = Dance(three)
+  dance.outfit = Outfit { coat: 1.0, belt: 1.0 }
+  dance.adjust(0.2, 3.0)
+  _ = pass(edit dance, 8.0)
+  expect pass(edit dance, 1.0).count(it => it is :knock(_)) == 0 and dance.are_all_in_step()
+}
+
 test "a player can rejoin their own loop without losing its orbits" {
   var dance = Dance(three)
   dance.take_hold()

@@ -4,7 +4,9 @@ import math { pi, tau }
 
 import ./body { Body, tick }
 import ./dance { Dance, Happening }
+import ./gesture { Gesture, Shape }
 import ./hoop { Hoop, Kind }
+import ./lessons { Setting }
 import ./outline { Outfit }
 import ./plane { Point, heading, origin }
 import ./stack { Kinds }
@@ -215,4 +217,44 @@ test "the rules hold at every tick, whatever the player does" (moves: Moves) {
   var dance = Dance([:gold, :sky, :lilac]), referee = Referee {}
   referee.watch(edit dance, 120)
   for move in moves { referee.play(edit dance, move) }
+}
+
+// Whether two seconds pass with no shake or knock, and with an orbit for each of her loops.
+fn rides_quietly(edit dance: Dance) -> Bool {
+  before = copy dance.stack.hoops
+  var happenings = List<Happening>(), is_quiet = true
+  for _ in 0..240 * 2 {
+    dance.advance(origin, edit happenings)
+    if dance.stack.hoops.any(hoop => hoop.climb.abs() > 0.2) { is_quiet = false }
+  }
+
+  for i, hoop in dance.stack.hoops {
+    orbits = hoop.orbits.count - before[i].orbits.count
+    if not F64(orbits).is_near(2.0 * dance.tempo(), 1.0) { is_quiet = false }
+  }
+
+  is_quiet and not happenings.any(it => it is :knock(_))
+}
+
+// Hoops may slide into her belt with a knock. One that goes on knocking in a steady circle is being
+// shaken by the ticks, and not by the physics.
+test "in a wide, quick circle, any hoops settle and orbit in silence, whatever she wears" (
+  hoops: Kinds,
+  coat: Notch,
+  belt: Notch,
+  height: Notch,
+  tempo: Notch,
+) {
+  // The first notches are the tightest and the quickest, so that they're tried most.
+  outfit = Outfit {
+    coat: between(1.0, 0.0, coat),
+    belt: between(1.0, 0.0, belt),
+    belt_height: between(1.2, 0.8, height),
+  }
+
+  gesture = Gesture { shape: Shape.oval(1.0), width: 0.32, tempo: between(4.0, 2.5, tempo) }
+  var dance = Dance(hoops)
+  dance.perform(Setting { hoops, outfit, gesture })
+  _ = rides_quietly(edit dance)
+  expect rides_quietly(edit dance) or rides_quietly(edit dance) or rides_quietly(edit dance)
 }

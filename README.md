@@ -34,7 +34,7 @@ The dance moves in ticks, 240 to a second. The proofs take her outline and her s
 - Between dances she gathers, holds and flings the hoops with her hands. It's proved that a tick never takes them back into her hands until they're all down.
 
 **An orbit counts only when it goes all the way around in contact.**
-- A hoop is touching her if a tick ends with it within 2 mm of her, and more than 5 mm above the floor or the pile that's there. So a hoop that rattles, as five do in a tight belt at the quickest tempos, can circle her and count few orbits.
+- A hoop is touching her if a tick ends with it within 2 mm of her, and more than 5 mm above the floor or the pile that's there. So a hoop that's knocked off her for a moment loses the orbit that it was on.
 - Proved: every tick of a flying hoop finds its contact by that rule, and its count rises just when unbroken contact has rolled a net 360°. Losing contact, or a jump of over 45°, throws away the part that was done. After a break, a hoop gets no orbit while any eighth of the way round is still untouched.
 - Proved: nothing else changes a count, except that it's zero in a new dance and after each tick that she holds the hoops.
 - Only tested: the angle at which a hoop touches her, which is rounded to a degree, and that the list and the chimes report each hoop's own count.
@@ -47,7 +47,7 @@ Everything else is only tested too: how hoops climb and sink, finding a loop in 
 
 ## The model
 
-It's a toy, and its figures aren't measurements of a real dancer. She's round at every height, hoops stay level, and gravity is 5.5 m/s², so that a hand on a mouse can keep up. Hoops carry and knock each other, but don't rub. Her raised arms are a ceiling at 127 cm.
+It's a toy, and its figures aren't measurements of a real dancer. She's round at every height, hoops stay level, and gravity is 5.5 m/s², so that a hand on a mouse can keep up. Hoops carry and knock each other, but don't rub. Those that a belt presses together need a wider loop to keep going. Her raised arms are a ceiling at 127 cm.
 
 ## The code
 

@@ -256,5 +256,11 @@ test "in a wide, quick circle, any hoops settle and orbit in silence, whatever s
   var dance = Dance(hoops)
   dance.perform(Setting { hoops, outfit, gesture })
   _ = rides_quietly(edit dance)
-  expect rides_quietly(edit dance) or rides_quietly(edit dance) or rides_quietly(edit dance)
+
+  // Each of five hoops may slide in its own time, and spoil two spells as it does.
+  var spoiled = 0
+  while not rides_quietly(edit dance) {
+    spoiled += 1
+    expect spoiled <= 10
+  }
 }

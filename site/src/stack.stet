@@ -125,22 +125,25 @@ fn collide(hoops: [Hoop], edit climbs: List<F64>) -> F64 {
     climbs[0] = min(climbs[0], speed_to_cross(ceiling - hoops[0].level))
     for upper in 0..last {
       gap = hoops[upper].level - hoops[upper + 1].level - thickness
-      change = rebound(climbs[upper + 1] - climbs[upper], gap, edit knock)
+
+      // A tick's push along her slopes is a squeeze and not a knock, however hard it is.
+      squeeze = (hoops[upper].pressure + hoops[upper + 1].pressure) * tick
+      change = rebound(climbs[upper + 1] - climbs[upper], gap, soft_knock + squeeze, edit knock)
       climbs[upper] += change / 2.0
       climbs[upper + 1] -= change / 2.0
     }
 
-    climbs[last] += rebound(-climbs[last], hoops[last].level, edit knock)
+    climbs[last] += rebound(-climbs[last], hoops[last].level, soft_knock, edit knock)
   }
 
   knock
 }
 
 // How much of a closing speed has to go, for two things not to overlap after this tick.
-fn rebound(closing: F64, gap: Int, edit hardest_knock: F64) -> F64 {
+fn rebound(closing: F64, gap: Int, softest_knock: F64, edit hardest_knock: F64) -> F64 {
   excess = closing - speed_to_cross(gap)
   if excess <= 0.0 { return 0.0 }
-  if closing < soft_knock { return excess }
+  if closing < softest_knock { return excess }
   hardest_knock = max(hardest_knock, closing)
   closing * (1.0 + bounce)
 }

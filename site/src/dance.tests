@@ -137,6 +137,40 @@ test "hoops that a belt presses together ride in silence" {
   expect pass(edit dance, 1.0).count(it => it is :knock(_)) == 0 and dance.are_all_in_step()
 }
 
+// Whether she gets every hoop going again, at whichever moment of a second she starts over.
+fn can_start_over(edit dance: Dance, width: F64) -> Bool {
+  for _ in 0..50 {
+    _ = pass(edit dance, 0.021)
+    var again = copy dance
+    again.adjust(width, again.gesture.tempo)
+    again.start_over()
+    _ = pass(edit again, 8.0)
+    if not again.are_all_in_step() { return false }
+  }
+
+  true
+}
+
+test "starting over picks up a fallen hoop, though the top one is still at her waist" {
+  var dance = Dance([:gold, :lilac])
+  dance.outfit = Outfit { coat: 1.0 }
+  dance.adjust(0.16, 1.7)
+  _ = pass(edit dance, 25.0)
+  dance.outfit = Outfit {}
+  _ = pass(edit dance, 8.0)
+  expect dance.stack.is_down(1) and dance.trend(0) == :level
+  expect can_start_over(edit dance, 0.16)
+}
+
+test "starting over brings round a hoop that has lost the beat, though it hasn't sunk yet" {
+  var dance = Dance([:gold])
+  dance.adjust(0.12, 2.0)
+  _ = pass(edit dance, 5.0)
+  dance.adjust(0.01, 2.0)
+  _ = pass(edit dance, 1.0)
+  expect can_start_over(edit dance, 0.12)
+}
+
 test "a player can rejoin their own loop without losing its orbits" {
   var dance = Dance(three)
   dance.take_hold()

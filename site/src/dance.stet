@@ -165,6 +165,11 @@ pub fn Dance.advance(edit self, drag: Point, edit happenings: List<Happening>) {
     every hoop in @stack.hoops { hoop.orbits == Orbits() }
   }
 
+  // She never lets the hoops fly until she has gathered every one.
+  claim if old @grip != :released and @grip == :released {
+    rules.are_in_her_hands(@stack.hoops, @body)
+  }
+
   // She never takes the hoops back in her hands by herself, until they're all on the floor.
   claim if old @grip == :released and @grip != :released { @stack.are_all_down() }
 

@@ -4,7 +4,7 @@
 import ./body { Body, tick }
 import ./hoop { Hoop, Kind, air_drag, bearing_of, floor_drag }
 import ./orbits { Orbits }
-import ./plane { Point }
+import ./plane { Point, point }
 
 // Hoops never pass through one another. They're listed from the top, and levels are in micrometers.
 
@@ -104,6 +104,13 @@ pub spec fn are_only_cleared(before: [Hoop], after: [Hoop], body: Body) -> Bool 
   before.size == after.size and every i in 0..after.size {
     identical(after[i], Hoop { ..before[i], center: after[i].center })
       and is_only_cleared(before[i].center, after[i], body)
+  }
+}
+
+// Each hoop is up at her waist, and within a centimeter of resting against her back.
+pub spec fn are_in_her_hands(hoops: [Hoop], body: Body) -> Bool {
+  every hoop in hoops {
+    hoop.level > 1_000_000 and (hoop.offset(body) - point(0.0, hoop.slack(body))).length() <= 0.01
   }
 }
 

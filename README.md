@@ -31,7 +31,7 @@ The dance moves in ticks, 240 to a second. The proofs take her outline and her s
 - Proved: the push that's worked out for a contact is never negative. It's zero if there's no overlap, and above zero for any ordinary overlap. In each of its two directions, the friction that's worked out is at most 0.8 of the push, and can slow or stop a slide but never drive one.
 - The proofs about directions allow a millionth for rounding. They stop at absurd figures, such as 100 m/s or a push of 10,000 m/s², and tests check that dances stay below those.
 - Only tested: everything up and down, which is the push along her slope, falling and the hoops' knocks. So are the size of the shove that a hoop gets, and that it ends each tick clear of her.
-- Between dances she gathers, holds and flings the hoops with her hands. It's proved that a tick never takes them back into her hands until they're all down.
+- Between dances she gathers, holds and flings the hoops with her hands. It's proved that she only lets go once every one is at her waist and against her back, and that a tick never takes them back into her hands until they're all down.
 
 **An orbit counts only when it goes all the way around in contact.**
 - A hoop is touching her if a tick ends with it within 2 mm of her, and more than 5 mm above the floor or the pile that's there. So a hoop that's knocked off her for a moment loses the orbit that it was on.

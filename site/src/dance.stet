@@ -213,7 +213,7 @@ fn Dance.hold(edit self, last_phase: F64) {
   shape = @gesture.shape
   @stack.gather(@body)
   is_passing = shape.at(last_phase).x * shape.way() > 0.0 >= shape.at(@phase).x * shape.way()
-  if @grip == :ready and is_passing and @stack.is_gathered() {
+  if @grip == :ready and is_passing and @stack.is_gathered(@body) {
     @stack.fling(@body, @tempo() * shape.way())
     @grip = :released
   }

@@ -69,7 +69,7 @@ test "a hand that stops lets them fall, and then she picks them up for another g
   circle(edit dance, 0.2, 1.5, 4.0)
   happenings = pass(edit dance, 15.0)
   expect happenings.any(it => it is :knock(_))
-  expect dance.grip == :waiting and dance.stack.is_gathered()
+  expect dance.grip == :waiting and dance.stack.is_gathered(dance.body)
 }
 
 test "she catches the hoops after a hand that hesitates before letting go" {

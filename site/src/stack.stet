@@ -2,7 +2,7 @@
 import ./body { Body, tick }
 import ./hoop { Hoop, Kind, micrometers_per_meter }
 import ./orbits { Orbits }
-import ./plane { limited, origin, point }
+import ./plane { limited, point }
 import ./rules
 
 // These are in micrometers. Her arms stop a hoop from climbing past the ceiling.
@@ -87,15 +87,24 @@ pub fn Stack.gather(edit self, body: Body) {
   move_levels(edit @hoops, lifted)
   for edit hoop in @hoops {
     slack = hoop.slack(body)
-    offset = limited(hoop.offset(body).mix(point(0.0, slack), 0.1), slack)
+
+    // It moves with her. If it trailed behind, it would never reach her back in a quick loop.
+    carried = hoop.offset(body) + body.velocity_at(hoop.height()) * tick
+    offset = limited(carried.mix(point(0.0, slack), 0.1), slack)
     center = body.center_at(hoop.height()) + offset
     hoop = Hoop { kind: hoop.kind, level: hoop.level, turn: hoop.turn, center }
   }
 }
 
-pub fn Stack.is_gathered(self) -> Bool {
-  @hoops.all(hoop => hoop.velocity == origin and hoop.orbits == Orbits())
-    and (@hoops[0].level - held_level(0, @hoops.size)).abs() < 10_000
+// Whether every hoop is within a centimeter of where she holds it.
+pub fn Stack.is_gathered(self, body: Body) -> Bool {
+  for i, hoop in @hoops {
+    is_at_waist = (hoop.level - held_level(i, @hoops.size)).abs() < 10_000
+    is_at_back = (hoop.offset(body) - point(0.0, hoop.slack(body))).length() <= 0.01
+    if not (is_at_waist and is_at_back) { return false }
+  }
+
+  true
 }
 
 pub fn Stack.fling(edit self, body: Body, tempo: F64) {

@@ -61,11 +61,11 @@ test "a large hoop carries up a small one that would have sunk" {
 test "she picks fallen hoops up within a second, over the hem of her coat" {
   body = Body { outfit: Outfit { coat: 1.0 } }
   var stack = circled(all_five, body.outfit, 0.0, 1.5, 20)
-  expect not stack.is_gathered()
+  expect not stack.is_gathered(body)
   for _ in 0..240 {
     stack.gather(body)
     expect stack.hoops.all(hoop => hoop.offset(body).length() <= hoop.slack(body) + 1e-9)
   }
 
-  expect stack.is_gathered()
+  expect stack.is_gathered(body)
 }

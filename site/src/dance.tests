@@ -27,6 +27,19 @@ fn circle_at(edit dance: Dance, width: F64, seconds: F64, tempo: fn(F64) -> F64)
   }
 }
 
+// Drags along a path, which is given as a function of seconds.
+fn drag_along(edit dance: Dance, seconds: F64, path: fn(F64) -> Point) {
+  var happenings = List<Happening>()
+  for count in 0..(seconds * 240.0).to_int_clamped() {
+    dance.advance(path(F64(count + 1) * tick) - path(F64(count) * tick), edit happenings)
+  }
+}
+
+// A place on an oval that's 1 across. It runs counterclockwise if its depth is negative.
+fn oval(turns: F64, depth: F64) -> Point {
+  point((tau * turns).cos(), depth * (tau * turns).sin()) / 2.0
+}
+
 fn counts(dance: Dance) -> List<Int> { dance.stack.hoops.map(hoop => hoop.orbits.count) }
 
 test "by herself she keeps the hoops up, and every orbit is reported once" {
@@ -169,6 +182,16 @@ test "starting over brings round a hoop that has lost the beat, though it hasn't
   dance.adjust(0.01, 2.0)
   _ = pass(edit dance, 1.0)
   expect can_start_over(edit dance, 0.12)
+}
+
+test "a sway keeps the hoops in step, though the hand's slight wobble changes direction" {
+  var dance = Dance(three)
+  dance.take_hold()
+  drag_along(edit dance, 8.0, t => oval(1.5 * t, 0.005 * (4.0 - t)) * 0.24)
+  dance.let_go()
+  _ = pass(edit dance, 10.0)
+  expect counts(dance).all(count => count >= 23)
+  expect dance.are_all_in_step()
 }
 
 test "a player can rejoin their own loop without losing its orbits" {

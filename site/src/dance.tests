@@ -194,6 +194,28 @@ test "a sway keeps the hoops in step, though the hand's slight wobble changes di
   expect dance.are_all_in_step()
 }
 
+type Depth = Int where -10 <= it <= 10
+
+test "she calls a hoop in step if it orbits once a loop, and not if it doesn't, in any oval" (
+  first: Depth,
+  last: Depth,
+) {
+  var dance = Dance(three)
+  dance.take_hold()
+  for depth in [first, last] {
+    drag_along(edit dance, 4.0, t => oval(1.5 * t, F64(depth) / 10.0) * 0.3)
+  }
+
+  dance.let_go()
+  _ = pass(edit dance, 12.0)
+  before = counts(dance)
+  _ = pass(edit dance, 8.0)
+  for i, hoop in dance.stack.hoops {
+    orbits = F64(hoop.orbits.count - before[i])
+    expect dance.is_in_step(hoop) == orbits.is_near(8.0 * dance.tempo(), 1.0)
+  }
+}
+
 test "a player can rejoin their own loop without losing its orbits" {
   var dance = Dance(three)
   dance.take_hold()

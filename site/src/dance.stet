@@ -142,9 +142,10 @@ pub fn Dance.tempo(self) -> F64 {
 }
 
 // Whether the hoop is above her knees and keeping up with her hips. It may skip off her for a
-// moment, which costs it an orbit but isn't a slip.
+// moment, which costs it an orbit but isn't a slip. It may go either way round, since a thin oval
+// can drive a hoop against its own direction.
 pub fn Dance.is_in_step(self, hoop: Hoop) -> Bool {
-  hoop.height() > knees and hoop.tempo * @gesture.shape.way() > 0.8 * @tempo()
+  hoop.height() > knees and hoop.tempo.abs() > 0.8 * @tempo()
 }
 
 pub fn Dance.are_all_in_step(self) -> Bool { @stack.hoops.all(hoop => @is_in_step(hoop)) }
@@ -173,11 +174,9 @@ pub fn Dance.advance(edit self, drag: Point, edit happenings: List<Happening>) {
   // She never takes the hoops back in her hands by herself, until they're all on the floor.
   claim if old @grip == :released and @grip != :released { @stack.are_all_down() }
 
-  // A repeat only sets a record if every hoop is above her knees, and going round with her.
+  // A repeat only sets a record if every hoop is above her knees, and going round at her tempo.
   claim if not identical(@shrinking?.least, old @shrinking?.least) {
-    every hoop in @stack.hoops {
-      hoop.height() > 0.45 and hoop.tempo * @gesture.shape.way() > 0.8 * @tempo()
-    }
+    every hoop in @stack.hoops { hoop.height() > 0.45 and hoop.tempo.abs() > 0.8 * @tempo() }
   }
 
   // A hoop that's off her or on the floor has nothing toward its next orbit, and gains none.

@@ -280,6 +280,23 @@ test "a loop that's too small from the start sets no record while the hoop coast
   }
 }
 
+test "a hoop that's only coasting against her circle sets no record" {
+  (width, tempo) = (each(0.02, 0.2), each(1.3, 2.5))
+  var dance = Dance([each(Kind.all)])
+  dance.take_hold()
+  circle(edit dance, 0.2, tempo, 4.0)
+  circle(edit dance, width, -tempo, 2.0 / tempo)
+  dance.let_go()
+  dance.shrink()
+
+  // If she has seen it slip, she starts over and the hoop then goes her way.
+  for _ in 0..300 {
+    if pass(edit dance, 0.1).any(it => it is :least(_)) {
+      expect dance.stack.hoops[0].tempo * dance.gesture.shape.way() > 0.0
+    }
+  }
+}
+
 type Jerk = Int where -20 <= it <= 20
 
 type Move =

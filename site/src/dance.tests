@@ -194,6 +194,32 @@ test "a sway keeps the hoops in step, though the hand's slight wobble changes di
   expect dance.are_all_in_step()
 }
 
+test "a small circle gets the hoops going, wherever on it the hand starts" {
+  (start, way) = (F64(each(0..12)) / 12.0, each(1.0, -1.0))
+  var dance = Dance(three)
+  _ = pass(edit dance, 2.0)
+  dance.take_hold()
+  drag_along(edit dance, 7.0, t => oval(start + 1.5 * t, way) * 0.07)
+  expect dance.are_all_in_step()
+}
+
+test "a sway on a slant gets the hoops going, as one from side to side does" {
+  var dance = Dance(three)
+  dance.take_hold()
+  drag_along(edit dance, 7.0, t => heading(0.8) * oval(1.5 * t, 0.0).x * 0.24)
+  expect dance.are_all_in_step()
+}
+
+test "she carries on with a sway, wherever in it the hand lets go" {
+  var dance = Dance(three)
+  dance.take_hold()
+  drag_along(edit dance, 6.0 + F64(each(0..15)) / 22.5, t => oval(1.5 * t, 0.0) * 0.16)
+  expect dance.are_all_in_step()
+  dance.let_go()
+  _ = pass(edit dance, 10.0)
+  expect dance.are_all_in_step()
+}
+
 type Depth = Int where -10 <= it <= 10
 
 test "she calls a hoop in step if it orbits once a loop, and not if it doesn't, in any oval" (

@@ -1,7 +1,7 @@
 import math { tau }
 
 import ./outline { shoulders }
-import ./plane { heading, point }
+import ./plane { heading, point, quarter_turn }
 
 const three: Kinds = [:gold, :sky, :lilac]
 
@@ -221,6 +221,30 @@ test "she carries on with a sway, wherever in it the hand lets go" {
 }
 
 type Depth = Int where -10 <= it <= 10
+type Slant = Int where -75 <= it <= 75
+type Percent = Int where 0 <= it < 100
+
+// She's round, so nothing but an oval's size should matter. Each of these drives the hoops as hard
+// as a circle of 8 cm, which is enough, with little to spare for a bad start.
+test "any oval gets the hoops going and she carries it on, wherever the hand starts and stops" (
+  depth: Depth,
+  degrees: Slant,
+  start: Percent,
+  stop: Percent,
+) {
+  (thickness, across) = (F64(depth) / 10.0, heading(F64(degrees).to_radians()))
+  var dance = Dance(three)
+  dance.take_hold()
+  drag_along(edit dance, 7.0 + F64(stop) / 150.0, t => {
+    at = oval(F64(start) / 100.0 + 1.5 * t, thickness) * (0.16 / (1.0 + thickness.abs()))
+    across * at.x + quarter_turn(across) * at.y
+  })
+
+  expect dance.are_all_in_step()
+  dance.let_go()
+  _ = pass(edit dance, 10.0)
+  expect dance.are_all_in_step()
+}
 
 test "she calls a hoop in step if it orbits once a loop, and not if it doesn't, in any oval" (
   first: Depth,

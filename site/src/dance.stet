@@ -6,7 +6,7 @@ import ./hoop { Hoop, Kind }
 import ./lessons { Setting }
 import ./orbits { Orbits }
 import ./outline { Outfit, knees }
-import ./plane { Point, origin }
+import ./plane { Point, origin, point }
 import ./routine { Routine }
 import ./rules
 import ./shrinking { Pace, Shrinking }
@@ -128,12 +128,13 @@ pub fn Dance.let_go(edit self) {
   if @lead is not :player(_) { return }
   if @grip != :released or @stack.are_all_down() { return @start_over() }
 
-  var toward_hoops = origin
+  var toward_hoops = origin, whirl = 0.0
   for hoop in @stack.hoops.filter(hoop => hoop.height() > knees) {
     toward_hoops += hoop.offset(@body)
+    whirl += hoop.tempo
   }
 
-  @phase = @gesture.shape.phase_toward(toward_hoops)
+  @phase = @gesture.shape.phase_toward(toward_hoops, if whirl >= 0.0 { 1.0 } else { -1.0 })
   @lead = :herself(Routine(@body, @gesture, @phase))
 }
 
@@ -187,10 +188,9 @@ pub fn Dance.advance(edit self, drag: Point, edit happenings: List<Happening>) {
   }
 
   @body.outfit += (@outfit - @body.outfit) * 0.03
-  last_phase = @phase
   @phase = (@phase + @tempo() * tick).floor_mod(1.0)
   @move_hips(drag)
-  if @grip == :released { @fly(edit happenings) } else { @hold(last_phase) }
+  if @grip == :released { @fly(edit happenings) } else { @hold() }
 }
 
 fn Dance.move_hips(edit self, drag: Point) {
@@ -207,15 +207,13 @@ fn Dance.move_hips(edit self, drag: Point) {
   }
 }
 
-// The hoops hang in front of her, so she lets go as her hips pass across the front of the loop.
-fn Dance.hold(edit self, last_phase: F64) {
-  shape = @gesture.shape
+// The hoops hang in front of her, so she lets go at the point in her loop that suits a hoop there.
+fn Dance.hold(edit self) {
   @stack.gather(@body)
-  is_passing = shape.at(last_phase).x * shape.way() > 0.0 >= shape.at(@phase).x * shape.way()
-  if @grip == :ready and is_passing and @stack.is_gathered(@body) {
-    @stack.fling(@body, @tempo() * shape.way())
-    @grip = :released
-  }
+  if @grip != :ready or not @stack.is_gathered(@body) { return }
+  way = @gesture.shape.way_to_fling(point(0.0, 1.0), @phase) else return
+  @stack.fling(@body, @tempo() * way)
+  @grip = :released
 }
 
 fn Dance.fly(edit self, edit happenings: List<Happening>) {

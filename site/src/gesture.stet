@@ -1,13 +1,17 @@
 // A gesture is one closed loop of her hips, which she can repeat at any size and tempo.
 import math { tau }
 
-import ./plane { Point, origin, point, quarter_turn }
+import ./plane { Point, angle_of, origin, point, quarter_turn }
 
 // Widths are in meters, across the loop. A tempo is in loops a second.
 pub const narrowest = 0.01
 pub const widest = 0.32
 pub const slowest = 0.5
 pub const quickest = 4.0
+
+// A fling can be this part of a loop late. That's a few ticks even at the quickest tempo, so the
+// moment isn't missed when a newly drawn loop nudges her phase.
+const latest_fling = 0.06
 
 // A shape is a sum of waves, so that it closes without a corner. A few keep the character of a
 // hand's loop and leave out its tremble.
@@ -35,27 +39,34 @@ pub fn Shape.at(self, phase: F64) -> Point {
   sum
 }
 
-pub fn Shape.points(self) -> List<Point> { List.filled_by(64, i => @at(F64(i) / 64.0)) }
+fn Shape.points(self) -> List<Point> { List.filled_by(64, i => @at(F64(i) / 64.0)) }
 
 // This is 1 if the loop runs clockwise from above, and -1 if it runs the other way.
 pub fn Shape.way(self) -> F64 {
   if @waves[0].cosine.cross(@waves[0].sine) >= 0.0 { 1.0 } else { -1.0 }
 }
 
-// The radius of the circle that's most like it, which is the part that drives a hoop.
-pub fn Shape.mean_radius(self) -> F64 {
-  (@waves[0].cosine - quarter_turn(@waves[0].sine) * @way()).length() / 2.0
+// An oval is the sum of two circles that run opposite ways, and a hoop is driven by the one that
+// runs its way. This is the point where that circle starts.
+fn Shape.drive(self, way: F64) -> Point {
+  (@waves[0].cosine - quarter_turn(@waves[0].sine) * way) / 2.0
 }
 
-// The phase at which the loop is furthest out in this direction.
-pub fn Shape.phase_toward(self, direction: Point) -> F64 {
-  points = @points()
-  var best = 0
-  for i, place in points {
-    if place.dot(direction) > points[best].dot(direction) { best = i }
-  }
+// The radius of the circle that's most like it.
+pub fn Shape.mean_radius(self) -> F64 { @drive(@way()).length() }
 
-  F64(best) / F64(points.size)
+// The phase that suits a hoop which lies in this direction from her, and is going this way round.
+pub fn Shape.phase_toward(self, direction: Point, way: F64) -> F64 {
+  ((angle_of(direction) - angle_of(@drive(way))) * way / tau).floor_mod(1.0)
+}
+
+// Which way to fling a hoop that lies in this direction, or none if this isn't the phase for it.
+// A sway drives a hoop either way about as well, so both will do.
+pub fn Shape.way_to_fling(self, direction: Point, phase: F64) -> F64? {
+  [1.0, -1.0].first_where(way => {
+    lateness = (phase - @phase_toward(direction, way)).floor_mod(1.0)
+    lateness < latest_fling and @drive(way).length() >= 0.9 * @mean_radius()
+  })
 }
 
 // The gesture of a path that was sampled evenly over `seconds`. It's none if the path doesn't come

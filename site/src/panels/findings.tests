@@ -42,3 +42,23 @@ test "a loop that never held the hoops isn't noted" {
   expect remark(tab) == "Over too soon to count. Start me wider, or quicker."
   expect tab.has_text(css(".findings"), "Nothing yet.")
 }
+
+test "a change of clothes partway through gets a line of its own, once she has danced in them" {
+  set_time_limit(120s)
+  tab = open_studio()
+  tab.type("Tempo", "2")
+  wait(3s)
+
+  // She's belted during the eleventh repeat, so the last whole one in her dress was 16 cm × 0.95⁹.
+  tab.click("Smaller each time")
+  wait(5.25s)
+  tab.type("Belt", "0.5")
+  wait(3s)
+  bare: List<Text> = ["10.1 cm", "2.00 a second", "Gold, Sky, Lilac", "her dress"]
+  expect cells(tab) == bare
+
+  // The eighth repeat in the belt is 16 cm × 0.95¹⁷.
+  wait(1s)
+  belted: List<Text> = ["6.7 cm", "2.00 a second", "Gold, Sky, Lilac", "belt 50% tight at 109 cm"]
+  expect cells(tab) == belted + bare
+}

@@ -33,7 +33,7 @@ pub type Dance {
   // This stays after the hoops have fallen, to tell how small she got.
   pub readonly shrinking: Shrinking? = none,
   // What she's been asked to wear. Her body takes a moment to change into it.
-  pub outfit: Outfit = Outfit {},
+  pub readonly outfit: Outfit = Outfit {},
   pace: Pace = Pace(0),
   // For how many seconds all the hoops have been on the floor.
   seconds_down: F64 = 0.0,
@@ -45,6 +45,13 @@ pub type Dance {
   // These four have claims of their own. Nothing else moves a hoop, or counts any part of an orbit.
   claim every pub method except [perform, change_hoops, advance, finish_dressing] {
     identical(@stack, old @stack)
+  }
+  // The repeats that lead to a record are all danced with the same loop, hoops and clothes.
+  claim every pub method {
+    if @is_shrinking() and @shrinking is some(shrinking) and shrinking.repeats > 0 {
+      identical((@gesture, @outfit), old (@gesture, @outfit))
+        and rules.are_same_hoops(old @stack.hoops, @stack.hoops)
+    }
   }
 
 pub fn Dance.new(kinds: Kinds) -> Dance {
@@ -99,6 +106,8 @@ pub fn Dance.perform(edit self, setting: Setting) {
 pub fn Dance.setting(self) -> Setting {
   Setting { hoops: @stack.hoops.map(hoop => hoop.kind), outfit: @outfit, gesture: @gesture }
 }
+
+pub fn Dance.wear(edit self, outfit: Outfit) { @outfit = outfit }
 
 pub fn Dance.finish_dressing(edit self) {
   claim rules.are_only_cleared(old @stack.hoops, @stack.hoops, @body)

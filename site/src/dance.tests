@@ -110,7 +110,7 @@ test "a hand may start slowly, and slow to a stop before it lets go" {
 // The hoops knock each other off the belt's slopes, after her shove for the tick has been given.
 test "a hoop that ends a tick more than 2 mm from her has lost its orbit, even in a wild drag" {
   var dance = Dance([:gold, :coral, :sky, :mint, :lilac]), happenings = List<Happening>()
-  dance.outfit = Outfit { coat: 1.0, belt: 1.0, belt_height: 0.94 }
+  dance.wear(Outfit { coat: 1.0, belt: 1.0, belt_height: 0.94 })
   dance.take_hold()
   step = tau * each(3.9, -3.9) * tick
   var near_misses = 0
@@ -144,7 +144,7 @@ test "a hoop that's whirled at her quickest tempo holds its height without shaki
 
 test "hoops that a belt presses together ride in silence" {
   var dance = Dance(three)
-  dance.outfit = Outfit { coat: 1.0, belt: 1.0 }
+  dance.wear(Outfit { coat: 1.0, belt: 1.0 })
   dance.adjust(0.2, 3.0)
   _ = pass(edit dance, 8.0)
   expect pass(edit dance, 1.0).count(it => it is :knock(_)) == 0 and dance.are_all_in_step()
@@ -166,10 +166,10 @@ fn can_start_over(edit dance: Dance, width: F64) -> Bool {
 
 test "starting over picks up a fallen hoop, though the top one is still at her waist" {
   var dance = Dance([:gold, :lilac])
-  dance.outfit = Outfit { coat: 1.0 }
+  dance.wear(Outfit { coat: 1.0 })
   dance.adjust(0.16, 1.7)
   _ = pass(edit dance, 25.0)
-  dance.outfit = Outfit {}
+  dance.wear(Outfit {})
   _ = pass(edit dance, 8.0)
   expect dance.stack.is_down(1) and dance.trend(0) == :level
   expect can_start_over(edit dance, 0.16)
@@ -279,7 +279,7 @@ test "a player can rejoin their own loop without losing its orbits" {
 // The least width that she finds, in centimeters, having shrunk her loop until the hoops are down.
 fn least(kinds: Kinds, outfit: Outfit, tempo: F64, from: F64 = 0.16) -> F64? {
   var dance = Dance(kinds)
-  dance.outfit = outfit
+  dance.wear(outfit)
   dance.adjust(from, tempo)
   _ = pass(edit dance, 2.0)
   dance.shrink()
@@ -323,7 +323,7 @@ test "the hoop that needs the most motion sets the record for them all" {
 test "a loop that's too small from the start sets no record while the hoop coasts" {
   for tempo in [1.3, 2.0, 4.0] {
     var dance = Dance([each(Kind.all)])
-    dance.outfit = Outfit { belt: 1.0 }
+    dance.wear(Outfit { belt: 1.0 })
     dance.adjust(0.005, tempo)
     dance.shrink()
     expect not pass(edit dance, 30.0).any(it => it is :least(_))
@@ -366,10 +366,7 @@ fn make(edit dance: Dance, move: Move) -> Point {
     :start_over => dance.start_over()
     :shrink => dance.shrink()
     :dress(coat, belt) => {
-      dance.outfit = Outfit {
-        coat: if coat { 1.0 } else { 0.0 },
-        belt: if belt { 1.0 } else { 0.0 },
-      }
+      dance.wear(Outfit { coat: if coat { 1.0 } else { 0.0 }, belt: if belt { 1.0 } else { 0.0 } })
     }
     :wait => {}
   }

@@ -6,7 +6,7 @@ test "a hoop settles where climbing gives way to sinking" {
   kind = each(Kind.all)
   outfit = each(Outfit {}, Outfit { belt: 1.0, belt_height: 1.0 }, Outfit { coat: 1.0, belt: 0.6 })
   var dance = Dance([kind]), happenings = List<Happening>()
-  dance.outfit = outfit
+  dance.wear(outfit)
   dance.adjust(0.14, each(1.3, 2.0))
   for _ in 0..240 * 20 { dance.advance(origin, edit happenings) }
 

@@ -145,7 +145,7 @@ const all_five: Kinds = [:gold, :coral, :sky, :mint, :lilac]
 
 test "the rules hold from the first orbit to the clatter, as she shrinks her loop" {
   var dance = Dance(each(all_five, [:lilac, :gold], [:sky])), referee = Referee {}
-  dance.outfit = each(Outfit {}, Outfit { coat: 1.0 })
+  dance.wear(each(Outfit {}, Outfit { coat: 1.0 }))
   dance.adjust(0.08, 2.6)
   dance.shrink()
   referee.watch(edit dance, 240 * 30)
@@ -154,7 +154,7 @@ test "the rules hold from the first orbit to the clatter, as she shrinks her loo
 
 test "the rules hold while a wild drag rattles five hoops in a tight belt" {
   var dance = Dance(all_five), referee = Referee {}
-  dance.outfit = Outfit { coat: 1.0, belt: 1.0, belt_height: 0.94 }
+  dance.wear(Outfit { coat: 1.0, belt: 1.0, belt_height: 0.94 })
   dance.take_hold()
   referee.watch(edit dance, 240 * 5, width: 0.32, tempo: each(3.9, -3.9))
   expect referee.orbits_seen >= 30
@@ -193,11 +193,11 @@ fn Referee.play(edit self, edit dance: Dance, move: Move) {
     :shrink => dance.shrink()
     :adjust(width, tempo) => dance.adjust(between(0.01, 0.32, width), between(0.5, 4.0, tempo))
     :dress(coat, belt, height, is_paused) => {
-      dance.outfit = Outfit {
+      dance.wear(Outfit {
         coat: between(0.0, 1.0, coat),
         belt: between(0.0, 1.0, belt),
         belt_height: between(0.8, 1.2, height),
-      }
+      })
 
       if is_paused {
         dance.finish_dressing()

@@ -66,7 +66,7 @@ pub fn toggle_slow_motion() { @is_slow_motion = not @is_slow_motion }
 pub fn adjust_loop(width: F64, tempo: F64) { @dance.adjust(width, tempo) }
 
 pub fn wear(outfit: Outfit) {
-  @dance.outfit = outfit
+  @dance.wear(outfit)
   if @is_paused { @dance.finish_dressing() }
 }
 

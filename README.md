@@ -3,7 +3,7 @@
 A retired dancer can keep a hoop up with hardly any motion. This page lets you find out how.
 
 - **Drag anywhere on the stage in a loop,** either way round. Her hips follow, and she lets the hoops fly once she feels the beat. Let go, and she carries on with your loop.
-- **Smaller each time** has her repeat that loop, 5% smaller each time, until the hoops clatter down. Her notebook keeps the smallest repeat that every hoop kept up with. The first seven repeats don't count, since a hoop can coast for a few.
+- **Smaller each time** has her repeat that loop, 5% smaller each time, until the hoops clatter down. Her notebook keeps the smallest repeat that every hoop kept up with. The first seven repeats don't count, since a hoop can coast for a few. A change of clothes on the way starts that count again, and gets its own line.
 - **The sliders** change her loop, and give her a coat or a belt. The list chooses her hoops and their order. With these and **Show me**, the page can be played from the keyboard.
 - **The two small drawings** show her push on each hoop, and the heights at which each would climb.
 
@@ -40,7 +40,8 @@ The dance moves in ticks, 240 to a second. The proofs take her outline and her s
 - Only tested: the angle at which a hoop touches her, which is rounded to a degree, and that the list and the chimes report each hoop's own count.
 
 **Smaller each time.**
-- Proved: each repeat's width is 5% less than the last, until it's under a millimeter and then zero. The first seven repeats set no record, and nor does one that ends with any hoop below her knees or going at under 80% of her tempo.
+- Proved: each repeat's width is 5% less than the last, until it's under a millimeter and then zero. The first seven repeats set no record, and nor does one that ends with any hoop below her knees or going at under 80% of her tempo, either way round.
+- Proved: changing her loop, her hoops or her clothes ends the shrinking, or starts its count of repeats again.
 - Only tested: that her hips follow that width, that a hoop which has slipped half a turn spoils the record, and the notebook.
 
 Everything else is only tested too: how hoops climb and sink, finding a loop in a drag, and what the page shows. A referee, in site/src/referee.tests, plays generated sessions and checks every tick against plain physics.

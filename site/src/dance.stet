@@ -107,7 +107,12 @@ pub fn Dance.setting(self) -> Setting {
   Setting { hoops: @stack.hoops.map(hoop => hoop.kind), outfit: @outfit, gesture: @gesture }
 }
 
-pub fn Dance.wear(edit self, outfit: Outfit) { @outfit = outfit }
+// If she's shrinking her loop, she goes on from this size, but the new clothes have to earn their
+// own record.
+pub fn Dance.wear(edit self, outfit: Outfit) {
+  @outfit = outfit
+  if @is_shrinking() { @shrinking = Shrinking(@width()) }
+}
 
 pub fn Dance.finish_dressing(edit self) {
   claim rules.are_only_cleared(old @stack.hoops, @stack.hoops, @body)
@@ -234,6 +239,9 @@ fn Dance.fly(edit self, edit happenings: List<Happening>) {
   }
 
   if @is_shrinking() { @count_repeats(edit happenings) }
+
+  // A record leaves the top hoop off the floor, so she's still dancing after the lines below.
+  prove if not identical(@shrinking?.least, old @shrinking?.least) { not @stack.are_all_down() }
 
   @seconds_down = if @stack.are_all_down() { @seconds_down + tick } else { 0.0 }
   if @seconds_down > 0.0 and @lead is :herself(_) { @lead = :nobody }

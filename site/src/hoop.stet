@@ -67,7 +67,7 @@ fn Hoop.tempo_now(self, body: Body) -> F64 {
 
 // Sends it rolling around her at this tempo.
 pub fn Hoop.fling(edit self, body: Body, tempo: F64) {
-  claim @kind == old @kind and @level == old @level and @orbits == old @orbits
+  claim identical(self, Hoop { ..old self, velocity: @velocity, spin: @spin, tempo })
 
   rolling = quarter_turn(@offset(body)) * (tempo * tau)
   @velocity = rolling + body.velocity_at(@height())

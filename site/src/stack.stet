@@ -98,6 +98,8 @@ pub fn Stack.gather(edit self, body: Body) {
 
 // Whether every hoop is within a centimeter of where she holds it.
 pub fn Stack.is_gathered(self, body: Body) -> Bool {
+  claim if result { rules.are_in_her_hands(@hoops, body) }
+
   for i, hoop in @hoops {
     is_at_waist = (hoop.level - held_level(i, @hoops.size)).abs() < 10_000
     is_at_back = (hoop.offset(body) - point(0.0, hoop.slack(body))).length() <= 0.01
@@ -108,6 +110,8 @@ pub fn Stack.is_gathered(self, body: Body) -> Bool {
 }
 
 pub fn Stack.fling(edit self, body: Body, tempo: F64) {
+  claim every i, hoop in @hoops { identical(hoop.center, (old @hoops)[i].center) }
+
   for edit hoop in @hoops { hoop.fling(body, tempo) }
 }
 

@@ -32,7 +32,7 @@ pub live lesson = if @last_lesson is some(last) and @dance.setting() == setting_
   none
 }
 
-// Tells this shrinking from the others in her notebook.
+// Tells this shrinking, in these clothes, from the others in her notebook.
 var run = 0
 
 // How far the player has dragged since the last tick, in meters.
@@ -54,9 +54,11 @@ pub fn start_over() {
 
 pub fn shrink() {
   @is_paused = false
-  @run = Random.below(1_000_000_000)
+  start_new_run()
   @dance.shrink()
 }
+
+fn start_new_run() { @run = Random.below(1_000_000_000) }
 
 pub fn stop_shrinking() { @dance.adjust(@dance.width(), @dance.gesture.tempo) }
 
@@ -66,6 +68,7 @@ pub fn toggle_slow_motion() { @is_slow_motion = not @is_slow_motion }
 pub fn adjust_loop(width: F64, tempo: F64) { @dance.adjust(width, tempo) }
 
 pub fn wear(outfit: Outfit) {
+  start_new_run()
   @dance.wear(outfit)
   if @is_paused { @dance.finish_dressing() }
 }

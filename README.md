@@ -31,7 +31,7 @@ The dance moves in ticks, 240 to a second. The proofs take her outline and her s
 - Proved: the push that's worked out for a contact is never negative. It's zero if there's no overlap, and above zero for any ordinary overlap. In each of its two directions, the friction that's worked out is at most 0.8 of the push, and can slow or stop a slide but never drive one.
 - The proofs about directions allow a millionth for rounding. They stop at absurd figures, such as 100 m/s or a push of 10,000 m/s², and tests check that dances stay below those.
 - Only tested: everything up and down, which is the push along her slope, falling and the hoops' knocks. So are the size of the shove that a hoop gets, and that it ends each tick clear of her.
-- Between dances she gathers, holds and flings the hoops with her hands. It's proved that she only lets go once every one is at her waist and against her back, and that a tick never takes them back into her hands until they're all down.
+- Between dances she gathers, holds and flings the hoops with her hands. It's proved that she only lets go once every one is over a meter up and within a centimeter of resting on her back, and that a tick never takes them back into her hands until they're all down. That she does let go, and at the right moment, is only tested.
 
 **An orbit counts only when it goes all the way around in contact.**
 - A hoop is touching her if a tick ends with it within 2 mm of her, and more than 5 mm above the floor or the pile that's there. So a hoop that's knocked off her for a moment loses the orbit that it was on.
@@ -42,7 +42,8 @@ The dance moves in ticks, 240 to a second. The proofs take her outline and her s
 **Smaller each time.**
 - Proved: each repeat's width is 5% less than the last, until it's under a millimeter and then zero. The first seven repeats set no record, and nor does one that ends with any hoop below her knees or going at under 80% of her tempo, either way round.
 - Proved: changing her loop, her hoops or her clothes ends the shrinking, or starts its count of repeats again.
-- Only tested: that her hips follow that width, that a hoop which has slipped half a turn spoils the record, and the notebook.
+- Proved: noting a record loses no other run's line, until the notebook has 50.
+- Only tested: when a repeat ends, that her hips follow its width, and that a hoop which has slipped half a turn spoils the record. So are which figures reach the notebook, and that a full one drops its widest line.
 
 Everything else is only tested too: how hoops climb and sink, finding a loop in a drag, and what the page shows. A referee, in site/src/referee.tests, plays generated sessions and checks every tick against plain physics.
 

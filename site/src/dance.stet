@@ -46,6 +46,10 @@ pub type Dance {
   claim every pub method except [perform, change_hoops, advance, finish_dressing] {
     identical(@stack, old @stack)
   }
+  // She never lets the hoops fly until she has gathered every one.
+  claim every pub method {
+    if old @grip != :released and @grip == :released { rules.are_in_her_hands(@stack.hoops, @body) }
+  }
   // The repeats that lead to a record are all danced with the same loop, hoops and clothes.
   claim every pub method {
     if @is_shrinking() and @shrinking is some(shrinking) and shrinking.repeats > 0 {
@@ -181,13 +185,8 @@ pub fn Dance.advance(edit self, drag: Point, edit happenings: List<Happening>) {
     every hoop in @stack.hoops { hoop.orbits == Orbits() }
   }
 
-  // She never lets the hoops fly until she has gathered every one.
-  claim if old @grip != :released and @grip == :released {
-    rules.are_in_her_hands(@stack.hoops, @body)
-  }
-
   // She never takes the hoops back in her hands by herself, until they're all on the floor.
-  claim if old @grip == :released and @grip != :released { @stack.are_all_down() }
+  claim if old @grip == :released and @grip != :released { rules.are_all_down(@stack.hoops) }
 
   // A repeat only sets a record if every hoop is above her knees, and going round at her tempo.
   claim if not identical(@shrinking?.least, old @shrinking?.least) {

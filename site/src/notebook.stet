@@ -14,7 +14,12 @@ pub Notebook is Json
 
 // A run is noted again with each smaller repeat, so nothing is lost if it's interrupted.
 pub fn Notebook.note(edit self, entry: Entry) {
-  claim @entries.last() is some(last) and last.run == entry.run
+  claim @entries.last() is some(last) and identical(last, entry)
+
+  // No other run's line is lost until there are 50.
+  claim if old @entries.size < 50 {
+    identical(@entries, (old @entries).filter(other => other.run != entry.run) + [entry])
+  }
 
   @entries.retain(other => other.run != entry.run)
   if @entries.size >= most_entries and @entries.max_by(other => other.width) is some(widest) {

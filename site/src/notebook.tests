@@ -12,3 +12,19 @@ test "a full notebook drops its widest loop, and keeps the newest and the best" 
   for run in 1..=51 { notebook.note(entry(run, F64(run))) }
   expect notebook.entries.map(it => it.run) == List.filled_by(49, i => i + 1) + [51]
 }
+
+type Millimeters = Int where 1 <= it <= 320
+
+test "a full notebook only ever drops one line, and no other that it had is wider" (
+  widths: List<Millimeters>,
+) {
+  var notebook = Notebook {}
+  for run in 0..50 { notebook.note(entry(run, F64(run * 37 % 50 + 10) / 1000.0)) }
+  for i, width in widths {
+    before = copy notebook.entries
+    notebook.note(entry(50 + i, F64(width) / 1000.0))
+    dropped = before.filter(line => not notebook.entries.has(line))
+    expect notebook.entries.size == 50 and dropped.size == 1
+    expect before.all(line => line.width <= dropped[0].width)
+  }
+}

@@ -27,6 +27,11 @@ spec fn lies_down(hoop: Hoop, hoops_below: Int) -> Bool {
   hoop.level - hoops_below * hoop_thickness <= 5_000
 }
 
+// The top hoop can only be that low if the rest are piled beneath it.
+pub spec fn are_all_down(hoops: [Hoop]) -> Bool {
+  hoops.size > 0 and lies_down(hoops[0], hoops.size - 1)
+}
+
 // Her body can only push a hoop.
 
 // How far a hoop's inner edge is from her, where they're nearest.

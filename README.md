@@ -15,6 +15,17 @@ stet prove
 
 It's written in Stet, whose pages are experimental. It has been tried only in Chromium, with scripted drags, and its sound has been run but not listened to.
 
+## Open questions
+
+The spec doesn't settle these. Each says what the page does today.
+
+- **Should a record be a size that she can hold?** A hoop takes several repeats to slip, so it's smaller than that. Her first three hoops set a record of 4.0 cm, but need about 5.4 cm to stay up for good. The other choice is to have her hold a size for a while before it counts.
+- **Should a full notebook forget?** At 50 lines it drops the widest without a word, even if that's the only record for those hoops. It could keep the best for each setting instead.
+- **Should the player's own loop be kept?** A lesson, a new drag or a reload replaces it, and only its width and tempo reach the notebook.
+- **Should a click on the stage end a dance?** She gathers the hoops and their counts go to zero, unless the player is rejoining a loop of their own that's going well. She could wait for the pointer to move.
+- **What counts as a loop?** It has to turn back at the left and the right, be at least 1 cm across, and come 0.5 to 4 times a second. For a slower one, or a drag straight up and down, she waits without saying why.
+- **Should the keyboard be able to shape a loop?** It gets a circle, or a lesson's flat sway. An oval or a lopsided loop needs a pointer, unless a slider is added for depth.
+
 ## The rules
 
 The dance moves in ticks, 240 to a second. The proofs take her outline and her sway as given, and those are only tested.

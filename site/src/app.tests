@@ -113,13 +113,24 @@ test "each repeat is a twentieth smaller, and she can be held at any size" {
   expect readings(tab)[0] == "9.6 cm" and tab.is_visible("Smaller each time")
 }
 
-test "she shrinks her loop until the hoops are down, and says how small she got" {
+test "she shrinks her loop until the hoops are down, and gives the smallest that she could hold" {
+  set_time_limit(120s)
   tab = open_studio()
+  wait(5s)
   tab.click("Smaller each time")
-  wait(50s)
-  expect trends(tab).all(trend => trend == "on the floor")
-  expect remark(tab) == "I kept up with a loop just 4.0 cm across. Can you find me a smaller one?"
-  expect readings(tab)[0] == "16.0 cm"
+
+  // Only the record looks ahead. She never waits, and these are the orbits that were danced.
+  wait(29s)
+  expect trends(tab) == ["sinking, 83 cm", "sinking, 81 cm", "sinking, 43 cm"]
+  wait(3s)
+  expect trends(tab) == List.filled(3, "on the floor")
+  expect orbits(tab) == ["39 orbits", "45 orbits", "43 orbits"]
+
+  // That's 16 cm × 0.95²¹.
+  expect remark(tab) == "I kept up with a loop just 5.4 cm across. Can you find me a smaller one?"
+  expect tab.texts(css(".findings td"))
+    == ["5.4 cm", "1.30 a second", "Gold, Sky, Lilac", "her dress"]
+  expect tab.is_visible("smallest yet: 5.4 cm") and readings(tab)[0] == "16.0 cm"
 }
 
 fn names(tab: BrowserTab) -> List<Text> { tab.texts(css(".hoop:has(:checked) b")) }

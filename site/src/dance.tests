@@ -281,11 +281,25 @@ fn least(kinds: Kinds, outfit: Outfit, tempo: F64, from: F64 = 0.16) -> F64? {
   var dance = Dance(kinds)
   dance.wear(outfit)
   dance.adjust(from, tempo)
-  _ = pass(edit dance, 2.0)
+  _ = pass(edit dance, 5.0)
   dance.shrink()
   _ = pass(edit dance, 120.0)
   expect dance.stack.are_all_down() and dance.lead is :nobody and dance.width() == from
   (try dance.shrinking?.least) * 100.0
+}
+
+test "her record is the smallest repeat that she could hold, however early it comes" {
+  for (kinds, tempo, cm, shrinks) in [
+    (three, 1.3, 16.0, 21),
+    (three, 2.0, 16.0, 15),
+    ([:lilac], 1.3, 16.0, 38),
+    (three, 1.3, 6.0, 2),
+  ] {
+    record = least(kinds, Outfit {}, tempo, from: cm / 100.0) else 0.0
+    expect record.is_near(cm * 0.95.powi(shrinks), 1e-9)
+  }
+
+  expect least(three, Outfit {}, 1.3, from: 0.05) is none
 }
 
 test "her hips really do move less with each repeat" {

@@ -1,7 +1,8 @@
-import math { tau }
+import math { pi, tau }
 
+import ./lessons { Lesson, setting_of }
 import ./outline { shoulders }
-import ./plane { heading, point, quarter_turn }
+import ./plane { angle_of, heading, point, quarter_turn }
 
 const three: Kinds = [:gold, :sky, :lilac]
 
@@ -300,6 +301,73 @@ test "her record is the smallest repeat that she could hold, however early it co
   }
 
   expect least(three, Outfit {}, 1.3, from: 0.05) is none
+}
+
+// Whether every hoop stays above her knees, at her tempo and within half a turn of her, for 30
+// seconds at this width.
+fn holds(dance: Dance, width: F64) -> Bool {
+  var held = copy dance, happenings = List<Happening>()
+  (held.shrinking, held.gesture.width) = (none, width)
+  var turns = 0.0, angles = List.filled(dance.stack.hoops.size, 0.0)
+  for _ in 0..240 * 30 {
+    offsets = held.stack.hoops.map(hoop => hoop.offset(held.body))
+    held.advance(origin, edit happenings)
+    turns += held.tempo() / 240.0
+    for i, hoop in held.stack.hoops {
+      stride = angle_of(hoop.offset(held.body)) - angle_of(offsets[i])
+      angles[i] += (stride + pi).floor_mod(tau) - pi
+      is_up = hoop.height() > 0.45 and hoop.tempo.abs() > 0.8 * held.tempo()
+      if not is_up or angles[i].abs() / tau < turns - 0.5 { return false }
+    }
+  }
+
+  true
+}
+
+// Shrinks her loop to the end, and compares what she notes at each repeat with what holding that
+// width would do. Returns how many records there were.
+fn check_records(edit dance: Dance) -> Int {
+  var records = 0
+  dance.shrink()
+  for _ in 0..240 * 200 {
+    if not dance.is_shrinking() { break }
+    var happenings = List<Happening>()
+    width = dance.width()
+    dance.advance(origin, edit happenings)
+    is_record = dance.is_shrinking() and dance.width() < width and holds(dance, width)
+    noted = happenings.filter_map(it => if it is :least(record) { record } else { none })
+    expect noted == if is_record { [width] } else { [] }
+    records += noted.size
+  }
+
+  records
+}
+
+type Width = Int where 1 <= it <= 32
+type Tempo = Int where 5 <= it <= 40
+
+test "a repeat sets a record just when she could hold it, with any hoops, clothes and oval" (
+  hoops: Kinds,
+  coat: Percent,
+  belt: Percent,
+  depth: Depth,
+  cm: Width,
+  tenths: Tempo,
+) {
+  outfit = Outfit { coat: F64(coat) / 99.0, belt: F64(belt) / 99.0 }
+  shape = Shape.oval(F64(depth) / 10.0)
+  gesture = Gesture { shape, width: F64(cm) / 100.0, tempo: F64(tenths) / 10.0 }
+  var dance = Dance(hoops)
+  dance.perform(Setting { hoops, outfit, gesture })
+  _ = pass(edit dance, 2.0)
+  _ = check_records(edit dance)
+}
+
+test "every lesson can be shrunk to a record that she could hold" {
+  var dance = Dance(three)
+  dance.perform(setting_of(each(Lesson.all)))
+  _ = pass(edit dance, 5.0)
+  expect check_records(edit dance) > 0
 }
 
 test "her hips really do move less with each repeat" {

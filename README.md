@@ -3,7 +3,7 @@
 A retired dancer can keep a hoop up with hardly any motion. This page lets you find out how.
 
 - **Drag anywhere on the stage in a loop,** either way round. Her hips follow, and she lets the hoops fly once she feels the beat. Let go, and she carries on with your loop.
-- **Smaller each time** has her repeat that loop, 5% smaller each time, until the hoops clatter down. Her notebook keeps the smallest repeat that every hoop kept up with. The first seven repeats don't count, since a hoop can coast for a few. A change of clothes on the way starts that count again, and gets its own line.
+- **Smaller each time** has her repeat that loop, 5% smaller each time, until the hoops clatter down. Her notebook keeps the smallest repeat that she could hold: had she stayed at that width, every hoop would have kept up for 30 more seconds. A change of clothes on the way gets its own line, and the repeat that it falls in doesn't count.
 - **The sliders** change her loop, and give her a coat or a belt. The list chooses her hoops and their order. With these and **Show me**, the page can be played from the keyboard.
 - **The two small drawings** show her push on each hoop, and the heights at which each would climb.
 
@@ -19,7 +19,6 @@ It's written in Stet, whose pages are experimental. It has been tried only in Ch
 
 The spec doesn't settle these. Each says what the page does today.
 
-- **Should a record be a size that she can hold?** A hoop takes several repeats to slip, so it's smaller than that. Her first three hoops set a record of 4.0 cm, but need about 5.4 cm to stay up for good. The other choice is to have her hold a size for a while before it counts.
 - **Should a full notebook forget?** At 50 lines it drops the widest without a word, even if that's the only record for those hoops. It could keep the best for each setting instead.
 - **Should the player's own loop be kept?** A lesson, a new drag or a reload replaces it, and only its width and tempo reach the notebook.
 - **Should a click on the stage end a dance?** She gathers the hoops and their counts go to zero, unless the player is rejoining a loop of their own that's going well. She could wait for the pointer to move.
@@ -51,10 +50,13 @@ The dance moves in ticks, 240 to a second. The proofs take her outline and her s
 - Only tested: the angle at which a hoop touches her, which is rounded to a degree, and that the list and the chimes report each hoop's own count.
 
 **Smaller each time.**
-- Proved: each repeat's width is 5% less than the last, until it's under a millimeter and then zero. The first seven repeats set no record, and nor does one that ends with any hoop below her knees or going at under 80% of her tempo, either way round.
-- Proved: changing her loop, her hoops or her clothes ends the shrinking, or starts its count of repeats again.
+- A hoop keeps up while it's above her knees, going at over 80% of her tempo either way round, and no more than half a turn behind her. After each repeat, a copy of her dances on at that width for 30 seconds, in a worker, so a record is noted a moment after its repeat ends.
+- Proved: each repeat's width is 5% less than the last, until it's under a millimeter and then zero.
+- Proved: a record has the loop, hoops and clothes that the copy danced with, and every hoop was above her knees and at over 80% of her tempo at every tick of its 30 seconds. The half turn is only tested, and so is that every repeat which she could hold does set a record.
+- Proved: changing her loop, her hoops or her clothes partway through a repeat ends the shrinking, or marks that repeat, and a marked repeat sets no record. This goes by what she's asked for, though she takes a moment to ease into it.
+- Proved: noting a record changes nothing about the dance but its record. The compiler checks that the search for one can't touch the page, so it can't move a hoop, or count or sound an orbit.
 - Proved: noting a record loses no other run's line, until the notebook has 50.
-- Only tested: when a repeat ends, that her hips follow its width, and that a hoop which has slipped half a turn spoils the record. So are which figures reach the notebook, and that a full one drops its widest line.
+- Only tested: when a repeat ends, that her hips follow its width, and that the copy starts from there. So are which figures reach the notebook, and that a full one drops its widest line.
 
 Everything else is only tested too: how hoops climb and sink, finding a loop in a drag, and what the page shows. A referee, in site/src/referee.tests, plays generated sessions and checks every tick against plain physics.
 
@@ -72,6 +74,7 @@ It's all in site/src.
 | rules | The three rules, as the proofs state them |
 | contact, hoop, orbits, stack | The physics that keeps them |
 | gesture, tracer, hand, routine, shrinking | Finding a loop, and repeating it |
+| records | Whether she could hold a repeat |
 | dance | Joins those, one tick at a time |
 | lift, lessons, remarks, notebook, history | What the page explains and remembers |
 | studio, sound | The page's state and clock, and its music box |

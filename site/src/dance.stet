@@ -7,9 +7,10 @@ import ./lessons { Setting }
 import ./orbits { Orbits }
 import ./outline { Outfit, knees }
 import ./plane { Point, origin, point }
+import ./records { Record }
 import ./routine { Routine }
 import ./rules
-import ./shrinking { Pace, Shrinking }
+import ./shrinking { Shrinking }
 import ./stack { Kinds, Stack }
 
 pub type Lead = player(Hand) | herself(Routine) | nobody
@@ -19,7 +20,8 @@ pub type Grip = waiting | ready | released
 
 pub type Trend = held | climbing | level | sinking | down
 
-pub type Happening = orbit(Kind) | knock(speed: F64) | least(width: F64)
+// A repeat comes with the dance as it was when that repeat ended.
+pub type Happening = orbit(Kind) | knock(speed: F64) | repeat(Dance)
 
 pub type Dance {
   pub readonly body: Body,
@@ -34,7 +36,8 @@ pub type Dance {
   pub readonly shrinking: Shrinking? = none,
   // What she's been asked to wear. Her body takes a moment to change into it.
   pub readonly outfit: Outfit = Outfit {},
-  pace: Pace = Pace(0),
+  // How many times she has begun to shrink her loop.
+  runs: Int = 0,
   // For how many seconds all the hoops have been on the floor.
   seconds_down: F64 = 0.0,
 }
@@ -50,9 +53,12 @@ pub type Dance {
   claim every pub method {
     if old @grip != :released and @grip == :released { rules.are_in_her_hands(@stack.hoops, @body) }
   }
-  // The repeats that lead to a record are all danced with the same loop, hoops and clothes.
+  // A repeat that may set a record is danced wholly with the same loop, hoops and clothes.
   claim every pub method {
-    if @is_shrinking() and @shrinking is some(shrinking) and shrinking.repeats > 0 {
+    if @is_shrinking()
+        and @shrinking is some(shrinking)
+        and shrinking.done > 0.0
+        and not shrinking.is_mixed {
       identical((@gesture, @outfit), old (@gesture, @outfit))
         and rules.are_same_hoops(old @stack.hoops, @stack.hoops)
     }
@@ -79,8 +85,21 @@ pub fn Dance.shrink(edit self) {
   if @lead is :player(_) { return }
   is_settled = @are_all_in_step() and @tempo().is_near(@gesture.tempo, 0.2)
   if not is_settled { @start_over() }
-  @shrinking = Shrinking(@gesture.width)
-  @pace = Pace(@stack.hoops.size)
+  @runs += 1
+  @shrinking = Shrinking(@runs, @gesture.width)
+}
+
+// The dance as it would be if she stopped shrinking, and kept to this width.
+pub fn Dance.staying_at(self, width: F64) -> Dance {
+  Dance { ..self, gesture: Gesture { ..@gesture, width }, shrinking: none }
+}
+
+pub fn Dance.note(edit self, record: Record) {
+  // Finding a record never disturbs the dance.
+  claim identical(self, Dance { ..old self, shrinking: @shrinking })
+  claim identical((@width(), @shrinking?.done), old (@width(), @shrinking?.done))
+
+  if edit @shrinking is some(shrinking) { shrinking.note(record) }
 }
 
 pub fn Dance.is_shrinking(self) -> Bool { @shrinking is not none and @lead is :herself(_) }
@@ -115,7 +134,7 @@ pub fn Dance.setting(self) -> Setting {
 // own record.
 pub fn Dance.wear(edit self, outfit: Outfit) {
   @outfit = outfit
-  if @is_shrinking() { @shrinking = Shrinking(@width()) }
+  if @is_shrinking() and edit @shrinking is some(shrinking) { shrinking.change_clothes() }
 }
 
 pub fn Dance.finish_dressing(edit self) {
@@ -188,11 +207,6 @@ pub fn Dance.advance(edit self, drag: Point, edit happenings: List<Happening>) {
   // She never takes the hoops back in her hands by herself, until they're all on the floor.
   claim if old @grip == :released and @grip != :released { rules.are_all_down(@stack.hoops) }
 
-  // A repeat only sets a record if every hoop is above her knees, and going round at her tempo.
-  claim if not identical(@shrinking?.least, old @shrinking?.least) {
-    every hoop in @stack.hoops { hoop.height() > 0.45 and hoop.tempo.abs() > 0.8 * @tempo() }
-  }
-
   // A hoop that's off her or on the floor has nothing toward its next orbit, and gains none.
   claim every i, hoop in @stack.hoops {
     if rules.gap_between(hoop, @body) > 0.002 or hoop.level == 0 {
@@ -239,9 +253,6 @@ fn Dance.fly(edit self, edit happenings: List<Happening>) {
 
   if @is_shrinking() { @count_repeats(edit happenings) }
 
-  // A record leaves the top hoop off the floor, so she's still dancing after the lines below.
-  prove if not identical(@shrinking?.least, old @shrinking?.least) { not @stack.are_all_down() }
-
   @seconds_down = if @stack.are_all_down() { @seconds_down + tick } else { 0.0 }
   if @seconds_down > 0.0 and @lead is :herself(_) { @lead = :nobody }
 
@@ -250,9 +261,8 @@ fn Dance.fly(edit self, edit happenings: List<Happening>) {
 }
 
 fn Dance.count_repeats(edit self, edit happenings: List<Happening>) {
-  if not @pace.follow(@tempo(), @stack.hoops) { return }
-  (width, have_kept_up) = (@width(), @are_all_in_step() and not @pace.has_slipped())
-  if edit @shrinking is some(shrinking) and shrinking.end_repeat(have_kept_up) {
-    happenings.push(:least(width))
-  }
+  tempo = @tempo()
+  if not (edit @shrinking is some(shrinking) and shrinking.follow(tempo)) { return }
+  happenings.push(:repeat(copy self))
+  if edit @shrinking is some(shrinking) { shrinking.end_repeat() }
 }

@@ -2,6 +2,7 @@ import math { pi, tau }
 
 import ./lessons { Lesson, setting_of }
 import ./outline { shoulders }
+import ./records { record_of }
 import ./plane { angle_of, heading, point, quarter_turn }
 
 const three: Kinds = [:gold, :sky, :lilac]
@@ -277,6 +278,10 @@ test "a player can rejoin their own loop without losing its orbits" {
   expect dance.grip == :released
 }
 
+fn records_in(happenings: [Happening]) -> List<Record> {
+  happenings.filter_map(it => if it is :repeat(dance) { record_of(dance) } else { none })
+}
+
 // The least width that she finds, in centimeters, having shrunk her loop until the hoops are down.
 fn least(kinds: Kinds, outfit: Outfit, tempo: F64, from: F64 = 0.16) -> F64? {
   var dance = Dance(kinds)
@@ -284,9 +289,9 @@ fn least(kinds: Kinds, outfit: Outfit, tempo: F64, from: F64 = 0.16) -> F64? {
   dance.adjust(from, tempo)
   _ = pass(edit dance, 5.0)
   dance.shrink()
-  _ = pass(edit dance, 120.0)
+  for record in records_in(pass(edit dance, 120.0)) { dance.note(record) }
   expect dance.stack.are_all_down() and dance.lead is :nobody and dance.width() == from
-  (try dance.shrinking?.least) * 100.0
+  (try dance.shrinking?.record).width() * 100.0
 }
 
 test "her record is the smallest repeat that she could hold, however early it comes" {
@@ -335,7 +340,7 @@ fn check_records(edit dance: Dance) -> Int {
     width = dance.width()
     dance.advance(origin, edit happenings)
     is_record = dance.is_shrinking() and dance.width() < width and holds(dance, width)
-    noted = happenings.filter_map(it => if it is :least(record) { record } else { none })
+    noted = records_in(happenings).map(record => record.width())
     expect noted == if is_record { [width] } else { [] }
     records += noted.size
   }
@@ -368,6 +373,40 @@ test "every lesson can be shrunk to a record that she could hold" {
   dance.perform(setting_of(each(Lesson.all)))
   _ = pass(edit dance, 5.0)
   expect check_records(edit dance) > 0
+}
+
+// Lilac's tempo reads 0.8 of a turn low over 30 seconds here, though it never falls behind.
+test "hoops that keep up at a quick tempo in a tight belt set a record" {
+  expect least(three, Outfit { coat: 1.0, belt: 1.0 }, 3.0, from: 0.2) is not none
+}
+
+test "the repeat in which she changes clothes sets no record, and the next one may" {
+  var dance = Dance(three)
+  dance.adjust(0.16, 2.0)
+  _ = pass(edit dance, 5.0)
+  dance.shrink()
+  var happenings = pass(edit dance, 0.75)
+  dance.wear(Outfit { belt: 0.5 })
+  happenings.append(pass(edit dance, 1.0))
+  expect records_in(happenings).map(record => (record.width(), record.setting.outfit.belt))
+    == [(0.16, 0.0), (0.16 * 0.95 * 0.95, 0.5)]
+}
+
+test "a change of clothes before she lets go doesn't spoil the first repeat" {
+  var dance = Dance(three)
+  dance.shrink()
+  dance.wear(Outfit { belt: 0.5 })
+  expect records_in(pass(edit dance, 2.0))[0].width() == 0.16
+}
+
+test "a record that's found after she has begun again isn't taken for the new run's" {
+  var dance = Dance(three)
+  dance.shrink()
+  late = records_in(pass(edit dance, 2.0))[0]
+  dance.start_over()
+  dance.shrink()
+  dance.note(late)
+  expect dance.shrinking?.record is none
 }
 
 test "her hips really do move less with each repeat" {
@@ -408,7 +447,7 @@ test "a loop that's too small from the start sets no record while the hoop coast
     dance.wear(Outfit { belt: 1.0 })
     dance.adjust(0.005, tempo)
     dance.shrink()
-    expect not pass(edit dance, 30.0).any(it => it is :least(_))
+    expect records_in(pass(edit dance, 30.0)).is_empty()
   }
 }
 
@@ -423,7 +462,7 @@ test "a hoop that's only coasting against her circle sets no record" {
 
   // If she has seen it slip, she starts over and the hoop then goes her way.
   for _ in 0..300 {
-    if pass(edit dance, 0.1).any(it => it is :least(_)) {
+    if not records_in(pass(edit dance, 0.1)).is_empty() {
       expect dance.stack.hoops[0].tempo * dance.gesture.shape.way() > 0.0
     }
   }

@@ -51,6 +51,6 @@ fn concentrating(dance: Dance) -> Text {
 
 fn verdict(dance: Dance) -> Text {
   shrinking = dance.shrinking else return "Down they all come. Shall we go again?"
-  least = shrinking.least else return "Over too soon to count. Start me wider, or quicker."
-  "I kept up with a loop just {centimeters(least)} across. Can you find me a smaller one?"
+  record = shrinking.record else return "Over too soon to count. Start me wider, or quicker."
+  "I kept up with a loop just {centimeters(record.width())} across. Can you find me a smaller one?"
 }

@@ -1,4 +1,6 @@
 // The page's state, and the clock that drives it.
+import worker
+
 import ./body { tick }
 import ./dance { Dance, Happening }
 import ./draw/dancer { arms_for }
@@ -7,6 +9,7 @@ import ./lessons { Lesson, setting_of }
 import ./outline { Outfit }
 import ./panels/findings
 import ./plane { Point, origin }
+import ./records { record_of }
 import ./sound
 import ./stack { Kinds }
 
@@ -119,6 +122,16 @@ fn respond_to(happening: Happening) {
   match happening {
     :orbit(kind) => sound.chime(kind, @dance.stack.hoops[0].orbits.count)
     :knock(speed) => sound.clatter(speed)
-    :least(width) => findings.note_least(@run, width, @dance)
+    :repeat(dance) => look_for_record(dance, @run)
   }
+}
+
+// A worker does this, so that the stage doesn't stutter. If none can be loaded, the page has to.
+action look_for_record(repeat: Dance, line: Int) {
+  queue if running
+
+  found = (await worker.run(() => record_of(repeat))) else record_of(repeat)
+  record = found else return
+  @dance.note(record)
+  findings.note(line, record)
 }

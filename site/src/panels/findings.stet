@@ -2,17 +2,24 @@
 import storage
 import extra/data_table
 
-import ../dance { Dance }
 import ../notebook { Entry, Notebook }
+import ../records { Record }
 import ../wording { centimeters, outfit_words, tempo_words }
 
 live saved = storage.slot("notebook", Notebook {})
 
 pub live least = @saved.value.least()
 
-pub fn note_least(run: Int, width: F64, dance: Dance) {
-  hoops = dance.stack.hoops.map(hoop => hoop.kind.label).join(", ")
-  entry = Entry { run, width, tempo: dance.tempo(), hoops, outfit: outfit_words(dance.outfit) }
+pub fn note(run: Int, record: Record) {
+  setting = record.setting
+  entry = Entry {
+    run,
+    width: record.width(),
+    tempo: setting.gesture.tempo,
+    hoops: setting.hoops.map(kind => kind.label).join(", "),
+    outfit: outfit_words(setting.outfit),
+  }
+
   @saved.change(notebook => notebook.note(entry))
 }
 
@@ -35,7 +42,7 @@ pub view Findings() {
     <h2>"Her notebook"</h2>
     if @least is none {
       <p class="note">
-        "Nothing yet. Press “Smaller each time”, and she’ll note the smallest loop that every hoop kept up with."
+        "Nothing yet. Press “Smaller each time”, and she’ll note the smallest loop that would keep every hoop up for 30 seconds."
       </p>
     } else {
       <data_table.Table table={@table} label="Smallest loops">

@@ -43,6 +43,22 @@ test "a loop that never held the hoops isn't noted" {
   expect tab.has_text(css(".findings"), "Nothing yet.")
 }
 
+test "from 6 cm the third repeat is a record, and from 5 cm none is" {
+  set_time_limit(120s)
+  (width, lines, verdict) = each(
+    ("0.06", 1, "I kept up with a loop just 5.4 cm across. Can you find me a smaller one?"),
+    ("0.05", 0, "Over too soon to count. Start me wider, or quicker."),
+  )
+
+  tab = open_studio()
+  wait(5s)
+  tab.type("Width", width)
+  wait(5s)
+  tab.click("Smaller each time")
+  wait(20s)
+  expect remark(tab) == verdict and tab.count(css(".findings tbody tr")) == lines
+}
+
 test "a change of clothes partway through gets a line of its own, once she has danced in them" {
   set_time_limit(120s)
   tab = open_studio()
@@ -53,12 +69,12 @@ test "a change of clothes partway through gets a line of its own, once she has d
   tab.click("Smaller each time")
   wait(5.25s)
   tab.type("Belt", "0.5")
-  wait(3s)
+  wait(500ms)
   bare: List<Text> = ["10.1 cm", "2.00 a second", "Gold, Sky, Lilac", "her dress"]
   expect cells(tab) == bare
 
-  // The eighth repeat in the belt is 16 cm × 0.95¹⁷.
-  wait(1s)
-  belted: List<Text> = ["6.7 cm", "2.00 a second", "Gold, Sky, Lilac", "belt 50% tight at 109 cm"]
+  // The first whole repeat in the belt is 16 cm × 0.95¹¹.
+  wait(500ms)
+  belted: List<Text> = ["9.1 cm", "2.00 a second", "Gold, Sky, Lilac", "belt 50% tight at 109 cm"]
   expect cells(tab) == belted + bare
 }

@@ -5,7 +5,16 @@ import json { Json }
 const most_entries = 50
 
 // `run` tells one shrinking from another. The width is in meters.
-pub data Entry { run: Int, width: F64, tempo: F64, hoops: Text, outfit: Text }
+pub data Entry {
+  run: Int,
+  width: F64,
+  tempo: F64,
+  hoops: Text,
+  outfit: Text,
+  // A line that was saved without this is from when a record only had to last for one repeat.
+  is_coasted: Bool = true,
+}
+
 pub Entry is Json
 pub Entry is fields.Fields
 
@@ -22,12 +31,21 @@ pub fn Notebook.note(edit self, entry: Entry) {
   }
 
   @entries.retain(other => other.run != entry.run)
-  if @entries.size >= most_entries and @entries.max_by(other => other.width) is some(widest) {
-    run = widest.run
+  if @entries.size >= most_entries
+      and @entries.max_by(other => (other.is_coasted, other.width)) is some(worst) {
+    run = worst.run
     @entries.retain(other => other.run != run)
   }
 
   @entries.push(entry)
 }
 
-pub fn Notebook.least(self) -> F64? { @entries.min_by(entry => entry.width)?.width }
+pub fn Notebook.least(self) -> F64? {
+  claim if result is some(least) {
+    any entry in @entries { not entry.is_coasted and identical(entry.width, least) }
+  } else {
+    every entry in @entries { entry.is_coasted }
+  }
+
+  @entries.filter(entry => not entry.is_coasted).min_by(entry => entry.width)?.width
+}

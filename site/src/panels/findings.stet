@@ -18,6 +18,7 @@ pub fn note(run: Int, record: Record) {
     tempo: setting.gesture.tempo,
     hoops: setting.hoops.map(kind => kind.label).join(", "),
     outfit: outfit_words(setting.outfit),
+    is_coasted: false,
   }
 
   @saved.change(notebook => notebook.note(entry))
@@ -40,7 +41,7 @@ pub view Findings() {
 
   <section class="findings">
     <h2>"Her notebook"</h2>
-    if @least is none {
+    if @saved.value.entries.is_empty() {
       <p class="note">
         "Nothing yet. Press “Smaller each time”, and she’ll note the smallest loop that would keep every hoop up for 30 seconds."
       </p>
@@ -48,12 +49,15 @@ pub view Findings() {
       <data_table.Table table={@table} label="Smallest loops">
         view cell(entry, field) {
           match field {
-            "width" => "{centimeters(entry.width)}"
+            "width" => "{centimeters(entry.width)}{if entry.is_coasted { " (coasted)" } else { "" }}"
             "tempo" => "{tempo_words(entry.tempo)}"
             else => "{@table.cell_text(entry, field)}"
           }
         }
       </data_table.Table>
+      if @saved.value.entries.any(entry => entry.is_coasted) {
+        <p class="note">"A coasted line is an older record, which she may not be able to hold."</p>
+      }
     }
   </section>
 }

@@ -78,3 +78,23 @@ test "a change of clothes partway through gets a line of its own, once she has d
   belted: List<Text> = ["9.1 cm", "2.00 a second", "Gold, Sky, Lilac", "belt 50% tight at 109 cm"]
   expect cells(tab) == belted + bare
 }
+
+const old_notebook = `{"entries":[{"run":103644820,"width":0.04005505435879279,"tempo":1.3,"hoops":"Gold, Sky, Lilac","outfit":"her dress"}]}`
+
+test "a line from before records had to be held is marked, and isn't the smallest yet" {
+  set_time_limit(120s)
+  tab = open_studio()
+  tab.store(:local, "notebook", old_notebook)
+  tab.reload()
+  coasted: List<Text> = ["4.0 cm (coasted)", "1.30 a second", "Gold, Sky, Lilac", "her dress"]
+  expect cells(tab) == coasted and not tab.has_text(css("main"), "smallest yet")
+
+  wait(5s)
+  tab.click("Smaller each time")
+  wait(32s)
+  for _ in 0..2 {
+    expect cells(tab) == coasted + ["5.4 cm", "1.30 a second", "Gold, Sky, Lilac", "her dress"]
+    expect tab.is_visible("smallest yet: 5.4 cm")
+    tab.reload()
+  }
+}

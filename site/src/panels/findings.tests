@@ -79,6 +79,19 @@ test "a change of clothes partway through gets a line of its own, once she has d
   expect cells(tab) == belted + bare
 }
 
+test "if her last clothes earn no record, she gives the one from before she changed" {
+  set_time_limit(120s)
+  tab = open_studio()
+  wait(5s)
+  tab.click("Smaller each time")
+  wait(20s)
+  tab.type("Coat", "0.05")
+  wait(15s)
+  expect cells(tab) == ["5.4 cm", "1.30 a second", "Gold, Sky, Lilac", "her dress"]
+  expect remark(tab)
+    == "Before I changed, I kept up with a loop just 5.4 cm across. Can you find me a smaller one?"
+}
+
 const old_notebook = `{"entries":[{"run":103644820,"width":0.04005505435879279,"tempo":1.3,"hoops":"Gold, Sky, Lilac","outfit":"her dress"}]}`
 
 test "a line from before records had to be held is marked, and isn't the smallest yet" {

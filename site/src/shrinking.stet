@@ -19,6 +19,8 @@ pub type Shrinking {
   pub readonly record: Record? = none,
 }
   claim 0.0 <= @width <= 1.0
+  // She never forgets a record, except for a later one.
+  claim every pub method except [note] { identical(@record, old @record) }
 
 pub fn Shrinking.new(run: Int, width: F64) -> Shrinking {
   require 0.0 <= width <= 1.0
@@ -51,6 +53,7 @@ pub fn Shrinking.change_clothes(edit self) {
 // A record takes a moment to find, so it may be left over from an earlier run.
 pub fn Shrinking.note(edit self, record: Record) {
   claim identical(self, Shrinking { ..old self, record: @record })
+  claim identical(@record, if record.run == @run { some(record) } else { old @record })
 
   if record.run == @run and record.changes == @changes { @record = record }
 }

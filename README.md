@@ -3,7 +3,7 @@
 A retired dancer can keep a hoop up with hardly any motion. This page lets you find out how.
 
 - **Drag anywhere on the stage in a loop,** either way round. Her hips follow, and she lets the hoops fly once she feels the beat. Let go, and she carries on with your loop.
-- **Smaller each time** has her repeat that loop, 5% smaller each time, until the hoops clatter down. Her notebook keeps the smallest repeat that she could hold: had she stayed at that width, every hoop would have kept up for 30 more seconds. A change of clothes on the way gets its own line, and the repeat that it falls in doesn't count. A line from before records had to be held is marked “coasted”. It doesn't count for “smallest yet”, and a full notebook drops it first.
+- **Smaller each time** has her repeat that loop, 5% smaller each time, until the hoops clatter down. Her notebook keeps the smallest repeat that she could hold: had she stayed at that width, every hoop would have kept up for 30 more seconds. A change of clothes on the way gets its own line, and the repeat that it falls in doesn't count. She ends by giving the run's latest record, and says if it was before she changed. A line from before records had to be held is marked “coasted”. It doesn't count for “smallest yet”, and a full notebook drops it first.
 - **The sliders** change her loop, and give her a coat or a belt. The list chooses her hoops and their order. With these and **Show me**, the page can be played from the keyboard.
 - **The two small drawings** show her push on each hoop, and the heights at which each would climb.
 
@@ -55,6 +55,7 @@ The dance moves in ticks, 240 to a second. The proofs take her outline and her s
 - Proved: a record has the loop, hoops and clothes that the copy danced with, and every hoop was above her knees and at over 80% of her tempo at every tick of its 30 seconds. The half turn is only tested, and so is that every repeat which she could hold does set a record.
 - Proved: changing her loop, her hoops or her clothes partway through a repeat ends the shrinking, or marks that repeat, and a marked repeat sets no record. This goes by what she's asked for, though she takes a moment to ease into it.
 - Proved: noting a record changes nothing about the dance but its record. The compiler checks that the search for one can't touch the page, so it can't move a hoop, or count or sound an orbit.
+- Proved: a change of clothes never makes a run forget its record, and a record that's found late goes to no other run. What she says about it is only tested.
 - Proved: noting a record loses no other run's line, until the notebook has 50, and “smallest yet” is never a coasted line.
 - Only tested: when a repeat ends, that her hips follow its width, and that the copy starts from there. So are which figures reach the notebook, and which line a full one drops.
 

@@ -52,5 +52,7 @@ fn concentrating(dance: Dance) -> Text {
 fn verdict(dance: Dance) -> Text {
   shrinking = dance.shrinking else return "Down they all come. Shall we go again?"
   record = shrinking.record else return "Over too soon to count. Start me wider, or quicker."
-  "I kept up with a loop just {centimeters(record.width())} across. Can you find me a smaller one?"
+  when = if record.changes == shrinking.changes { "" } else { "Before I changed, " }
+  width = centimeters(record.width())
+  "{when}I kept up with a loop just {width} across. Can you find me a smaller one?"
 }

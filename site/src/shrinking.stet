@@ -15,7 +15,7 @@ pub type Shrinking {
   pub readonly is_mixed: Bool = false,
   // How often she has changed clothes since the first repeat.
   pub readonly changes: Int = 0,
-  // The latest repeat that she could hold.
+  // The latest repeat that she could hold, in these clothes or earlier ones.
   pub readonly record: Record? = none,
 }
   claim 0.0 <= @width <= 1.0
@@ -47,7 +47,6 @@ pub fn Shrinking.end_repeat(edit self) {
 pub fn Shrinking.change_clothes(edit self) {
   @changes += 1
   @is_mixed = @done > 0.0
-  @record = none
 }
 
 // A record takes a moment to find, so it may be left over from an earlier run.
@@ -55,5 +54,5 @@ pub fn Shrinking.note(edit self, record: Record) {
   claim identical(self, Shrinking { ..old self, record: @record })
   claim identical(@record, if record.run == @run { some(record) } else { old @record })
 
-  if record.run == @run and record.changes == @changes { @record = record }
+  if record.run == @run { @record = record }
 }

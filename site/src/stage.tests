@@ -1,4 +1,4 @@
-import test_tabs { TestColor, css, open_blank_tab, wait }
+import test_tabs { BrowserTab, TestColor, css, open_blank_tab, wait }
 
 import ./helpers { draw_circles, open_studio, remark, stage }
 
@@ -74,6 +74,44 @@ test "neither a right click nor losing focus without a drag interrupts her" {
   tab.show()
   wait(200ms)
   expect tab.texts(css(".orbits")) == List.filled(3, "3 orbits")
+}
+
+// Presses on the stage, and moves this many pixels to the right. It leaves the button down.
+fn nudge(tab: BrowserTab, pixels: F64) {
+  tab.point_at(css(stage), 200.0, 400.0)
+  tab.pointer_down()
+  tab.point_at(css(stage), 200.0 + pixels, 400.0)
+}
+
+test "a click that slips 3 pixels leaves her dancing, and a drag of 20 has her gather the hoops" {
+  set_time_limit(120s)
+  tab = open_studio()
+  wait(20s)
+  expect tab.texts(css(".orbits")) == List.filled(3, "25 orbits")
+  nudge(tab, 3.0)
+  wait(200ms)
+  tab.pointer_up()
+  wait(2s)
+  expect tab.texts(css(".orbits")) == List.filled(3, "28 orbits") and remark(tab) == invitation
+
+  nudge(tab, 20.0)
+  wait(500ms)
+  expect tab.texts(css(".orbits")) == List.filled(3, "0 orbits") and remark(tab) == waiting
+}
+
+test "a click doesn't end her shrinking" {
+  set_time_limit(120s)
+  tab = open_studio()
+  wait(5s)
+  tab.click("Smaller each time")
+  wait(10s)
+  nudge(tab, 3.0)
+  wait(200ms)
+  tab.pointer_up()
+  expect tab.is_visible("Hold this size")
+  wait(22s)
+  expect tab.texts(css(".orbits")) == ["39 orbits", "45 orbits", "43 orbits"]
+  expect remark(tab) == "I kept up with a loop just 5.4 cm across. Can you find me a smaller one?"
 }
 
 test "she asks for a quicker loop if the player's is too slow for what she's wearing" {

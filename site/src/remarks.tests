@@ -39,10 +39,7 @@ test "she ends with the run's latest record, and says if it was in other clothes
   last_clothes = dance.outfit
   dance.wear(Outfit { coat: 1.0 })
   said = remark_on(dance, none)
-  if records.last() is some(latest) {
-    expect said.contains(" {centimeters(latest.width())} ")
-    expect said.contains("Before I changed") == (latest.setting.outfit != last_clothes)
-  } else {
-    expect said.starts_with("Over too soon")
-  }
+  latest = records.last() else panic("she can hold 12 cm")
+  expect said.contains(" {centimeters(latest.width())} ")
+  expect said.contains("Before I changed") == (latest.setting.outfit != last_clothes)
 }

@@ -114,6 +114,32 @@ test "a click doesn't end her shrinking" {
   expect remark(tab) == "I kept up with a loop just 5.4 cm across. Can you find me a smaller one?"
 }
 
+// She's paused, so that anything at all that a press changes will show.
+test "a press changes nothing anywhere within 5 pixels, and is a drag from the moment it leaves" {
+  set_time_limit(120s)
+  tab = open_studio()
+  wait(2s)
+  for (out_x, out_y) in [(4.0, 4.0), (5.0, -1.0), (0.0, -6.0), (-6.0, 0.0)] {
+    tab.click("Pause")
+    wait(300ms)
+    before = tab.screen()
+    nudge(tab, 0.0)
+    for (x, y) in [(5.0, 0.0), (-5.0, 0.0), (3.0, 4.0), (-4.0, -3.0), (0.0, 5.0), (0.0, -5.0)] {
+      tab.point_at(css(stage), 200.0 + x, 400.0 + y)
+    }
+
+    wait(300ms)
+    expect tab.screen() == before and tab.count(css("canvas.dragging")) == 0
+
+    tab.point_at(css(stage), 200.0 + out_x, 400.0 + out_y)
+    tab.point_at(css(stage), 200.0, 400.0)
+    wait(300ms)
+    expect remark(tab) == waiting and tab.count(css("canvas.dragging")) == 1
+    tab.pointer_up()
+    wait(300ms)
+  }
+}
+
 test "she asks for a quicker loop if the player's is too slow for what she's wearing" {
   set_time_limit(120s)
   tab = open_studio()

@@ -13,6 +13,13 @@ pub fn open_studio() -> BrowserTab {
 
 pub fn remark(tab: BrowserTab) -> Text { tab.texts(css(".remark")).join("") }
 
+// Presses on the stage, and moves this many pixels to the right. It leaves the button down.
+pub fn nudge(tab: BrowserTab, pixels: F64) {
+  tab.point_at(css(stage), 200.0, 400.0)
+  tab.pointer_down()
+  tab.point_at(css(stage), 200.0 + pixels, 400.0)
+}
+
 // Presses on the stage, and draws circles 100 pixels across. Each has 8 steps, and at 80 ms that
 // makes 1.56 loops a second. It leaves the button down.
 pub fn draw_circles(tab: BrowserTab, loops: Int, way: F64 = 1.0, step_time: Duration = 80ms) {

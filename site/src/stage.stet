@@ -11,30 +11,44 @@ import ./studio
 // Her hips move this much of the way that the pointer does, so that a small loop is easy to draw.
 const gearing = 0.55
 
+// A press is only a drag once it has moved further than this.
+const click_pixels = 5.0
+
 const trail_frames = 36
 
 // The pointer that has hold of her, with where it is and where it's been, in pixels.
 data Drag { pointer: Int, at: Point, trail: List<Point> = [] }
 
+// Where each pointer went down, until one of them becomes the drag.
+var presses = Map<Int, Point>()
 var drag: Drag? = none
 var has_dragged = false
 
 fn press(event: PointerEvent) {
-  if event.button != 0 or @drag is not none { return }
-  @drag = Drag { pointer: event.id, at: point(event.x, event.y) }
+  if event.button == 0 and @drag is none { @presses[event.id] = point(event.x, event.y) }
+}
+
+fn begin_drag(pointer: Int, at: Point) {
+  @presses.clear()
+  @drag = Drag { pointer, at }
   @has_dragged = true
   studio.take_hold()
 }
 
 fn move(event: PointerEvent) {
+  at = point(event.x, event.y)
+  if @presses.get(event.id) is some(start) and (at - start).length() > click_pixels {
+    begin_drag(event.id, start)
+  }
+
   if edit @drag is some(drag) and drag.pointer == event.id {
-    at = point(event.x, event.y)
     studio.drag_by((at - drag.at) * gearing / pixels_per_meter(event.width, event.height))
     drag.at = at
   }
 }
 
 fn lift(event: PointerEvent) {
+  _ = @presses.swap_remove(event.id)
   if @drag?.pointer == event.id { end_drag() }
 }
 
@@ -47,6 +61,7 @@ fn end_drag() {
 task end_drag_on_leaving {
   loop {
     await Window.wait_for(["blur"])
+    @presses.clear()
     end_drag()
   }
 }

@@ -1,6 +1,6 @@
-import test_tabs { BrowserTab, TestColor, css, open_blank_tab, wait }
+import test_tabs { TestColor, css, open_blank_tab, wait }
 
-import ./helpers { draw_circles, open_studio, remark, stage }
+import ./helpers { draw_circles, nudge, open_studio, remark, stage }
 
 with test_tabs
 
@@ -24,10 +24,9 @@ test "circles either way keep the hoops up, and she carries on when the player l
   expect figures[0].is_near(18.6, 0.5) and figures[1].is_near(1.56, 0.05)
 }
 
-test "a press with no loop has her wait, and then go back to her own" {
+test "a drag with no loop has her wait, and then go back to her own" {
   tab = open_studio()
-  tab.point_at(css(stage), 200.0, 400.0)
-  tab.pointer_down()
+  nudge(tab, 20.0)
   wait(2s)
   expect remark(tab) == waiting
   tab.pointer_up()
@@ -40,6 +39,7 @@ test "a second finger doesn't end a drag, but the browser's taking the touch doe
   tab.add_touch_screen()
   tab.visit("/")
   tab.finger_down(css(stage), 200.0, 300.0)
+  tab.finger_move(css(stage), 230.0, 300.0)
   tab.finger_down(css(stage), 100.0, 300.0, finger: 2)
   tab.finger_up(finger: 2)
   wait(300ms)
@@ -49,12 +49,40 @@ test "a second finger doesn't end a drag, but the browser's taking the touch doe
   expect remark(tab) == invitation
 }
 
+test "a finger that's resting on the stage doesn't keep another from dragging" {
+  tab = open_blank_tab()
+  tab.add_touch_screen()
+  tab.visit("/")
+  tab.finger_down(css(stage), 200.0, 300.0)
+  tab.finger_down(css(stage), 100.0, 300.0, finger: 2)
+  wait(300ms)
+  expect remark(tab) == invitation
+  tab.finger_move(css(stage), 130.0, 300.0, finger: 2)
+  tab.finger_up()
+  wait(300ms)
+  expect remark(tab) == waiting
+}
+
+test "a press that's over doesn't become a drag when the pointer moves on" {
+  tab = open_studio()
+  nudge(tab, 3.0)
+  if each(true, false) {
+    tab.pointer_up()
+  } else {
+    tab.hide()
+    tab.show()
+  }
+
+  tab.point_at(css(stage), 300.0, 300.0)
+  wait(300ms)
+  expect remark(tab) == invitation
+}
+
 // Hiding the tab takes the focus from its window.
 test "a drag ends whenever the window loses focus, and another can then begin" {
   tab = open_studio()
   for _ in 0..2 {
-    tab.point_at(css(stage), 200.0, 400.0)
-    tab.pointer_down()
+    nudge(tab, 20.0)
     wait(500ms)
     expect remark(tab) == waiting and tab.count(css("canvas.dragging")) == 1
     tab.hide()
@@ -74,13 +102,6 @@ test "neither a right click nor losing focus without a drag interrupts her" {
   tab.show()
   wait(200ms)
   expect tab.texts(css(".orbits")) == List.filled(3, "3 orbits")
-}
-
-// Presses on the stage, and moves this many pixels to the right. It leaves the button down.
-fn nudge(tab: BrowserTab, pixels: F64) {
-  tab.point_at(css(stage), 200.0, 400.0)
-  tab.pointer_down()
-  tab.point_at(css(stage), 200.0 + pixels, 400.0)
 }
 
 test "a click that slips 3 pixels leaves her dancing, and a drag of 20 has her gather the hoops" {

@@ -1,6 +1,6 @@
 import test_tabs { BrowserTab, TestColor, css, wait }
 
-import ../helpers { open_studio, stage }
+import ../helpers { nudge, open_studio, stage }
 
 with test_tabs
 
@@ -74,8 +74,7 @@ test "from above, her hips trace a loop of the width that's shown" {
 test "the stage shows a hoop in front of her at its height" {
   tab = open_studio()
   for name in ["Sky", "Lilac"] { tab.click("{name} hoop") }
-  tab.point_at(css(stage), 100.0, 100.0)
-  tab.pointer_down()
+  nudge(tab, 6.0)
   wait(8s)
 
   // She holds it at 109 cm against her back, so its near side is 94 cm in front of her. Seen from
@@ -90,10 +89,9 @@ test "the stage shows a hoop in front of her at its height" {
 test "from above, her hips go the way that they're dragged" {
   tab = open_studio()
   tab.resize(1280, 1200)
-  tab.point_at(css(stage), 100.0, 400.0)
-  tab.pointer_down()
+  nudge(tab, 6.0)
   wait(3s)
-  tab.point_at(css(stage), 300.0, 600.0)
+  tab.point_at(css(stage), 406.0, 600.0)
   wait(300ms)
 
   view = css(".above canvas")

@@ -1,4 +1,5 @@
-import test_tabs { TestColor, css, open_blank_tab, wait }
+import math { tau }
+import test_tabs { BrowserTab, TestColor, css, open_blank_tab, wait }
 
 import ./helpers { draw_circles, nudge, open_studio, remark, stage }
 
@@ -159,6 +160,33 @@ test "a press changes nothing anywhere within 5 pixels, and is a drag from the m
     tab.pointer_up()
     wait(300ms)
   }
+}
+
+const hint = "Go from side to side, dear: there and back about 1.5 times a second."
+
+// Moves the pointer 100 pixels round a circle, or else straight up and down, in 24 steps a loop.
+fn trace_loop(tab: BrowserTab, steps: Int, from: Int, across: F64, step_time: Duration) {
+  for step in from + 1..=from + steps {
+    angle = tau * F64(step) / 24.0
+    tab.point_at(css(stage), 200.0 + across * (angle.cos() - 1.0), 400.0 + 50.0 * angle.sin())
+    wait(step_time)
+  }
+}
+
+test "after four seconds of slow circles, or of up and down, she gives a hint until there's a loop" {
+  set_time_limit(120s)
+  across = each(50.0, 0.0)
+  tab = open_studio()
+  wait(5s)
+  nudge(tab, 0.0)
+  trace_loop(tab, 30, 0, across, 100ms)
+  expect remark(tab) == waiting
+  trace_loop(tab, 20, 30, across, 100ms)
+  expect remark(tab) == hint
+
+  tab.set_frame_rate(36)
+  trace_loop(tab, 24 * 4, 50, 50.0, 1s / 36)
+  expect remark(tab) == "That’s it! Let go when you like, and I’ll carry on."
 }
 
 test "she asks for a quicker loop if the player's is too slow for what she's wearing" {

@@ -1,6 +1,9 @@
+import math { tau }
+
+import ./body { tick }
 import ./dance { Happening }
 import ./outline { Outfit }
-import ./plane { origin }
+import ./plane { Point, origin, point }
 import ./records { Record, record_of }
 
 type Tenths = Int where 1 <= it <= 60
@@ -42,4 +45,59 @@ test "she ends with the run's latest record, and says if it was in other clothes
   latest = records.last() else panic("she can hold 12 cm")
   expect said.contains(" {centimeters(latest.width())} ")
   expect said.contains("Before I changed") == (latest.setting.outfit != last_clothes)
+}
+
+type Centimeters = Int where 0 <= it <= 30
+type Tempo = Int where 0 <= it <= 60
+
+// An oval that's dragged for a while, at so many tenths of a loop a second.
+data Stroke { across: Centimeters, deep: Centimeters, tempo: Tempo, tenths: Tenths, is_new: Bool }
+type Strokes = List<Stroke> where it.size <= 6
+
+// Drags for one tick, along an oval whose size is in centimeters.
+fn drag(edit dance: Dance, size: Point, tempo: F64, count: Int) {
+  (from, to) = (tau * tempo * tick * F64(count), tau * tempo * tick * F64(count + 1))
+  step = point(size.x * (to.cos() - from.cos()), size.y * (to.sin() - from.sin())) / 200.0
+  var happenings = List<Happening>()
+  dance.advance(step, edit happenings)
+}
+
+fn is_hinting(dance: Dance) -> Bool { remark_on(dance, none).contains("side to side") }
+
+test "in any drag, she hints from four seconds without a loop until she lets the hoops fly" (
+  strokes: Strokes,
+) {
+  var dance = Dance([:gold, :sky, :lilac]), waited = 0
+  dance.take_hold()
+  for stroke in strokes {
+    if stroke.is_new {
+      dance.let_go()
+      expect not is_hinting(dance)
+      dance.take_hold()
+      waited = 0
+    }
+
+    for count in 0..24 * stroke.tenths {
+      was_waiting = dance.grip == :waiting
+      drag(edit dance, point(F64(stroke.across), F64(stroke.deep)), F64(stroke.tempo) / 10.0, count)
+      if was_waiting and dance.grip == :waiting { waited += 1 }
+      if dance.grip == :released { waited = 0 }
+      if count % 24 == 23 { expect is_hinting(dance) == (waited >= 4 * 240) }
+    }
+  }
+}
+
+test "the tempo that she names keeps her first three hoops up, in a sway or a circle" {
+  var dance = Dance([:gold, :sky, :lilac])
+  dance.take_hold()
+  _ = pass(edit dance, 50)
+  named = remark_on(dance, none).words().list().filter_map(word => word.to_float())
+  expect named.size == 1
+
+  // Nobody keeps exactly to a tempo.
+  (width, depth, tempo) = (each(16.0, 30.0), each(0.0, 1.0, -1.0), named[0] * each(0.9, 1.0, 1.1))
+  for count in 0..240 * 35 {
+    drag(edit dance, point(width, width * depth), tempo, count)
+    if count > 240 * 5 { expect dance.are_all_in_step() }
+  }
 }

@@ -2,7 +2,8 @@
 
 A retired dancer can keep a hoop up with hardly any motion. This page lets you find out how.
 
-- **Drag anywhere on the stage in a loop,** either way round. Her hips follow, and she lets the hoops fly once she feels the beat. Let go, and she carries on with your loop. A press changes nothing until it has moved more than 5 pixels.
+- **Drag anywhere on the stage in a loop,** either way round. Her hips follow, and she lets the hoops fly once she feels the beat. Let go, and she carries on with your loop. A press changes nothing until it has moved more than 5 pixels. After four seconds with no loop that she can use, she gives a hint, until she lets the hoops fly.
+- **A loop** has to turn back at the left and the right, be at least 1 cm across, and come 0.5 to 4 times a second.
 - **Smaller each time** has her repeat that loop, 5% smaller each time, until the hoops clatter down. Her notebook keeps the smallest repeat that she could hold: had she stayed at that width, every hoop would have kept up for 30 more seconds. A change of clothes on the way gets its own line, and the repeat that it falls in doesn't count. She ends by giving the run's latest record, and says if it was before she changed. A line from before records had to be held is marked “coasted”. It doesn't count for “smallest yet”, and a full notebook drops it first.
 - **The sliders** change her loop, and give her a coat or a belt. The list chooses her hoops and their order. With these and **Show me**, the page can be played from the keyboard.
 - **The two small drawings** show her push on each hoop, and the heights at which each would climb.
@@ -21,7 +22,6 @@ The spec doesn't settle these. Each says what the page does today.
 
 - **Should a full notebook forget?** At 50 lines it drops the widest without a word, even if that's the only record for those hoops. It could keep the best for each setting instead.
 - **Should the player's own loop be kept?** A lesson, a new drag or a reload replaces it, and only its width and tempo reach the notebook.
-- **What counts as a loop?** It has to turn back at the left and the right, be at least 1 cm across, and come 0.5 to 4 times a second. For a slower one, or a drag straight up and down, she waits without saying why.
 - **Should the keyboard be able to shape a loop?** It gets a circle, or a lesson's flat sway. An oval or a lopsided loop needs a pointer, unless a slider is added for depth.
 
 ## The rules

@@ -38,6 +38,8 @@ pub type Dance {
   pub readonly outfit: Outfit = Outfit {},
   // How many times she has begun to shrink her loop.
   runs: Int = 0,
+  // For how long in this drag she has held the hoops with no loop, since she last let them fly.
+  pub readonly ticks_waited: Int = 0,
   // For how many seconds all the hoops have been on the floor.
   seconds_down: F64 = 0.0,
 }
@@ -157,6 +159,7 @@ pub fn Dance.change_hoops(edit self, kinds: Kinds) {
 pub fn Dance.take_hold(edit self) {
   if not (@is_players_gesture and @are_all_in_step()) { @grip = :waiting }
   @shrinking = none
+  @ticks_waited = 0
   @lead = :player(Hand(@body))
 }
 
@@ -237,10 +240,12 @@ fn Dance.move_hips(edit self, drag: Point) {
 // The hoops hang in front of her, so she lets go at the point in her loop that suits a hoop there.
 fn Dance.hold(edit self) {
   @stack.gather(@body)
+  if @grip == :waiting { @ticks_waited += 1 }
   if @grip != :ready or not @stack.is_gathered(@body) { return }
   way = @gesture.shape.way_to_fling(point(0.0, 1.0), @phase) else return
   @stack.fling(@body, @tempo() * way)
   @grip = :released
+  @ticks_waited = 0
 }
 
 fn Dance.fly(edit self, edit happenings: List<Happening>) {

@@ -4,6 +4,9 @@ import ./lessons { Lesson, explanation }
 import ./lift { has_footing }
 import ./wording { centimeters }
 
+// Four seconds.
+const ticks_before_hint = 960
+
 pub fn remark_on(dance: Dance, lesson: Lesson?) -> Text {
   match dance.lead {
     :player(_) => coaching(dance)
@@ -13,6 +16,10 @@ pub fn remark_on(dance: Dance, lesson: Lesson?) -> Text {
 }
 
 fn coaching(dance: Dance) -> Text {
+  if dance.ticks_waited >= ticks_before_hint {
+    return "Go from side to side, dear: there and back about 1.5 times a second."
+  }
+
   if dance.grip != :released {
     return "Round and round, dear, either way. I’ll let go when I feel it."
   }

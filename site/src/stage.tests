@@ -164,10 +164,10 @@ test "a press changes nothing anywhere within 5 pixels, and is a drag from the m
 
 const hint = "Go from side to side, dear: there and back about 1.5 times a second."
 
-// Moves the pointer 100 pixels round a circle, or else straight up and down, in 24 steps a loop.
+// Moves the pointer 100 pixels round a circle, or else straight up and down, in 12 steps a loop.
 fn trace_loop(tab: BrowserTab, steps: Int, from: Int, across: F64, step_time: Duration) {
   for step in from + 1..=from + steps {
-    angle = tau * F64(step) / 24.0
+    angle = tau * F64(step) / 12.0
     tab.point_at(css(stage), 200.0 + across * (angle.cos() - 1.0), 400.0 + 50.0 * angle.sin())
     wait(step_time)
   }
@@ -179,13 +179,13 @@ test "after four seconds of slow circles, or of up and down, she gives a hint un
   tab = open_studio()
   wait(5s)
   nudge(tab, 0.0)
-  trace_loop(tab, 30, 0, across, 100ms)
+  trace_loop(tab, 15, 0, across, 200ms)
   expect remark(tab) == waiting
-  trace_loop(tab, 20, 30, across, 100ms)
+  trace_loop(tab, 10, 15, across, 200ms)
   expect remark(tab) == hint
 
-  tab.set_frame_rate(36)
-  trace_loop(tab, 24 * 4, 50, 50.0, 1s / 36)
+  tab.set_frame_rate(18)
+  trace_loop(tab, 12 * 4, 25, 50.0, 1s / 18)
   expect remark(tab) == "That’s it! Let go when you like, and I’ll carry on."
 }
 

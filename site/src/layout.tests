@@ -1,0 +1,42 @@
+// Where the stage is, in windows of different sizes.
+import test_tabs { BoundingBox, BrowserTab, css, wait }
+
+import ./helpers { open_studio, remark, stage }
+
+with test_tabs
+
+// What she and her hoops can cover. That's from her raised hand, 1.97 m up, to the near side of
+// Gold on the floor, 27 cm below her feet, and as far as Gold can lie to each side.
+fn figure(tab: BrowserTab) -> BoundingBox {
+  box = tab.bounding_box(css(stage))
+  scale = min(box.width / 2.0, box.height / 2.7)
+  (x, feet) = (box.x + box.width / 2.0, box.y + box.height / 2.0 + 0.88 * scale)
+  BoundingBox { x: x - scale, y: feet - 1.97 * scale, width: 2.0 * scale, height: 2.24 * scale }
+}
+
+fn is_inside(box: BoundingBox, width: Int, height: Int) -> Bool {
+  box.x >= 0.0
+    and box.y >= 0.0
+    and box.x + box.width <= F64(width)
+    and box.y + box.height <= F64(height)
+}
+
+test "on a phone held sideways, she, the floor and her longest remark all show, and nothing covers her" {
+  set_time_limit(120s)
+  tab = open_studio()
+  tab.type("Width", "0.06")
+  tab.click("Smaller each time")
+  wait(4s)
+  tab.type("Coat", "0.05")
+  wait(15s)
+  expect remark(tab).starts_with("Before I changed")
+
+  for (width, height) in [(844, 390), (667, 375), (932, 430), (740, 300), (568, 320)] {
+    tab.resize(width, height)
+    tab.scroll_by(css("html"), 0.0, -9999.0)
+    her = figure(tab)
+    expect is_inside(her, width, height) and her.height > 0.7 * F64(height)
+    expect is_inside(tab.bounding_box(css(".remark")), width, height)
+    expect not tab.bounding_boxes(css(".remark, .transport button")).any(box => box.overlaps(her))
+  }
+}

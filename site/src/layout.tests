@@ -40,3 +40,27 @@ test "on a phone held sideways, she, the floor and her longest remark all show, 
     expect not tab.bounding_boxes(css(".remark, .transport button")).any(box => box.overlaps(her))
   }
 }
+
+// The stage takes every touch, so a strip as wide as a finger has to be left to scroll by.
+test "in any window, the stage fits and leaves room to scroll the page by" {
+  set_time_limit(120s)
+  tab = open_studio()
+  for width in [320, 479, 480, 704, 705, 1088, 1089, 1920] {
+    for height in [280, 400, 576, 577, 700, 1100] {
+      tab.resize(width, height)
+      box = tab.bounding_box(css(stage))
+      expect 0.5 * F64(min(width, height)) < box.height <= F64(height)
+      expect box.width <= F64(width - 44) or box.height <= F64(height - 44)
+      expect not tab.overflows_horizontally(css("html"))
+    }
+  }
+}
+
+test "on a desk and on an upright phone, the stage keeps its place" {
+  tab = open_studio()
+  for (width, height, place) in [(1366, 800, [287, 0, 759, 800]), (390, 800, [0, 103, 390, 530])] {
+    tab.resize(width, height)
+    box = tab.bounding_box(css(stage))
+    expect [box.x, box.y, box.width, box.height].map(it => it.round().to_int_clamped()) == place
+  }
+}

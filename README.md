@@ -8,6 +8,8 @@ A retired dancer can keep a hoop up with hardly any motion. This page lets you f
 - **The sliders** change her loop, and give her a coat or a belt. The list chooses her hoops and their order. With these and **Show me**, the page can be played from the keyboard.
 - **The two small drawings** show her push on each hoop, and the heights at which each would climb.
 
+The stage is never taller than the window, and always leaves somewhere to scroll the page by. In a low window, such as a phone held sideways, the buttons and sliders are beside it.
+
 ```sh
 stet run --watch    # serves it at http://127.0.0.1:8080
 stet test           # the page's tests need Chromium

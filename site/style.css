@@ -27,7 +27,7 @@ body { margin: 0; background: var(--wall) }
 }
 
 .studio > header { grid-area: title; padding: 1.25rem 1.25rem 0 }
-.theater { grid-area: theater; position: relative; display: flex; flex-direction: column; min-height: max(100dvh, 36rem) }
+.theater { grid-area: theater; position: relative; display: flex; flex-direction: column; height: 100dvh }
 .controls { grid-area: controls }
 .instruments { grid-area: instruments }
 
@@ -89,17 +89,42 @@ h2 {
       "footer footer" auto
       / minmax(0, 1fr) 20rem;
   }
+}
 
+@media (max-width: 68rem), (max-height: 36rem) {
   h1 em { display: inline }
   .instruments { display: grid; grid-template-columns: repeat(auto-fit, minmax(16rem, 1fr)) }
 }
 
 @media (max-width: 44rem) {
   .studio { grid-template: "title" "theater" "controls" "instruments" "footer" / minmax(0, 1fr) }
+
+  /* This includes two rows of buttons, so the stage always leaves some of the window to scroll by. */
+  .theater { height: min(40rem, 100vw + 14rem, 100dvh + 2rem) }
+}
+
+@media (max-width: 44rem), (max-height: 36rem) {
   .studio > header { padding: 0.9rem 1.25rem }
   h1 { font-size: 1.6rem }
-  .theater { min-height: min(40rem, 100vw + 14rem) }
   .transport { position: static; padding: 0.75rem 1.25rem 0 }
   .transport > button { flex: 1 0 20% }
   .transport > button:not(.icon) { flex-basis: 45% }
+}
+
+/* In a low window, such as a phone held sideways, the stage needs all the height. So the buttons
+   move beside it, and that column is also what the page is scrolled by. */
+@media (min-width: 30rem) and (max-height: 36rem) {
+  .studio {
+    grid-template:
+      "stage title" auto
+      "stage transport" auto
+      "stage controls" 1fr
+      "instruments instruments" auto
+      "footer footer" auto
+      / minmax(0, 1fr) clamp(17rem, 40%, 20rem);
+  }
+
+  .theater { display: contents }
+  .theater .stage { grid-area: stage; position: sticky; top: 0; height: 100dvh }
+  .transport { grid-area: transport }
 }

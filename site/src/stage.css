@@ -56,6 +56,13 @@
   .remark { font-size: 1.1rem }
 }
 
+/* In a low window there's no room over her head, so her remark gets a strip of its own. */
+@media (max-height: 36rem) {
+  .stage canvas { top: 2.75rem; height: calc(100% - 2.75rem) }
+
+  .remark { inset: 0.25rem 0.5rem auto; font-size: 1rem; line-height: 1.15 }
+}
+
 @keyframes circle {
   from { transform: rotate(0turn) translateX(2.5rem) rotate(0turn) }
   to { transform: rotate(1turn) translateX(2.5rem) rotate(-1turn) }

@@ -34,7 +34,7 @@ The dance moves in ticks, 240 to a second. The proofs take her outline and her s
 - Proved: each hoop is always at least its thickness, 24 mm, above the next, and none is below the floor. That holds whatever the physics proposes.
 - Proved: nothing that's done to a dance changes the order, whether it's a tick, taking hold, letting go, shrinking, adjusting, dressing or starting over.
 - Choosing other hoops, moving one in the list or showing a lesson starts a new dance. It's proved to have just the hoops that were asked for, in that order, and the compiler checks that only those and the page's opening make a new stack. Which hoops the list asks for is only tested.
-- Proved: the stage and the view from above paint the hoops from the bottom up. Where the paint lands is only tested.
+- Proved: the stage and the view from above paint the hoops from the bottom up, and the part of a hoop that's redrawn in front of her starts at her center line, wherever the hoop lies. Where the paint lands is only tested, by reading the pixels at which held and fallen hoops cross.
 
 **Her body can only push a hoop.**
 - Proved, for a whole tick as seen from above: a hoop that she isn't in the way of just coasts, and her shove never draws any other back toward where it touches her. A hoop then goes where its speed takes it. It's moved further only if that's inside her, and never against the way that frees it.

@@ -82,14 +82,22 @@ fn draw_hoop(pen: Pen, hoop: Hoop) {
   stroke(pen, "rgb(255 255 255 / 0.3)", tube * 0.16)
 }
 
-// The clip is as wide as any hoop's swing, so a lower hoop is never redrawn where a higher one
-// isn't.
+// The clip is as wide as any hoop's swing, and its edge goes only by height. So a lower hoop is
+// never redrawn where a higher one isn't.
 fn draw_near_part(pen: Pen, hoop: Hoop, body: Body) {
+  claim before clip_below(_, edge) {
+    identical(edge, body.center_at(hoop.height()).y * tilt - (hoop.height() + tube / 2.0))
+  }
+
   beside_her = project(body.center_at(hoop.height()), hoop.height() + tube / 2.0)
   pen.save()
-  pen.begin_path()
-  pen.rect(-2, beside_her.y, 4, 1)
-  pen.clip()
+  clip_below(pen, beside_her.y)
   draw_hoop(pen, hoop)
   pen.restore()
+}
+
+fn clip_below(pen: Pen, edge: F64) {
+  pen.begin_path()
+  pen.rect(-2, edge, 4, 1)
+  pen.clip()
 }

@@ -1,0 +1,86 @@
+import test_tabs { BrowserTab, TestColor, css, wait }
+
+import ../dance { Happening }
+import ../helpers { open_studio, stage }
+import ../hoop { Kind }
+
+with test_tabs
+
+const paints: List<(Kind, TestColor)> = [
+  (:gold, TestColor { r: 255, g: 200, b: 69, a: 255 }),
+  (:sky, TestColor { r: 92, g: 194, b: 255, a: 255 }),
+  (:lilac, TestColor { r: 201, g: 162, b: 255, a: 255 }),
+]
+
+// The hoop whose paint is at a place on the stage, in meters from her feet. A highlight may pale
+// it a little, and the edge of a clip may darken it. Any two paints differ by over 100.
+fn hoop_shown(tab: BrowserTab, at: Point) -> Kind? {
+  box = tab.bounding_box(css(stage))
+  scale = min(box.width / 2.0, box.height / 2.7)
+  (x, y) = (box.width / 2.0 + at.x * scale, box.height / 2.0 + (0.88 + at.y) * scale)
+  seen = tab.color_at(css(stage), x, y)
+  (kind, _) = try paints.first_where(((_, paint)) => {
+    [seen.r - paint.r, seen.g - paint.g, seen.b - paint.b].all(paler => -40 <= paler <= 60)
+  })
+
+  kind
+}
+
+// Where the middle of a hoop's tube is on the stage, this far round it.
+fn on_tube(hoop: Hoop, angle: F64) -> Point {
+  radius = hoop.kind.radius + 0.012
+  depth = hoop.center.y + radius * angle.sin()
+  point(hoop.center.x + radius * angle.cos(), 0.27 * depth - hoop.height() - 0.012)
+}
+
+// Whether the middle of the hoop's tube comes within this many meters of a place on the stage.
+fn passes_near(hoop: Hoop, at: Point, meters: F64) -> Bool {
+  for step in 0..1440 {
+    if (on_tube(hoop, tau * F64(step) / 1440.0) - at).length() < meters { return true }
+  }
+
+  false
+}
+
+// Places where one hoop lies over another, leaving out its tape and whatever her legs or a third
+// hoop may hide.
+fn crossings(hoops: [Hoop], upper: Int, lower: Int) -> List<Point> {
+  hoop = hoops[upper]
+  List.filled_by(360, degree => F64(degree).to_radians()).filter_map(angle => {
+    at = on_tube(hoop, angle)
+    is_taped = (angle - hoop.turn + 0.04).floor_mod(tau / 5.0) < 0.21
+    is_behind_her = at.x.abs() < 0.16 and at.y < -hoop.height()
+    is_covered = hoops[..upper].any(higher => passes_near(higher, at, 0.016))
+    if is_taped or is_behind_her or is_covered { return none }
+    if passes_near(hoops[lower], at, 0.009) { at } else { none }
+  })
+}
+
+// The same dance as the page's, to say where its hoops come to rest.
+fn fallen_hoops(tenths_to_settle: Int) -> List<Hoop> {
+  var dance = Dance([:gold, :sky, :lilac]), happenings = List<Happening>()
+  for _ in 0..24 * tenths_to_settle { dance.advance(origin, edit happenings) }
+  dance.shrink()
+  for _ in 0..240 * 33 { dance.advance(origin, edit happenings) }
+  copy dance.stack.hoops
+}
+
+// A later start turns the pile round. Gold lies furthest back in one, and furthest forward in the
+// other.
+test "wherever fallen hoops cross, off center from one another, the higher covers the lower" {
+  set_time_limit(120s)
+  tenths = each(50, 53)
+  tab = open_studio()
+  wait(100ms * tenths)
+  tab.click("Smaller each time")
+  wait(33s)
+  tab.resize(1800, 1400)
+  wait(200ms)
+
+  hoops = fallen_hoops(tenths)
+  for (upper, lower) in [(0, 1), (0, 2), (1, 2)] {
+    places = crossings(hoops, upper, lower)
+    expect not places.is_empty()
+    for at in places { expect hoop_shown(tab, at) == hoops[upper].kind }
+  }
+}

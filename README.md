@@ -18,13 +18,12 @@ stet prove
 
 It's written in Stet, whose pages are experimental. It has been tried only in Chromium, with scripted drags, and its sound has been run but not listened to.
 
-## Open questions
+## Limits
 
-The spec doesn't settle these. Each says what the page does today.
-
-- **Should a full notebook forget?** At 50 lines it drops the widest without a word, even if that's the only record for those hoops. It could keep the best for each setting instead.
-- **Should the player's own loop be kept?** A lesson, a new drag or a reload replaces it, and only its width and tempo reach the notebook.
-- **Should the keyboard be able to shape a loop?** It gets a circle, or a lesson's flat sway. An oval or a lopsided loop needs a pointer, unless a slider is added for depth.
+- The notebook has 50 lines. When it's full and none is coasted, it drops the widest without a word, even if that's the only record for those hoops.
+- The player's own loop isn't saved. A lesson, a new drag or a reload replaces it, and only its width and tempo reach the notebook.
+- The keyboard gets a circle, or a lesson's flat sway. An oval or a lopsided loop needs a pointer.
+- A hoop that's more than 2 mm from her, even for a tick, isn't in contact, and loses the orbit that it was on.
 
 ## The rules
 

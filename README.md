@@ -52,9 +52,9 @@ The dance moves in ticks, 240 to a second. The proofs take her outline and her s
 **Smaller each time.**
 - A hoop keeps up while it's above her knees, going at over 80% of her tempo either way round, and no more than half a turn behind her. After each repeat, a copy of her dances on at that width for 30 seconds, in a worker, so a record is noted a moment after its repeat ends.
 - Proved: each repeat's width is 5% less than the last, until it's under a millimeter and then zero.
-- Proved: a record has the loop, hoops and clothes that the copy danced with, and every hoop was above her knees and at over 80% of her tempo at every tick of its 30 seconds. The half turn is only tested, and so is that every repeat which she could hold does set a record.
+- Proved: a record has its repeat's width, and the loop, hoops and clothes that the copy danced with, and every hoop was above her knees and at over 80% of her tempo at every tick of its 30 seconds. The half turn is only tested, and so is that every repeat which she could hold does set a record.
 - Proved: changing her loop, her hoops or her clothes partway through a repeat ends the shrinking, or marks that repeat, and a marked repeat sets no record. This goes by what she's asked for, though she takes a moment to ease into it.
-- Proved: noting a record changes nothing about the dance but its record. The compiler checks that the search for one can't touch the page, so it can't move a hoop, or count or sound an orbit.
+- Proved: noting a record changes no hoop or count, and nothing about her body, her width or her timing. The compiler checks that the search for one can't touch the page, so it can't move a hoop, or count or sound an orbit.
 - Proved: a change of clothes never makes a run forget its record, and a record that's found late goes to no other run. What she says about it is only tested.
 - Proved: noting a record loses no other run's line, until the notebook has 50, and “smallest yet” is never a coasted line.
 - Only tested: when a repeat ends, that her hips follow its width, and that the copy starts from there. So are which figures reach the notebook, and which line a full one drops.

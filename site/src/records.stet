@@ -20,6 +20,7 @@ pub fn record_of(repeat: Dance) -> Record? {
   claim if result is some(record) {
     repeat.shrinking is some(shrinking)
       and not shrinking.is_mixed
+      and record.width() == shrinking.width
       and identical(record.setting, repeat.staying_at(shrinking.width).setting())
       and every ticks in 1..=240 * 30 { keep_up(after(repeat.staying_at(shrinking.width), ticks)) }
   }

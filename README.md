@@ -5,6 +5,7 @@ A retired dancer can keep a hoop up with hardly any motion. This page lets you f
 - **Drag anywhere on the stage in a loop,** either way round. Her hips follow, and she lets the hoops fly once she feels the beat. Let go, and she carries on with your loop. A press changes nothing until it has moved more than 5 pixels. After four seconds with no loop that she can use, she gives a hint, until she lets the hoops fly.
 - **A loop** has to turn back at the left and the right, be at least 1 cm across, and come 0.5 to 4 times a second.
 - **Smaller each time** has her repeat that loop, 5% smaller each time, until the hoops clatter down. Her notebook keeps the smallest repeat that she could hold: had she stayed at that width, every hoop would have kept up for 30 more seconds. A change of clothes on the way gets its own line, and the repeat that it falls in doesn't count. She ends by giving the run's latest record, and says if it was before she changed. A line from before records had to be held is marked “coasted”. It doesn't count for “smallest yet”, and a full notebook drops it first.
+- **“Smallest yet”** counts only the lines with the hoops that she has on, in their order. With no such line it isn't shown.
 - **The sliders** change her loop, and give her a coat or a belt. The list chooses her hoops and their order. With these and **Show me**, the page can be played from the keyboard.
 - **The two small drawings** show her push on each hoop, and the heights at which each would climb.
 
@@ -17,6 +18,28 @@ stet prove
 ```
 
 It's written in Stet, whose pages are experimental. It has been tried only in Chromium, with scripted drags, and its sound has been run but not listened to.
+
+## The dares
+
+**Dare me** lists six dares, with their aims and your scores.
+
+| Dare | Hoops, from the top | Aim |
+|-|-|-|
+| Up to her arms | Lilac | At 120 cm or higher |
+| Down on her hips | Gold, Sky, Lilac | All at 90 cm or lower |
+| Part them | Gold, Lilac | At least 25 cm apart |
+| The slow five | All five, widest first | None circling over 0.88 times a second |
+| A whisper | Gold | Her movement at most 4.8 cm |
+| By hand | Gold, Sky, Lilac | You're dragging, and her movement is at most 14 cm |
+
+- **Her movement** is the greatest distance between two places that her hips have really been in the last two seconds of dancing, even if the dare began within them. Heights are those in the hoop list, and how fast a hoop circles is averaged over about half a second. An aim goes by the figure before it's rounded.
+- **Choosing a dare** starts a new dance with its hoops, her dress and the opening loop. Every control works as usual, and the dare only watches. Choosing or moving one of her hoops, a lesson or a reload ends it. So does **Leave the dare**, and then she dances on. Moving a hoop that she isn't using doesn't interrupt her, so it doesn't end the dare.
+- **A spell** lasts while the hoops are flying, the aim is met, and every hoop is above her knees and at over 80% of her tempo. One tick without all that ends it, and the page says why. Pausing neither adds to a spell nor ends it.
+- **The tally** is the fewest orbits that any hoop has both begun and finished within the spell. A hoop that skips off her loses that orbit, but the spell goes on.
+- **At 20 you win,** and a fresh spell begins on that same tick. The score is her largest movement during the spell, to 0.1 cm, and each dare keeps its smallest through reloads. A record in her notebook wins nothing.
+- **She celebrates** a first win, or one that shows a smaller score. **Hint** has her say what to try, without figures, and her coaching in a drag never urges you against the aim.
+
+All of it works from the keyboard, except winning “By hand”. On a phone, held either way, the tally and her whole figure show at once.
 
 ## Limits
 

@@ -40,12 +40,16 @@ pub fn Notebook.note(edit self, entry: Entry) {
   @entries.push(entry)
 }
 
-pub fn Notebook.least(self) -> F64? {
+// The smallest record for just these hoops, in this order.
+pub fn Notebook.least(self, hoops: Str) -> F64? {
   claim if result is some(least) {
-    any entry in @entries { not entry.is_coasted and identical(entry.width, least) }
+    any entry in @entries {
+      entry.hoops == hoops and not entry.is_coasted and identical(entry.width, least)
+    }
   } else {
-    every entry in @entries { entry.is_coasted }
+    every entry in @entries { entry.hoops != hoops or entry.is_coasted }
   }
 
-  @entries.filter(entry => not entry.is_coasted).min_by(entry => entry.width)?.width
+  alike = @entries.filter(entry => entry.hoops == hoops and not entry.is_coasted)
+  alike.min_by(entry => entry.width)?.width
 }

@@ -1,12 +1,12 @@
 fn entry(run: Int, width: F64, is_coasted: Bool = false) -> Entry {
-  Entry { run, width, tempo: 1.0, hoops: "", outfit: "", is_coasted }
+  Entry { run, width, tempo: 1.0, hoops: "Gold", outfit: "", is_coasted }
 }
 
 test "a run has one line, however often it's noted" {
   var notebook = Notebook {}
-  expect notebook.least() is none
+  expect notebook.least("Gold") is none
   for (run, width) in [(1, 0.05), (1, 0.04), (2, 0.07)] { notebook.note(entry(run, width)) }
-  expect notebook.entries == [entry(1, 0.04), entry(2, 0.07)] and notebook.least() == 0.04
+  expect notebook.entries == [entry(1, 0.04), entry(2, 0.07)] and notebook.least("Gold") == 0.04
 }
 
 test "a full notebook drops its widest loop, and keeps the newest and the best" {
@@ -17,9 +17,17 @@ test "a full notebook drops its widest loop, and keeps the newest and the best" 
 
 test "a coasted line is never the smallest yet" {
   var notebook = Notebook { entries: [entry(1, 0.04, is_coasted: true)] }
-  expect notebook.least() is none
+  expect notebook.least("Gold") is none
   notebook.note(entry(2, 0.054))
-  expect notebook.entries.size == 2 and notebook.least() == 0.054
+  expect notebook.entries.size == 2 and notebook.least("Gold") == 0.054
+}
+
+test "the smallest yet counts only lines with the same hoops, in the same order" {
+  var notebook = Notebook {}
+  lines = [("Lilac", 0.02), ("Gold, Lilac", 0.06), ("Lilac, Gold", 0.04), ("Gold, Lilac", 0.05)]
+  for run, (hoops, width) in lines { notebook.note(Entry { ..entry(run, width), hoops }) }
+  expect notebook.least("Gold, Lilac") == 0.05 and notebook.least("Lilac, Gold") == 0.04
+  expect notebook.least("Lilac") == 0.02 and notebook.least("Gold") is none
 }
 
 type Millimeters = Int where 1 <= it <= 320

@@ -1,4 +1,5 @@
 // How figures are put into words.
+import ./hoop { Kind }
 import ./outline { Outfit }
 
 pub fn centimeters(meters: F64, places: Int = 1) -> Text {
@@ -14,6 +15,9 @@ pub fn belt_words(tight: F64) -> Text {
 }
 
 pub fn tempo_words(tempo: F64) -> Text { "{tempo.to_fixed(2)} a second" }
+
+// Saved notebooks name their hoops in this way, and "smallest yet" finds its lines by it.
+pub fn hoops_words(kinds: [Kind]) -> Text { kinds.map(kind => kind.label).join(", ") }
 
 pub fn outfit_words(outfit: Outfit) -> Text {
   var pieces = List<Text>()

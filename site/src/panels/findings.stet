@@ -2,13 +2,14 @@
 import storage
 import extra/data_table
 
+import ../hoop { Kind }
 import ../notebook { Entry, Notebook }
 import ../records { Record }
-import ../wording { centimeters, outfit_words, tempo_words }
+import ../wording { centimeters, hoops_words, outfit_words, tempo_words }
 
 live saved = storage.slot("notebook", Notebook {})
 
-pub live least = @saved.value.least()
+pub fn least(hoops: [Kind]) -> F64? { @saved.value.least(hoops_words(hoops)) }
 
 pub fn note(run: Int, record: Record) {
   setting = record.setting
@@ -16,7 +17,7 @@ pub fn note(run: Int, record: Record) {
     run,
     width: record.width(),
     tempo: setting.gesture.tempo,
-    hoops: setting.hoops.map(kind => kind.label).join(", "),
+    hoops: hoops_words(setting.hoops),
     outfit: outfit_words(setting.outfit),
     is_coasted: false,
   }

@@ -30,7 +30,14 @@ test "the notebook lists each run's least loop, smallest first, and outlasts a r
   tab.reload()
   second: List<Text> = ["6.4 cm", "2.00 a second", "Sky, Lilac", "her dress"]
   expect cells(tab) == second + first
+
+  // A reload gives her the first three hoops again.
+  expect tab.is_visible("smallest yet: 10.1 cm")
+  tab.click("Gold hoop")
   expect tab.is_visible("smallest yet: 6.4 cm")
+  tab.focus("Move Lilac")
+  for key in ["space", "up", "up", "space"] { tab.press(key) }
+  expect not tab.has_text(css("main"), "smallest yet") and cells(tab) == second + first
 }
 
 test "a loop that never held the hoops isn't noted" {

@@ -8,11 +8,13 @@ import ./findings
 pub view LoopPanel() {
   live width = studio.dance.width()
   live tempo = studio.dance.gesture.tempo
+  live hoops = studio.dance.stack.hoops.map(hoop => hoop.kind)
+  live least = findings.least(@hoops)
 
   <section>
     <div class="heading">
       <h2>"Her loop"</h2>
-      if findings.least is some(least) { <p class="note">"smallest yet: {centimeters(least)}"</p> }
+      if @least is some(least) { <p class="note">"smallest yet: {centimeters(least)}"</p> }
     </div>
     <Slider
       label="Width"

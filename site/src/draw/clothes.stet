@@ -3,7 +3,7 @@ import browser
 import math { pi }
 
 import ../body { Body }
-import ../outline { coat_hem }
+import ../outline { coat_hem, ramp }
 import ../plane { Point, heading, point }
 import ./artwork
 import ./ink { Pen, dot, fill, project, stamp, stroke, trace_line, trace_oval }
@@ -61,13 +61,16 @@ fn draw_cloth(pen: Pen, body: Body, bottom: F64, color: Str) {
 }
 
 fn draw_dress(pen: Pen, body: Body) {
-  draw_cloth(pen, body, dress_hem, dress_color)
+  // The full coat hangs almost as low as her dress, whose hem would peek out if it weren't hitched
+  // up.
+  hem = dress_hem + 0.03 * ramp(body.outfit.coat, 0.7, 1.0)
+  draw_cloth(pen, body, hem, dress_color)
   for pleat in 1..8 {
-    trace_line(pen, seam(body, 0.06 + 0.11 * F64(pleat), dress_hem, 1.08))
+    trace_line(pen, seam(body, 0.06 + 0.11 * F64(pleat), hem, 1.08))
     stroke(pen, "rgb(50 5 25 / 0.22)", 0.003)
   }
 
-  for height in [dress_hem, neckline] {
+  for height in [hem, neckline] {
     trace_line(pen, girth(body, height, 0.0, 1.0))
     stroke(pen, "#e9b96a", 0.008)
   }

@@ -1,0 +1,37 @@
+import test_tabs { BrowserTab, css, wait }
+
+import ../helpers { open_studio, stage }
+
+with test_tabs
+
+// Whether her dress's gold or red shows anywhere across her knees. Her skin and the fur are paler
+// than the gold, and the room is darker than either.
+fn shows_dress(tab: BrowserTab) -> Bool {
+  box = tab.bounding_box(css(stage))
+  scale = min(box.width / 2.0, box.height / 2.7)
+  for cm in [-6.0, 0.0, 6.0] {
+    for mm in 450..=495 by 5 {
+      y = box.height / 2.0 + (0.88 - F64(mm) / 1000.0) * scale
+      seen = tab.color_at(css(stage), box.width / 2.0 + cm / 100.0 * scale, y)
+      if seen.r > 150 and seen.r - seen.b > 90 { return true }
+    }
+  }
+
+  false
+}
+
+test "the full coat hides her dress's hem all the way round her widest loop, and half a coat doesn't" {
+  set_time_limit(120s)
+  (coat, is_shown) = each(("1", false), ("0.5", true))
+  tab = open_studio()
+  tab.resize(1800, 1400)
+  for (slider, value) in [("Coat", coat), ("Width", "0.32"), ("Tempo", "2.5")] {
+    tab.type(slider, value)
+  }
+
+  wait(3s)
+  for _ in 0..4 {
+    wait(100ms)
+    expect shows_dress(tab) == is_shown
+  }
+}

@@ -1,9 +1,9 @@
 // The whole dance: who is moving her hips, and when she gathers the hoops and lets them fly.
 import ./body { Body, tick }
-import ./gesture { Gesture, Shape, narrowest }
+import ./gesture { Gesture, narrowest }
 import ./hand { Hand }
 import ./hoop { Hoop, Kind }
-import ./lessons { Setting }
+import ./lessons { Setting, opening_loop }
 import ./orbits { Orbits }
 import ./outline { Outfit, knees }
 import ./plane { Point, origin, point }
@@ -69,8 +69,7 @@ pub type Dance {
 pub fn Dance.new(kinds: Kinds) -> Dance {
   claim rules.are_fresh(result.stack.hoops, kinds)
 
-  gesture = Gesture { shape: Shape.oval(1.0), width: 0.16, tempo: 1.3 }
-  var dance = Dance { body: Body {}, stack: Stack(kinds, Body {}), gesture }
+  var dance = Dance { body: Body {}, stack: Stack(kinds, Body {}), gesture: opening_loop() }
   dance.start_over()
   dance
 }

@@ -1,5 +1,6 @@
 import math { pi, tau }
 
+import ./gesture { Shape }
 import ./lessons { Lesson, setting_of }
 import ./outline { shoulders }
 import ./records { record_of }

@@ -39,4 +39,6 @@ pub fn setting_of(lesson: Lesson) -> Setting {
   }
 }
 
+pub fn opening_loop() -> Gesture { circle(0.16, 1.3) }
+
 fn circle(width: F64, tempo: F64) -> Gesture { Gesture { shape: Shape.oval(1.0), width, tempo } }

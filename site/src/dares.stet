@@ -1,0 +1,68 @@
+// The six dares, and what each asks of the dance.
+import ./dance { Dance }
+import ./hoop { Kind, micrometers_per_meter }
+import ./lessons { Setting, opening_loop }
+import ./outline { knees }
+import ./stack { Kinds }
+
+// Scores are saved under these names. A limit is in meters, or in orbits a second.
+pub table Dare | title: Str         | aim: Str                                 | limit: F64 {
+  arms         | "Up to her arms"   | "At 120 cm or higher"                    | 1.2
+  hips         | "Down on her hips" | "All at 90 cm or lower"                  | 0.9
+  apart        | "Part them"        | "At least 25 cm apart"                   | 0.25
+  slow         | "The slow five"    | "None circling over 0.88 times a second" | 0.88
+  whisper      | "A whisper"        | "Her movement at most 4.8 cm"            | 0.048
+  by_hand      | "By hand"          | "You’re dragging, and her movement is at most 14 cm" | 0.14
+}
+
+pub table hoops_for(dare: Dare) -> Kinds {
+  :arms             => [:lilac]
+  :hips or :by_hand => [:gold, :sky, :lilac]
+  :apart            => [:gold, :lilac]
+  :slow             => [:gold, :coral, :sky, :mint, :lilac]
+  :whisper          => [:gold]
+}
+
+// Why there's no spell.
+pub type Lapse = held | fallen(Kind) | lagging(Kind) | not_dragging | off_aim
+
+pub fn Dare.setting(self) -> Setting { Setting { hoops: hoops_for(self), gesture: opening_loop() } }
+
+// The figure that's held against the limit.
+pub fn Dare.figure(self, dance: Dance, movement: F64) -> F64 {
+  hoops = dance.stack.hoops
+  (top, bottom) = (hoops[0], hoops[hoops.size - 1])
+  match self {
+    :arms => bottom.height()
+    :hips => top.height()
+    :apart => F64(top.level - bottom.level) / micrometers_per_meter
+    :slow => {
+      var fastest = 0.0
+      for hoop in hoops { fastest = max(fastest, hoop.tempo.abs()) }
+      fastest
+    }
+    :whisper | :by_hand => movement
+  }
+}
+
+pub fn Dare.wants_more(self) -> Bool { self is :arms | :apart }
+
+pub fn Dare.accepts(self, figure: F64) -> Bool {
+  if @wants_more() { figure >= @limit } else { figure <= @limit }
+}
+
+// What keeps a tick out of a spell, if anything does. She can gather the hoops and fling them again
+// within one tick, so it's the dance before it that says whether they flew.
+pub fn Dare.lapse(self, before: Dance, after: Dance, movement: F64) -> Lapse? {
+  if before.grip != :released or after.grip != :released { return :held }
+  for hoop in after.stack.hoops {
+    if hoop.height() <= knees { return :fallen(hoop.kind) }
+  }
+
+  for hoop in after.stack.hoops {
+    if not after.is_in_step(hoop) { return :lagging(hoop.kind) }
+  }
+
+  if self == :by_hand and after.lead is not :player(_) { return :not_dragging }
+  if @accepts(@figure(after, movement)) { none } else { :off_aim }
+}

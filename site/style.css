@@ -79,6 +79,7 @@ h2 {
 
 .transport .primary { min-width: 9.5rem }
 .transport > * { pointer-events: auto }
+.transport .menus { display: flex; gap: 0.5rem }
 
 @media (max-width: 68rem) {
   .studio {
@@ -108,7 +109,15 @@ h2 {
   h1 { font-size: 1.6rem }
   .transport { position: static; padding: 0.75rem 1.25rem 0 }
   .transport > button { flex: 1 0 20% }
-  .transport > button:not(.icon) { flex-basis: 45% }
+  .transport .primary { flex-basis: 40%; min-width: max-content }
+  .transport .menus { flex: 1 0 50% }
+  .transport .menus > button { flex: 1 }
+  .transport > .primary, .transport .menus > button { padding-inline: 0.3rem }
+}
+
+/* On a narrow phone, three buttons only fit in a row without their arrows. */
+@media (max-width: 24rem) {
+  .transport .menus svg { display: none }
 }
 
 /* In a low window, such as a phone held sideways, the stage needs all the height. So the buttons
@@ -127,4 +136,5 @@ h2 {
   .theater { display: contents }
   .theater .stage { grid-area: stage; position: sticky; top: 0; height: 100dvh }
   .transport { grid-area: transport }
+  .transport .menus { flex-basis: 100% }
 }

@@ -1,6 +1,7 @@
 // Hoops on an Old Dancer: sway her hips to keep the hoops circling.
 import widgets/tooltips
 
+import ./panels/dare_card { DareCard }
 import ./panels/findings { Findings }
 import ./panels/instruments { Instruments }
 import ./panels/rack { Rack }
@@ -11,7 +12,7 @@ import ./stage { Stage }
 import ./studio
 
 // A new stack would go around the dance's claims, so the page has just these ways to start one.
-claim never uses Stack.new except [studio.first_dance, studio.change_hoops, studio.show]
+claim never uses Stack.new except [studio.first_dance, studio.change_hoops, studio.perform]
 
 view Page() {
   <main class="studio dark">
@@ -24,6 +25,7 @@ view Page() {
       <Transport/>
     </div>
     <div class="controls">
+      if studio.attempt is some(attempt) { <DareCard attempt={attempt}/> }
       <LoopPanel/>
       <Wardrobe/>
       <Rack/>

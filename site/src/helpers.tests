@@ -34,3 +34,21 @@ pub fn draw_circles(tab: BrowserTab, loops: Int, way: F64 = 1.0, step_time: Dura
 
   tab.set_frame_rate(10)
 }
+
+pub fn choose_dare(tab: BrowserTab, title: Str) {
+  tab.click("Dare me")
+  tab.click(css("[data-dare] b", text: title))
+}
+
+// Each of the dares' cases starts in this way.
+pub fn open_dare(title: Str) -> BrowserTab {
+  tab = open_studio()
+  choose_dare(tab, title)
+  wait(5s)
+  tab
+}
+
+// What the dare's card shows in one of its parts, or in that part's figure, as in "best b".
+pub fn card(tab: BrowserTab, part: Str) -> Text { tab.texts(css(".dare .{part}")).join("") }
+
+pub fn tally(tab: BrowserTab) -> Int { card(tab, "tally b").to_int() else panic("no dare is on") }

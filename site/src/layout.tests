@@ -64,3 +64,17 @@ test "on a desk and on an upright phone, the stage keeps its place" {
     expect [box.x, box.y, box.width, box.height].map(it => it.round().to_int_clamped()) == place
   }
 }
+
+test "in any window, Dare me is beside Show me, and its list fits" {
+  set_time_limit(120s)
+  tab = open_studio()
+  for (width, height) in [(320, 568), (390, 800), (568, 320), (667, 375), (705, 600), (1280, 720)] {
+    tab.resize(width, height)
+    (show, dare) = (tab.bounding_box("Show me"), tab.bounding_box("Dare me"))
+    expect dare.y == show.y and 0.0 < dare.x - (show.x + show.width) < 10.0
+    tab.click("Dare me")
+    wait(300ms)
+    expect is_inside(tab.bounding_box(css("[role=menu]")), width, height)
+    tab.press("escape")
+  }
+}

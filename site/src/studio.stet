@@ -1,15 +1,20 @@
 // The page's state, and the clock that drives it.
 import worker
 
+import ./attempt { Attempt }
 import ./body { tick }
 import ./dance { Dance, Happening }
+import ./dares { Dare }
 import ./draw/dancer { arms_for }
 import ./history { History }
-import ./lessons { Lesson, setting_of }
+import ./lessons { Lesson, Setting, setting_of }
+import ./movement { Movement }
 import ./outline { Outfit }
+import ./panels/dare_list
 import ./panels/findings
 import ./plane { Point, origin }
 import ./records { record_of }
+import ./scores { score_for }
 import ./sound
 import ./stack { Kinds }
 
@@ -18,6 +23,10 @@ pub fn first_dance() -> Dance { Dance([:gold, :sky, :lilac]) }
 pub var dance = first_dance()
 pub var history = History()
 pub var arms = arms_for(@dance)
+pub var movement = Movement()
+
+// The dare that's on.
+pub var attempt: Attempt? = none
 
 // She starts by herself, unless the visitor has asked for less motion.
 pub var is_paused = Window.matches_media("(prefers-reduced-motion: reduce)")
@@ -53,6 +62,9 @@ pub fn let_go() { @dance.let_go() }
 pub fn start_over() {
   @is_paused = false
   @dance.start_over()
+
+  // The next tick would end the spell anyway, but she may be paused before it comes.
+  @attempt = @attempt.map(attempt => Attempt(attempt.dare))
 }
 
 pub fn shrink() {
@@ -77,14 +89,28 @@ pub fn wear(outfit: Outfit) {
 }
 
 pub fn change_hoops(kinds: Kinds) {
+  leave_dare()
   @dance.change_hoops(kinds)
   @history = History()
 }
 
 pub fn show(lesson: Lesson) {
-  @is_paused = false
+  perform(setting_of(lesson))
   @last_lesson = lesson
-  @dance.perform(setting_of(lesson))
+}
+
+pub fn take_dare(dare: Dare) {
+  perform(dare.setting())
+  @last_lesson = none
+  @attempt = Attempt(dare)
+}
+
+pub fn leave_dare() { @attempt = none }
+
+fn perform(setting: Setting) {
+  leave_dare()
+  @is_paused = false
+  @dance.perform(setting)
   @history = History()
 }
 
@@ -109,13 +135,23 @@ fn advance(seconds: F64) {
   @spare_seconds += seconds - F64(ticks) * tick
   var happenings = List<Happening>()
   for _ in 0..ticks {
+    before = if @attempt is none { none } else { some(copy @dance) }
     @dance.advance(@drag / F64(ticks), edit happenings)
     @history.follow(@dance)
+    @movement.follow(@dance.body.hips)
+    if before is some(earlier) { watch_for_win(earlier) }
   }
 
   for happening in happenings { respond_to(happening) }
   if ticks > 0 { @drag = origin }
   @arms += (arms_for(@dance) - @arms) * min(9.0 * seconds, 1.0)
+}
+
+fn watch_for_win(before: Dance) {
+  if edit @attempt is some(attempt)
+      and attempt.follow(before, @dance, @movement.meters()) is some(meters) {
+    _ = dare_list.note(attempt.dare, score_for(meters))
+  }
 }
 
 fn respond_to(happening: Happening) {

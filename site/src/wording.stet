@@ -6,6 +6,8 @@ pub fn centimeters(meters: F64, places: Int = 1) -> Text {
   "{(meters * 100.0).to_fixed(places)} cm"
 }
 
+pub fn score_words(millimeters: Int) -> Text { centimeters(F64(millimeters) / 1000.0) }
+
 pub fn coat_words(bulk: F64) -> Text {
   if bulk == 0.0 { "none" } else { "{percent(bulk)} bulk" }
 }

@@ -5,6 +5,7 @@ import widgets/menus
 import ../lessons { Lesson }
 import ../sound
 import ../studio
+import ./dare_list { DareList }
 
 pub view Transport() {
   <div class="transport">
@@ -14,12 +15,15 @@ pub view Transport() {
     >
       if studio.dance.is_shrinking() { "Hold this size" } else { "Smaller each time" }
     </button>
-    <menus.Menu popup_label="Lessons">
-      view label() { "Show me" <Icon name={icons.chevron_up}/> }
-      for lesson in Lesson.all {
-        <menus.MenuItem on.click={studio.show(lesson)}>{lesson.title}</menus.MenuItem>
-      }
-    </menus.Menu>
+    <div class="menus">
+      <menus.Menu popup_label="Lessons">
+        view label() { "Show me" <Icon name={icons.chevron_up}/> }
+        for lesson in Lesson.all {
+          <menus.MenuItem on.click={studio.show(lesson)}>{lesson.title}</menus.MenuItem>
+        }
+      </menus.Menu>
+      <DareList on.choose={studio.take_dare(value)}/>
+    </div>
     <button
       class="icon"
       aria-label="Start over"

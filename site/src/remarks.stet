@@ -1,23 +1,32 @@
 // What she says. It tells the player what's happening, and what to try.
+import ./attempt { Attempt }
 import ./dance { Dance }
+import ./dares { Dare }
 import ./lessons { Lesson, explanation }
 import ./lift { has_footing }
-import ./wording { centimeters }
+import ./scores { Millimeters, Win }
+import ./wording { centimeters, score_words }
 
 // Four seconds.
 const ticks_before_hint = 960
 
-pub fn remark_on(dance: Dance, lesson: Lesson?) -> Text {
+const invitation = "Drag anywhere in a loop, dear, and my hips will follow."
+const encouragement = "That’s it! Keep going, just like that."
+
+pub fn remark_on(dance: Dance, lesson: Lesson?, attempt: Attempt? = none) -> Text {
   match dance.lead {
-    :player(_) => coaching(dance)
-    :herself(_) => if dance.is_shrinking() { concentrating(dance) } else { musing(dance, lesson) }
+    :player(_) => coaching(dance, attempt)
+    :herself(_) if dance.is_shrinking() => concentrating(dance)
+    :herself(_) => musing(dance, lesson, attempt)
     :nobody => verdict(dance)
   }
 }
 
-fn coaching(dance: Dance) -> Text {
+// In a dare, none of this may urge the player against the aim.
+fn coaching(dance: Dance, attempt: Attempt?) -> Text {
+  dare = attempt?.dare
   if dance.ticks_waited >= ticks_before_hint {
-    return "Go from side to side, dear: there and back about 1.5 times a second."
+    return "Go from side to side, dear: there and back {tempo_to_try(dare)}."
   }
 
   if dance.grip != :released {
@@ -25,17 +34,66 @@ fn coaching(dance: Dance) -> Text {
   }
 
   if dance.stack.are_all_down() { return "Never mind. Keep circling, and I’ll pick them up." }
+  if attempt?.standing is some(:running(_)) { return encouragement }
   if not dance.stack.hoops.all(hoop => has_footing(hoop.kind, dance.outfit, dance.gesture)) {
-    return "Quicker, dear. They need speed to climb."
+    return cure_for_sinking(dare)
   }
 
-  if dance.are_all_in_step() { return "That’s it! Let go when you like, and I’ll carry on." }
-  "Wider, and keep the beat. They’re getting away from us."
+  if dance.are_all_in_step() { next_step(dare) } else { cure_for_slipping(dare) }
 }
 
-fn musing(dance: Dance, lesson: Lesson?) -> Text {
+table tempo_to_try(dare: Dare?) -> Str {
+  some(:slow)    => "a little less than once a second"
+  some(:whisper) => "about once a second"
+  else           => "about 1.5 times a second"
+}
+
+table cure_for_sinking(dare: Dare?) -> Str {
+  some(:hips | :apart | :slow) => "They’ve nothing to rest on, dear. Try changing my outline."
+  else                         => "Quicker, dear. They need speed to climb."
+}
+
+table cure_for_slipping(dare: Dare?) -> Str {
+  some(:whisper | :by_hand) => "Steady, and keep the beat. They’re getting away from us."
+  else                      => "Wider, and keep the beat. They’re getting away from us."
+}
+
+// The hoops are keeping up, but no spell is running.
+table next_step(dare: Dare?) -> Str {
+  none                      => "That’s it! Let go when you like, and I’ll carry on."
+  some(:arms)               => "A good beat. Now Lilac has to go higher."
+  some(:hips)               => "A good beat. Now they have to come lower."
+  some(:apart)              => "A good beat. Now they have to move further apart."
+  some(:slow)               => "A good beat. Now slower, dear."
+  some(:whisper | :by_hand) => "A good beat. Now smaller, dear."
+}
+
+pub table hint_for(dare: Dare) -> Str {
+  :arms    => "Give Lilac my coat to climb, dear, and whirl her quickly."
+  :hips    => "Put my coat on, and pull my belt tight and low. They’ll settle into it."
+  :apart   => "In my coat, find a tempo that lifts only Gold. A low belt will catch Lilac."
+  :slow    => "My coat and a tight belt make a shelf. Rest them on it, then slow me down."
+  :whisper => "A slow hoop loses very little. Slow me down first, then narrow my loop."
+  :by_hand => "Small, steady circles from the wrist, dear, and don’t let go."
+}
+
+pub fn celebration(win: Win, score: Millimeters) -> Text? {
+  match win {
+    :first => "Bravo! You’ve won my dare, with {score_words(score)}. Can you do it with less?"
+    :smaller => "Bravo! Just {score_words(score)}, and that’s your best yet."
+    :no_better => none
+  }
+}
+
+fn musing(dance: Dance, lesson: Lesson?, attempt: Attempt?) -> Text {
   if dance.grip == :released and not dance.are_all_in_step() {
     return "Oh dear. That’s not enough for all of them."
+  }
+
+  if attempt is some(dared) {
+    if dared.dare == :by_hand { return invitation }
+    if dared.standing is :running(_) { return encouragement }
+    return "Go on, dear, I dare you. Ask for a hint if you’re stuck."
   }
 
   if lesson is some(shown) { return explanation(shown) }
@@ -43,7 +101,7 @@ fn musing(dance: Dance, lesson: Lesson?) -> Text {
     return "I have your loop now. Shall I try it smaller each time?"
   }
 
-  "Drag anywhere in a loop, dear, and my hips will follow."
+  invitation
 }
 
 fn concentrating(dance: Dance) -> Text {

@@ -2,6 +2,7 @@ import math { tau }
 
 import ./body { tick }
 import ./dance { Happening }
+import ./movement { Movement }
 import ./outline { Outfit }
 import ./plane { Point, origin, point }
 import ./records { Record, record_of }
@@ -100,4 +101,69 @@ test "the tempo that she names keeps her first three hoops up, in a sway or a ci
     drag(edit dance, point(width, width * depth), tempo, count)
     if count > 240 * 5 { expect dance.are_all_in_step() }
   }
+}
+
+test "each dare has a hint of its own, without figures" {
+  hints = Dare.all.map(dare => hint_for(dare))
+  expect Set.of(hints).size == 6 and not hints.any(hint => hint.bytes.any(byte => byte.is_digit()))
+}
+
+// Letting go is left out of every dare, since she'd carry on with a loop that isn't quite the same.
+table words_against(dare: Dare) -> List<Text> {
+  :arms    => ["slower", "lower", "let go when you"]
+  :hips    => ["quicker", "climb", "higher", "let go when you"]
+  :apart   => ["quicker", "climb", "let go when you"]
+  :slow    => ["quicker", "speed", "1.5", "about once", "let go when you"]
+  :whisper => ["wider", "1.5", "let go when you"]
+  :by_hand => ["wider", "let go when you"]
+}
+
+// Returns all that she says in a dare, as the strokes are dragged.
+fn coaching_in(dare: Dare, outfit: Outfit, strokes: [Stroke]) -> Set<Text> {
+  var dance = Dance([:gold]), attempt = Attempt(dare), movement = Movement(), said = Set<Text>()
+  dance.perform(dare.setting())
+  dance.wear(outfit)
+  dance.take_hold()
+  for stroke in strokes {
+    if stroke.is_new { dance.take_hold() }
+    for count in 0..24 * stroke.tenths {
+      before = copy dance
+      drag(edit dance, point(F64(stroke.across), F64(stroke.deep)), F64(stroke.tempo) / 10.0, count)
+      movement.follow(dance.body.hips)
+      _ = attempt.follow(before, dance, movement.meters())
+      if count % 12 == 0 { said.add(remark_on(dance, none, attempt: attempt)) }
+    }
+  }
+
+  said
+}
+
+fn urges_against(dare: Dare, remark: Str) -> Bool {
+  words_against(dare).any(word => remark.lower_ascii().contains(word))
+}
+
+test "in any drag, her coaching never urges against the aim" (
+  dare: Dare,
+  is_coated: Bool,
+  strokes: Strokes,
+) {
+  outfit = Outfit { coat: if is_coated { 1.0 } else { 0.0 } }
+  for remark in coaching_in(dare, outfit, strokes) { expect not urges_against(dare, remark) }
+}
+
+// The hand is still, then too wide for a spell, then too small to keep up, and then too slow.
+test "in every dare she has her say on waiting, a good beat, slipping and sinking" {
+  dare = each(Dare.all)
+  loops: List<(Centimeters, Tempo)> = [(0, 0), (24, 15), (2, 15), (0, 0), (20, 6)]
+  strokes = loops.map(((across, tempo)) => {
+    Stroke { across, deep: across, tempo, tenths: 60, is_new: false }
+  })
+
+  said = coaching_in(dare, Outfit {}, strokes)
+  for line in [next_step(dare), cure_for_slipping(dare), cure_for_sinking(dare)] {
+    expect said.has(line)
+  }
+
+  expect said.has("Go from side to side, dear: there and back {tempo_to_try(dare)}.")
+  for remark in said { expect not urges_against(dare, remark) }
 }

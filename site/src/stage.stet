@@ -80,7 +80,7 @@ fn paint(canvas: HTMLCanvasElement) {
 }
 
 pub view Stage() {
-  live remark = remark_on(studio.dance, studio.lesson)
+  live remark = studio.aside else remark_on(studio.dance, studio.lesson, attempt: studio.attempt)
   var said = @remark
 
   // A hoop that's on the edge of slipping would make her stammer, so a remark has to last a moment.
@@ -103,7 +103,8 @@ pub view Stage() {
       on.pointercancel={lift(event)}
     ></canvas>
     <p class="remark" role="status">{@said}</p>
-    if not @has_dragged {
+    // The cue's circle would be too wide or too quick for some of the dares.
+    if not @has_dragged and studio.attempt is none {
       <div class="cue" aria-hidden="true"><span><Icon name={icons.pointer}/></span>"drag"</div>
     }
   </div>

@@ -14,6 +14,7 @@ import ./panels/dare_list
 import ./panels/findings
 import ./plane { Point, origin }
 import ./records { record_of }
+import ./remarks { celebration, hint_for }
 import ./scores { score_for }
 import ./sound
 import ./stack { Kinds }
@@ -27,6 +28,9 @@ pub var movement = Movement()
 
 // The dare that's on.
 pub var attempt: Attempt? = none
+
+// A hint or a celebration, which takes the place of her usual remark for a while.
+pub var aside: Text? = none
 
 // She starts by herself, unless the visitor has asked for less motion.
 pub var is_paused = Window.matches_media("(prefers-reduced-motion: reduce)")
@@ -105,7 +109,20 @@ pub fn take_dare(dare: Dare) {
   @attempt = Attempt(dare)
 }
 
-pub fn leave_dare() { @attempt = none }
+pub fn leave_dare() {
+  @attempt = none
+  @aside = none
+}
+
+pub fn ask_for_hint(dare: Dare) { say(hint_for(dare), 10s) }
+
+action say(words: Text, time: Duration) {
+  restart if running
+
+  @aside = words
+  await sleep(time)
+  @aside = none
+}
 
 fn perform(setting: Setting) {
   leave_dare()
@@ -150,7 +167,8 @@ fn advance(seconds: F64) {
 fn watch_for_win(before: Dance) {
   if edit @attempt is some(attempt)
       and attempt.follow(before, @dance, @movement.meters()) is some(meters) {
-    _ = dare_list.note(attempt.dare, score_for(meters))
+    score = score_for(meters)
+    if celebration(dare_list.note(attempt.dare, score), score) is some(words) { say(words, 5s) }
   }
 }
 

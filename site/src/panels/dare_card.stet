@@ -72,6 +72,7 @@ pub view DareCard(attempt: Attempt) {
       <p class="best">"Best " <b>{dare_list.best_words(@dare)}</b></p>
     </footer>
     <div class="choices">
+      <button class="small" on.click={studio.ask_for_hint(@dare)}>"Hint"</button>
       <button class="small" on.click={leave()}>"Leave the dare"</button>
     </div>
   </section>

@@ -1,7 +1,7 @@
 // Starting and leaving a dare, and the scores that are kept.
 import test_tabs { BrowserTab, becomes_true, css, wait }
 
-import ../helpers { card, choose_dare, open_dare, open_studio, tally }
+import ../helpers { card, choose_dare, open_dare, open_studio, remark, tally }
 
 with test_tabs
 
@@ -78,13 +78,29 @@ test "when the dare is left, the hoops fly on and their counts still rise" {
   expect tab.texts(css(".orbits")) == List.filled(3, "10 orbits") and not is_on(tab)
 }
 
-test "a dare is chosen and left from the keyboard" {
+test "a dare is chosen, hinted at and left from the keyboard" {
   tab = open_studio()
   tab.focus("Dare me")
   for key in ["enter", "down", "enter"] { tab.press(key) }
   expect tab.texts(css(".dare h2")) == ["Down on her hips"] and tab.is_focused("Dare me")
-  tab.press_in("Leave the dare", "enter")
-  expect not is_on(tab) and tab.is_focused("Dare me")
+
+  // The four other buttons come first.
+  for key in ["tab", "tab", "tab", "tab", "tab", "enter"] { tab.press(key) }
+  wait(300ms)
+  expect remark(tab) == "Put my coat on, and pull my belt tight and low. They’ll settle into it."
+  for key in ["tab", "enter"] { tab.press(key) }
+  wait(300ms)
+  expect not is_on(tab) and tab.is_focused("Dare me") and remark(tab).starts_with("Drag anywhere")
+}
+
+test "a hint lasts ten seconds" {
+  tab = open_studio()
+  choose_dare(tab, "A whisper")
+  tab.click("Hint")
+  wait(9.5s)
+  expect remark(tab) == "A slow hoop loses very little. Slow me down first, then narrow my loop."
+  wait(1s)
+  expect remark(tab) == "Go on, dear, I dare you. Ask for a hint if you’re stuck."
 }
 
 test "a win doesn't undo a smaller score from another tab, even one that it hasn't heard of" {
@@ -95,7 +111,7 @@ test "a win doesn't undo a smaller score from another tab, even one that it hasn
   tab.store(:local, "scores", `{"best":[["arms",90],["slow",50]]}`, is_heard: false)
   expect becomes_true(30s, () => tally(tab) > 15)
   wait(3s)
-  expect card(tab, "best b") == "9.0 cm"
+  expect card(tab, "best b") == "9.0 cm" and not remark(tab).contains("Bravo")
   tab.reload()
   expect listed(tab, ".score") == ["9.0 cm", "not won", "not won", "5.0 cm", "not won", "not won"]
 }

@@ -45,6 +45,9 @@ pub fn Dare.figure(self, dance: Dance, movement: F64) -> F64 {
   }
 }
 
+// The height that's drawn as a line on the stage.
+pub fn Dare.line(self) -> F64? { if self is :arms | :hips { @limit } else { none } }
+
 pub fn Dare.wants_more(self) -> Bool { self is :arms | :apart }
 
 pub fn Dare.accepts(self, figure: F64) -> Bool {

@@ -70,7 +70,7 @@ fn paint(canvas: HTMLCanvasElement) {
   loop {
     _ = await Window.next_frame()
     sheet = fresh_sheet(canvas) else continue
-    draw_stage(sheet, studio.dance, studio.arms)
+    draw_stage(sheet, studio.dance, studio.arms, studio.attempt?.dare.line())
     if edit @drag is some(drag) {
       drag.trail.push(drag.at)
       if drag.trail.size > trail_frames { _ = drag.trail.remove(0) }

@@ -7,6 +7,7 @@ import ../dance { Dance }
 import ../hoop { Hoop, micrometers_per_meter }
 import ../plane { Point, origin, point }
 import ../stack { thickness }
+import ../wording { centimeters }
 import ./dancer { Arms, draw_dancer }
 import ./ink { Pen, Sheet, color_of, glow, project, stroke, tilt, trace_line, trace_oval }
 import ./room { draw_room }
@@ -16,7 +17,7 @@ const tube = F64(thickness) / micrometers_per_meter
 // As large as she can be drawn, with room for her raised arm and the widest hoop's swing.
 pub fn pixels_per_meter(width: F64, height: F64) -> F64 { min(width / 2.0, height / 2.7) }
 
-pub fn draw_stage(sheet: Sheet, dance: Dance, arms: Arms) {
+pub fn draw_stage(sheet: Sheet, dance: Dance, arms: Arms, line: F64?) {
   // The stage is seen from above, so wherever two hoops cross, the higher has to be painted last.
   claim before draw_hoop(_, hoop) {
     draw_dancer called or every draw_hoop(_, earlier) returned _ { earlier.level < hoop.level }
@@ -35,6 +36,7 @@ pub fn draw_stage(sheet: Sheet, dance: Dance, arms: Arms) {
   pen.scale(scale, scale)
   draw_room(pen)
   draw_shadows(pen, dance)
+  if line is some(height) { draw_height_line(pen, height, scale) }
 
   // Each hoop is drawn whole behind her, and then its near part is drawn again.
   for hoop in dance.stack.hoops.reversed() { draw_hoop(pen, hoop) }
@@ -59,6 +61,22 @@ fn draw_shadows(pen: Pen, dance: Dance) {
     trace_oval(pen, project(hoop.center, -0.006), hoop.kind.radius, hoop.kind.radius * tilt)
     stroke(pen, "rgb(20 8 6 / {(0.42 - 0.24 * height).to_fixed(3)})", tube + 0.02 * height)
   }
+}
+
+// It's drawn in pixels, so that its label can be read on a small stage.
+fn draw_height_line(pen: Pen, height: F64, scale: F64) {
+  (color, reach) = ("#fbefd9", 0.95 * scale)
+  pen.save()
+  pen.translate(0, -height)
+  pen.scale(1.0 / scale, 1.0 / scale)
+  pen.set_line_dash([7.0, 7.0])
+  trace_line(pen, [point(-reach, 0.0), point(reach, 0.0)])
+  stroke(pen, color, 2.0)
+  pen.font = "13px system-ui, sans-serif"
+  pen.text_align = :right
+  pen.fill_style = color
+  pen.fill_text(centimeters(height, places: 0), reach, -6.0)
+  pen.restore()
 }
 
 fn draw_hoop(pen: Pen, hoop: Hoop) {

@@ -1,7 +1,7 @@
 import test_tabs { BrowserTab, TestColor, css, wait }
 
 import ../dance { Happening }
-import ../helpers { open_studio, stage }
+import ../helpers { choose_dare, open_studio, stage }
 import ../hoop { Kind }
 
 with test_tabs
@@ -83,4 +83,33 @@ test "wherever fallen hoops cross, off center from one another, the higher cover
     expect not places.is_empty()
     for at in places { expect hoop_shown(tab, at) == hoops[upper].kind }
   }
+}
+
+// Whether there's a pale dash at this height, well to her left.
+fn has_line_at(tab: BrowserTab, height: F64) -> Bool {
+  box = tab.bounding_box(css(stage))
+  scale = min(box.width / 2.0, box.height / 2.7)
+  (x, y) = (box.width / 2.0 - 0.94 * scale, box.height / 2.0 + (0.88 - height) * scale)
+  [0.0, 5.0, 10.0].any(along => {
+    seen = tab.color_at(css(stage), x + along, y)
+    min(seen.r, min(seen.g, seen.b)) > 180
+  })
+}
+
+test "the first two dares draw their height on the stage, and the line goes with the dare" {
+  tab = open_studio()
+  for (title, lines) in [
+    ("Up to her arms", [true, false]),
+    ("Part them", [false, false]),
+    ("Down on her hips", [false, true]),
+  ] {
+    choose_dare(tab, title)
+    tab.click("Pause")
+    wait(200ms)
+    expect [has_line_at(tab, 1.2), has_line_at(tab, 0.9)] == lines and not has_line_at(tab, 0.25)
+  }
+
+  tab.click("Leave the dare")
+  wait(200ms)
+  expect not has_line_at(tab, 0.9)
 }

@@ -102,11 +102,19 @@ h2 {
 
   /* This includes two rows of buttons, so the stage always leaves some of the window to scroll by. */
   .theater { height: min(40rem, 100vw + 14rem, 100dvh + 2rem) }
+
+  /* In a dare, it also leaves room for the figures on the dare's card. */
+  .daring .theater { height: min(40rem, 100vw + 14rem, max(100dvh - 9.25rem, 18rem)) }
 }
 
 @media (max-width: 44rem), (max-height: 36rem) {
   .studio > header { padding: 0.9rem 1.25rem }
   h1 { font-size: 1.6rem }
+
+  /* The title gives its room to the dare's card, and is left to screen readers. */
+  .daring > header { position: absolute; width: 1px; height: 1px; padding: 0; overflow: hidden; clip-path: inset(50%) }
+  .daring .controls { padding-top: 0.75rem }
+
   .transport { position: static; padding: 0.75rem 1.25rem 0 }
   .transport > button { flex: 1 0 20% }
   .transport .primary { flex-basis: 40%; min-width: max-content }
@@ -137,4 +145,8 @@ h2 {
   .theater .stage { grid-area: stage; position: sticky; top: 0; height: 100dvh }
   .transport { grid-area: transport }
   .transport .menus { flex-basis: 100% }
+
+  /* The dare's card stays beside her as the sliders scroll under it, and the focus keeps clear. */
+  .controls .dare { position: sticky; top: 0; z-index: 1; margin-inline: -0.75rem }
+  .dare ~ section * { scroll-margin-top: 11.5rem }
 }

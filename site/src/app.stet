@@ -15,7 +15,7 @@ import ./studio
 claim never uses Stack.new except [studio.first_dance, studio.change_hoops, studio.perform]
 
 view Page() {
-  <main class="studio dark">
+  <main class="studio dark" class.daring={studio.attempt is not none}>
     <header>
       <h1>"Hoops on an " <em>"Old Dancer"</em></h1>
       <p>"She can keep a hoop up while hardly moving. Sway her hips, and find out how."</p>

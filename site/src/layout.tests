@@ -1,7 +1,7 @@
 // Where the stage is, in windows of different sizes.
 import test_tabs { BoundingBox, BrowserTab, css, wait }
 
-import ./helpers { open_studio, remark, stage }
+import ./helpers { choose_dare, open_studio, remark, stage }
 
 with test_tabs
 
@@ -76,5 +76,47 @@ test "in any window, Dare me is beside Show me, and its list fits" {
     wait(300ms)
     expect is_inside(tab.bounding_box(css("[role=menu]")), width, height)
     tab.press("escape")
+  }
+}
+
+fn shows_whole(tab: BrowserTab, parts: Str, width: Int, height: Int) -> Bool {
+  boxes = tab.bounding_boxes(css(parts))
+  not boxes.is_empty() and boxes.all(box => is_inside(box, width, height))
+}
+
+// These have the longest title, hint and aim.
+test "in a dare, she, her remark and every figure show at once, and nothing covers her" {
+  set_time_limit(120s)
+  title = each("Down on her hips", "Part them", "By hand")
+  tab = open_studio()
+  phones = [(390, 800), (390, 664), (360, 640), (320, 568), (667, 375), (844, 390), (568, 320)]
+  for (width, height) in phones[..] + [(768, 1024), (1280, 720)] {
+    tab.resize(width, height)
+    tab.scroll_by(css("html"), 0.0, 100.0)
+    choose_dare(tab, title)
+    tab.click("Pause")
+    tab.fire_event("Hint", "click")
+    wait(300ms)
+    her = figure(tab)
+    expect is_inside(her, width, height) and her.height > 0.38 * F64(height)
+    expect shows_whole(tab, ".remark, .dare p", width, height)
+    expect not tab.bounding_boxes(css(".remark, .cue, .dare, .transport button"))
+      .any(box => box.overlaps(her))
+    expect not tab.overflows_horizontally(css("html"))
+      and not tab.overflows_horizontally(css(".dare"))
+  }
+}
+
+test "on a phone held sideways, she and the tally stay in view while the sliders are used" {
+  tab = open_studio()
+  tab.resize(667, 375)
+  choose_dare(tab, "Up to her arms")
+  for slider in ["Belt", "Width"] {
+    tab.scroll_by(css("html"), 0.0, 500.0)
+    tab.focus(slider)
+    wait(300ms)
+    box = tab.bounding_box(slider)
+    expect is_inside(box, 667, 375) and not box.overlaps(tab.bounding_box(css(".dare")))
+    expect is_inside(figure(tab), 667, 375) and shows_whole(tab, ".remark, .dare", 667, 375)
   }
 }

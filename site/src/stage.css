@@ -63,6 +63,13 @@
   .remark { inset: 0.25rem 0.5rem auto; font-size: 1rem; line-height: 1.15 }
 }
 
+/* So does a narrow one in a dare, when the stage may be shorter. */
+@media (max-width: 44rem) {
+  .daring canvas { top: 2.75rem; height: calc(100% - 2.75rem) }
+
+  .daring .remark { inset: 0.25rem 0.5rem auto; font-size: 1rem; line-height: 1.15 }
+}
+
 @keyframes circle {
   from { transform: rotate(0turn) translateX(2.5rem) rotate(0turn) }
   to { transform: rotate(1turn) translateX(2.5rem) rotate(-1turn) }

@@ -1,7 +1,7 @@
 /* The figures keep their room as they change, so that the sliders below never shift under a hand. */
 .dare {
   display: grid;
-  grid-template-columns: 1fr 7.4rem;
+  grid-template-columns: 1fr 6.3rem;
   gap: 0.2rem 0.25rem;
   padding: 0.5rem 0.7rem 0.6rem;
   border: 1px solid var(--rule);

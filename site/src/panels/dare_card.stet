@@ -8,7 +8,7 @@ import ./dare_list
 
 table figure_label(dare: Dare) -> Str {
   :arms                => "Lilac"
-  :hips                => "highest"
+  :hips                => "top"
   :apart               => "gap"
   :slow                => "quickest"
   :whisper or :by_hand => "now"
@@ -59,7 +59,7 @@ pub view DareCard(attempt: Attempt) {
   <section class="dare" aria-label="The dare" class.running={attempt.standing is :running(_)}>
     <header>
       <h2>{@dare.title}</h2>
-      <p class="tally"><b>"{attempt.tally()}"</b> " of {orbits_to_win} orbits"</p>
+      <p class="tally">"Tally " <b>"{attempt.tally()}"</b> " of {orbits_to_win}"</p>
     </header>
     <progress aria-hidden="true" max={orbits_to_win} value={attempt.tally()}></progress>
     <p class="aim">{@dare.aim}</p>
@@ -68,7 +68,7 @@ pub view DareCard(attempt: Attempt) {
     </p>
     <p class="standing">{standing_words(attempt)}</p>
     <footer>
-      <p class="movement">"Her movement " <b>{centimeters(@movement)}</b></p>
+      <p class="movement">"Movement " <b>{centimeters(@movement)}</b></p>
       <p class="best">"Best " <b>{dare_list.best_words(@dare)}</b></p>
     </footer>
     <div class="choices">

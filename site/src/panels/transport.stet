@@ -2,10 +2,17 @@
 import icons { Icon }
 import widgets/menus
 
+import ../dares { Dare }
 import ../lessons { Lesson }
 import ../sound
 import ../studio
 import ./dare_list { DareList }
+
+// She and the tally are both in view from the top of the page.
+fn take_dare(dare: Dare) {
+  studio.take_dare(dare)
+  Window.scroll("html", 0, 0)
+}
 
 pub view Transport() {
   <div class="transport">
@@ -22,7 +29,7 @@ pub view Transport() {
           <menus.MenuItem on.click={studio.show(lesson)}>{lesson.title}</menus.MenuItem>
         }
       </menus.Menu>
-      <DareList on.choose={studio.take_dare(value)}/>
+      <DareList on.choose={take_dare(value)}/>
     </div>
     <button
       class="icon"

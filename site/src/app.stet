@@ -7,12 +7,16 @@ import ./panels/instruments { Instruments }
 import ./panels/rack { Rack }
 import ./panels/sliders { LoopPanel, Wardrobe }
 import ./panels/transport { Transport }
+import ./scores { Scores }
 import ./stack { Stack }
 import ./stage { Stage }
 import ./studio
 
 // A new stack would go around the dance's claims, so the page has just these ways to start one.
 claim never uses Stack.new except [studio.first_dance, studio.change_hoops, studio.perform]
+
+// Only the dance on stage can win a dare.
+claim never uses Scores.note except [studio.watch_for_win]
 
 view Page() {
   <main class="studio dark" class.daring={studio.attempt is not none}>

@@ -1,6 +1,6 @@
 // The six dares, and what each asks of the dance.
 import ./dance { Dance }
-import ./hoop { Kind, micrometers_per_meter }
+import ./hoop { Hoop, Kind, micrometers_per_meter }
 import ./lessons { Setting, opening_loop }
 import ./outline { knees }
 import ./stack { Kinds }
@@ -36,17 +36,27 @@ pub fn Dare.figure(self, dance: Dance, movement: F64) -> F64 {
     :arms => bottom.height()
     :hips => top.height()
     :apart => F64(top.level - bottom.level) / micrometers_per_meter
-    :slow => {
-      var fastest = 0.0
-      for hoop in hoops { fastest = max(fastest, hoop.tempo.abs()) }
-      fastest
-    }
+    :slow => quickest_tempo(hoops)
     :whisper | :by_hand => movement
   }
 }
 
+fn quickest_tempo(hoops: [Hoop]) -> F64 {
+  claim every hoop in hoops { not (hoop.tempo.abs() > result) }
+  claim result == 0.0 or any hoop in hoops { hoop.tempo.abs() == result }
+
+  var quickest = 0.0
+  for hoop in hoops {
+    if hoop.tempo.abs() > quickest { quickest = hoop.tempo.abs() }
+  }
+
+  quickest
+}
+
 // The height that's drawn as a line on the stage.
-pub fn Dare.line(self) -> F64? { if self is :arms | :hips { @limit } else { none } }
+pub fn Dare.line(self) -> F64? {
+  if self is :arms | :hips { @limit } else { none }
+}
 
 pub fn Dare.wants_more(self) -> Bool { self is :arms | :apart }
 
@@ -57,6 +67,8 @@ pub fn Dare.accepts(self, figure: F64) -> Bool {
 // What keeps a tick out of a spell, if anything does. She can gather the hoops and fling them again
 // within one tick, so it's the dance before it that says whether they flew.
 pub fn Dare.lapse(self, before: Dance, after: Dance, movement: F64) -> Lapse? {
+  claim (result is none) == keeps_spell(self, before, after, movement)
+
   if before.grip != :released or after.grip != :released { return :held }
   for hoop in after.stack.hoops {
     if hoop.height() <= knees { return :fallen(hoop.kind) }
@@ -68,4 +80,26 @@ pub fn Dare.lapse(self, before: Dance, after: Dance, movement: F64) -> Lapse? {
 
   if self == :by_hand and after.lead is not :player(_) { return :not_dragging }
   if @accepts(@figure(after, movement)) { none } else { :off_aim }
+}
+
+// The rule, worked out apart from the code and with the README's own figures.
+pub spec fn keeps_spell(dare: Dare, before: Dance, after: Dance, movement: F64) -> Bool {
+  before.grip == :released
+    and after.grip == :released
+    and meets_aim(dare, after, movement)
+    and every hoop in after.stack.hoops {
+      hoop.height() > 0.45 and hoop.tempo.abs() > 0.8 * after.tempo()
+    }
+}
+
+spec fn meets_aim(dare: Dare, dance: Dance, movement: F64) -> Bool {
+  hoops = dance.stack.hoops
+  match dare {
+    :arms => every hoop in hoops { hoop.height() >= 1.2 }
+    :hips => every hoop in hoops { hoop.height() <= 0.9 }
+    :apart => F64(hoops[0].level - hoops[hoops.size - 1].level) / 1e6 >= 0.25
+    :slow => every hoop in hoops { hoop.tempo.abs() <= 0.88 }
+    :whisper => movement <= 0.048
+    :by_hand => dance.lead is :player(_) and movement <= 0.14
+  }
 }

@@ -9,6 +9,11 @@ pub type Millimeters = Int where it >= 0
 pub type Win = first | smaller | no_better
 
 pub type Scores { best: Map<Dare, Millimeters> = Map() }
+  // No score is ever lost, or gets worse.
+  claim every pub method {
+    every dare, was in old @best { @best.get(dare) is some(now) and now <= was }
+  }
+
 pub Scores is Json
 
 pub fn Scores.new() -> Scores { Scores {} }
@@ -16,6 +21,14 @@ pub fn Scores.new() -> Scores { Scores {} }
 pub fn Scores.of(self, dare: Dare) -> Millimeters? { @best.get(dare) }
 
 pub fn Scores.note(edit self, dare: Dare, score: Millimeters) -> Win {
+  claim match old @best.get(dare) {
+    none => @best.get(dare) == score and result == :first
+    some(was) => @best.get(dare) == min(was, score)
+      and result == (if score < was { :smaller } else { :no_better })
+  }
+
+  claim every other: Dare { other == dare or @best.get(other) == old @best.get(other) }
+
   win = match @of(dare) {
     none => Win.first
     some(best) => if score < best { :smaller } else { :no_better }

@@ -103,8 +103,11 @@ h2 {
   /* This includes two rows of buttons, so the stage always leaves some of the window to scroll by. */
   .theater { height: min(40rem, 100vw + 14rem, 100dvh + 2rem) }
 
-  /* In a dare, it also leaves room for the figures on the dare's card. */
-  .daring .theater { height: min(40rem, 100vw + 14rem, max(100dvh - 9.25rem, 18rem)) }
+  /* A dare's card comes straight after the stage, so the buttons go above it. The stage keeps its
+     size, by which a drag is measured. Scrolling to it shows the buttons too, if they fit. */
+  .daring .theater { flex-direction: column-reverse }
+  .daring .transport { padding-block: 0.375rem }
+  .daring .stage { scroll-margin-top: clamp(0rem, 100dvh - 43rem, 8rem) }
 }
 
 @media (max-width: 44rem), (max-height: 36rem) {
@@ -120,7 +123,7 @@ h2 {
   .transport .primary { flex-basis: 40%; min-width: max-content }
   .transport .menus { flex: 1 0 50% }
   .transport .menus > button { flex: 1 }
-  .transport > .primary, .transport .menus > button { padding-inline: 0.3rem }
+  .transport > .primary, .transport .menus > button { padding-inline: 0.3rem; font-size: 0.875rem }
 }
 
 /* On a narrow phone, three buttons only fit in a row without their arrows. */

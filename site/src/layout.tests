@@ -1,5 +1,5 @@
 // Where the stage is, in windows of different sizes.
-import test_tabs { BoundingBox, BrowserTab, css, wait }
+import test_tabs { BoundingBox, BrowserTab, css, open_blank_tab, wait }
 
 import ./helpers { choose_dare, open_studio, remark, stage }
 
@@ -79,31 +79,63 @@ test "in any window, Dare me is beside Show me, and its list fits" {
   }
 }
 
+test "on an upright touch screen, the buttons take just two rows from the stage" {
+  tab = open_blank_tab()
+  tab.add_touch_screen()
+  tab.visit("/")
+  for width in [320, 360, 384, 385, 390, 430] {
+    tab.resize(width, 800)
+    expect Set.of(tab.bounding_boxes(css(".transport button")).map(box => "{box.y}")).size == 2
+  }
+}
+
 fn shows_whole(tab: BrowserTab, parts: Str, width: Int, height: Int) -> Bool {
   boxes = tab.bounding_boxes(css(parts))
   not boxes.is_empty() and boxes.all(box => is_inside(box, width, height))
 }
 
 // These have the longest title, hint and aim.
-test "in a dare, she, her remark and every figure show at once, and nothing covers her" {
+test "in a dare, she, her remark and the tally show at once, and nothing covers her" {
   set_time_limit(120s)
   title = each("Down on her hips", "Part them", "By hand")
   tab = open_studio()
-  phones = [(390, 800), (390, 664), (360, 640), (320, 568), (667, 375), (844, 390), (568, 320)]
+  phones = [
+    (390, 800), (390, 664), (360, 640), (375, 553), (320, 568), (667, 375), (844, 390), (568, 320),
+  ]
   for (width, height) in phones[..] + [(768, 1024), (1280, 720)] {
     tab.resize(width, height)
     tab.scroll_by(css("html"), 0.0, 100.0)
     choose_dare(tab, title)
-    tab.click("Pause")
+
+    // A real click might scroll to its button.
     tab.fire_event("Hint", "click")
     wait(300ms)
     her = figure(tab)
     expect is_inside(her, width, height) and her.height > 0.38 * F64(height)
-    expect shows_whole(tab, ".remark, .dare p", width, height)
+    expect shows_whole(tab, ".remark, .tally", width, height)
+
+    // On the shortest phones, the other figures are a short scroll below the tally.
+    if width > height or height >= 664 { expect shows_whole(tab, ".dare p", width, height) }
     expect not tab.bounding_boxes(css(".remark, .cue, .dare, .transport button"))
       .any(box => box.overlaps(her))
     expect not tab.overflows_horizontally(css("html"))
       and not tab.overflows_horizontally(css(".dare"))
+  }
+}
+
+// A drag is measured by the stage's size, so another size would make the same moves another dance.
+test "a dare doesn't change the size of the stage" {
+  set_time_limit(120s)
+  tab = open_studio()
+  for (width, height) in [
+    (320, 568), (390, 664), (390, 800), (667, 375), (768, 1024), (1280, 720),
+  ] {
+    tab.resize(width, height)
+    free = tab.bounding_box(css(stage))
+    choose_dare(tab, "By hand")
+    dared = tab.bounding_box(css(stage))
+    expect (dared.width, dared.height) == (free.width, free.height)
+    tab.click("Leave the dare")
   }
 }
 

@@ -63,10 +63,8 @@
   .remark { inset: 0.25rem 0.5rem auto; font-size: 1rem; line-height: 1.15 }
 }
 
-/* So does a narrow one in a dare, when the stage may be shorter. */
+/* In a dare, even two lines keep clear of her raised hand. */
 @media (max-width: 44rem) {
-  .daring canvas { top: 2.75rem; height: calc(100% - 2.75rem) }
-
   .daring .remark { inset: 0.25rem 0.5rem auto; font-size: 1rem; line-height: 1.15 }
 }
 

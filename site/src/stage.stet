@@ -91,7 +91,7 @@ pub view Stage() {
     @said = @remark
   }
 
-  <div class="stage" class.daring={studio.attempt is not none}>
+  <div id="stage" class="stage" class.daring={studio.attempt is not none}>
     <canvas
       role="img"
       aria-label="The dancer and her hoops"

@@ -8,10 +8,12 @@ import ../sound
 import ../studio
 import ./dare_list { DareList }
 
-// She and the tally are both in view from the top of the page.
+// She and the tally are then both in view. Scrolling to a stage that's stuck to the window would do
+// nothing, so this starts from the top.
 fn take_dare(dare: Dare) {
   studio.take_dare(dare)
   Window.scroll("html", 0, 0)
+  Window.scroll_to("stage")
 }
 
 pub view Transport() {

@@ -32,20 +32,21 @@ It's written in Stet, whose pages are experimental. It has been tried only in Ch
 | A whisper | Gold | Her movement at most 4.8 cm |
 | By hand | Gold, Sky, Lilac | You're dragging, and her movement is at most 14 cm |
 
-- **Her movement** is the greatest distance between two places that her hips have really been in the last two seconds of dancing, even if the dare began within them. Heights are those in the hoop list, and how fast a hoop circles is averaged over about half a second. An aim goes by the figure before it's rounded.
+- **Her movement** is the greatest distance between two places that her hips have really been in the last two seconds of dancing, even if the dare began within them. Heights are those in the hoop list, and how fast a hoop circles is averaged over about half a second. An aim goes by the figure before it's rounded, so a near miss is shown as “< 120.0 cm”.
 - **Choosing a dare** starts a new dance with its hoops, her dress and the opening loop. Every control works as usual, and the dare only watches. Choosing or moving one of her hoops, a lesson or a reload ends it. So does **Leave the dare**, and then she dances on. Moving a hoop that she isn't using doesn't interrupt her, so it doesn't end the dare.
 - **A spell** lasts while the hoops are flying, the aim is met, and every hoop is above her knees and at over 80% of her tempo. One tick without all that ends it, and the page says why. Pausing neither adds to a spell nor ends it.
 - **The tally** is the fewest orbits that any hoop has both begun and finished within the spell. A hoop that skips off her loses that orbit, but the spell goes on.
 - **At 20 you win,** and a fresh spell begins on that same tick. The score is her largest movement during the spell, to 0.1 cm, and each dare keeps its smallest through reloads. A record in her notebook wins nothing.
-- **She celebrates** a first win, or one that shows a smaller score. **Hint** has her say what to try, without figures, and her coaching in a drag never urges you against the aim.
+- **She celebrates** a first win, or one that shows a smaller score, for five seconds. **Hint** has her say what to try, without figures, for ten, and her coaching in a drag never urges you against the aim.
 
-All of it works from the keyboard, except winning “By hand”. On a phone, held either way, the tally and her whole figure show at once.
+All of it works from the keyboard, except winning “By hand”. On a phone, held either way, the tally and her whole figure show at once. To make room there, a dare hides the title, and on an upright phone it moves the buttons above the stage. The “drag” cue isn't shown in a dare.
 
 ## Limits
 
 - The notebook has 50 lines. When it's full and none is coasted, it drops the widest without a word, even if that's the only record for those hoops.
 - The player's own loop isn't saved. A lesson, a new drag or a reload replaces it, and only its width and tempo reach the notebook.
 - The keyboard gets a circle, or a lesson's flat sway. An oval or a lopsided loop needs a pointer.
+- On an upright phone, the stage and the sliders don't fit on the screen together. On the shortest, a dare's figures other than the tally are a short scroll below it.
 - A hoop that's more than 2 mm from her, even for a tick, isn't in contact, and loses the orbit that it was on.
 
 ## The rules
@@ -55,7 +56,7 @@ The dance moves in ticks, 240 to a second. The proofs take her outline and her s
 **Hoops never pass through one another.**
 - Proved: each hoop is always at least its thickness, 24 mm, above the next, and none is below the floor. That holds whatever the physics proposes.
 - Proved: nothing that's done to a dance changes the order, whether it's a tick, taking hold, letting go, shrinking, adjusting, dressing or starting over.
-- Choosing other hoops, moving one in the list or showing a lesson starts a new dance. It's proved to have just the hoops that were asked for, in that order, and the compiler checks that only those and the page's opening make a new stack. Which hoops the list asks for is only tested.
+- Choosing other hoops, moving one in the list, showing a lesson or choosing a dare starts a new dance. It's proved to have just the hoops that were asked for, in that order, and the compiler checks that only those and the page's opening make a new stack. Which hoops the list asks for is only tested.
 - Proved: the stage and the view from above paint the hoops from the bottom up, and the part of a hoop that's redrawn in front of her starts at her center line, wherever the hoop lies. Where the paint lands is only tested, by reading the pixels at which held and fallen hoops cross.
 
 **Her body can only push a hoop.**
@@ -79,8 +80,16 @@ The dance moves in ticks, 240 to a second. The proofs take her outline and her s
 - Proved: changing her loop, her hoops or her clothes partway through a repeat ends the shrinking, or marks that repeat, and a marked repeat sets no record. This goes by what she's asked for, though she takes a moment to ease into it.
 - Proved: noting a record changes no hoop or count, and nothing about her body, her width or her timing. The compiler checks that the search for one can't touch the page, so it can't move a hoop, or count or sound an orbit.
 - Proved: a change of clothes never makes a run forget its record, and a record that's found late goes to no other run. What she says about it is only tested.
-- Proved: noting a record loses no other run's line, until the notebook has 50, and “smallest yet” is never a coasted line.
+- Proved: noting a record loses no other run's line, until the notebook has 50, and “smallest yet” is never a coasted line, or one that names other hoops. That it's the smallest of the rest is only tested.
 - Only tested: when a repeat ends, that her hips follow its width, and that the copy starts from there. So are which figures reach the notebook, and which line a full one drops.
+
+**A dare is won by 20 whole orbits on stage, in one unbroken spell.**
+- Proved: a tick belongs to a spell just when the hoops flew through it, the dare's aim is met, and every hoop is above her knees and at over 80% of her tempo. Any other tick ends the spell, leaves the tally at 0 and wins nothing.
+- Proved: a spell's tally is the fewest orbits that any hoop has both begun and finished in it. A tick wins just when that reaches 20, gives the largest movement of the spell, and begins a fresh one.
+- Proved: her movement is the greatest distance between any two of the last two seconds' places that it has been given.
+- Proved: noting a win keeps the smaller score, changes no other dare's, and says rightly whether it's a first or a smaller one. The compiler checks that only the code that watches the stage notes a win.
+- A dare is only given the dance to read, so its rules can't change it. That the page around them doesn't is only tested, by playing the same moves with a dare and without, and by checking that the stage keeps its size, by which a drag is measured.
+- Only tested: that the page gives the dare every tick and the true place of her hips, what starts and ends a dare, rounding and saving a score, and all that she says. A judge, in site/src/attempt.tests, plays generated sessions and checks the tally and the score at every tick. The tests have the solutions, so don't read them first.
 
 Everything else is only tested too: how hoops climb and sink, finding a loop in a drag, and what the page shows. A referee, in site/src/referee.tests, plays generated sessions and checks every tick against plain physics.
 
@@ -100,6 +109,7 @@ It's all in site/src.
 | gesture, tracer, hand, routine, shrinking | Finding a loop, and repeating it |
 | records | Whether she could hold a repeat |
 | dance | Joins those, one tick at a time |
+| dares, movement, spell, attempt, scores | The dares, and watching the dance for a win |
 | lift, lessons, remarks, notebook, history | What the page explains and remembers |
 | studio, sound | The page's state and clock, and its music box |
 | app, stage, panels/, draw/ | The views, and the canvas drawings |

@@ -37,6 +37,83 @@ test "the coat sinks the hoops, and a quick tempo then sends them up it" {
   expect trends(tab).all(trend => trend.starts_with("climbing"))
 }
 
+fn open_settled() -> BrowserTab {
+  tab = open_studio()
+  wait(5s)
+  tab
+}
+
+fn level_at(heights: [Int]) -> List<Text> { heights.map(cm => "level at {cm} cm") }
+
+test "hoops that a quick tempo presses together are level, and stay so" {
+  set_time_limit(120s)
+  tab = open_settled()
+  tab.type("Tempo", "2")
+  wait(10s)
+  expect trends(tab) == level_at([111, 108, 106])
+  wait(50s)
+  expect trends(tab) == level_at([111, 108, 106])
+}
+
+test "hoops that a tight belt presses together are level" {
+  tab = open_settled()
+  tab.type("Belt", "1")
+  wait(10s)
+  expect trends(tab) == level_at([110, 107, 105])
+}
+
+test "hoops climb the coat together, and are level once her arms stop them" {
+  set_time_limit(120s)
+  tab = open_settled()
+  tab.type("Tempo", "3")
+  wait(20s)
+  expect trends(tab) == level_at([112, 110, 107])
+  tab.type("Coat", "1")
+  wait(2s)
+  expect trends(tab).map(trend => trend.starts_with("climbing")) == [true, true, true]
+  wait(28s)
+  expect trends(tab) == level_at([127, 125, 122])
+}
+
+test "a hoop that's carried up is climbing too" {
+  set_time_limit(120s)
+  tab = open_settled()
+  tab.click("Show me")
+  tab.click("A ride for the little one")
+  wait(20s)
+  tab.type("Tempo", "3")
+  wait(5s)
+  expect trends(tab) == ["climbing, 122 cm", "climbing, 119 cm"]
+  wait(10s)
+  expect trends(tab) == level_at([127, 125])
+}
+
+test "a hoop that her belt lifts is climbing, and then level" {
+  set_time_limit(120s)
+  tab = open_settled()
+  tab.type("Coat", "1")
+  tab.type("Belt", "1")
+  wait(10s)
+  expect trends(tab)[0] == "level at 111 cm"
+  tab.type("Belt height", "1.13")
+  wait(500ms)
+  expect trends(tab)[0] == "climbing, 114 cm"
+  wait(5s)
+  expect trends(tab) == level_at([114, 112, 109])
+}
+
+test "hoops that bob with her sway are level at every look" {
+  set_time_limit(120s)
+  tab = open_settled()
+  tab.click("Show me")
+  tab.click("Only side to side")
+  wait(15s)
+  for _ in 0..50 {
+    expect trends(tab) == level_at([106, 102])
+    wait(100ms)
+  }
+}
+
 test "each hoop's row has its own count, which stops when it falls" {
   set_time_limit(120s)
   tab = open_studio()

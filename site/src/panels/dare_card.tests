@@ -99,6 +99,22 @@ test "down on her hips: the hoops settle in a low belt" {
   expect heights(tab) == [86, 84, 81]
 }
 
+test "down on her hips: in slow motion they're level in the belt, and the tally goes on" {
+  set_time_limit(240s)
+  tab = open_dare("Down on her hips")
+  slide(tab, [("Coat", "1"), ("Belt", "1"), ("Belt height", "0.84")])
+  tab.click("Start over")
+  wait(10s)
+  expect 4 <= tally(tab) <= 6
+  tab.click("Slow motion")
+  wait(20s)
+  expect 11 <= tally(tab) <= 13
+  expect trends(tab) == ["level at 86 cm", "level at 84 cm", "level at 81 cm"]
+  tab.type("Belt height", "1")
+  wait(20s)
+  expect tally(tab) == 0 and card(tab, "standing") == "No spell: a hoop is too high."
+}
+
 test "part them: Gold climbs the coat, and Lilac sinks into the belt" {
   set_time_limit(240s)
   tab = open_dare("Part them")
@@ -192,15 +208,22 @@ test "a whisper: shrinking sets a record for Gold, which wins nothing" {
 }
 
 // Drags circles at 1.5 a second, and leaves the button down. Returns the highest tally on the way.
-// Each has just 8 steps, since a move is slow to test.
-fn drag_circles(tab: BrowserTab, pixels: F64, seconds: Int, way: F64 = 1.0) -> Int {
+// Each has just 8 steps, since a move is slow to test. `depth` stretches them into ovals.
+fn drag_circles(
+  tab: BrowserTab,
+  pixels: F64,
+  seconds: Int,
+  way: F64 = 1.0,
+  depth: F64 = 1.0,
+) -> Int {
   tab.set_frame_rate(12)
   tab.point_at(css(stage), 200.0 + pixels / 2.0, 400.0)
   tab.pointer_down()
   var highest = 0
   for step in 1..=12 * seconds {
     angle = way * tau * F64(step) / 8.0
-    tab.point_at(css(stage), 200.0 + pixels / 2.0 * angle.cos(), 400.0 + pixels / 2.0 * angle.sin())
+    (x, y) = (pixels / 2.0 * angle.cos(), depth * pixels / 2.0 * angle.sin())
+    tab.point_at(css(stage), 200.0 + x, 400.0 + y)
     wait(1s / 12)
     if step % 4 == 0 { highest = max(highest, tally(tab)) }
   }
@@ -222,6 +245,13 @@ test "by hand: wide circles keep the hoops up, but the tally stays at 0" {
   expect drag_circles(tab, 100.0, 20) == 0 and number(tab, "movement").is_near(20.0, 1.0)
   expect card(tab, "standing") == "No spell: she’s moving too much."
   expect remark(tab) == "A good beat. Now smaller, dear."
+}
+
+test "by hand: tall ovals keep the hoops level, but the tally stays at 0" {
+  set_time_limit(240s)
+  tab = open_dare("By hand")
+  expect drag_circles(tab, 50.0, 10, depth: 2.0) == 0 and number(tab, "movement").is_near(20.0, 1.0)
+  expect trends(tab).map(trend => trend.starts_with("level")) == [true, true, true]
 }
 
 test "by hand: letting go ends the spell, though she carries on" {

@@ -1,0 +1,153 @@
+// Plays dances, with a lookout who sees only the hoops' heights. Wherever those leave no doubt, the
+// list's word for a hoop has to agree.
+import math { tau }
+
+import ./dance { Happening, Trend }
+import ./gesture { Gesture, Shape }
+import ./lessons { Setting }
+import ./outline { Outfit }
+import ./plane { origin, point }
+import ./stack { Kinds }
+
+// The word that a hoop's levels call for, if any. They're in micrometers, 60 to a second, and go
+// back to when she let it fly.
+fn plain_trend(levels: [Int], tempo: F64) -> Trend? {
+  count = levels.size
+  if count <= 120 { return none }
+  speeds = List.filled_by(120, i => (levels[count - 1 - i] - levels[count - 2 - i]) * 60)
+  if speeds.all(speed => speed > 20_000) { return :climbing }
+  if speeds.all(speed => speed < -20_000) { return :sinking }
+  if speeds.all(speed => speed.abs() < 15_000) { return :level }
+  if count <= 180 { return none }
+  if spread(levels[count - 181..]) <= 3_000 or only_bobs(levels, tempo) { :level } else { none }
+}
+
+fn spread(levels: [Int]) -> Int { (levels.max() else 0) - (levels.min() else 0) }
+
+// Whether, for three seconds, it has been within 2 mm of where it was one of her loops before.
+fn only_bobs(levels: [Int], tempo: F64) -> Bool {
+  looks = (60.0 / tempo).round().to_int_clamped()
+  if levels.size < 180 + looks { return false }
+  for i in levels.size - 180..levels.size {
+    if (levels[i] - levels[i - looks]).abs() > 2_000 { return false }
+  }
+
+  true
+}
+
+type Lookout {
+  dance: Dance,
+  history: History = History(),
+  levels: List<List<Int>> = List.filled(5, List<Int>()),
+  // The words that have been checked.
+  checked: Set<Trend> = Set(),
+}
+
+fn Lookout.new(setting: Setting) -> Lookout {
+  var dance = Dance(setting.hoops)
+  dance.perform(setting)
+  Lookout { dance }
+}
+
+fn Lookout.trend(self, index: Int) -> Trend { @dance.trend(index) }
+
+fn Lookout.look(edit self) {
+  for i, hoop in @dance.stack.hoops {
+    is_held = @dance.grip != :released
+    if is_held { @levels[i].clear() } else { @levels[i].push(hoop.level) }
+    is_down = hoop.level <= 24_000 * (@dance.stack.hoops.size - 1 - i) + 5_000
+    expect (@trend(i) == :held) == is_held and (@trend(i) == :down) == (is_down and not is_held)
+    if not is_down and plain_trend(@levels[i], @dance.tempo()) is some(plain) {
+      expect @trend(i) == plain
+      @checked.add(plain)
+    }
+  }
+}
+
+// The player's hand goes round an oval, which only moves her if it has taken hold.
+fn Lookout.watch(edit self, seconds: Int, depth: F64 = 1.0, tempo: F64 = 0.0) {
+  var happenings = List<Happening>()
+  for count in 0..240 * seconds {
+    angle = tau * tempo * F64(count) / 240.0
+    drag = point(-angle.sin(), depth * angle.cos()) * (0.1 * tau * tempo / 240.0)
+    @dance.advance(drag, edit happenings)
+    @history.follow(@dance)
+    if count % 4 == 3 { @look() }
+  }
+}
+
+type Notch = Int where 0 <= it <= 10
+
+// A slider's value, at one of 11 notches.
+fn between(low: F64, high: F64, notch: Notch) -> F64 { low + (high - low) * F64(notch) / 10.0 }
+
+data Sliders { width: Notch, tempo: Notch, coat: Notch, belt: Notch, height: Notch }
+
+// The first notches keep the hoops up, so that those are tried most.
+fn Sliders.setting(self, hoops: Kinds, depth: Notch) -> Setting {
+  outfit = Outfit {
+    coat: between(1.0, 0.0, @coat),
+    belt: between(1.0, 0.0, @belt),
+    belt_height: between(1.2, 0.8, @height),
+  }
+
+  gesture = Gesture {
+    shape: Shape.oval(between(1.0, 0.0, depth)),
+    width: between(0.32, 0.02, @width),
+    tempo: between(4.0, 0.5, @tempo),
+  }
+
+  Setting { hoops, outfit, gesture }
+}
+
+type Move = wait | slide(Sliders) | shrink | start_over | drag(depth: Notch, tempo: Notch) | let_go
+type Moves = List<Move> where it.size <= 4
+
+test "the word agrees with the hoop's height, whatever the player does" (
+  hoops: Kinds,
+  sliders: Sliders,
+  depth: Notch,
+  moves: Moves,
+) {
+  set_time_limit(120s)
+  var lookout = Lookout(sliders.setting(hoops, depth))
+  lookout.watch(8)
+  for move in moves {
+    match move {
+      :wait => {}
+      :slide(moved) => {
+        setting = moved.setting(hoops, depth)
+        lookout.dance.wear(setting.outfit)
+        lookout.dance.adjust(setting.gesture.width, setting.gesture.tempo)
+      }
+      :shrink => lookout.dance.shrink()
+      :start_over => lookout.dance.start_over()
+      :drag(roundness, tempo) => {
+        lookout.dance.take_hold()
+        lookout.watch(8, depth: between(1.0, -1.0, roundness), tempo: between(3.5, 0.6, tempo))
+      }
+      :let_go => lookout.dance.let_go()
+    }
+
+    lookout.watch(5)
+  }
+}
+
+test "the word follows hoops that carry each other up the coat, rest, and slide down it" {
+  gesture = Gesture { shape: Shape.oval(1.0), width: 0.16, tempo: 3.0 }
+  var lookout =
+    Lookout(Setting { hoops: [:lilac, :sky, :gold], outfit: Outfit { coat: 1.0 }, gesture })
+  lookout.watch(15)
+  lookout.dance.adjust(0.16, 1.4)
+  lookout.watch(15)
+  expect lookout.checked.size == 3
+}
+
+test "hoops that a slow, wide sway bobs by over 2 cm in her belt stay level" {
+  gesture = Gesture { shape: Shape.oval(0.0), width: 0.3, tempo: 0.75 }
+  outfit = Outfit { coat: 1.0, belt: 0.75 }
+  var lookout = Lookout(Setting { hoops: [:coral, :mint], outfit, gesture })
+  lookout.watch(20)
+  levels = lookout.levels[1]
+  expect only_bobs(levels, 0.75) and spread(levels[levels.size - 180..]) > 20_000
+}

@@ -7,6 +7,7 @@ A retired dancer can keep a hoop up with hardly any motion. This page lets you f
 - **Smaller each time** has her repeat that loop, 5% smaller each time, until the hoops clatter down. Her notebook keeps the smallest repeat that she could hold: had she stayed at that width, every hoop would have kept up for 30 more seconds. A change of clothes on the way gets its own line, and the repeat that it falls in doesn't count. She ends by giving the run's latest record, and says if it was before she changed. A line from before records had to be held is marked “coasted”. It doesn't count for “smallest yet”, and a full notebook drops it first.
 - **“Smallest yet”** counts only the lines with the hoops that she has on, in their order. With no such line it isn't shown.
 - **The sliders** change her loop, and give her a coat or a belt. The list chooses her hoops and their order. With these and **Show me**, the page can be played from the keyboard.
+- **The list says what each hoop's height is doing,** whether it's on its own, carried or pressed against another. It's “climbing” or “sinking” if it has risen or dropped at over 1.5 cm a second, and otherwise “level”. That's measured over the fewest of her loops that last half a second, so a hoop that only bobs with each orbit is level, and the word follows a change within a second, or one loop if that's longer. These are seconds of dancing: slow motion stretches them, and a pause keeps the word. A hoop is “in her hands” until she lets it fly, and “on the floor” within 5 mm of the floor or the pile.
 - **The two small drawings** show her push on each hoop, and the heights at which each would climb.
 
 The stage is never taller than the window, and always leaves somewhere to scroll the page by. In a low window, such as a phone held sideways, the buttons and sliders are beside it.

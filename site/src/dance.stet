@@ -18,8 +18,6 @@ pub type Lead = player(Hand) | herself(Routine) | nobody
 // While she holds the hoops, she waits for a loop to send them off with.
 pub type Grip = waiting | ready | released
 
-pub type Trend = held | climbing | level | sinking | down
-
 // A repeat comes with the dance as it was when that repeat ended.
 pub type Happening = orbit(Kind) | knock(speed: F64) | repeat(Dance)
 
@@ -189,13 +187,6 @@ pub fn Dance.is_in_step(self, hoop: Hoop) -> Bool {
 }
 
 pub fn Dance.are_all_in_step(self) -> Bool { @stack.hoops.all(hoop => @is_in_step(hoop)) }
-
-pub fn Dance.trend(self, index: Int) -> Trend {
-  drift = @stack.hoops[index].drift
-  if @grip != :released { return :held }
-  if @stack.is_down(index) { return :down }
-  if drift > 0.015 { :climbing } else if drift < -0.015 { :sinking } else { :level }
-}
 
 // One tick, in which the player's hand moved by `drag`.
 pub fn Dance.advance(edit self, drag: Point, edit happenings: List<Happening>) {

@@ -1,6 +1,7 @@
 import math { pi, tau }
 
 import ./gesture { Shape }
+import ./history { History }
 import ./lessons { Lesson, setting_of }
 import ./outline { shoulders }
 import ./records { record_of }
@@ -173,8 +174,13 @@ test "starting over picks up a fallen hoop, though the top one is still at her w
   dance.adjust(0.16, 1.7)
   _ = pass(edit dance, 25.0)
   dance.wear(Outfit {})
-  _ = pass(edit dance, 8.0)
-  expect dance.stack.is_down(1) and dance.trend(0) == :level
+  var history = History(), happenings = List<Happening>()
+  for _ in 0..240 * 8 {
+    dance.advance(origin, edit happenings)
+    history.follow(dance)
+  }
+
+  expect dance.stack.is_down(1) and history.trend(dance, 0) == :level
   expect can_start_over(edit dance, 0.16)
 }
 

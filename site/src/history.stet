@@ -1,22 +1,64 @@
-// The last few seconds of the dance, for the drawings that show where things have been.
+// The last few seconds of the dance, for the drawings that show where things have been, and for the
+// word that says which way each hoop is going.
 import ./dance { Dance }
 import ./plane { Point }
 
 // Ten seconds, at 60 samples a second.
 pub const most_samples = 600
 const ticks_per_sample = 4
+const samples_per_second = 60.0
+
+// A hoop that rises or drops no faster than this, in meters a second, is level.
+const creep = 0.015
 
 pub data Sample { hips: Point, heights: List<F64> }
 
+pub type Trend = held | climbing | level | sinking | down
+
 // The oldest sample is first.
-pub type History { pub readonly samples: List<Sample> = [], ticks: Int = 0 }
+pub type History {
+  pub readonly samples: List<Sample> = [],
+  ticks: Int = 0,
+  // How many of the samples have been taken since she last held the hoops.
+  flown: Int = 0,
+}
 
 pub fn History.new() -> History { History {} }
 
 pub fn History.follow(edit self, dance: Dance) {
+  is_flying = dance.grip == :released
+  if not is_flying { @flown = 0 }
   @ticks = (@ticks + 1) % ticks_per_sample
   if @ticks != 0 { return }
   if @samples.size == most_samples { _ = @samples.remove(0) }
   heights = dance.stack.hoops.map(hoop => hoop.height())
   @samples.push(Sample { hips: dance.body.hips, heights })
+  if is_flying { @flown = min(@flown + 1, @samples.size) }
+}
+
+// This goes by where the hoop has really been. Its own `climb` is only what it's trying to do, and
+// another hoop or her arms may undo that at every tick.
+pub fn History.trend(self, dance: Dance, index: Int) -> Trend {
+  if dance.grip != :released { return :held }
+  if dance.stack.is_down(index) { return :down }
+  if @flown == 0 { return :level }
+
+  // Being lifted by her hands isn't climbing, so this looks no further back than her letting go.
+  span = samples_in_whole_loops(dance.tempo())
+  rise = @rise(index, min(span, @flown - 1))
+  limit = creep * F64(span) / samples_per_second
+  if rise > limit { :climbing } else if rise < -limit { :sinking } else { :level }
+}
+
+// How much higher a hoop is in the newest sample than it was this many samples before.
+fn History.rise(self, index: Int, back: Int) -> F64 {
+  newest = @samples.size - 1
+  @samples[newest].heights[index] - @samples[newest - back].heights[index]
+}
+
+// The fewest of her loops that last half a second, which is two seconds at her slowest. A hoop that
+// only bobs with each orbit is back at the same height after them.
+fn samples_in_whole_loops(tempo: F64) -> Int {
+  loops = (tempo / 2.0).ceil()
+  (loops / tempo * samples_per_second).round().to_int_clamped(30, 120)
 }

@@ -2,7 +2,7 @@
 // list's word for a hoop has to agree.
 import math { tau }
 
-import ./dance { Happening, Trend }
+import ./dance { Happening }
 import ./gesture { Gesture, Shape }
 import ./lessons { Setting }
 import ./outline { Outfit }
@@ -49,7 +49,7 @@ fn Lookout.new(setting: Setting) -> Lookout {
   Lookout { dance }
 }
 
-fn Lookout.trend(self, index: Int) -> Trend { @dance.trend(index) }
+fn Lookout.trend(self, index: Int) -> Trend { @history.trend(@dance, index) }
 
 fn Lookout.look(edit self) {
   for i, hoop in @dance.stack.hoops {
@@ -144,10 +144,10 @@ test "the word follows hoops that carry each other up the coat, rest, and slide 
 }
 
 test "hoops that a slow, wide sway bobs by over 2 cm in her belt stay level" {
-  gesture = Gesture { shape: Shape.oval(0.0), width: 0.3, tempo: 0.75 }
-  outfit = Outfit { coat: 1.0, belt: 0.75 }
+  gesture = Gesture { shape: Shape.oval(0.0), width: 0.28, tempo: 0.65 }
+  outfit = Outfit { coat: 1.0, belt: 1.0 }
   var lookout = Lookout(Setting { hoops: [:coral, :mint], outfit, gesture })
-  lookout.watch(20)
+  lookout.watch(30)
   levels = lookout.levels[1]
-  expect only_bobs(levels, 0.75) and spread(levels[levels.size - 180..]) > 20_000
+  expect only_bobs(levels, 0.65) and spread(levels[levels.size - 180..]) > 20_000
 }

@@ -42,8 +42,6 @@ pub data Hoop {
   // How many times a second it goes around her, which is negative if that's counterclockwise. Even
   // a hoop that's keeping up surges and lags, so this is averaged over about half a second.
   tempo: F64 = 0.0,
-  // Its climb, averaged in the same way.
-  drift: F64 = 0.0,
   // How hard she's pushing it, in meters a second squared.
   pressure: F64 = 0.0,
   orbits: Orbits = Orbits(),
@@ -94,7 +92,6 @@ pub fn Hoop.fly(edit self, body: Body, is_down: Bool) {
   @center += @velocity * tick
   @turn = (@turn + @spin * tick).floor_mod(tau)
   @tempo += (@tempo_now(body) - @tempo) * 2.0 * tick
-  @drift += (@climb - @drift) * 2.0 * tick
 }
 
 // If another hoop stopped this one from riding up a slope, it's left a little way inside her.

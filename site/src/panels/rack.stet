@@ -1,8 +1,8 @@
 // The list of hoops. It chooses which she dances with, and shows how each is doing.
 import extra/sortable { Sortable }
 
-import ../dance { Trend }
 import ../draw/ink { color_of }
+import ../history { Trend }
 import ../hoop { Kind }
 import ../stack { Kinds }
 import ../studio
@@ -76,7 +76,7 @@ view HoopRow(kind: Kind) {
       <span class="figures">
         <span class="orbits">{hoop.orbits.count.with_noun("orbit", "orbits")}</span>
         <small class="trend">
-          <Progress trend={studio.dance.trend(index)} height={hoop.height()}/>
+          <Progress trend={studio.history.trend(studio.dance, index)} height={hoop.height()}/>
         </small>
       </span>
     }

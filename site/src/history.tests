@@ -151,3 +151,19 @@ test "hoops that a slow, wide sway bobs by over 2 cm in her belt stay level" {
   levels = lookout.levels[1]
   expect only_bobs(levels, 0.65) and spread(levels[levels.size - 180..]) > 20_000
 }
+
+test "hoops that she has just lifted from the floor aren't climbing as they slide down her coat" {
+  gesture = Gesture { shape: Shape.oval(1.0), width: 0.16, tempo: 0.5 }
+  var lookout = Lookout(Setting { hoops: [:gold, :sky], outfit: Outfit { coat: 1.0 }, gesture })
+  lookout.watch(10)
+  expect lookout.trend(0) == :down
+  lookout.dance.start_over()
+  var words = Set<Trend>(), happenings = List<Happening>()
+  for _ in 0..240 * 4 {
+    lookout.dance.advance(origin, edit happenings)
+    lookout.history.follow(lookout.dance)
+    words.add(lookout.trend(0))
+  }
+
+  expect words.has(:held) and words.has(:sinking) and not words.has(:climbing)
+}

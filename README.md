@@ -92,6 +92,11 @@ The dance moves in ticks, 240 to a second. The proofs take her outline and her s
 - A dare is only given the dance to read, so its rules can't change it. That the page around them doesn't is only tested, by playing the same moves with a dare and without, and by checking that the stage keeps its size, by which a drag is measured.
 - Only tested: that the page gives the dare every tick and the true place of her hips, what starts and ends a dare, rounding and saving a score, and all that she says. A judge, in site/src/attempt.tests, plays generated sessions and checks the tally and the score at every tick. The tests have the solutions, so don't read them first.
 
+**The list's word says what a hoop's height is doing.**
+- Proved, of the heights that are noted for a hoop, 60 to a second, once it has flown for two seconds: it's “level” if it has stayed within 3 mm for those two, or crept at under 1.5 cm a second. It's “climbing” if it has risen at over 2 cm a second throughout, and “sinking” if it has dropped as fast.
+- Proved: it's “in her hands” just when she holds it, and otherwise “on the floor” just when it's down.
+- Only tested: that the heights noted are the hoop's own, its first two seconds, that bobbing doesn't make the word flicker, and that the list shows it. A lookout, in site/src/history.tests, plays generated sessions and checks the word against the hoops' real heights.
+
 Everything else is only tested too: how hoops climb and sink, finding a loop in a drag, and what the page shows. A referee, in site/src/referee.tests, plays generated sessions and checks every tick against plain physics.
 
 ## The model

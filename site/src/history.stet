@@ -22,6 +22,7 @@ pub type History {
   // How many of the samples have been taken since she last held the hoops.
   flown: Int = 0,
 }
+  claim 0 <= @flown <= @samples.size
 
 pub fn History.new() -> History { History {} }
 
@@ -39,6 +40,15 @@ pub fn History.follow(edit self, dance: Dance) {
 // This goes by where the hoop has really been. Its own `climb` is only what it's trying to do, and
 // another hoop or her arms may undo that at every tick.
 pub fn History.trend(self, dance: Dance, index: Int) -> Trend {
+  claim (result == :held) == (dance.grip != :released)
+  claim (result == :down) == (dance.grip == :released and dance.stack.is_down(index))
+
+  claim if result is not (:held | :down)
+      and @flown > 120
+      and every sample in @samples { 0 <= index < sample.heights.size } {
+    agrees_with_heights(result, @samples, index)
+  }
+
   if dance.grip != :released { return :held }
   if dance.stack.is_down(index) { return :down }
   if @flown == 0 { return :level }
@@ -61,4 +71,20 @@ fn History.rise(self, index: Int, back: Int) -> F64 {
 fn samples_in_whole_loops(tempo: F64) -> Int {
   loops = (tempo / 2.0).ceil()
   (loops / tempo * samples_per_second).round().to_int_clamped(30, 120)
+}
+
+// What a hoop's last two seconds call for, where they leave no doubt. It's worked out apart from
+// the code, so that one slip can't change both.
+spec fn agrees_with_heights(trend: Trend, samples: [Sample], index: Int) -> Bool {
+  holds = every back in 1..=120 { gain(samples, index, back).abs() <= 0.003 }
+  creeps = every back in 1..=120 { gain(samples, index, back).abs() < 0.015 * F64(back) / 60.0 }
+  rises = every back in 1..=120 { gain(samples, index, back) > 0.02 * F64(back) / 60.0 }
+  drops = every back in 1..=120 { gain(samples, index, back) < -0.02 * F64(back) / 60.0 }
+  (if holds or creeps { trend == :level })
+    and (if rises { trend == :climbing })
+    and (if drops { trend == :sinking })
+}
+
+spec fn gain(samples: [Sample], index: Int, back: Int) -> F64 {
+  samples[samples.size - 1].heights[index] - samples[samples.size - 1 - back].heights[index]
 }

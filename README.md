@@ -8,8 +8,8 @@ A retired dancer can keep a hoop up with hardly any motion. This page lets you f
 - **“Smallest yet”** counts only the lines with the hoops that she has on, in their order. With no such line it isn't shown.
 - **The sliders** change her loop, and give her a coat or a belt. The list chooses her hoops and their order. With these and **Show me**, the page can be played from the keyboard.
 - **The list says what each hoop's height is doing,** whether it's on its own, carried or pressed against another. It's “climbing” or “sinking” if it has risen or dropped at over 1.5 cm a second, and otherwise “level”. That's measured over the fewest of her loops that last half a second, so a hoop that only bobs with each orbit is level, and the word follows a change within a second, or one loop if that's longer. These are seconds of dancing: slow motion stretches them, and a pause keeps the word. A hoop is “in her hands” until she lets it fly, and “on the floor” within 5 mm of the floor or the pile.
-- **Pick up** is in the row of each hoop that's on the floor, while another is still circling and she isn't shrinking her loop. She lifts it to 100 cm and sends it off a second and a half later, at her tempo and the way that most of the others are going. It keeps its count, and the dance, a dare or a lesson goes on. If she's paused, it sets her going.
-- **A hoop that she picks up can't pass another.** So she picks up any that lie on top of it too, and they keep their counts. One that's circling below her waist rides up on it.
+- **Pick up** is in the row of each hoop that's on the floor, while another is still circling above her knees and she isn't shrinking her loop. She lifts it to 100 cm and sends it off a second and a half later, at her tempo and the way that most of the others are going. It keeps its count, and the dance, a dare or a lesson goes on. If she's paused, it sets her going.
+- **A hoop that she picks up can't pass another.** So she picks up any that lie on top of it too, and they keep their counts. If one is circling below her waist, she stops just beneath where it was at the press, since pushing it up could make it fall. One that has already sunk below 65 cm rides up on the hoop that she lifts.
 - **The two small drawings** show her push on each hoop, and the heights at which each would climb.
 
 The stage is never taller than the window, and always leaves somewhere to scroll the page by. In a low window, such as a phone held sideways, the buttons and sliders are beside it.

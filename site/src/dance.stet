@@ -5,7 +5,7 @@ import ./hand { Hand }
 import ./hoop { Hoop, Kind }
 import ./lessons { Setting, opening_loop }
 import ./orbits { Orbits }
-import ./outline { Outfit, knees }
+import ./outline { Outfit }
 import ./plane { Point, origin, point }
 import ./records { Record }
 import ./routine { Routine }
@@ -45,8 +45,8 @@ pub type Dance {
   claim every pub method except [perform, change_hoops] {
     rules.are_same_hoops(old @stack.hoops, @stack.hoops)
   }
-  // These four have claims of their own. Nothing else moves a hoop, or counts any part of an orbit.
-  claim every pub method except [perform, change_hoops, advance, finish_dressing] {
+  // These five have claims of their own. Nothing else moves a hoop, or counts any part of an orbit.
+  claim every pub method except [perform, change_hoops, advance, finish_dressing, pick_up] {
     identical(@stack, old @stack)
   }
   // She never lets the hoops fly until she has gathered every one.
@@ -77,6 +77,20 @@ pub fn Dance.start_over(edit self) {
   @grip = :ready
   @shrinking = none
   @lead = :herself(Routine(@body, @gesture, @phase))
+}
+
+pub fn Dance.can_pick_up(self, index: Int) -> Bool {
+  @grip == :released
+    and not @is_shrinking()
+    and @stack.is_down(index)
+    and not @stack.circling().is_empty()
+}
+
+// She lifts a fallen hoop and sends it off again, while the others go on.
+pub fn Dance.pick_up(edit self, index: Int) {
+  claim rules.keep_levels_and_orbits(old @stack.hoops, @stack.hoops)
+
+  if @can_pick_up(index) { @stack.pick_up(index) }
 }
 
 // She repeats the last gesture, smaller each time, until the hoops are all down.
@@ -166,7 +180,7 @@ pub fn Dance.let_go(edit self) {
   if @grip != :released or @stack.are_all_down() { return @start_over() }
 
   var toward_hoops = origin, whirl = 0.0
-  for hoop in @stack.hoops.filter(hoop => hoop.height() > knees) {
+  for hoop in @stack.circling() {
     toward_hoops += hoop.offset(@body)
     whirl += hoop.tempo
   }
@@ -183,7 +197,7 @@ pub fn Dance.tempo(self) -> F64 {
 // moment, which costs it an orbit but isn't a slip. It may go either way round, since a thin oval
 // can drive a hoop against its own direction.
 pub fn Dance.is_in_step(self, hoop: Hoop) -> Bool {
-  hoop.height() > knees and hoop.tempo.abs() > 0.8 * @tempo()
+  hoop.is_circling() and hoop.tempo.abs() > 0.8 * @tempo()
 }
 
 pub fn Dance.are_all_in_step(self) -> Bool { @stack.hoops.all(hoop => @is_in_step(hoop)) }
@@ -241,6 +255,7 @@ fn Dance.hold(edit self) {
 fn Dance.fly(edit self, edit happenings: List<Happening>) {
   counts = @stack.hoops.map(hoop => hoop.orbits.count)
   knock = @stack.advance(@body)
+  if @stack.has_picked_up() { @send_off() }
   if knock > 0.0 { happenings.push(:knock(knock)) }
   for i, hoop in @stack.hoops {
     if hoop.orbits.count > counts[i] { happenings.push(:orbit(hoop.kind)) }
@@ -253,6 +268,13 @@ fn Dance.fly(edit self, edit happenings: List<Happening>) {
 
   // A player who's still dragging gets another go.
   if @seconds_down > 1.2 and @lead is :player(_) { @grip = :waiting }
+}
+
+// A hoop goes the way that most of the others are going, or else the way of her loop.
+fn Dance.send_off(edit self) {
+  whirl = @stack.circling().sum(hoop => hoop.tempo)
+  way = if whirl > 0.0 { 1.0 } else if whirl < 0.0 { -1.0 } else { @gesture.shape.way() }
+  @stack.send_off(@body, @gesture.shape.angle_at(@phase, way), @tempo() * way)
 }
 
 fn Dance.count_repeats(edit self, edit happenings: List<Happening>) {

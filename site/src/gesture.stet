@@ -60,6 +60,11 @@ pub fn Shape.phase_toward(self, direction: Point, way: F64) -> F64 {
   ((angle_of(direction) - angle_of(@drive(way))) * way / tau).floor_mod(1.0)
 }
 
+// The angle at which a hoop that's going this way round should lie from her, at this phase.
+pub fn Shape.angle_at(self, phase: F64, way: F64) -> F64 {
+  angle_of(@drive(way)) + tau * phase * way
+}
+
 // Which way to fling a hoop that lies in this direction, or none if this isn't the phase for it.
 // A sway drives a hoop either way about as well, so both will do.
 pub fn Shape.way_to_fling(self, direction: Point, phase: F64) -> F64? {

@@ -4,6 +4,7 @@ import math { tau }
 import ./body { Body, tick }
 import ./contact { Meeting }
 import ./orbits { Bearing, Orbits, full_turn }
+import ./outline { knees }
 import ./plane { Point, angle_of, limited, origin, point, quarter_turn }
 import ./rules
 
@@ -45,7 +46,16 @@ pub data Hoop {
   // How hard she's pushing it, in meters a second squared.
   pressure: F64 = 0.0,
   orbits: Orbits = Orbits(),
+  pickup: Pickup? = none,
 }
+
+// She has taken a hoop from the floor, and will send it off at the level `goal`.
+pub data Pickup { goal: Int, ticks_left: Int }
+
+pub fn Hoop.is_picked_up(self) -> Bool { @pickup is not none }
+
+// One that's below her knees has fallen, though it may not have landed yet.
+pub fn Hoop.is_circling(self) -> Bool { @height() > knees and not @is_picked_up() }
 
 pub fn Hoop.height(self) -> F64 { F64(@level) / micrometers_per_meter }
 
@@ -71,6 +81,22 @@ pub fn Hoop.fling(edit self, body: Body, tempo: F64) {
   @velocity = rolling + body.velocity_at(@height())
   @spin = tempo * tau * @slack(body) / @kind.radius
   @tempo = tempo
+}
+
+// It stops sliding and spinning as she takes it, and keeps its count.
+pub fn Hoop.pick_up(edit self, pickup: Pickup) {
+  self = Hoop { kind: @kind, level: @level, center: @center, turn: @turn, orbits: @orbits, pickup }
+}
+
+// For a tick, her hands move it this part of the way to resting against her, with its center in
+// this direction. It moves with her. If it trailed behind, it would never get there in a quick
+// loop.
+pub fn Hoop.carry(edit self, body: Body, direction: Point, part: F64) {
+  claim identical(self, Hoop { ..old self, center: @center })
+
+  slack = @slack(body)
+  carried = @offset(body) + body.velocity_at(@height()) * tick
+  @center = body.center_at(@height()) + limited(carried.mix(direction * slack, part), slack)
 }
 
 // Moves it for one tick. Its level is left to the stack, which knows where the other hoops are.
@@ -109,12 +135,12 @@ fn cleared(center: Point, offset: Point, slack: F64) -> Point {
 }
 
 // Looks at whether and where it touches her. This has to come last in a tick, since a knock from
-// another hoop can take it off her even as she shoves it.
-pub fn Hoop.follow_contact(edit self, body: Body, is_down: Bool) {
+// another hoop can take it off her even as she shoves it. It's out if it's down or in her hands.
+pub fn Hoop.follow_contact(edit self, body: Body, is_out: Bool) {
   claim identical(self, Hoop { ..old self, orbits: @orbits })
-  claim rules.is_counted(old @orbits, self, body, is_down)
+  claim rules.is_counted(old @orbits, self, body, is_out)
 
-  is_touching = not is_down and @room(body) <= cloth
+  is_touching = not is_out and @room(body) <= cloth
   @orbits = @orbits.after(if is_touching { bearing_of(-@offset(body)) } else { none })
 }
 

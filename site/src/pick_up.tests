@@ -2,8 +2,11 @@
 import math { tau }
 
 import ./dance { Dance, Happening }
+import ./gesture { Gesture, Shape }
+import ./lessons { Setting }
 import ./outline { Outfit }
 import ./plane { heading, origin }
+import ./stack { Kinds }
 
 fn pass(edit dance: Dance, ticks: Int) {
   var happenings = List<Happening>()
@@ -45,4 +48,165 @@ test "if no hoop is picked up, they fall, knock and circle just as they did befo
     ([996959, 972933, 940762, 900280, 0], [37, 37, 37, 37, 27]),
     ([1178513, 1154513, 1130513, 1106513, 0], [62, 62, 62, 62, 27]),
   ]
+}
+
+const three: Kinds = [:gold, :sky, :lilac]
+const low_belt = Outfit { coat: 1.0, belt: 1.0, belt_height: 0.8 }
+
+fn slow_until_down(edit dance: Dance, index: Int, tempo: F64) {
+  dance.adjust(dance.gesture.width, tempo)
+  for _ in 0..240 * 30 {
+    if dance.stack.is_down(index) { break }
+    pass(edit dance, 1)
+  }
+
+  dance.adjust(dance.gesture.width, 1.3)
+  pass(edit dance, 240 * 10)
+  expect dance.stack.is_down(index) and not dance.stack.is_down(index - 1)
+}
+
+// The opening dance, with this hoop and those below it on the floor.
+fn with_fallen(index: Int) -> Dance {
+  var dance = Dance(three)
+  pass(edit dance, 240 * 5)
+  slow_until_down(edit dance, index, if index == 2 { 1.0 } else { 0.9 })
+  dance
+}
+
+fn picked_up(dance: Dance) -> List<Bool> { dance.stack.hoops.map(hoop => hoop.is_picked_up()) }
+
+test "a hoop rises steadily to her waist with its count, and the others don't notice" {
+  var dance = with_fallen(2)
+  pass(edit dance, each(0, 45, 90, 135))
+  var alone = copy dance
+  dance.pick_up(2)
+  for _ in 0..360 {
+    expect picked_up(dance) == [false, false, true]
+    was = copy dance.stack.hoops[2]
+    pass(edit dance, 1)
+    pass(edit alone, 1)
+    now = dance.stack.hoops[2]
+    expect 0 < now.level - was.level < 6_000 and (now.center - was.center).length() < 0.01
+    expect dance.stack.hoops[..2] == alone.stack.hoops[..2] and dance.body == alone.body
+    expect counts(dance) == counts(alone)
+  }
+
+  expect levels(dance)[2] == 1_000_000 and dance.stack.hoops[2].tempo == 1.3
+  pass(edit dance, 240 * 10 + 100)
+  expect dance.are_all_in_step() and counts(dance)[2] == counts(alone)[2] + 13
+}
+
+test "the top hoop of the pile comes up alone, and the one beneath brings it along" {
+  var dance = with_fallen(1)
+  (index, taken) = each((1, [false, true, false]), (2, [false, true, true]))
+  before = counts(dance)
+  dance.pick_up(index)
+  expect picked_up(dance) == taken
+  pass(edit dance, 360)
+  expect counts(dance)[1..] == before[1..] and levels(dance)[index] == 1_000_000
+  pass(edit dance, 240 * 10)
+  expect dance.stack.hoops.map(hoop => dance.is_in_step(hoop)) == [true, true, index == 2]
+}
+
+test "a second hoop can be picked up at any moment after the first, and neither waits" {
+  var dance = with_fallen(1)
+  delay = each(0, 1, 30, 200, 359, 400)
+  dance.pick_up(1)
+  for count in 0..delay + 360 {
+    if count == delay { dance.pick_up(2) }
+    expect picked_up(dance) == [false, count < 360, count >= delay]
+    pass(edit dance, 1)
+    expect dance.stack.hoops.all(hoop => hoop.climb.abs() < 1.5)
+  }
+
+  pass(edit dance, 240 * 10)
+  expect dance.are_all_in_step()
+}
+
+// If she pushed Gold and Coral up out of her belt, Coral would fall.
+test "she stops beneath hoops that ride below her waist" {
+  hoops: Kinds = [:gold, :coral, :sky, :lilac]
+  var dance = Dance(hoops)
+  gesture = Gesture { shape: Shape.oval(1.0), width: 0.32, tempo: 0.54 }
+  dance.perform(Setting { hoops, outfit: low_belt, gesture })
+  pass(edit dance, 240 * 20)
+  var alone = copy dance
+  before = levels(dance)
+  expect 700_000 < before[1] < 800_000 and dance.stack.is_down(2)
+  dance.pick_up(3)
+  pass(edit dance, 360)
+  expect levels(dance)[3] == before[1] - 48_000
+  pass(edit dance, 240 * 20 - 360)
+  pass(edit alone, 240 * 20)
+  expect counts(dance)[..2] == counts(alone)[..2] and dance.is_in_step(dance.stack.hoops[1])
+}
+
+test "if the others fall while she lifts a hoop, they ride up on it and she dances on" {
+  var dance = Dance(three)
+  dance.wear(Outfit { coat: 1.0 })
+  pass(edit dance, 240 * 15)
+  dance.adjust(0.16, 0.9)
+  while levels(dance)[0] > 500_000 { pass(edit dance, 1) }
+  expect dance.stack.is_down(1)
+  before = counts(dance)
+  dance.pick_up(2)
+  pass(edit dance, 360)
+  expect levels(dance)[2] == 1_000_000 and dance.lead is :herself(_)
+  expect counts(dance)[0] >= before[0] and counts(dance)[2] == before[2]
+}
+
+test "a hoop goes the way of the others, even if that's against her thin oval" {
+  var dance = Dance(three)
+  gesture = Gesture { shape: Shape.oval(-0.03), width: 0.3, tempo: 1.3 }
+  dance.perform(Setting { hoops: three, gesture })
+  pass(edit dance, 240 * 5)
+  slow_until_down(edit dance, 2, 1.0)
+  expect dance.stack.hoops[0].tempo > 1.0 and dance.gesture.shape.way() == -1.0
+  dance.pick_up(2)
+  pass(edit dance, 240 * 10)
+  expect dance.stack.hoops.all(hoop => hoop.tempo > 1.0)
+}
+
+test "a hoop can be picked up in a drag, either way round, and the hand may let go meanwhile" {
+  var dance = Dance(three)
+  way = each(1.0, -1.0)
+  dance.wear(Outfit { coat: 1.0 })
+  for _ in 0..60 {
+    if not dance.can_pick_up(2) { circle(edit dance, 160, way) }
+  }
+
+  dance.wear(Outfit {})
+  circle(edit dance, 960, way)
+  before = counts(dance)
+  dance.pick_up(2)
+  circle(edit dance, each(0, 240, 320, 960), way)
+  dance.let_go()
+  pass(edit dance, 240 * 10)
+  expect dance.stack.hoops.all(hoop => hoop.tempo * way > 1.2)
+  for i, count in counts(dance) { expect count >= before[i] + 12 }
+}
+
+test "nothing can be picked up while she shrinks her loop" {
+  var dance = Dance(three), has_had_both = false
+  pass(edit dance, 240 * 5)
+  dance.shrink()
+  for _ in 0..240 * 35 {
+    pass(edit dance, 1)
+    if dance.stack.is_down(2) and levels(dance)[0] > 500_000 { has_had_both = true }
+    for index in 0..3 { expect not dance.can_pick_up(index) }
+  }
+
+  expect has_had_both and dance.stack.are_all_down()
+}
+
+test "nothing can be picked up once the last hoop has dropped past her knees" {
+  var dance = with_fallen(1)
+  dance.adjust(0.16, 0.5)
+  for _ in 0..240 * 10 {
+    is_up = levels(dance)[0] > 450_000
+    expect [0, 1, 2].map(index => dance.can_pick_up(index)) == [false, is_up, is_up]
+    pass(edit dance, 1)
+  }
+
+  expect dance.stack.are_all_down()
 }

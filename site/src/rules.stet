@@ -96,11 +96,14 @@ pub spec fn is_only_cleared(center: Point, hoop: Hoop, body: Body) -> Bool {
   }
 }
 
-// Seen from above, a tick has done nothing to any hoop but shove it, move it and clear it.
+// Seen from above, a tick has done nothing to a hoop but shove it, move it and clear it, unless she
+// has picked it up.
 pub spec fn are_only_pushed(before: [Hoop], after: [Hoop], body: Body) -> Bool {
   before.size == after.size and every i in 0..after.size {
-    is_only_shoved(before[i], after[i], body, lies_down(before[i], before.size - 1 - i))
-      and is_only_cleared(before[i].center + after[i].velocity * tick, after[i], body)
+    if before[i].pickup is none {
+      is_only_shoved(before[i], after[i], body, lies_down(before[i], before.size - 1 - i))
+        and is_only_cleared(before[i].center + after[i].velocity * tick, after[i], body)
+    }
   }
 }
 
@@ -134,14 +137,15 @@ pub spec fn keep_levels_and_orbits(before: [Hoop], after: [Hoop]) -> Bool {
 }
 
 // Whether the hoop's orbits have had just one more look, at where it is now. Within 2 mm is
-// touching, unless it's on the floor.
-pub spec fn is_counted(before: Orbits, hoop: Hoop, body: Body, is_down: Bool) -> Bool {
-  is_touching = not is_down and gap_between(hoop, body) <= 0.002
+// touching, unless it's on the floor or in her hands.
+pub spec fn is_counted(before: Orbits, hoop: Hoop, body: Body, is_out: Bool) -> Bool {
+  is_touching = not is_out and gap_between(hoop, body) <= 0.002
   hoop.orbits == before.after(if is_touching { bearing_of(-hoop.offset(body)) } else { none })
 }
 
 pub spec fn are_counted(before: [Hoop], after: [Hoop], body: Body) -> Bool {
   before.size == after.size and every i in 0..after.size {
-    is_counted(before[i].orbits, after[i], body, lies_down(after[i], after.size - 1 - i))
+    is_out = lies_down(after[i], after.size - 1 - i) or before[i].pickup is not none
+    is_counted(before[i].orbits, after[i], body, is_out)
   }
 }

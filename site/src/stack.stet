@@ -1,8 +1,10 @@
 // The hoops that are around her, from top to bottom. Every change of height goes through here.
+import math { tau }
+
 import ./body { Body, tick }
-import ./hoop { Hoop, Kind, micrometers_per_meter }
+import ./hoop { Hoop, Kind, Pickup, micrometers_per_meter }
 import ./orbits { Orbits }
-import ./plane { limited, point }
+import ./plane { heading, point }
 import ./rules
 
 // These are in micrometers. Her arms stop a hoop from climbing past the ceiling.
@@ -12,6 +14,13 @@ pub const ceiling = 1_270_000
 // A knock that's faster than this, in meters a second, gives back part of its speed.
 const soft_knock = 0.4
 const bounce = 0.45
+
+// She takes a second and a half to lift a fallen hoop to her waist, which is a meter up.
+const ticks_to_lift = 360
+const waist = 1_000_000
+
+// Nothing that she wears gives a hoop a place to ride below this, so one that's lower is falling.
+const lowest_perch = 650_000
 
 pub type Kinds = List<Kind> where 1 <= it.size <= 5
 
@@ -45,18 +54,51 @@ pub fn Stack.is_down(self, index: Int) -> Bool { is_piled(@hoops, index) }
 
 fn is_piled(hoops: [Hoop], index: Int) -> Bool {
   hoops[index].level <= (hoops.size - 1 - index) * thickness + 5_000
+    and not hoops[index].is_picked_up()
 }
 
-pub fn Stack.are_all_down(self) -> Bool { @is_down(0) }
+pub fn Stack.are_all_down(self) -> Bool { @is_down(0) and not @has_picked_up() }
 
-// Lets the hoops fly for a tick. Returns the speed of the hardest knock, or 0 if there was none.
+pub fn Stack.has_picked_up(self) -> Bool { @hoops.any(hoop => hoop.is_picked_up()) }
+
+pub fn Stack.circling(self) -> List<Hoop> { @hoops.filter(hoop => hoop.is_circling()) }
+
+// A hoop can't pass those that lie on top of it, so she takes them too.
+pub fn Stack.pick_up(edit self, index: Int) {
+  require 0 <= index < @hoops.size
+
+  goal = goal_for(@hoops, index)
+  for i in 0..=index {
+    pickup = Pickup { goal: goal + (index - i) * thickness, ticks_left: ticks_to_lift }
+    if is_piled(@hoops, i) { @hoops[i].pick_up(pickup) }
+  }
+}
+
+// She stops beneath a hoop that's riding below her waist, since pushing it up could make it fall.
+fn goal_for(hoops: [Hoop], index: Int) -> Int {
+  var goal = waist
+  for i, hoop in hoops[..index] {
+    if hoop.level >= lowest_perch and not hoop.is_picked_up() {
+      goal = min(goal, hoop.level - (index - i) * thickness)
+    }
+  }
+
+  goal
+}
+
+// Lets the hoops fly for a tick, while she lifts any that she has picked up. Returns the speed of
+// the hardest knock, or 0 if there was none.
 pub fn Stack.advance(edit self, body: Body) -> F64 {
   claim rules.are_counted(old @hoops, @hoops, body)
   claim rules.are_only_pushed(old @hoops, @hoops, body)
 
   for i in 0..@hoops.size {
     is_down = is_piled(@hoops, i)
-    @hoops[i].fly(body, is_down)
+    if @hoops[i].pickup is some(pickup) {
+      @hoops[i].climb = speed_to_cross(max(pickup.goal - @hoops[i].level, 0)) * easing(pickup)
+    } else {
+      @hoops[i].fly(body, is_down)
+    }
   }
 
   var climbs = @hoops.map(hoop => hoop.climb)
@@ -65,11 +107,27 @@ pub fn Stack.advance(edit self, body: Body) -> F64 {
   move_levels(edit @hoops, @hoops.map(hoop => hoop.level + micrometers(hoop.climb * tick)))
   @make_room_for(body)
   for i in 0..@hoops.size {
-    is_down = is_piled(@hoops, i)
-    @hoops[i].follow_contact(body, is_down)
+    is_out = is_piled(@hoops, i) or @hoops[i].is_picked_up()
+    @hoops[i].follow_contact(body, is_out)
   }
 
   knock
+}
+
+// The part of what's left of its way that a hoop goes in this tick. So it slows steadily, and
+// arrives on its last.
+fn easing(pickup: Pickup) -> F64 { 2.0 / F64(pickup.ticks_left + 1) }
+
+// For a tick, she brings each hoop that she has picked up round to the side that will suit her loop
+// when its time is up, and then sends it off. The side at `angle` would suit it now.
+pub fn Stack.send_off(edit self, body: Body, angle: F64, tempo: F64) {
+  for edit hoop in @hoops {
+    pickup = hoop.pickup else continue
+    ticks_left = pickup.ticks_left - 1
+    hoop.carry(body, heading(angle + tau * tempo * tick * F64(ticks_left)), easing(pickup))
+    hoop.pickup = if ticks_left > 0 { Pickup { ..pickup, ticks_left } } else { none }
+    if ticks_left <= 0 { hoop.fling(body, tempo) }
+  }
 }
 
 pub fn Stack.make_room_for(edit self, body: Body) {
@@ -86,13 +144,8 @@ pub fn Stack.gather(edit self, body: Body) {
   lifted = List.filled_by(count, i => (31 * @hoops[i].level + held_level(i, count)) / 32)
   move_levels(edit @hoops, lifted)
   for edit hoop in @hoops {
-    slack = hoop.slack(body)
-
-    // It moves with her. If it trailed behind, it would never reach her back in a quick loop.
-    carried = hoop.offset(body) + body.velocity_at(hoop.height()) * tick
-    offset = limited(carried.mix(point(0.0, slack), 0.1), slack)
-    center = body.center_at(hoop.height()) + offset
-    hoop = Hoop { kind: hoop.kind, level: hoop.level, turn: hoop.turn, center }
+    hoop.carry(body, point(0.0, 1.0), 0.1)
+    hoop = Hoop { kind: hoop.kind, level: hoop.level, turn: hoop.turn, center: hoop.center }
   }
 }
 
@@ -142,8 +195,11 @@ fn collide(hoops: [Hoop], edit climbs: List<F64>) -> F64 {
       // A tick's push along her slopes is a squeeze and not a knock, however hard it is.
       squeeze = (hoops[upper].pressure + hoops[upper + 1].pressure) * tick
       change = rebound(climbs[upper + 1] - climbs[upper], gap, soft_knock + squeeze, edit knock)
-      climbs[upper] += change / 2.0
-      climbs[upper + 1] -= change / 2.0
+
+      // A hoop in her hands doesn't give way.
+      share = if hoops[upper].is_picked_up() or hoops[upper + 1].is_picked_up() { 1.0 } else { 0.5 }
+      if not hoops[upper].is_picked_up() { climbs[upper] += change * share }
+      if not hoops[upper + 1].is_picked_up() { climbs[upper + 1] -= change * share }
     }
 
     climbs[last] += rebound(-climbs[last], hoops[last].level, soft_knock, edit knock)

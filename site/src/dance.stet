@@ -79,6 +79,8 @@ pub fn Dance.start_over(edit self) {
   @lead = :herself(Routine(@body, @gesture, @phase))
 }
 
+pub fn Dance.is_holding(self, hoop: Hoop) -> Bool { @grip != :released or hoop.is_picked_up() }
+
 pub fn Dance.can_pick_up(self, index: Int) -> Bool {
   @grip == :released
     and not @is_shrinking()

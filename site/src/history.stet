@@ -19,43 +19,48 @@ pub type Trend = held | climbing | level | sinking | down
 pub type History {
   pub readonly samples: List<Sample> = [],
   ticks: Int = 0,
-  // How many of the samples have been taken since she last held the hoops.
-  flown: Int = 0,
+  // For each hoop, how many of the samples have been taken since she last held it.
+  flown: List<Int> = List.filled(5, 0),
 }
-  claim 0 <= @flown <= @samples.size
+  claim @flown.size == 5 and every count in @flown { 0 <= count <= @samples.size }
 
 pub fn History.new() -> History { History {} }
 
 pub fn History.follow(edit self, dance: Dance) {
-  is_flying = dance.grip == :released
-  if not is_flying { @flown = 0 }
+  for i, hoop in dance.stack.hoops {
+    if dance.is_holding(hoop) { @flown[i] = 0 }
+  }
+
   @ticks = (@ticks + 1) % ticks_per_sample
   if @ticks != 0 { return }
   if @samples.size == most_samples { _ = @samples.remove(0) }
   heights = dance.stack.hoops.map(hoop => hoop.height())
   @samples.push(Sample { hips: dance.body.hips, heights })
-  if is_flying { @flown = min(@flown + 1, @samples.size) }
+  for i, hoop in dance.stack.hoops {
+    if not dance.is_holding(hoop) { @flown[i] = min(@flown[i] + 1, @samples.size) }
+  }
 }
 
 // This goes by where the hoop has really been. Its own `climb` is only what it's trying to do, and
 // another hoop or her arms may undo that at every tick.
 pub fn History.trend(self, dance: Dance, index: Int) -> Trend {
-  claim (result == :held) == (dance.grip != :released)
+  claim (result == :held)
+    == (dance.grip != :released or dance.stack.hoops[index].pickup is not none)
   claim (result == :down) == (dance.grip == :released and dance.stack.is_down(index))
 
   claim if result is not (:held | :down)
-      and @flown > 120
+      and @flown[index] > 120
       and every sample in @samples { 0 <= index < sample.heights.size } {
     agrees_with_heights(result, @samples, index)
   }
 
-  if dance.grip != :released { return :held }
+  if dance.is_holding(dance.stack.hoops[index]) { return :held }
   if dance.stack.is_down(index) { return :down }
-  if @flown == 0 { return :level }
+  if @flown[index] == 0 { return :level }
 
   // Being lifted by her hands isn't climbing, so this looks no further back than her letting go.
   span = samples_in_whole_loops(dance.tempo())
-  rise = @rise(index, min(span, @flown - 1))
+  rise = @rise(index, min(span, @flown[index] - 1))
   limit = creep * F64(span) / samples_per_second
   if rise > limit { :climbing } else if rise < -limit { :sinking } else { :level }
 }

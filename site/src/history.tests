@@ -53,7 +53,7 @@ fn Lookout.trend(self, index: Int) -> Trend { @history.trend(@dance, index) }
 
 fn Lookout.look(edit self) {
   for i, hoop in @dance.stack.hoops {
-    is_held = @dance.grip != :released
+    is_held = @dance.grip != :released or hoop.pickup is not none
     if is_held { @levels[i].clear() } else { @levels[i].push(hoop.level) }
     is_down = hoop.level <= 24_000 * (@dance.stack.hoops.size - 1 - i) + 5_000
     expect (@trend(i) == :held) == is_held and (@trend(i) == :down) == (is_down and not is_held)
@@ -100,7 +100,15 @@ fn Sliders.setting(self, hoops: Kinds, depth: Notch) -> Setting {
   Setting { hoops, outfit, gesture }
 }
 
-type Move = wait | slide(Sliders) | shrink | start_over | drag(depth: Notch, tempo: Notch) | let_go
+type Move =
+  | wait
+  | slide(Sliders)
+  | shrink
+  | start_over
+  | drag(depth: Notch, tempo: Notch)
+  | let_go
+  | pick_up
+
 type Moves = List<Move> where it.size <= 4
 
 test "the word agrees with the hoop's height, whatever the player does" (
@@ -127,6 +135,7 @@ test "the word agrees with the hoop's height, whatever the player does" (
         lookout.watch(8, depth: between(1.0, -1.0, roundness), tempo: between(3.5, 0.6, tempo))
       }
       :let_go => lookout.dance.let_go()
+      :pick_up => lookout.dance.pick_up(hoops.size - 1)
     }
 
     lookout.watch(5)
@@ -166,4 +175,27 @@ test "hoops that she has just lifted from the floor aren't climbing as they slid
   }
 
   expect words.has(:held) and words.has(:sinking) and not words.has(:climbing)
+}
+
+test "a hoop that she has picked up gets a word of its own, and the others keep theirs" {
+  gesture = Gesture { shape: Shape.oval(1.0), width: 0.16, tempo: 1.7 }
+  var lookout = Lookout(Setting { hoops: [:gold, :lilac], outfit: Outfit { coat: 1.0 }, gesture })
+  lookout.watch(20)
+  (tempo, gold, lilac) = each((1.7, Trend.level, Trend.sinking), (2.4, :climbing, :climbing))
+  lookout.dance.adjust(0.16, tempo)
+  lookout.watch(2)
+  expect lookout.trend(0) == gold
+  var unpicked = copy lookout
+  lookout.dance.pick_up(1)
+  var words = List<Trend>(), happenings = List<Happening>()
+  for _ in 0..240 * 3 {
+    lookout.dance.advance(origin, edit happenings)
+    lookout.history.follow(lookout.dance)
+    unpicked.dance.advance(origin, edit happenings)
+    unpicked.history.follow(unpicked.dance)
+    expect lookout.trend(0) == unpicked.trend(0)
+    if words.last() != lookout.trend(1) { words.push(lookout.trend(1)) }
+  }
+
+  expect words == [:held, :level, lilac]
 }

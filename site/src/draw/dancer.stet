@@ -24,6 +24,7 @@ const outstretched = Arm { elbow: point(0.26, 0.02), wrist: point(0.47, -0.12) }
 
 pub fn arms_for(dance: Dance) -> Arms {
   if dance.grip != :released { return Arms { left: holding, right: holding } }
+  if dance.stack.has_picked_up() { return Arms { left: holding, right: overhead } }
   if dance.stack.are_all_down() { return Arms { left: shrugging, right: shrugging } }
   Arms { left: outstretched, right: overhead }
 }

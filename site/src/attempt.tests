@@ -43,7 +43,8 @@ fn Judge.follow(edit self, dare: Dare, before: Dance, after: Dance, movement: F6
   }
 
   keep_up = hoops.all(hoop => hoop.level > 450_000 and hoop.tempo.abs() > 0.8 * after.tempo())
-  is_kept = before.grip == :released and keep_up and is_aim_met(dare, after, movement)
+  have_flown = before.grip == :released and before.stack.hoops.all(hoop => hoop.pickup is none)
+  is_kept = have_flown and keep_up and is_aim_met(dare, after, movement)
   @spell_start = if is_kept { some(@spell_start else now) } else { none }
   if @tally(hoops.size) < 20 { return none }
   score = @movements[(try @spell_start)..].max()
@@ -145,6 +146,25 @@ test "starting over ends a spell, even if she flings the hoop again in the same 
   expect has_flung_at_once
 }
 
+// Gold is high enough for the aim to be met all the way up, and on the tick that Lilac is sent off.
+test "there's no spell until a hoop that she has picked up has flown" {
+  var game = Game(:apart)
+  game.dance.wear(Outfit { coat: 1.0 })
+  game.dance.adjust(0.16, 1.7)
+  game.pass(20)
+  game.dance.adjust(0.16, 3.0)
+  game.pass(15)
+  game.dance.pick_up(1)
+  for _ in 0..360 {
+    game.tick(origin)
+    expect game.attempt.standing == :stopped(:picked_up(:lilac))
+    expect is_aim_met(:apart, game.dance, 0.0)
+  }
+
+  game.tick(origin)
+  expect game.attempt.standing is :running(_)
+}
+
 type Notch = Int where 0 <= it <= 10
 type Seconds = Int where 0 <= it <= 12
 
@@ -155,6 +175,7 @@ type Move =
   | shrink
   | circle(width: Notch, tempo: Notch, is_clockwise: Bool)
   | let_go
+  | pick_up
   | adjust(width: Notch, tempo: Notch)
   | tighten(belt: Notch, is_paused: Bool)
 
@@ -180,6 +201,7 @@ test "the attempt and the judge agree at every tick, whatever the player does" (
         game.pass(4, width: 0.04 + 0.02 * F64(width), tempo: speed)
       }
       :let_go => game.dance.let_go()
+      :pick_up => game.dance.pick_up(game.dance.stack.hoops.size - 1)
       :adjust(width, tempo) => {
         game.dance.adjust(0.04 + 0.02 * F64(width), game.dance.tempo() * (0.9 + 0.05 * F64(tempo)))
       }

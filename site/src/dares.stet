@@ -24,7 +24,7 @@ pub table hoops_for(dare: Dare) -> Kinds {
 }
 
 // Why there's no spell.
-pub type Lapse = held | fallen(Kind) | lagging(Kind) | not_dragging | off_aim
+pub type Lapse = held | picked_up(Kind) | fallen(Kind) | lagging(Kind) | not_dragging | off_aim
 
 pub fn Dare.setting(self) -> Setting { Setting { hoops: hoops_for(self), gesture: opening_loop() } }
 
@@ -70,6 +70,10 @@ pub fn Dare.lapse(self, before: Dance, after: Dance, movement: F64) -> Lapse? {
   claim (result is none) == keeps_spell(self, before, after, movement)
 
   if before.grip != :released or after.grip != :released { return :held }
+  for hoop in before.stack.hoops {
+    if hoop.is_picked_up() { return :picked_up(hoop.kind) }
+  }
+
   for hoop in after.stack.hoops {
     if hoop.height() <= knees { return :fallen(hoop.kind) }
   }
@@ -87,8 +91,9 @@ pub spec fn keeps_spell(dare: Dare, before: Dance, after: Dance, movement: F64) 
   before.grip == :released
     and after.grip == :released
     and meets_aim(dare, after, movement)
+    and (every hoop in before.stack.hoops { hoop.pickup is none })
     and every hoop in after.stack.hoops {
-      hoop.height() > 0.45 and hoop.tempo.abs() > 0.8 * after.tempo()
+      hoop.pickup is none and hoop.height() > 0.45 and hoop.tempo.abs() > 0.8 * after.tempo()
     }
 }
 

@@ -37,6 +37,7 @@ fn standing_words(attempt: Attempt) -> Text {
   reason = match attempt.standing {
     :running(spell) => return "In a spell, at {score_words(score_for(spell.movement))} so far."
     :stopped(:held) => "the hoops aren’t flying"
+    :stopped(:picked_up(kind)) => "{kind.label} is in her hands"
     :stopped(:fallen(kind)) => "{kind.label} is below her knees"
     :stopped(:lagging(kind)) => "{kind.label} isn’t keeping up"
     :stopped(:not_dragging) => "you aren’t dragging"

@@ -20,15 +20,15 @@ pub fn nudge(tab: BrowserTab, pixels: F64) {
   tab.point_at(css(stage), 200.0 + pixels, 400.0)
 }
 
-// Presses on the stage, and draws circles 100 pixels across. Each has 8 steps, and at 80 ms that
-// makes 1.56 loops a second. It leaves the button down.
-pub fn draw_circles(tab: BrowserTab, loops: Int, way: F64 = 1.0, step_time: Duration = 80ms) {
+// Presses on the stage, and draws circles. Each has 8 steps, and at 80 ms that makes 1.56 loops a
+// second. It leaves the button down.
+pub fn draw_circles(tab: BrowserTab, loops: Int, way: F64 = 1.0, step_time: Duration = 80ms, radius: F64 = 50.0) {
   tab.set_frame_rate(25)
-  tab.point_at(css(stage), 250.0, 400.0)
+  tab.point_at(css(stage), 200.0 + radius, 400.0)
   tab.pointer_down()
   for step in 1..=loops * 8 {
     angle = way * tau * F64(step) / 8.0
-    tab.point_at(css(stage), 200.0 + 50.0 * angle.cos(), 400.0 + 50.0 * angle.sin())
+    tab.point_at(css(stage), 200.0 + radius * angle.cos(), 400.0 + radius * angle.sin())
     wait(step_time)
   }
 

@@ -71,6 +71,11 @@ pub fn start_over() {
   @attempt = @attempt.map(attempt => Attempt(attempt.dare))
 }
 
+pub fn pick_up(index: Int) {
+  @is_paused = false
+  @dance.pick_up(index)
+}
+
 pub fn shrink() {
   @is_paused = false
   start_new_run()

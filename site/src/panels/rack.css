@@ -1,10 +1,11 @@
-.hoop { display: flex; flex: 1; align-items: center; justify-content: space-between; line-height: 1.25 }
+.hoop { display: flex; flex: 1; align-items: center; justify-content: space-between; line-height: 1.25; container-type: inline-size }
 .hoop label { display: flex; align-items: center; gap: 0.6rem }
 .hoop small { display: block; color: var(--faded); font-size: 0.78rem; font-weight: 400 }
 
 /* Each checkbox is a little hoop, which is dim while she isn't using it. */
 .hoop input {
   appearance: none;
+  flex: none;
   width: 1.35rem;
   height: 1.35rem;
   margin: 0;
@@ -18,8 +19,26 @@
 .hoop input:checked { border-style: solid; border-width: 4px; opacity: 1 }
 .hoop input:not(:checked) + .name { color: var(--faded) }
 
-.figures { font-variant-numeric: tabular-nums; text-align: end; white-space: nowrap }
+.figures { position: relative; font-variant-numeric: tabular-nums; text-align: end; white-space: nowrap }
 .climbing { color: #8fe6b8 }
 .sinking { color: #ffab91 }
 .name b { font-weight: 500 }
 .hoop input::before, .hoop input::after { content: none }
+
+/* A row keeps its height: its words never wrap, and its button takes none of their room. */
+.hoop label, .hoop .name { min-width: 0 }
+.hoop .name small { overflow: hidden; text-overflow: ellipsis; white-space: nowrap }
+.hoop button { position: absolute; inset: 0 calc(100% + 0.5rem) 0 auto; height: auto; min-height: 0; padding: 0 0.5rem }
+
+@container (max-width: 16.5rem) {
+  .hoop label:has(+ .figures button) small { visibility: hidden }
+}
+
+@container (max-width: 13.5rem) {
+  .hoop label { gap: 0.3rem }
+  .hoop button { right: calc(100% + 0.25rem); width: min-content; padding: 0 0.3rem; line-height: 1.1; white-space: normal }
+}
+
+/* The button covered the end of the label, where a double click would otherwise untick the hoop. */
+.hoop label:has(+ .picked-up) { pointer-events: none }
+.hoop input { pointer-events: auto }

@@ -59,7 +59,9 @@ pub view Rack() {
 view HoopRow(kind: Kind) {
   live place = @worn.find(kind)
 
-  <div class="hoop" data-hoop={kind.name} style.--hoop={color_of(kind)}>
+  // The row takes the focus when its button goes. If the checkbox did, one more press of the space
+  // bar would start a new dance.
+  <div class="hoop" tabindex="-1" data-hoop={kind.name} style.--hoop={color_of(kind)}>
     <label>
       <input
         type="checkbox"
@@ -73,7 +75,12 @@ view HoopRow(kind: Kind) {
       </span>
     </label>
     if @place is some(index) and studio.dance.stack.hoops.get(index) is some(hoop) {
-      <span class="figures">
+      <span class="figures" class.picked-up={hoop.is_picked_up()}>
+        if studio.dance.can_pick_up(index) {
+          <button class="small" aria-label="Pick up {kind.label}" on.click={studio.pick_up(index)}>
+            "Pick up"
+          </button>
+        }
         <span class="orbits">{hoop.orbits.count.with_noun("orbit", "orbits")}</span>
         <small class="trend">
           <Progress trend={studio.history.trend(studio.dance, index)} height={hoop.height()}/>

@@ -1,0 +1,227 @@
+// The Pick up button.
+import test_tabs { BrowserTab, css, open_blank_tab, wait }
+
+import ../helpers { card, choose_dare, draw_circles, open_studio, remark, tally }
+
+with test_tabs
+
+const settled: List<Text> = ["level at 106 cm", "level at 104 cm", "level at 100 cm"]
+
+fn trends(tab: BrowserTab) -> List<Text> { tab.texts(css(".trend")) }
+
+fn orbits(tab: BrowserTab) -> List<Int> {
+  tab.texts(css(".orbits")).map(words => words.cut(' ').0.to_int() else panic("it's not a count"))
+}
+
+// The names of the hoops whose rows have the button.
+fn offered(tab: BrowserTab) -> List<Text> { tab.texts(css(".hoop:has(button) b")) }
+
+fn open_settled() -> BrowserTab {
+  tab = open_studio()
+  wait(5s)
+  tab
+}
+
+fn dance_at(tab: BrowserTab, tempo: Str, time: Duration) {
+  tab.type("Tempo", tempo)
+  wait(time)
+}
+
+fn open_with_lilac_down() -> BrowserTab {
+  tab = open_settled()
+  dance_at(tab, "1", 10s)
+  dance_at(tab, "1.3", 10s)
+  tab
+}
+
+test "Lilac is picked up with its count, and Gold and Sky go on counting" {
+  set_time_limit(120s)
+  tab = open_settled()
+  expect offered(tab).is_empty()
+  dance_at(tab, "1", 10s)
+  expect trends(tab)[2] == "on the floor" and offered(tab) == ["Lilac"]
+  expect tab.texts(css(".hoop button")) == ["Pick up"]
+  dance_at(tab, "1.3", 10s)
+  expect trends(tab)[..2] == settled[..2] and orbits(tab) == [29, 29, 10]
+
+  tab.click("Pick up Lilac")
+  expect offered(tab).is_empty() and trends(tab)[2] == "in her hands" and orbits(tab)[2] == 10
+  wait(1.3s)
+  expect trends(tab) == [settled[0], settled[1], "in her hands"] and orbits(tab)[2] == 10
+  wait(400ms)
+  expect trends(tab) == settled
+
+  // Gold and Sky have 19.5 more loops, and Lilac 17.55.
+  wait(13.3s)
+  expect trends(tab) == settled and orbits(tab) == [48, 48, 27]
+}
+
+test "a hoop that's picked up may fall again, and then its button is back" {
+  set_time_limit(120s)
+  tab = open_settled()
+  tab.type("Coat", "1")
+  dance_at(tab, "1.7", 20s)
+  at_rest: List<Text> = ["level at 112 cm", "level at 106 cm", "on the floor"]
+  expect trends(tab) == at_rest and orbits(tab)[2] == 23
+  tab.click("Pick up Lilac")
+  wait(3s)
+  expect trends(tab)[2].starts_with("sinking")
+  wait(27s)
+  expect trends(tab) == at_rest and orbits(tab)[2] > 23 and offered(tab) == ["Lilac"]
+}
+
+// The page doesn't say which way a hoop goes, but one that went against her circle couldn't keep
+// up. pick_up.tests reads the direction itself.
+test "a hoop is sent off the way that the player set the others going" {
+  set_time_limit(120s)
+  way = each(1.0, -1.0)
+  tab = open_settled()
+  draw_circles(tab, 12, way: way, step_time: 1s / 12, radius: 40.0)
+  tab.pointer_up()
+  dance_at(tab, "1", 15s)
+  dance_at(tab, "1.3", 10s)
+  count = orbits(tab)[2]
+  tab.click("Pick up Lilac")
+  wait(15s)
+
+  // This loop is 15.3 cm across and not 16, so they ride a few millimeters lower.
+  expect trends(tab) == ["level at 106 cm", "level at 103 cm", "level at 99 cm"]
+  expect orbits(tab)[2] == count + 17
+}
+
+test "a dare goes on, and can be won with the hoop that was picked up" {
+  set_time_limit(120s)
+  tab = open_settled()
+  choose_dare(tab, "Part them")
+  wait(5s)
+  tab.type("Coat", "1")
+  dance_at(tab, "1.7", 20s)
+  expect trends(tab)[1] == "on the floor"
+  tab.type("Belt", "1")
+  tab.type("Belt height", "0.8")
+  wait(5s)
+  tab.click("Pick up Lilac")
+  for _ in 0..7 {
+    wait(200ms)
+    expect tally(tab) == 0 and card(tab, "standing") == "No spell: Lilac is in her hands."
+  }
+
+  wait(18.6s)
+  expect trends(tab) == ["level at 112 cm", "level at 80 cm"] and card(tab, "best b") == "16.0 cm"
+}
+
+test "a lesson goes on" {
+  set_time_limit(120s)
+  tab = open_studio()
+  tab.click("Show me")
+  tab.click("All five at once")
+  wait(5s)
+  dance_at(tab, "1", 10s)
+  dance_at(tab, "1.2", 5s)
+  tab.click("Pick up Lilac")
+  wait(4s)
+  expect remark(tab) == "One beat for all of them. The widest rides the highest."
+}
+
+test "from the keyboard it sets her going, and the focus stays in the row, off its checkbox" {
+  set_time_limit(120s)
+  key = each("enter", "space")
+  tab = open_with_lilac_down()
+  tab.click("Pause")
+  tab.focus("Lilac hoop")
+  tab.press("tab")
+  expect tab.is_focused("Pick up Lilac")
+  tab.press(key)
+  expect tab.is_visible("Pause") and trends(tab)[2] == "in her hands"
+  expect tab.is_focused(css("[data-hoop=lilac]"))
+  tab.press(key)
+  wait(5s)
+  expect trends(tab) == settled and orbits(tab)[2] == 14
+  expect tab.is_focused(css("[data-hoop=lilac]"))
+}
+
+test "Start over gathers a hoop that's in her hands with the rest" {
+  set_time_limit(120s)
+  tab = open_with_lilac_down()
+  tab.click("Pick up Lilac")
+  wait(500ms)
+  tab.click("Start over")
+  wait(200ms)
+  expect trends(tab) == List.filled(3, "in her hands") and orbits(tab) == [0, 0, 0]
+  wait(9.8s)
+  expect trends(tab) == settled
+}
+
+test "there's no button while she shrinks her loop, or once they're all down" {
+  set_time_limit(120s)
+  tab = open_settled()
+  tab.click("Smaller each time")
+  wait(29s)
+  var has_lilac_landed_first = false
+  for _ in 0..40 {
+    wait(100ms)
+    expect offered(tab).is_empty()
+    if trends(tab).map(trend => trend == "on the floor") == [false, false, true] {
+      has_lilac_landed_first = true
+    }
+  }
+
+  expect has_lilac_landed_first and trends(tab) == List.filled(3, "on the floor")
+}
+
+test "each hoop in the pile has a button, and the lower brings the upper with it" {
+  set_time_limit(120s)
+  tab = open_settled()
+  dance_at(tab, "0.9", 10s)
+  dance_at(tab, "1.3", 5s)
+  expect offered(tab) == ["Sky", "Lilac"]
+  tab.click("Pick up Lilac")
+  expect offered(tab).is_empty() and trends(tab)[1..] == ["in her hands", "in her hands"]
+  wait(10s)
+  expect trends(tab) == settled
+}
+
+test "a double click doesn't untick the hoop whose label the button covered" {
+  set_time_limit(120s)
+  tab = open_with_lilac_down()
+  (row, button) = (tab.bounding_box(css("[data-hoop=lilac]")), tab.bounding_box("Pick up Lilac"))
+  expect button.overlaps(tab.bounding_box(css("[data-hoop=lilac] label")))
+  tab.point_at(css("[data-hoop=lilac]"), button.x - row.x + 2.0, row.height / 2.0)
+  for _ in 0..2 {
+    tab.pointer_down()
+    tab.pointer_up()
+    wait(200ms)
+  }
+
+  expect tab.is_checked("Lilac hoop") and trends(tab)[2] == "in her hands"
+}
+
+// Where the rows' parts are, from the top of the list, which a click may scroll.
+fn places(tab: BrowserTab) -> List<(F64, F64, F64)> {
+  top = tab.bounding_box(css(".rack")).y
+  tab.bounding_boxes(css(".rack > li, .hoop b, .hoop input"))
+    .map(box => { (box.x, box.y - top, box.height) })
+}
+
+test "on a phone, the button fits its row, and nothing moves as it comes or goes" {
+  set_time_limit(120s)
+  (width, height) = each((320, 568), (390, 800), (568, 320))
+  tab = open_blank_tab()
+  tab.add_touch_screen()
+  tab.visit("/")
+  tab.resize(width, height)
+  tab.set_frame_rate(10)
+  wait(3s)
+  before = places(tab)
+  dance_at(tab, "1", 10s)
+  expect places(tab) == before and not tab.overflows_horizontally(css("html"))
+
+  (row, button) = (tab.bounding_box(css("[data-hoop=lilac]")), tab.bounding_box("Pick up Lilac"))
+  expect button.y == row.y and button.height == row.height and min(button.width, row.height) >= 32.0
+  expect not tab.overflows_horizontally("Pick up Lilac")
+  expect not tab.bounding_boxes(css(".hoop b, .hoop input, .orbits, .trend"))
+    .any(box => box.overlaps(button))
+
+  tab.tap("Pick up Lilac")
+  expect trends(tab)[2] == "in her hands" and places(tab) == before
+}

@@ -90,6 +90,8 @@ pub fn Dance.can_pick_up(self, index: Int) -> Bool {
 
 // She lifts a fallen hoop and sends it off again, while the others go on.
 pub fn Dance.pick_up(edit self, index: Int) {
+  require 0 <= index < @stack.hoops.size
+
   claim rules.keep_levels_and_orbits(old @stack.hoops, @stack.hoops)
 
   if @can_pick_up(index) { @stack.pick_up(index) }

@@ -61,6 +61,24 @@ fn check_push(before: Hoop, after: Hoop, body: Body, was_down: Bool) -> F64 {
   before.climb + push * lean - friction - 5.5 * tick
 }
 
+// Her hands lift a hoop no faster than it could be seen to rise. It earns nothing until she sends
+// it off, at her waist or beneath another, touching her and at her tempo.
+fn check_lift(before: Hoop, after: Hoop, dance: Dance) {
+  expect 0 <= after.level - before.level < 10_000
+  expect after.orbits.count == before.orbits.count and after.orbits.contact is none
+  if after.pickup is not none { return }
+  expect after.tempo.abs() == dance.tempo() and 550_000 < after.level < 1_100_000
+  expect gap(dance.body, after.kind, after.center, after.height()) < 1e-9
+
+  others =
+    dance.stack.hoops.filter(hoop => hoop.orbits.contact is not none and hoop.level > 450_000)
+  for way in [1.0, -1.0] {
+    if not others.is_empty() and others.all(hoop => hoop.tempo * way > 0.5) {
+      expect after.tempo * way > 0.0
+    }
+  }
+}
+
 // Whatever else changed a climb was passed between near neighbors, who can only push each other.
 fn check_knocks(before: [Hoop], after: [Hoop], lone_climbs: [F64]) {
   // Her arms can press down on the hoops at the top, by any amount.
@@ -70,6 +88,13 @@ fn check_knocks(before: [Hoop], after: [Hoop], lone_climbs: [F64]) {
     from_below = from_above + hoop.climb - lone_climbs[i]
     surface = if before.get(i + 1) is some(next) { next.level + 24_000 } else { 0 }
     is_free_below = before[i].level - surface >= 50_000
+
+    // Her hands can bear any weight, and press down on whatever is beneath.
+    if before[i].pickup is not none {
+      (from_above, is_free_above, is_under_arms) = (0.0, is_free_below, not is_free_below)
+      continue
+    }
+
     if not is_under_arms { expect from_below > -1e-6 }
     if is_free_below { expect from_below < 1e-6 }
     if is_free_above and is_free_below {
@@ -84,7 +109,8 @@ fn check_knocks(before: [Hoop], after: [Hoop], lone_climbs: [F64]) {
 // Contacts are counted in whole degrees, so an orbit may come up to a degree early or late.
 fn Referee.check_orbit(edit self, before: Dance, after: Dance, index: Int) -> Bool {
   (was, now) = (before.stack.hoops[index], after.stack.hoops[index])
-  is_touching = gap_now(after, index) <= 0.002 and not is_on_floor(after.stack.hoops, index)
+  is_out = is_on_floor(after.stack.hoops, index) or was.pickup is not none
+  is_touching = gap_now(after, index) <= 0.002 and not is_out
   expect (now.orbits.contact is not none) == is_touching
 
   (from, to) = (was.offset(before.body), now.offset(after.body))
@@ -123,8 +149,15 @@ fn Referee.watch_tick(edit self, edit dance: Dance, drag: Point) {
     return
   }
 
-  lone_climbs =
-    List.filled_by(now.size, i => check_push(was[i], now[i], dance.body, is_on_floor(was, i)))
+  lone_climbs = List.filled_by(now.size, i => {
+    if was[i].pickup is none {
+      return check_push(was[i], now[i], dance.body, is_on_floor(was, i))
+    }
+
+    check_lift(was[i], now[i], dance)
+    now[i].climb
+  })
+
   check_knocks(was, now, lone_climbs)
   for i, hoop in now {
     chimes = if @check_orbit(before, dance, i) { 1 } else { 0 }
@@ -174,10 +207,11 @@ type Move =
   | adjust(width: Notch, tempo: Notch)
   | dress(coat: Notch, belt: Notch, height: Notch, is_paused: Bool)
   | choose(top: Kind, others: Notch)
+  | pick_up(Notch)
 
 type Moves = List<Move> where it.size <= 8
 
-fn Referee.play(edit self, edit dance: Dance, move: Move) {
+fn Referee.play(edit self, edit dance: Dance, move: Move, ticks_after: Int = 360) {
   match move {
     :circle(width, tempo, is_clockwise) => {
       if dance.lead is not :player(_) { dance.take_hold() }
@@ -191,6 +225,7 @@ fn Referee.play(edit self, edit dance: Dance, move: Move) {
     :let_go => dance.let_go()
     :start_over => dance.start_over()
     :shrink => dance.shrink()
+    :pick_up(row) => dance.pick_up(row % dance.stack.hoops.size)
     :adjust(width, tempo) => dance.adjust(between(0.01, 0.32, width), between(0.5, 4.0, tempo))
     :dress(coat, belt, height, is_paused) => {
       dance.wear(Outfit {
@@ -210,13 +245,36 @@ fn Referee.play(edit self, edit dance: Dance, move: Move) {
     }
   }
 
-  @watch(edit dance, 360)
+  @watch(edit dance, ticks_after)
 }
 
 test "the rules hold at every tick, whatever the player does" (moves: Moves) {
   var dance = Dance([:gold, :sky, :lilac]), referee = Referee {}
   referee.watch(edit dance, 120)
   for move in moves { referee.play(edit dance, move) }
+}
+
+type Interruptions = List<(Move, Notch)> where it.size <= 4
+
+// Few of those sessions have one hoop down and another up, so these all begin that way.
+test "the rules hold as she picks hoops up, whatever the player does meanwhile" (
+  tempo: Notch,
+  patience: Notch,
+  turns: Interruptions,
+) {
+  var dance = Dance(all_five), referee = Referee {}
+  dance.adjust(0.16, between(0.85, 1.0, tempo))
+  while not dance.can_pick_up(4) { referee.watch(edit dance, 10) }
+  referee.watch(edit dance, 50 * patience)
+  for (move, delay) in turns {
+    count = dance.stack.hoops.size
+    dance.pick_up(count - 1 - delay % min(count, 3))
+    referee.watch(edit dance, 20 * delay)
+    referee.play(edit dance, move, ticks_after: 20)
+  }
+
+  referee.watch(edit dance, 360)
+  expect dance.stack.hoops.all(hoop => hoop.pickup is none)
 }
 
 // Whether two seconds pass with no shake or knock, and with an orbit for each of her loops.

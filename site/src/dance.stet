@@ -49,6 +49,10 @@ pub type Dance {
   claim every pub method except [perform, change_hoops, advance, finish_dressing, pick_up] {
     identical(@stack, old @stack)
   }
+  // She only picks up a hoop when she's asked to.
+  claim every pub method except [perform, change_hoops, pick_up] {
+    rules.are_no_more_taken(old @stack.hoops, @stack.hoops)
+  }
   // She never lets the hoops fly until she has gathered every one.
   claim every pub method {
     if old @grip != :released and @grip == :released { rules.are_in_her_hands(@stack.hoops, @body) }
@@ -82,6 +86,11 @@ pub fn Dance.start_over(edit self) {
 pub fn Dance.is_holding(self, hoop: Hoop) -> Bool { @grip != :released or hoop.is_picked_up() }
 
 pub fn Dance.can_pick_up(self, index: Int) -> Bool {
+  require 0 <= index < @stack.hoops.size
+
+  claim result
+    == (@grip == :released and not @is_shrinking() and rules.is_left_behind(@stack.hoops, index))
+
   @grip == :released
     and not @is_shrinking()
     and @stack.is_down(index)
@@ -92,6 +101,14 @@ pub fn Dance.can_pick_up(self, index: Int) -> Bool {
 pub fn Dance.pick_up(edit self, index: Int) {
   require 0 <= index < @stack.hoops.size
 
+  claim if old @can_pick_up(index) {
+    rules.are_taken(old @stack.hoops, @stack.hoops, index)
+  } else {
+    identical(@stack, old @stack)
+  }
+
+  // It never starts the dance over, or takes away an orbit.
+  claim identical(self, Dance { ..old self, stack: @stack })
   claim rules.keep_levels_and_orbits(old @stack.hoops, @stack.hoops)
 
   if @can_pick_up(index) { @stack.pick_up(index) }
@@ -215,7 +232,18 @@ pub fn Dance.advance(edit self, drag: Point, edit happenings: List<Happening>) {
     every hoop in @stack.hoops { hoop.orbits == Orbits() }
   }
 
-  // She never takes the hoops back in her hands by herself, until they're all on the floor.
+  // No orbit is lost while the hoops fly, and one that she has picked up is soon flying too.
+  claim if old @grip == :released {
+    rules.are_nearer_flying(old @stack.hoops, @stack.hoops)
+      and every i, hoop in @stack.hoops { hoop.orbits.count >= (old @stack.hoops)[i].orbits.count }
+  }
+
+  // She neither stops dancing nor starts over while she's lifting a hoop.
+  claim if any hoop in @stack.hoops { hoop.pickup is not none } {
+    @grip == :released and (@lead is :nobody) == (old @lead is :nobody)
+  }
+
+  // She never takes all the hoops back in her hands by herself, until they're on the floor.
   claim if old @grip == :released and @grip != :released { rules.are_all_down(@stack.hoops) }
 
   // A hoop that's off her or on the floor has nothing toward its next orbit, and gains none.

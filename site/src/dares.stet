@@ -70,8 +70,8 @@ pub fn Dare.lapse(self, before: Dance, after: Dance, movement: F64) -> Lapse? {
   claim (result is none) == keeps_spell(self, before, after, movement)
 
   if before.grip != :released or after.grip != :released { return :held }
-  for hoop in before.stack.hoops {
-    if hoop.is_picked_up() { return :picked_up(hoop.kind) }
+  if before.stack.hoops.first_where(hoop => hoop.is_picked_up()) is some(lifted) {
+    return :picked_up(lifted.kind)
   }
 
   for hoop in after.stack.hoops {

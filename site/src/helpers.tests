@@ -22,7 +22,13 @@ pub fn nudge(tab: BrowserTab, pixels: F64) {
 
 // Presses on the stage, and draws circles. Each has 8 steps, and at 80 ms that makes 1.56 loops a
 // second. It leaves the button down.
-pub fn draw_circles(tab: BrowserTab, loops: Int, way: F64 = 1.0, step_time: Duration = 80ms, radius: F64 = 50.0) {
+pub fn draw_circles(
+  tab: BrowserTab,
+  loops: Int,
+  way: F64 = 1.0,
+  step_time: Duration = 80ms,
+  radius: F64 = 50.0,
+) {
   tab.set_frame_rate(25)
   tab.point_at(css(stage), 200.0 + radius, 400.0)
   tab.pointer_down()

@@ -101,6 +101,7 @@ pub fn Hoop.carry(edit self, body: Body, direction: Point, part: F64) {
 
 // Moves it for one tick. Its level is left to the stack, which knows where the other hoops are.
 pub fn Hoop.fly(edit self, body: Body, is_down: Bool) {
+  claim @pickup == old @pickup
   claim @kind == old @kind and @level == old @level and @orbits == old @orbits
   claim rules.is_only_shoved(old self, self, body, is_down)
   claim identical(@center, old @center + @velocity * tick)

@@ -1,6 +1,6 @@
-// The three rules, as the claims in hoop, stack and dance state them. None of this runs. It's
-// worked out apart from the code, with the README's own figures, so that one slip can't change
-// both.
+// The three rules, and picking a hoop up, as the claims in hoop, stack and dance state them. None
+// of this runs. It's worked out apart from the code, with the README's own figures, so that one
+// slip can't change both.
 import ./body { Body, tick }
 import ./hoop { Hoop, Kind, air_drag, bearing_of, floor_drag }
 import ./orbits { Orbits }
@@ -147,5 +147,46 @@ pub spec fn are_counted(before: [Hoop], after: [Hoop], body: Body) -> Bool {
   before.size == after.size and every i in 0..after.size {
     is_out = lies_down(after[i], after.size - 1 - i) or before[i].pickup is not none
     is_counted(before[i].orbits, after[i], body, is_out)
+  }
+}
+
+// Picking up a fallen hoop.
+
+spec fn is_on_floor(hoops: [Hoop], index: Int) -> Bool {
+  lies_down(hoops[index], hoops.size - 1 - index) and hoops[index].pickup is none
+}
+
+// It's on the floor, and another is flying above her knees.
+pub spec fn is_left_behind(hoops: [Hoop], index: Int) -> Bool {
+  is_on_floor(hoops, index) and any hoop in hoops { hoop.height() > 0.45 and hoop.pickup is none }
+}
+
+// She has taken this hoop and those that lie on it, for a second and a half, and touched no other.
+pub spec fn are_taken(before: [Hoop], after: [Hoop], index: Int) -> Bool {
+  before.size == after.size and every i in 0..after.size {
+    if i <= index and is_on_floor(before, i) {
+      after[i].pickup?.ticks_left == 360
+    } else {
+      identical(after[i], before[i])
+    }
+  }
+}
+
+pub spec fn are_no_more_taken(before: [Hoop], after: [Hoop]) -> Bool {
+  before.size == after.size and every i in 0..after.size {
+    if before[i].pickup is none { after[i].pickup is none }
+  }
+}
+
+// Each hoop that she has picked up is a tick nearer to being sent off, or has been on its last.
+pub spec fn are_nearer_flying(before: [Hoop], after: [Hoop]) -> Bool {
+  before.size == after.size and every i in 0..after.size {
+    if before[i].pickup is some(pickup) {
+      if pickup.ticks_left > 1 {
+        after[i].pickup?.ticks_left == pickup.ticks_left - 1
+      } else {
+        after[i].pickup is none
+      }
+    }
   }
 }

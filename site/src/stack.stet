@@ -67,6 +67,8 @@ pub fn Stack.circling(self) -> List<Hoop> { @hoops.filter(hoop => hoop.is_circli
 pub fn Stack.pick_up(edit self, index: Int) {
   require 0 <= index < @hoops.size
 
+  claim rules.are_taken(old @hoops, @hoops, index)
+
   goal = goal_for(@hoops, index)
   for i in 0..=index {
     pickup = Pickup { goal: goal + (index - i) * thickness, ticks_left: ticks_to_lift }
@@ -91,8 +93,18 @@ fn goal_for(hoops: [Hoop], index: Int) -> Int {
 pub fn Stack.advance(edit self, body: Body) -> F64 {
   claim rules.are_counted(old @hoops, @hoops, body)
   claim rules.are_only_pushed(old @hoops, @hoops, body)
+  claim every i, hoop in @hoops { hoop.pickup == (old @hoops)[i].pickup }
 
+  spec before = @hoops
   for i in 0..@hoops.size {
+    invariant every j in i..@hoops.size { identical(@hoops[j], before[j]) }
+    invariant every j in 0..i {
+      if before[j].pickup is none {
+        rules.is_only_shoved(before[j], @hoops[j], body, is_piled(before, j))
+          and identical(@hoops[j].center, before[j].center + @hoops[j].velocity * tick)
+      }
+    }
+
     is_down = is_piled(@hoops, i)
     if @hoops[i].pickup is some(pickup) {
       @hoops[i].climb = speed_to_cross(max(pickup.goal - @hoops[i].level, 0)) * easing(pickup)
@@ -121,6 +133,11 @@ fn easing(pickup: Pickup) -> F64 { 2.0 / F64(pickup.ticks_left + 1) }
 // For a tick, she brings each hoop that she has picked up round to the side that will suit her loop
 // when its time is up, and then sends it off. The side at `angle` would suit it now.
 pub fn Stack.send_off(edit self, body: Body, angle: F64, tempo: F64) {
+  claim rules.are_nearer_flying(old @hoops, @hoops)
+  claim every i, hoop in @hoops {
+    if (old @hoops)[i].pickup is none { identical(hoop, (old @hoops)[i]) }
+  }
+
   for edit hoop in @hoops {
     pickup = hoop.pickup else continue
     ticks_left = pickup.ticks_left - 1
@@ -138,7 +155,7 @@ pub fn Stack.make_room_for(edit self, body: Body) {
 
 // For a tick, she lifts the hoops toward her waist and holds them against her back.
 pub fn Stack.gather(edit self, body: Body) {
-  claim every hoop in @hoops { hoop.orbits == Orbits() }
+  claim every hoop in @hoops { hoop.orbits == Orbits() and hoop.pickup is none }
 
   count = @hoops.size
   lifted = List.filled_by(count, i => (31 * @hoops[i].level + held_level(i, count)) / 32)

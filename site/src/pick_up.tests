@@ -210,3 +210,47 @@ test "nothing can be picked up once the last hoop has dropped past her knees" {
 
   expect dance.stack.are_all_down()
 }
+
+test "a hoop that's sent off keeps up with a narrow loop or a quick one, whenever it's picked up" {
+  (width, tempo) = each((0.06, 1.3), (0.32, 1.3), (0.1, 2.5), (0.32, 4.0))
+  var dance = with_fallen(2)
+  dance.adjust(0.16, tempo)
+  pass(edit dance, 240 * 10)
+  dance.adjust(width, tempo)
+  pass(edit dance, 240 * 2 + each(0, 25, 50, 110))
+  dance.pick_up(2)
+  pass(edit dance, 240 * 15)
+  expect dance.are_all_in_step()
+}
+
+type Notch = Int where 0 <= it <= 10
+
+// The slow tempos drop the small hoops, and leave the others riding low with little to spare.
+test "hoops that were riding earn as many orbits as if she hadn't picked one up" (
+  coat: Notch,
+  belt: Notch,
+  width: Notch,
+  tempo: Notch,
+  row: Notch,
+) {
+  hoops: Kinds = [:gold, :coral, :sky, :mint, :lilac]
+  outfit = Outfit { ..low_belt, coat: F64(coat) / 10.0, belt: 1.0 - F64(belt) / 10.0 }
+  gesture = Gesture {
+    shape: Shape.oval(1.0),
+    width: 0.32 - 0.02 * F64(width),
+    tempo: 0.55 + 0.05 * F64(tempo),
+  }
+
+  var dance = Dance(hoops)
+  dance.perform(Setting { hoops, outfit, gesture })
+  pass(edit dance, 240 * 15)
+  var alone = copy dance
+  dance.pick_up(4 - row % 3)
+  pass(edit dance, 240 * 8)
+  pass(edit alone, 240 * 8)
+  for i, hoop in alone.stack.hoops {
+    if hoop.level > 700_000 and alone.is_in_step(hoop) {
+      expect dance.is_in_step(dance.stack.hoops[i]) and counts(dance)[i] >= hoop.orbits.count
+    }
+  }
+}

@@ -19,7 +19,7 @@ const bounce = 0.45
 const ticks_to_lift = 360
 const waist = 1_000_000
 
-// Nothing that she wears gives a hoop a place to ride below this, so one that's lower is falling.
+// Her lowest belt holds hoops above this, so one that's lower is on its way down.
 const lowest_perch = 650_000
 
 pub type Kinds = List<Kind> where 1 <= it.size <= 5

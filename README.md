@@ -8,7 +8,7 @@ A retired dancer can keep a hoop up with hardly any motion. This page lets you f
 - **“Smallest yet”** counts only the lines with the hoops that she has on, in their order. With no such line it isn't shown.
 - **The sliders** change her loop, and give her a coat or a belt. The list chooses her hoops and their order. With these and **Show me**, the page can be played from the keyboard.
 - **The list says what each hoop's height is doing,** whether it's on its own, carried or pressed against another. It's “climbing” or “sinking” if it has risen or dropped at over 1.5 cm a second, and otherwise “level”. That's measured over the fewest of her loops that last half a second, so a hoop that only bobs with each orbit is level, and the word follows a change within a second, or one loop if that's longer. These are seconds of dancing: slow motion stretches them, and a pause keeps the word. A hoop is “in her hands” until she lets it fly, and “on the floor” within 5 mm of the floor or the pile.
-- **Pick up** is in the row of each hoop that's on the floor, while another is still circling above her knees and she isn't shrinking her loop. She lifts it to 100 cm and sends it off a second and a half later, at her tempo and the way that most of the others are going. It keeps its count, and the dance, a dare or a lesson goes on. If she's paused, it sets her going.
+- **Pick up** is in the row of each hoop that's on the floor, while another is still circling above her knees and she isn't shrinking her loop. She lifts it to 100 cm and sends it off after a second and a half of dancing, at her tempo and the way that most of the others are going. It keeps its count, and the dance, a dare or a lesson goes on. If she's paused, it sets her going. In a narrow row, the button takes the place of the hoop's size.
 - **A hoop that she picks up can't pass another.** So she picks up any that lie on top of it too, and they keep their counts. If one is circling below her waist, she stops just beneath where it was at the press, since pushing it up could make it fall. One that has already sunk below 65 cm rides up on the hoop that she lifts.
 - **The two small drawings** show her push on each hoop, and the heights at which each would climb.
 
@@ -37,7 +37,7 @@ It's written in Stet, whose pages are experimental. It has been tried only in Ch
 
 - **Her movement** is the greatest distance between two places that her hips have really been in the last two seconds of dancing, even if the dare began within them. Heights are those in the hoop list, and how fast a hoop circles is averaged over about half a second. An aim goes by the figure before it's rounded, so a near miss is shown as “< 120.0 cm”.
 - **Choosing a dare** starts a new dance with its hoops, her dress and the opening loop. Every control works as usual, and the dare only watches. Choosing or moving one of her hoops, a lesson or a reload ends it. So does **Leave the dare**, and then she dances on. Moving a hoop that she isn't using doesn't interrupt her, so it doesn't end the dare.
-- **A spell** lasts while the hoops are flying, the aim is met, and every hoop is above her knees and at over 80% of her tempo. One tick without all that ends it, and the page says why. Pausing neither adds to a spell nor ends it.
+- **A spell** lasts while every hoop is flying, the aim is met, and every hoop is above her knees and at over 80% of her tempo. One tick without all that ends it, and the page says why. Pausing neither adds to a spell nor ends it.
 - **The tally** is the fewest orbits that any hoop has both begun and finished within the spell. A hoop that skips off her loses that orbit, but the spell goes on.
 - **At 20 you win,** and a fresh spell begins on that same tick. The score is her largest movement during the spell, to 0.1 cm, and each dare keeps its smallest through reloads. A record in her notebook wins nothing.
 - **She celebrates** a first win, or one that shows a smaller score, for five seconds. **Hint** has her say what to try, without figures, for ten, and her coaching in a drag never urges you against the aim.
@@ -49,6 +49,7 @@ All of it works from the keyboard, except winning “By hand”. On a phone, hel
 - The notebook has 50 lines. When it's full and none is coasted, it drops the widest without a word, even if that's the only record for those hoops.
 - The player's own loop isn't saved. A lesson, a new drag or a reload replaces it, and only its width and tempo reach the notebook.
 - The keyboard gets a circle, or a lesson's flat sway. An oval or a lopsided loop needs a pointer.
+- A drag or **Smaller each time** starts over if a hoop is still in her hands, just as it does if one is on the floor.
 - On an upright phone, the stage and the sliders don't fit on the screen together. On the shortest, a dare's figures other than the tally are a short scroll below it.
 - A hoop that's more than 2 mm from her, even for a tick, isn't in contact, and loses the orbit that it was on.
 
@@ -58,23 +59,30 @@ The dance moves in ticks, 240 to a second. The proofs take her outline and her s
 
 **Hoops never pass through one another.**
 - Proved: each hoop is always at least its thickness, 24 mm, above the next, and none is below the floor. That holds whatever the physics proposes.
-- Proved: nothing that's done to a dance changes the order, whether it's a tick, taking hold, letting go, shrinking, adjusting, dressing or starting over.
+- Proved: nothing that's done to a dance changes the order, whether it's a tick, taking hold, letting go, shrinking, adjusting, dressing, picking up a hoop or starting over.
 - Choosing other hoops, moving one in the list, showing a lesson or choosing a dare starts a new dance. It's proved to have just the hoops that were asked for, in that order, and the compiler checks that only those and the page's opening make a new stack. Which hoops the list asks for is only tested.
 - Proved: the stage and the view from above paint the hoops from the bottom up, and the part of a hoop that's redrawn in front of her starts at her center line, wherever the hoop lies. Where the paint lands is only tested, by reading the pixels at which held and fallen hoops cross.
 
 **Her body can only push a hoop.**
-- Proved, for a whole tick as seen from above: a hoop that she isn't in the way of just coasts, and her shove never draws any other back toward where it touches her. A hoop then goes where its speed takes it. It's moved further only if that's inside her, and never against the way that frees it.
+- Proved, for a whole tick as seen from above, of every hoop but one that she's picking up: a hoop that she isn't in the way of just coasts, and her shove never draws any other back toward where it touches her. A hoop then goes where its speed takes it. It's moved further only if that's inside her, and never against the way that frees it.
 - Proved: between ticks nothing moves a hoop, except that dressing may move one that's inside her, under the same rule.
 - Proved: the push that's worked out for a contact is never negative. It's zero if there's no overlap, and above zero for any ordinary overlap. In each of its two directions, the friction that's worked out is at most 0.8 of the push, and can slow or stop a slide but never drive one.
 - The proofs about directions allow a millionth for rounding. They stop at absurd figures, such as 100 m/s or a push of 10,000 m/s², and tests check that dances stay below those.
 - Only tested: everything up and down, which is the push along her slope, falling and the hoops' knocks. So are the size of the shove that a hoop gets, and that it ends each tick clear of her.
-- Between dances she gathers, holds and flings the hoops with her hands. It's proved that she only lets go once every one is over a meter up and within a centimeter of resting on her back, and that a tick never takes them back into her hands until they're all down. That she does let go, and at the right moment, is only tested.
+- Her hands are another matter. She picks up a fallen hoop with them, and between dances she gathers, holds and flings them all. It's proved that she then only lets go once every one is over a meter up and within a centimeter of resting on her back, and that a tick never takes them all back until they're down. That she does let go, and at the right moment, is only tested.
 
 **An orbit counts only when it goes all the way around in contact.**
-- A hoop is touching her if a tick ends with it within 2 mm of her, and more than 5 mm above the floor or the pile that's there. So a hoop that's knocked off her for a moment loses the orbit that it was on.
+- A hoop is touching her if a tick ends with it within 2 mm of her, and more than 5 mm above the floor or the pile that's there, and she isn't holding it. So a hoop that's knocked off her for a moment loses the orbit that it was on.
 - Proved: every tick of a flying hoop finds its contact by that rule, and its count rises just when unbroken contact has rolled a net 360°. Losing contact, or a jump of over 45°, throws away the part that was done. After a break, a hoop gets no orbit while any eighth of the way round is still untouched.
-- Proved: nothing else changes a count, except that it's zero in a new dance and after each tick that she holds the hoops.
+- Proved: nothing else changes a count, except that it's zero in a new dance and after each tick that she holds them all, between dances.
 - Only tested: the angle at which a hoop touches her, which is rounded to a degree, and that the list and the chimes report each hoop's own count.
+
+**Picking up a hoop never starts the dance over, or takes away an orbit.**
+- Proved: she can pick a hoop up just when it's on the floor, another is flying above her knees, and she isn't shrinking her loop or gathering them all.
+- Proved: asking her takes that hoop and any that lie on it in the pile, and changes nothing else: no height, no count, no other hoop, and nothing about her loop or her clothes.
+- Proved: while she lifts it, no tick lowers any count, stops her dancing or starts her over. It earns nothing, and she lets go on the 360th tick, unless the player has started over.
+- Proved: she never picks one up unless she's asked.
+- Only tested: how high she lifts it, its tempo and direction, that the others go on circling, that a dare or a lesson goes on, and the button. So is that a dance with nothing picked up has the same heights and counts as it always had.
 
 **Smaller each time.**
 - A hoop keeps up while it's above her knees, going at over 80% of her tempo either way round, and no more than half a turn behind her. After each repeat, a copy of her dances on at that width for 30 seconds, in a worker, so a record is noted a moment after its repeat ends.
@@ -87,7 +95,7 @@ The dance moves in ticks, 240 to a second. The proofs take her outline and her s
 - Only tested: when a repeat ends, that her hips follow its width, and that the copy starts from there. So are which figures reach the notebook, and which line a full one drops.
 
 **A dare is won by 20 whole orbits on stage, in one unbroken spell.**
-- Proved: a tick belongs to a spell just when the hoops flew through it, the dare's aim is met, and every hoop is above her knees and at over 80% of her tempo. Any other tick ends the spell, leaves the tally at 0 and wins nothing.
+- Proved: a tick belongs to a spell just when every hoop flew through it, the dare's aim is met, and every hoop is above her knees and at over 80% of her tempo. Any other tick ends the spell, leaves the tally at 0 and wins nothing.
 - Proved: a spell's tally is the fewest orbits that any hoop has both begun and finished in it. A tick wins just when that reaches 20, gives the largest movement of the spell, and begins a fresh one.
 - Proved: her movement is the greatest distance between any two of the last two seconds' places that it has been given.
 - Proved: noting a win keeps the smaller score, changes no other dare's, and says rightly whether it's a first or a smaller one. The compiler checks that only the code that watches the stage notes a win.
@@ -112,7 +120,7 @@ It's all in site/src.
 | Files | What they do |
 |-|-|
 | outline, body | Her shape, and how it bends |
-| rules | The three rules, as the proofs state them |
+| rules | The three rules, and picking up, as the proofs state them |
 | contact, hoop, orbits, stack | The physics that keeps them |
 | gesture, tracer, hand, routine, shrinking | Finding a loop, and repeating it |
 | records | Whether she could hold a repeat |

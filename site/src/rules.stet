@@ -165,7 +165,7 @@ pub spec fn is_left_behind(hoops: [Hoop], index: Int) -> Bool {
 pub spec fn are_taken(before: [Hoop], after: [Hoop], index: Int) -> Bool {
   before.size == after.size and every i in 0..after.size {
     if i <= index and is_on_floor(before, i) {
-      after[i].pickup?.ticks_left == 360
+      after[i].pickup?.ticks_left == 360 and identical(after[i].center, before[i].center)
     } else {
       identical(after[i], before[i])
     }

@@ -250,7 +250,11 @@ test "hoops that were riding earn as many orbits as if she hadn't picked one up"
   pass(edit alone, 240 * 8)
   for i, hoop in alone.stack.hoops {
     if hoop.level > 700_000 and alone.is_in_step(hoop) {
-      expect dance.is_in_step(dance.stack.hoops[i]) and counts(dance)[i] >= hoop.orbits.count
+      riding = dance.stack.hoops[i]
+      expect dance.is_in_step(riding)
+
+      // A new neighbor may shift a hoop by a few degrees, just as it's finishing an orbit.
+      expect 360 * riding.orbits.count + riding.orbits.swept.abs() >= 360 * hoop.orbits.count - 5
     }
   }
 }

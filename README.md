@@ -55,7 +55,7 @@ All of it works from the keyboard, except winning “By hand”. On a phone, hel
 
 ## The rules
 
-The dance moves in ticks, 240 to a second. The proofs take her outline and her sway as given, and those are only tested.
+The dance moves in ticks, 240 to a second. The proofs take three things as given, and those are only tested: her outline, her sway, and the measure of how fast a hoop is circling.
 
 **Hoops never pass through one another.**
 - Proved: each hoop is always at least its thickness, 24 mm, above the next, and none is below the floor. That holds whatever the physics proposes.
@@ -69,7 +69,7 @@ The dance moves in ticks, 240 to a second. The proofs take her outline and her s
 - Proved: the push that's worked out for a contact is never negative. It's zero if there's no overlap, and above zero for any ordinary overlap. In each of its two directions, the friction that's worked out is at most 0.8 of the push, and can slow or stop a slide but never drive one.
 - The proofs about directions allow a millionth for rounding. They stop at absurd figures, such as 100 m/s or a push of 10,000 m/s², and tests check that dances stay below those.
 - Only tested: everything up and down, which is the push along her slope, falling and the hoops' knocks. So are the size of the shove that a hoop gets, and that it ends each tick clear of her.
-- Her hands are another matter. She picks up a fallen hoop with them, and between dances she gathers, holds and flings them all. It's proved that she then only lets go once every one is over a meter up and within a centimeter of resting on her back, and that a tick never takes them all back until they're down. That she does let go, and at the right moment, is only tested.
+- Her hands are another matter. She uses them to pick up a fallen hoop, and to gather and fling all the hoops when a dance starts. It's proved that she only starts one once every hoop is over a meter up and within a centimeter of resting on her back, and that she never gathers them unasked until they're all down. That she does fling them, and at the right moment, is only tested.
 
 **An orbit counts only when it goes all the way around in contact.**
 - A hoop is touching her if a tick ends with it within 2 mm of her, and more than 5 mm above the floor or the pile that's there, and she isn't holding it. So a hoop that's knocked off her for a moment loses the orbit that it was on.
@@ -78,21 +78,22 @@ The dance moves in ticks, 240 to a second. The proofs take her outline and her s
 - Only tested: the angle at which a hoop touches her, which is rounded to a degree, and that the list and the chimes report each hoop's own count.
 
 **Picking up a hoop never starts the dance over, or takes away an orbit.**
-- Proved: she can pick a hoop up just when it's on the floor, another is flying above her knees, and she isn't shrinking her loop or gathering them all.
-- Proved: asking her takes that hoop and any that lie on it in the pile, and changes nothing else: no height, no count, no other hoop, and nothing about her loop or her clothes.
-- Proved: while she lifts it, no tick lowers any count, stops her dancing or starts her over. It earns nothing, and she lets go on the 360th tick, unless the player has started over.
+- Proved: she can pick a hoop up just when it's on the floor, another is above her knees and out of her hands, and she isn't shrinking her loop or gathering them all.
+- Proved: when you ask, she takes hold of that hoop and any that lie on it in the pile. That changes no height or count, no other hoop, and nothing about her loop or her clothes.
+- Proved: while she lifts it, no tick lowers any count, stops her dancing or starts her over. The hoop earns no orbit in her hands, and she lets go after a second and a half of dancing, unless the dance is started over first.
 - Proved: she never picks one up unless she's asked.
-- Only tested: how high she lifts it, its tempo and direction, that the others go on circling, that a dare or a lesson goes on, and the button. So is that a dance with nothing picked up has the same heights and counts as it always had.
+- Only tested: how high she lifts it, its tempo and direction, that a dare or a lesson goes on, the button, and that a dance with nothing picked up is unaffected.
+- That the others go on circling is only tested, and doesn't always hold. In a narrow loop, the hoop that joins them can crowd another, which then loses the beat.
 
 **Smaller each time.**
 - A hoop keeps up while it's above her knees, going at over 80% of her tempo either way round, and no more than half a turn behind her. After each repeat, a copy of her dances on at that width for 30 seconds, in a worker, so a record is noted a moment after its repeat ends.
-- Proved: each repeat's width is 5% less than the last, until it's under a millimeter and then zero.
+- Each repeat is 5% narrower than the last, until it's under a millimeter and then zero. It's proved that the end of a repeat takes off that 5%, and only tested that nothing else changes the width.
 - Proved: a record has its repeat's width, and the loop, hoops and clothes that the copy danced with, and every hoop was above her knees and at over 80% of her tempo at every tick of its 30 seconds. The half turn is only tested, and so is that every repeat which she could hold does set a record.
-- Proved: changing her loop, her hoops or her clothes partway through a repeat ends the shrinking, or marks that repeat, and a marked repeat sets no record. This goes by what she's asked for, though she takes a moment to ease into it.
+- Proved: a repeat sets no record if her loop, her hoops or her clothes are changed partway through it. This goes by what she's asked for, though she takes a moment to ease into it.
 - Proved: noting a record changes no hoop or count, and nothing about her body, her width or her timing. The compiler checks that the search for one can't touch the page, so it can't move a hoop, or count or sound an orbit.
-- Proved: a change of clothes never makes a run forget its record, and a record that's found late goes to no other run. What she says about it is only tested.
+- A change of clothes never makes a run forget its record, and a record that's found late goes to no other run. It's proved that a run only gives up its record for another of its own. That it's still the same run after a change of clothes, that two runs are told apart, and what she says are only tested.
 - Proved: noting a record loses no other run's line, until the notebook has 50, and “smallest yet” is never a coasted line, or one that names other hoops. That it's the smallest of the rest is only tested.
-- Only tested: when a repeat ends, that her hips follow its width, and that the copy starts from there. So are which figures reach the notebook, and which line a full one drops.
+- Only tested: when a repeat ends, that her hips follow its width, and that the copy starts from there and dances as she would. So are which figures reach the notebook, saving it, and which line a full one drops.
 
 **A dare is won by 20 whole orbits on stage, in one unbroken spell.**
 - Proved: a tick belongs to a spell just when every hoop flew through it, the dare's aim is met, and every hoop is above her knees and at over 80% of her tempo. Any other tick ends the spell, leaves the tally at 0 and wins nothing.
@@ -105,7 +106,7 @@ The dance moves in ticks, 240 to a second. The proofs take her outline and her s
 **The list's word says what a hoop's height is doing.**
 - Proved, of the heights that are noted for a hoop, 60 to a second, once it has flown for two seconds: it's “level” if it has stayed within 3 mm for those two, or crept at under 1.5 cm a second. It's “climbing” if it has risen at over 2 cm a second throughout, and “sinking” if it has dropped as fast.
 - Proved: it's “in her hands” just when she holds it, and otherwise “on the floor” just when it's down.
-- Only tested: that the heights noted are the hoop's own, its first two seconds, that bobbing doesn't make the word flicker, and that the list shows it. A lookout, in site/src/history.tests, plays generated sessions and checks the word against the hoops' real heights.
+- Only tested: that the heights noted are the hoop's own, how long it has flown, the word in its first two seconds, that bobbing doesn't make the word flicker, and that the list shows it. A lookout, in site/src/history.tests, plays generated sessions and checks the word against the hoops' real heights.
 
 Everything else is only tested too: how hoops climb and sink, finding a loop in a drag, and what the page shows. A referee, in site/src/referee.tests, plays generated sessions and checks every tick against plain physics.
 

@@ -1,5 +1,5 @@
 import math { tau }
-import test_tabs { BrowserTab, css, open_tab, wait }
+import test_tabs { BrowserTab, css, open_blank_tab, open_tab, wait }
 
 pub const stage = ".stage canvas"
 
@@ -7,6 +7,15 @@ pub const stage = ".stage canvas"
 pub fn open_studio() -> BrowserTab {
   tab = open_tab("/")
   tab.resize(1280, 720)
+  tab.set_frame_rate(10)
+  tab
+}
+
+pub fn open_phone(width: Int, height: Int) -> BrowserTab {
+  tab = open_blank_tab()
+  tab.add_touch_screen()
+  tab.visit("/")
+  tab.resize(width, height)
   tab.set_frame_rate(10)
   tab
 }

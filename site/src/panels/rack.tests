@@ -1,7 +1,7 @@
 // The Pick up button.
-import test_tabs { BrowserTab, css, open_blank_tab, wait }
+import test_tabs { BrowserTab, css, wait }
 
-import ../helpers { card, choose_dare, draw_circles, open_studio, remark, tally }
+import ../helpers { card, choose_dare, draw_circles, open_phone, open_studio, remark, tally }
 
 with test_tabs
 
@@ -206,11 +206,7 @@ fn places(tab: BrowserTab) -> List<(F64, F64, F64)> {
 test "on a phone, the button fits its row, and nothing moves as it comes or goes" {
   set_time_limit(120s)
   (width, height) = each((320, 568), (390, 800), (568, 320))
-  tab = open_blank_tab()
-  tab.add_touch_screen()
-  tab.visit("/")
-  tab.resize(width, height)
-  tab.set_frame_rate(10)
+  tab = open_phone(width, height)
   wait(3s)
   before = places(tab)
   dance_at(tab, "1", 10s)

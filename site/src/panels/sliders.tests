@@ -1,0 +1,56 @@
+// The sliders on a touch screen, where a swipe to scroll the page often begins on one.
+import test_tabs { BrowserTab, css, wait }
+
+import ../helpers { open_phone, remark }
+
+with test_tabs
+
+const opening: List<Text> = ["16.0 cm", "1.30 a second", "none", "none", "109 cm"]
+
+fn readings(tab: BrowserTab) -> List<Text> { tab.texts(css(".reading")) }
+
+// Puts a finger this part of the way along a slider, and returns where that is in the slider.
+fn touch(tab: BrowserTab, slider: Str, along: F64) -> (F64, F64) {
+  box = tab.bounding_box(slider)
+  (x, y) = (along * box.width, box.height / 2.0)
+  tab.finger_down(slider, x, y)
+  (x, y)
+}
+
+// Swipes from three quarters of the way along a slider, and returns how far the page scrolled.
+fn swipe(tab: BrowserTab, slider: Str, right: F64, down: F64) -> F64 {
+  (x, y) = touch(tab, slider, 0.75)
+  top = tab.bounding_box(css("main")).y
+  tab.finger_move(slider, x + right, y + down)
+  tab.finger_up()
+  top - tab.bounding_box(css("main")).y
+}
+
+test "a swipe up from a slider scrolls the page, and leaves the slider alone" {
+  (slider, drift) = each(("Tempo", 0.0), ("Coat", 0.0), ("Coat", 20.0))
+  tab = open_phone(390, 800)
+  wait(5s)
+  expect swipe(tab, slider, drift, -120.0) > 50.0
+  expect readings(tab) == opening
+}
+
+test "a tap sets a slider, and so does a slide along it" {
+  tab = open_phone(390, 800)
+  wait(5s)
+  tab.tap("Tempo")
+  expect readings(tab)[1] == "2.25 a second"
+  expect swipe(tab, "Tempo", -60.0, 0.0) == 0.0
+  expect readings(tab)[1] == "2.55 a second"
+}
+
+test "a swipe up from Width doesn't end her shrinking" {
+  set_time_limit(120s)
+  tab = open_phone(844, 390)
+  wait(5s)
+  tab.tap("Smaller each time")
+  wait(5s)
+  expect swipe(tab, "Width", 0.0, -100.0) > 50.0
+  expect tab.is_visible("Hold this size")
+  wait(27s)
+  expect remark(tab).contains(" 5.4 cm ")
+}

@@ -54,3 +54,53 @@ test "a swipe up from Width doesn't end her shrinking" {
   wait(27s)
   expect remark(tab).contains(" 5.4 cm ")
 }
+
+type Percent = Int where 5 <= it <= 95
+type Wobble = Int where -10 <= it <= 10
+type Drift = Int where -50 <= it <= 50
+
+// The finger may roll a little as it lands. Then it goes 80 pixels up or down, and fewer sideways.
+data Swipe { along: Percent, wobble: Wobble, drift: Drift, is_up: Bool }
+
+// She's paused, so that anything at all that a swipe changes will show, even a slider's knob.
+test "no swipe up or down from any slider changes anything, even for a moment" (
+  first: Swipe,
+  second: Swipe,
+) {
+  set_time_limit(240s)
+  tab = open_phone(390, 800)
+  tab.type("Belt", "0.5")
+  tab.tap("Pause")
+  wait(300ms)
+  before = tab.screen()
+  for i, slider in ["Width", "Tempo", "Coat", "Belt", "Belt height"] {
+    move = if i % 2 == 0 { first } else { second }
+    (x, y) = touch(tab, slider, F64(move.along) / 100.0)
+    expect tab.screen() == before
+    tab.finger_move(slider, x + F64(move.wobble), y)
+    expect tab.screen() == before
+    tab.finger_move(slider, x + F64(move.drift), y + (if move.is_up { -80.0 } else { 80.0 }))
+    expect tab.screen() == before
+    tab.finger_up()
+    expect tab.screen() == before
+  }
+}
+
+test "after a swipe, a finger, the mouse and the keyboard each set the slider at once" {
+  tab = open_phone(390, 800)
+  _ = swipe(tab, "Tempo", 0.0, -120.0)
+  tab.press_in("Tempo", "right")
+  expect readings(tab)[1] == "1.35 a second"
+
+  _ = swipe(tab, "Tempo", 0.0, -120.0)
+  box = tab.bounding_box("Tempo")
+  tab.point_at("Tempo", box.width / 2.0, box.height / 2.0)
+  tab.pointer_down()
+  expect readings(tab)[1] == "2.25 a second"
+  tab.pointer_up()
+
+  _ = swipe(tab, "Tempo", 0.0, -120.0)
+  (x, y) = touch(tab, "Tempo", 0.75)
+  tab.finger_move("Tempo", x - 60.0, y + 20.0)
+  expect readings(tab)[1] == "2.55 a second"
+}

@@ -7,6 +7,7 @@ A retired dancer can keep a hoop up with hardly any motion. This page lets you f
 - **Smaller each time** has her repeat that loop, 5% smaller each time, until the hoops clatter down. Her notebook keeps the smallest repeat that she could hold: had she stayed at that width, every hoop would have kept up for 30 more seconds. A change of clothes on the way gets its own line, and the repeat that it falls in doesn't count. She ends by giving the run's latest record, and says if it was before she changed. A line from before records had to be held is marked “coasted”. It doesn't count for “smallest yet”, and a full notebook drops it first.
 - **“Smallest yet”** counts only the lines with the hoops that she has on, in their order. With no such line it isn't shown.
 - **The sliders** change her loop, and give her a coat or a belt. The list chooses her hoops and their order. With these and **Show me**, the page can be played from the keyboard.
+- **A finger** sets a slider by a tap, as it's lifted, or by sliding sideways. A swipe that's mostly up or down scrolls the page and changes nothing. Nor does a touch that only stops the page from coasting.
 - **The list says what each hoop's height is doing,** whether it's on its own, carried or pressed against another. It's “climbing” or “sinking” if it has risen or dropped at over 1.5 cm a second, and otherwise “level”. That's measured over the fewest of her loops that last half a second, so a hoop that only bobs with each orbit is level, and the word follows a change within a second, or one loop if that's longer. These are seconds of dancing: slow motion stretches them, and a pause keeps the word. A hoop is “in her hands” until she lets it fly, and “on the floor” within 5 mm of the floor or the pile.
 - **Pick up** is in the row of each hoop that's on the floor, while another is still circling above her knees and she isn't shrinking her loop. She lifts it to 100 cm and sends it off after a second and a half of dancing, at her tempo and the way that most of the others are going. It keeps its count, and the dance, a dare or a lesson goes on. If she's paused, it sets her going. In a narrow row, the button takes the place of the hoop's size.
 - **A hoop that she picks up can't pass another.** So she picks up any that lie on top of it too, and they keep their counts. If one is circling below her waist, she stops just beneath where it was at the press, since pushing it up could make it fall. One that has already sunk below 65 cm rides up on the hoop that she lifts.
@@ -50,6 +51,7 @@ All of it works from the keyboard, except winning “By hand”. On a phone, hel
 - The player's own loop isn't saved. A lesson, a new drag or a reload replaces it, and only its width and tempo reach the notebook.
 - The keyboard gets a circle, or a lesson's flat sway. An oval or a lopsided loop needs a pointer.
 - A drag or **Smaller each time** starts over if a hoop is still in her hands, just as it does if one is on the floor.
+- The browser won't scroll for a swipe that sets off sideways along a slider. Once it has gone 24 pixels further across than up or down, it's a slide, wherever it goes next.
 - On an upright phone, the stage and the sliders don't fit on the screen together. On the shortest, a dare's figures other than the tally are a short scroll below it.
 - A hoop that's more than 2 mm from her, even for a tick, isn't in contact, and loses the orbit that it was on.
 
@@ -108,6 +110,10 @@ The dance moves in ticks, 240 to a second. The proofs take three things as given
 - Proved: it's “in her hands” just when she holds it, and otherwise “on the floor” just when it's down.
 - Only tested: that the heights noted are the hoop's own, how long it has flown, the word in its first two seconds, that bobbing doesn't make the word flicker, and that the list shows it. A lookout, in site/src/history.tests, plays generated sessions and checks the word against the hoops' real heights.
 
+**Scrolling never changes the dance.**
+- Proved: a finger that's over 16 pixels above or below where it landed, and no further to the side, is taken for neither a slide nor a tap.
+- Only tested: that each slider waits for that answer, and that taps, slides, the mouse and the keyboard set it. How the browser marks a touch on a coasting page was only tried by hand.
+
 Everything else is only tested too: how hoops climb and sink, finding a loop in a drag, and what the page shows. A referee, in site/src/referee.tests, plays generated sessions and checks every tick against plain physics.
 
 ## The model
@@ -129,6 +135,7 @@ It's all in site/src.
 | dares, movement, spell, attempt, scores | The dares, and watching the dance for a win |
 | lift, lessons, remarks, notebook, history | What the page explains and remembers |
 | studio, sound | The page's state and clock, and its music box |
+| finger | Telling a slide from a scroll |
 | app, stage, panels/, draw/ | The views, and the canvas drawings |
 
 It uses Stet's look, icons, menus, tooltips, sortable list and data table. Two parts that might have fitted were left out. Toasts would cover the stage, and her remarks do their job. Shortcuts aren't needed, since every command is one visible button.

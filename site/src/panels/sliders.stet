@@ -1,6 +1,10 @@
 // The sliders that change her loop and her outline.
+import browser
+
+import ../finger { Finger }
 import ../gesture { narrowest, quickest, slowest, widest }
 import ../outline { Outfit, highest_belt, lowest_belt }
+import ../plane { Point, point }
 import ../studio
 import ../wording { belt_words, centimeters, coat_words, tempo_words }
 import ./findings
@@ -67,6 +71,10 @@ pub view Wardrobe() {
   </section>
 }
 
+fn place_of(event: PointerEvent) -> Point { point(event.client_x, event.client_y) }
+
+// The browser moves a slider as soon as a finger lands on it. So that value is held back, until the
+// finger has tapped or slid sideways.
 view Slider(
   label: Str,
   shown: Str,
@@ -77,6 +85,38 @@ view Slider(
   is_disabled: Bool = false,
   on.slide: F64,
 ) {
+  var finger: Finger? = none
+
+  fn land(event: PointerEvent) {
+    @finger = if event.touch or event.pen {
+      Finger { id: event.id, from: place_of(event) }
+    } else {
+      none
+    }
+  }
+
+  // A touch can't be canceled if it lands on a page that's still coasting.
+  fn note_braking(handle: EventHandle) {
+    if edit @finger is some(finger) {
+      finger.is_braking = browser.event_of(handle)?.cancelable == false
+    }
+  }
+
+  fn move(event: PointerEvent) {
+    if @finger is some(finger) and finger.id == event.id and finger.is_sliding(place_of(event)) {
+      obey()
+    }
+  }
+
+  fn lift(event: PointerEvent) {
+    if @finger is some(finger) and finger.has_chosen(place_of(event)) { obey() }
+    @finger = none
+  }
+
+  fn obey() {
+    if @finger.take()?.wanted is some(wanted) { on.slide(wanted) }
+  }
+
   <div class="slider">
     <span>{label}</span>
     <input
@@ -88,7 +128,16 @@ view Slider(
       step={step}
       disabled={is_disabled}
       value={amount}
-      on.input={on.slide(value)}
+      on.input={if edit @finger is some(finger) { finger.wanted = value } else { on.slide(value) }}
+      on.pointerdown={land(event)}
+      on.touchstart={note_braking(event.handle)}
+      on.pointermove={move(event)}
+      // An input follows each move, unless the finger is back at the value that the slider has.
+      on.touchmove={if edit @finger is some(finger) { finger.wanted = none }}
+      on.pointerup={lift(event)}
+      // A finger that scrolls has no pointerup, and can still cause inputs until it's lifted.
+      on.touchend={@finger = none}
+      on.touchcancel={@finger = none}
     />
     <span class="reading">{shown}</span>
   </div>

@@ -55,34 +55,32 @@ test "a swipe up from Width doesn't end her shrinking" {
   expect remark(tab).contains(" 5.4 cm ")
 }
 
-type Percent = Int where 5 <= it <= 95
-type Wobble = Int where -10 <= it <= 10
-type Drift = Int where -50 <= it <= 50
-
-// The finger may roll a little as it lands. Then it goes 80 pixels up or down, and fewer sideways.
-data Swipe { along: Percent, wobble: Wobble, drift: Drift, is_up: Bool }
-
 // She's paused, so that anything at all that a swipe changes will show, even a slider's knob.
-test "no swipe up or down from any slider changes anything, even for a moment" (
-  first: Swipe,
-  second: Swipe,
-) {
-  set_time_limit(240s)
+test "no swipe up or down from any slider changes anything, even for a moment" {
+  set_time_limit(120s)
+  slider = each("Width", "Tempo", "Coat", "Belt", "Belt height")
   tab = open_phone(390, 800)
   tab.type("Belt", "0.5")
   tab.tap("Pause")
   wait(300ms)
   before = tab.screen()
-  for i, slider in ["Width", "Tempo", "Coat", "Belt", "Belt height"] {
-    move = if i % 2 == 0 { first } else { second }
-    (x, y) = touch(tab, slider, F64(move.along) / 100.0)
-    expect tab.screen() == before
-    tab.finger_move(slider, x + F64(move.wobble), y)
-    expect tab.screen() == before
-    tab.finger_move(slider, x + F64(move.drift), y + (if move.is_up { -80.0 } else { 80.0 }))
-    expect tab.screen() == before
-    tab.finger_up()
-    expect tab.screen() == before
+
+  // The finger may set off to one side. Then it goes 80 pixels up or down, and fewer sideways.
+  for (along, hook, drift) in [
+    (0.1, 0.0, 0.0), (0.3, -8.0, -44.0), (0.6, 20.0, 20.0), (0.9, 5.0, -70.0),
+  ] {
+    for down in [-80.0, 80.0] {
+      tab.scroll_by(css("html"), 0.0, tab.bounding_box(slider).y - 400.0)
+      (x, y) = touch(tab, slider, along)
+      expect tab.screen() == before
+      for (right, below) in [(hook, 0.0), (drift, down)] {
+        tab.finger_move(slider, x + right, y + below)
+        expect tab.screen() == before
+      }
+
+      tab.finger_up()
+      expect tab.screen() == before
+    }
   }
 }
 
@@ -103,4 +101,15 @@ test "after a swipe, a finger, the mouse and the keyboard each set the slider at
   (x, y) = touch(tab, "Tempo", 0.75)
   tab.finger_move("Tempo", x - 60.0, y + 20.0)
   expect readings(tab)[1] == "2.55 a second"
+}
+
+test "a short slide sets the slider to where it ends, even if that's where it began" {
+  tab = open_phone(390, 800)
+  tab.tap("Tempo")
+  (x, y) = touch(tab, "Tempo", 0.5)
+  tab.finger_move("Tempo", x + 20.0, y)
+  is_undone = each(false, true)
+  if is_undone { tab.finger_move("Tempo", x, y) }
+  tab.finger_up()
+  expect readings(tab)[1] == (if is_undone { "2.25 a second" } else { "2.45 a second" })
 }

@@ -22,6 +22,10 @@ pub fn open_phone(width: Int, height: Int) -> BrowserTab {
 
 pub fn remark(tab: BrowserTab) -> Text { tab.texts(css(".remark")).join("") }
 
+pub fn orbits(tab: BrowserTab) -> List<Int> {
+  tab.texts(css(".orbits")).map(words => words.cut(' ').0.to_int() else panic("it's not a count"))
+}
+
 // Presses on the stage, and moves this many pixels to the right. It leaves the button down.
 pub fn nudge(tab: BrowserTab, pixels: F64) {
   tab.point_at(css(stage), 200.0, 400.0)

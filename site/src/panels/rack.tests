@@ -1,17 +1,15 @@
 // The Pick up button.
 import test_tabs { BrowserTab, css, wait }
 
-import ../helpers { card, choose_dare, draw_circles, open_phone, open_studio, remark, tally }
+import ../helpers {
+  card, choose_dare, draw_circles, open_phone, open_studio, orbits, remark, tally,
+}
 
 with test_tabs
 
 const settled: List<Text> = ["level at 106 cm", "level at 104 cm", "level at 100 cm"]
 
 fn trends(tab: BrowserTab) -> List<Text> { tab.texts(css(".trend")) }
-
-fn orbits(tab: BrowserTab) -> List<Int> {
-  tab.texts(css(".orbits")).map(words => words.cut(' ').0.to_int() else panic("it's not a count"))
-}
 
 // The names of the hoops whose rows have the button.
 fn offered(tab: BrowserTab) -> List<Text> { tab.texts(css(".hoop:has(button) b")) }

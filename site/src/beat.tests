@@ -6,8 +6,9 @@ import ./body { tick }
 import ./dance { Dance, Happening }
 import ./helpers { open_studio, orbits, remark, stage }
 import ./outline { Outfit }
-import ./plane { Point, heading, origin }
+import ./plane { Point, heading, origin, point }
 import ./remarks { remark_on }
+import ./stack { Kinds }
 
 const offer: Text = "I have your loop now. Shall I try it smaller each time?"
 const lament: Text = "Oh dear. That’s not enough for all of them."
@@ -128,4 +129,130 @@ test "on the page, she offers to shrink an uneven circle, and keeps its counts" 
   tab.click("Smaller each time")
   wait(1s)
   for i, count in orbits(tab) { expect count > before[i] > 10 }
+}
+
+// How many turns a hoop is behind her, with the least and the most since she let it fly, and for
+// how many ticks it has been at 80% of her tempo or less.
+data Track { behind: F64 = 0.0, least: F64 = 0.0, most: F64 = 0.0, ticks_slow: Int = 0 }
+
+// A listener sees where the hoops really go, and checks her words wherever that leaves no doubt.
+type Listener {
+  tracks: List<Track> = List.filled(5, Track {}),
+  has_fallen: Bool = false,
+  ticks_since_first_doubt: Int = 0,
+}
+
+fn is_complaint(remark: Str) -> Bool {
+  ["getting away", "not enough", "There they go"].any(words => remark.contains(words))
+}
+
+fn is_content(remark: Str) -> Bool {
+  ["That’s it", "I have your", "The same", "Smaller still", "Hush"].any(
+    words => remark.starts_with(words)
+  )
+}
+
+// `tempo` is the one that her hips really have, whatever she takes it to be.
+fn Listener.watch(edit self, edit dance: Dance, drag: Point, tempo: F64) {
+  before = copy dance
+  step(edit dance, drag: drag)
+  if before.grip != :released or dance.grip != :released {
+    self = Listener {}
+    return
+  }
+
+  for i, hoop in dance.stack.hoops {
+    (from, to) = (before.stack.hoops[i].offset(before.body), hoop.offset(dance.body))
+    edit track = @tracks[i]
+    turns = from.cross(to).atan2(from.dot(to)) / tau
+    track.behind += tempo * tick - (if hoop.tempo < 0.0 { -turns } else { turns })
+    (track.least, track.most) = (min(track.least, track.behind), max(track.most, track.behind))
+    track.ticks_slow = if hoop.tempo.abs() > 0.8 * dance.tempo() { 0 } else { track.ticks_slow + 1 }
+    if hoop.height() <= 0.45 { @has_fallen = true }
+  }
+
+  said = remark_on(dance, none)
+  if @ticks_since_first_doubt > 0 or is_complaint(said) or not carries_on(dance) {
+    @ticks_since_first_doubt += 1
+  }
+
+  // She was wrong to doubt them if, three seconds later, none has yet missed a loop of hers.
+  if not @has_fallen and @tracks.all(track => track.most - track.least < 0.75) {
+    expect @ticks_since_first_doubt < 240 * 3
+  }
+
+  if dance.stack.hoops.any(hoop => hoop.height() <= 0.45)
+      or @tracks.any(track => track.ticks_slow >= 240 * 3) {
+    expect not is_content(said)
+    if dance.lead is :herself(_) { expect not carries_on(dance) }
+  }
+}
+
+// Whether a new drag would keep the hoops flying, and so would shrinking once she's at her tempo.
+fn carries_on(dance: Dance) -> Bool {
+  var joined = copy dance, shrunk = copy dance
+  joined.take_hold()
+  if dance.tempo() == dance.gesture.tempo and dance.lead is :herself(_) {
+    shrunk.shrink()
+    expect (shrunk.grip == :released) == (joined.grip == :released)
+  }
+
+  joined.grip == :released
+}
+
+type Notch = Int where 0 <= it <= 20
+
+// The first notches are tried most, so they give the loops in which hoops surge the most.
+fn between(first: F64, last: F64, notch: Notch) -> F64 {
+  first + (last - first) * F64(notch) / 20.0
+}
+
+// An oval whose speed varies once or twice in each loop, and is quickest at `place`.
+data Stroke {
+  width: Notch,
+  depth: Notch,
+  tempo: Notch,
+  surge: Notch,
+  place: Notch,
+  is_double: Bool,
+}
+
+// This runs from 1.5 up to 3.7 loops a second, and then from 0.6.
+fn Stroke.beat(self) -> F64 { 0.6 + between(0.9, 4.0, @tempo) % 3.2 }
+
+fn Stroke.at(self, seconds: F64) -> Point {
+  (beat, times) = (tau * @beat() * seconds, if @is_double { 2.0 } else { 1.0 })
+  angle =
+    beat + between(0.7, 0.0, @surge) / times * (times * beat + between(0.0, tau, @place)).cos()
+  point(angle.cos(), between(1.0, -1.0, @depth) * angle.sin()) * between(0.18, 0.03, @width)
+}
+
+type Ending = stay | shrink | adjust(width: Notch, tempo: Notch)
+
+test "she complains, and starts over, only of hoops that lose the beat, in any uneven loop" (
+  hoops: Kinds,
+  is_belted: Bool,
+  stroke: Stroke,
+  ending: Ending,
+) {
+  var dance = Dance(hoops), listener = Listener {}
+  if is_belted { dance.wear(Outfit { coat: 1.0, belt: 1.0 }) }
+  dance.take_hold()
+  for count in 0..240 * 6 {
+    drag = stroke.at(F64(count + 1) * tick) - stroke.at(F64(count) * tick)
+    listener.watch(edit dance, drag, stroke.beat())
+  }
+
+  dance.let_go()
+  for count in 0..240 * 16 {
+    if count == 240 * 6 {
+      match ending {
+        :stay => {}
+        :shrink => dance.shrink()
+        :adjust(width, tempo) => dance.adjust(between(0.01, 0.32, width), between(0.5, 4.0, tempo))
+      }
+    }
+
+    listener.watch(edit dance, origin, dance.tempo())
+  }
 }

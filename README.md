@@ -5,6 +5,8 @@ A retired dancer can keep a hoop up with hardly any motion. This page lets you f
 - **Drag anywhere on the stage in a loop,** either way round. Her hips follow, and she lets the hoops fly once she feels the beat. Let go, and she carries on with your loop. A press changes nothing until it has moved more than 5 pixels. After four seconds with no loop that she can use, she gives a hint, until she lets the hoops fly.
 - **A loop** has to turn back at the left and the right, be at least 1 cm across, and come 0.5 to 4 times a second.
 - **Smaller each time** has her repeat that loop, 5% smaller each time, until the hoops clatter down. Her notebook keeps the smallest repeat that she could hold: had she stayed at that width, every hoop would have kept up for 30 more seconds. A change of clothes on the way gets its own line, and the repeat that it falls in doesn't count. She ends by giving the run's latest record, and says if it was before she changed. A line from before records had to be held is marked “coasted”. It doesn't count for “smallest yet”, and a full notebook drops it first.
+- **She says that hoops are slipping** when one is below her knees or is being picked up, or has lost the beat. That's when it has fallen 0.9 of a turn behind her and is still losing ground, or when some hoop has been at 80% of her tempo or less for 2.75 seconds on end. An old lag is forgotten, by 0.03 of a turn with each loop. So a hoop that only surges and lags in an uneven loop isn't slipping, though it may end a spell or miss a record.
+- **While none is slipping,** or all are at over 80% of her tempo, the counts are kept by **Smaller each time**, once she has reached her tempo, and by a new drag, if the loop is your own. Otherwise they start over.
 - **“Smallest yet”** counts only the lines with the hoops that she has on, in their order. With no such line it isn't shown.
 - **The sliders** change her loop, and give her a coat or a belt. The list chooses her hoops and their order. With these and **Show me**, the page can be played from the keyboard.
 - **A finger** sets a slider by a tap, as it's lifted, or by sliding sideways. A swipe that's mostly up or down scrolls the page and changes nothing. Nor does a touch that only stops the page from coasting.
@@ -52,6 +54,7 @@ All of it works from the keyboard, except winning “By hand”. On a phone, hel
 - The keyboard gets a circle, or a lesson's flat sway. An oval or a lopsided loop needs a pointer.
 - A drag or **Smaller each time** starts over if a hoop is still in her hands, just as it does if one is on the floor.
 - The browser won't scroll for a swipe that sets off sideways along a slider. Once it has gone 24 pixels further across than up or down, it's a slide, wherever it goes next.
+- It takes her about half a second to tell a slip from a surge, and until then **Smaller each time** or a new drag carries on. A hoop that misses one loop and catches the beat again may pass without remark. In a slow loop in a tight belt, a hoop that slips and then speeds up as it falls can take her four seconds to notice, since at first it looks just like a surge.
 - On an upright phone, the stage and the sliders don't fit on the screen together. On the shortest, a dare's figures other than the tally are a short scroll below it.
 - A hoop that's more than 2 mm from her, even for a tick, isn't in contact, and loses the orbit that it was on.
 
@@ -131,6 +134,7 @@ It's all in site/src.
 | contact, hoop, orbits, stack | The physics that keeps them |
 | gesture, tracer, hand, routine, shrinking | Finding a loop, and repeating it |
 | records | Whether she could hold a repeat |
+| beat | Whether a hoop has lost her beat |
 | dance | Joins those, one tick at a time |
 | dares, movement, spell, attempt, scores | The dares, and watching the dance for a win |
 | lift, lessons, remarks, notebook, history | What the page explains and remembers |

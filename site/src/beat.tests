@@ -2,9 +2,12 @@
 import math { tau }
 import test_tabs { css, wait }
 
+import ./attempt { Attempt }
 import ./body { tick }
 import ./dance { Dance, Happening }
+import ./dares { Dare }
 import ./helpers { open_studio, orbits, remark, stage }
+import ./hoop { Kind }
 import ./outline { Outfit }
 import ./plane { Point, heading, origin, point }
 import ./remarks { remark_on }
@@ -37,15 +40,19 @@ fn uneven_circle(seconds: F64) -> Point {
   heading(beat + 0.4 * beat.cos())
 }
 
-// Drags it with a radius of 75 pixels, as at 1280 × 720, and lets go. Returns all that she says
-// from the fourth second on.
+// One tick's drag along it, in meters, if its radius is 75 pixels at 1280 × 720.
+fn uneven_stride(count: Int) -> Point {
+  stride = uneven_circle(F64(count + 1) * tick) - uneven_circle(F64(count) * tick)
+  stride * (75.0 * 0.55 * 2.7 / 720.0)
+}
+
+// Drags it and lets go. Returns all that she says from the fourth second on.
 fn drag_unevenly(edit dance: Dance, seconds: Int) -> Set<Text> {
   var said = Set<Text>()
   _ = pass(edit dance, 5)
   dance.take_hold()
   for count in 0..240 * seconds {
-    stride = uneven_circle(F64(count + 1) * tick) - uneven_circle(F64(count) * tick)
-    step(edit dance, drag: stride * (75.0 * 0.55 * 2.7 / 720.0))
+    step(edit dance, drag: uneven_stride(count))
     if count >= 240 * 3 { said.add(remark_on(dance, none)) }
   }
 
@@ -106,6 +113,36 @@ test "she says so when a hoop is on the floor, or lies on another without the be
   expect dance.stack.hoops[0].height().is_near(1.12, 0.01)
 }
 
+test "in a dare, a surge still ends the spell, and she asks for a smoother loop" {
+  var dance = Dance([:gold]), attempt = Attempt(:hips), said = Set<Text>()
+  dance.perform(Dare.hips.setting())
+  dance.take_hold()
+  for count in 0..240 * 12 {
+    before = copy dance
+    step(edit dance, drag: uneven_stride(count))
+    _ = attempt.follow(before, dance, 0.3)
+    if count >= 240 * 3 and attempt.standing is :stopped(:lagging(_)) {
+      said.add(remark_on(dance, none, attempt: attempt))
+    }
+  }
+
+  expect said == Set.of(["Smoothly, dear. A spell needs an even pace."])
+}
+
+// It drops under 80% of her tempo for a moment, and then gains speed as it sinks.
+test "she says so within three seconds as a hoop slides down her coat" {
+  var dance = Dance([each(Kind.all)]), ticks_since_slow = 0
+  dance.wear(Outfit { coat: each(0.2, 0.4) })
+  dance.adjust(0.06, each(1.45, 1.6))
+  _ = pass(edit dance, 3)
+  dance.shrink()
+  while remark_on(dance, none) != "Ah. There they go." {
+    step(edit dance)
+    if ticks_since_slow > 0 or not dance.are_all_in_step() { ticks_since_slow += 1 }
+    expect ticks_since_slow <= 240 * 3
+  }
+}
+
 // The pointer takes 12 steps to a loop, since each is slow in a test.
 test "on the page, she offers to shrink an uneven circle, and keeps its counts" with test_tabs {
   set_time_limit(240s)
@@ -131,14 +168,15 @@ test "on the page, she offers to shrink an uneven circle, and keeps its counts" 
   for i, count in orbits(tab) { expect count > before[i] > 10 }
 }
 
-// How many turns a hoop is behind her, with the least and the most since she let it fly, and for
-// how many ticks it has been at 80% of her tempo or less.
-data Track { behind: F64 = 0.0, least: F64 = 0.0, most: F64 = 0.0, ticks_slow: Int = 0 }
+// How many turns a hoop is behind her, with the least and the most since she let it fly.
+data Track { behind: F64 = 0.0, least: F64 = 0.0, most: F64 = 0.0 }
 
 // A listener sees where the hoops really go, and checks her words wherever that leaves no doubt.
 type Listener {
   tracks: List<Track> = List.filled(5, Track {}),
   has_fallen: Bool = false,
+  // For how long some hoop has been at 80% of her tempo or less.
+  ticks_slow: Int = 0,
   ticks_since_first_doubt: Int = 0,
 }
 
@@ -167,10 +205,11 @@ fn Listener.watch(edit self, edit dance: Dance, drag: Point, tempo: F64) {
     turns = from.cross(to).atan2(from.dot(to)) / tau
     track.behind += tempo * tick - (if hoop.tempo < 0.0 { -turns } else { turns })
     (track.least, track.most) = (min(track.least, track.behind), max(track.most, track.behind))
-    track.ticks_slow = if hoop.tempo.abs() > 0.8 * dance.tempo() { 0 } else { track.ticks_slow + 1 }
     if hoop.height() <= 0.45 { @has_fallen = true }
   }
 
+  is_slow = dance.stack.hoops.any(hoop => hoop.tempo.abs() <= 0.8 * dance.tempo())
+  @ticks_slow = if is_slow { @ticks_slow + 1 } else { 0 }
   said = remark_on(dance, none)
   if @ticks_since_first_doubt > 0 or is_complaint(said) or not carries_on(dance) {
     @ticks_since_first_doubt += 1
@@ -181,8 +220,7 @@ fn Listener.watch(edit self, edit dance: Dance, drag: Point, tempo: F64) {
     expect @ticks_since_first_doubt < 240 * 3
   }
 
-  if dance.stack.hoops.any(hoop => hoop.height() <= 0.45)
-      or @tracks.any(track => track.ticks_slow >= 240 * 3) {
+  if dance.stack.hoops.any(hoop => hoop.height() <= 0.45) or @ticks_slow >= 240 * 3 {
     expect not is_content(said)
     if dance.lead is :herself(_) { expect not carries_on(dance) }
   }

@@ -1,4 +1,5 @@
 // The whole dance: who is moving her hips, and when she gathers the hoops and lets them fly.
+import ./beat { Beat }
 import ./body { Body, tick }
 import ./gesture { Gesture, narrowest }
 import ./hand { Hand }
@@ -40,6 +41,8 @@ pub type Dance {
   pub readonly ticks_waited: Int = 0,
   // For how many seconds all the hoops have been on the floor.
   seconds_down: F64 = 0.0,
+  // How the hoops have kept pace since she last let them fly.
+  beat: Beat = Beat(),
 }
   // A stack's hoops are listed from the top, so this says that none ever passes another.
   claim every pub method except [perform, change_hoops] {
@@ -117,7 +120,7 @@ pub fn Dance.pick_up(edit self, index: Int) {
 // She repeats the last gesture, smaller each time, until the hoops are all down.
 pub fn Dance.shrink(edit self) {
   if @lead is :player(_) { return }
-  is_settled = @are_all_in_step() and @tempo().is_near(@gesture.tempo, 0.2)
+  is_settled = @can_carry_on() and @tempo().is_near(@gesture.tempo, 0.2)
   if not is_settled { @start_over() }
   @runs += 1
   @shrinking = Shrinking(@runs, @gesture.width)
@@ -189,7 +192,7 @@ pub fn Dance.change_hoops(edit self, kinds: Kinds) {
 // The player can join in with a loop of their own that's going well. For any other, they'd have to
 // guess its direction and tempo, so she gathers the hoops and waits for theirs.
 pub fn Dance.take_hold(edit self) {
-  if not (@is_players_gesture and @are_all_in_step()) { @grip = :waiting }
+  if not (@is_players_gesture and @can_carry_on()) { @grip = :waiting }
   @shrinking = none
   @ticks_waited = 0
   @lead = :player(Hand(@body))
@@ -214,14 +217,29 @@ pub fn Dance.tempo(self) -> F64 {
   if @lead is :herself(routine) { routine.tempo } else { @gesture.tempo }
 }
 
-// Whether the hoop is above her knees and keeping up with her hips. It may skip off her for a
-// moment, which costs it an orbit but isn't a slip. It may go either way round, since a thin oval
-// can drive a hoop against its own direction.
+// Whether the hoop is above her knees and keeping up with her hips, as a spell or a record needs it
+// to at every tick. It may skip off her for a moment, which costs it an orbit but isn't a slip. It
+// may go either way round, since a thin oval can drive a hoop against its own direction.
 pub fn Dance.is_in_step(self, hoop: Hoop) -> Bool {
   hoop.is_circling() and hoop.tempo.abs() > 0.8 * @tempo()
 }
 
 pub fn Dance.are_all_in_step(self) -> Bool { @stack.hoops.all(hoop => @is_in_step(hoop)) }
+
+// Whether any hoop is being picked up, has fallen or has lost the beat. One that's only out of step
+// for part of a surge isn't slipping.
+pub fn Dance.is_any_slipping(self) -> Bool {
+  for i, hoop in @stack.hoops {
+    if not hoop.is_circling() or @beat.is_lost_by(i, hoop, @tempo()) { return true }
+  }
+
+  @beat.is_overdue()
+}
+
+// Whether the hoops are going well enough to be kept flying, rather than gathered for a new start.
+fn Dance.can_carry_on(self) -> Bool {
+  @are_all_in_step() or (@grip == :released and not @is_any_slipping())
+}
 
 // One tick, in which the player's hand moved by `drag`.
 pub fn Dance.advance(edit self, drag: Point, edit happenings: List<Happening>) {
@@ -276,6 +294,7 @@ fn Dance.move_hips(edit self, drag: Point) {
 // The hoops hang in front of her, so she lets go at the point in her loop that suits a hoop there.
 fn Dance.hold(edit self) {
   @stack.gather(@body)
+  @beat = Beat()
   if @grip == :waiting { @ticks_waited += 1 }
   if @grip != :ready or not @stack.is_gathered(@body) { return }
   way = @gesture.shape.way_to_fling(point(0.0, 1.0), @phase) else return
@@ -293,6 +312,7 @@ fn Dance.fly(edit self, edit happenings: List<Happening>) {
     if hoop.orbits.count > counts[i] { happenings.push(:orbit(hoop.kind)) }
   }
 
+  @beat.follow(@stack.hoops, @body, @tempo(), @are_all_in_step())
   if @is_shrinking() { @count_repeats(edit happenings) }
 
   @seconds_down = if @stack.are_all_down() { @seconds_down + tick } else { 0.0 }

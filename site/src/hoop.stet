@@ -73,6 +73,11 @@ fn Hoop.tempo_now(self, body: Body) -> F64 {
   sweep / max(offset.length_squared(), 0.0001) / tau
 }
 
+// Its tempo at this moment, which is negative only if it's turning back.
+pub fn Hoop.headway(self, body: Body) -> F64 {
+  if @tempo < 0.0 { -@tempo_now(body) } else { @tempo_now(body) }
+}
+
 // Sends it rolling around her at this tempo.
 pub fn Hoop.fling(edit self, body: Body, tempo: F64) {
   claim identical(self, Hoop { ..old self, velocity: @velocity, spin: @spin, tempo })

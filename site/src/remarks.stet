@@ -12,6 +12,7 @@ const ticks_before_hint = 960
 
 const invitation = "Drag anywhere in a loop, dear, and my hips will follow."
 const encouragement = "That’s it! Keep going, just like that."
+const cure_for_surging = "Smoothly, dear. A spell needs an even pace."
 
 pub fn remark_on(dance: Dance, lesson: Lesson?, attempt: Attempt? = none) -> Text {
   match dance.lead {
@@ -39,7 +40,10 @@ fn coaching(dance: Dance, attempt: Attempt?) -> Text {
     return cure_for_sinking(dare)
   }
 
-  if dance.are_all_in_step() { next_step(dare) } else { cure_for_slipping(dare) }
+  if dance.is_any_slipping() { return cure_for_slipping(dare) }
+
+  // The aim may be met already, since a spell asks more of a hoop than keeping the beat.
+  if attempt?.standing is some(:stopped(:lagging(_))) { cure_for_surging } else { next_step(dare) }
 }
 
 table tempo_to_try(dare: Dare?) -> Str {
@@ -86,7 +90,7 @@ pub fn celebration(win: Win, score: Millimeters) -> Text? {
 }
 
 fn musing(dance: Dance, lesson: Lesson?, attempt: Attempt?) -> Text {
-  if dance.grip == :released and not dance.are_all_in_step() {
+  if dance.grip == :released and dance.is_any_slipping() {
     return "Oh dear. That’s not enough for all of them."
   }
 
@@ -105,7 +109,7 @@ fn musing(dance: Dance, lesson: Lesson?, attempt: Attempt?) -> Text {
 }
 
 fn concentrating(dance: Dance) -> Text {
-  if dance.grip == :released and not dance.are_all_in_step() { return "Ah. There they go." }
+  if dance.grip == :released and dance.is_any_slipping() { return "Ah. There they go." }
   if dance.width() > 0.09 { return "The same again, only a little smaller." }
   if dance.width() > 0.05 {
     "Smaller still. It’s all in the timing."

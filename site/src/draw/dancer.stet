@@ -31,7 +31,7 @@ pub fn arms_for(dance: Dance) -> Arms {
 
 fn face_for(dance: Dance) -> List<Mark> {
   if dance.grip != :released or dance.lead is :nobody { return artwork.attentive_face }
-  if dance.are_all_in_step() { artwork.serene_face } else { artwork.startled_face }
+  if dance.is_any_slipping() { artwork.startled_face } else { artwork.serene_face }
 }
 
 pub fn draw_dancer(pen: Pen, dance: Dance, arms: Arms) {

@@ -219,3 +219,42 @@ test "on a phone, the button fits its row, and nothing moves as it comes or goes
   tab.tap("Pick up Lilac")
   expect trends(tab)[2] == "in her hands" and places(tab) == before
 }
+
+// Clicks this far from the left of Lilac's row, and this far down it.
+fn click_in_row(tab: BrowserTab, x: F64, y: F64) {
+  tab.point_at(css("[data-hoop=lilac]"), x, y)
+  tab.pointer_down()
+  tab.pointer_up()
+}
+
+test "a near miss of Pick up does nothing, and the ring still unticks the hoop" {
+  set_time_limit(120s)
+  tab = open_settled()
+  dance_at(tab, "1", 10s)
+  row = tab.bounding_box(css("[data-hoop=lilac]"))
+  (button, name) = (tab.bounding_box("Pick up Lilac"), tab.bounding_box(css("[data-hoop=lilac] b")))
+  click_in_row(tab, button.x - row.x - 3.0, row.height / 2.0)
+  click_in_row(tab, name.x - row.x + name.width / 2.0, name.y - row.y + name.height / 2.0)
+  wait(1s)
+  expect tab.is_checked("Lilac hoop") and trends(tab)[2] == "on the floor"
+  expect orbits(tab)[..2] == [17, 17]
+
+  if each(true, false) {
+    tab.click("Lilac hoop")
+    expect not tab.is_checked("Lilac hoop")
+  } else {
+    tab.click(css("[data-hoop=sky] b"))
+    expect not tab.is_checked("Sky hoop")
+  }
+}
+
+test "on a sideways phone, Gold's size doesn't run into its height" {
+  set_time_limit(120s)
+  tab = open_phone(667, 375)
+  wait(5s)
+  tab.type("Coat", "1")
+  wait(25s)
+  expect trends(tab)[0] == "level at 81 cm"
+  expect not tab.overflows_horizontally(css("[data-hoop=gold] .trend"))
+  expect not tab.is_visible(css("[data-hoop=gold] .name small"))
+}

@@ -1,5 +1,5 @@
 // The Pick up button.
-import test_tabs { BrowserTab, css, wait }
+import test_tabs { BoundingBox, BrowserTab, css, wait }
 
 import ../helpers {
   card, choose_dare, draw_circles, open_phone, open_studio, orbits, remark, tally,
@@ -257,4 +257,46 @@ test "on a sideways phone, Gold's size doesn't run into its height" {
   expect trends(tab)[0] == "level at 81 cm"
   expect not tab.overflows_horizontally(css("[data-hoop=gold] .trend"))
   expect not tab.is_visible(css("[data-hoop=gold] .name small"))
+}
+
+// She's paused, so that anything at all that a click changes will show.
+test "in a row with the button, a click anywhere but on that or the ring does nothing" {
+  set_time_limit(120s)
+  (width, height) = each((1280, 720), (390, 800), (667, 375))
+  tab = open_settled()
+  dance_at(tab, "1", 10s)
+  tab.click("Pause")
+  tab.resize(width, height)
+  tab.hover("Pick up Lilac")
+  wait(300ms)
+  (before, row) = (tab.screen(), tab.bounding_box(css("[data-hoop=lilac]")))
+  controls = tab.bounding_boxes(css("[data-hoop=lilac] :is(input, button)"))
+  for step in 1..40 {
+    (x, y) = (row.width * F64(step) / 40.0, row.height * [0.1, 0.5, 0.9][step % 3])
+    spot = BoundingBox { x: row.x + x - 1.0, y: row.y + y - 1.0, width: 2.0, height: 2.0 }
+    if controls.any(box => box.overlaps(spot)) { continue }
+    click_in_row(tab, x, y)
+    expect tab.screen() == before
+  }
+}
+
+// A row's longest words come as a hoop climbs, and it has least room when it has the button.
+test "in any window, a hoop's size is whole and apart from the other words, or is left out" {
+  set_time_limit(120s)
+  (tempo, time, words) = each(("3", 4s, "climbing, 1"), ("1", 10s, "on the floor"))
+  tab = open_settled()
+  if tempo == "3" { tab.type("Coat", "1") }
+  dance_at(tab, tempo, time)
+  tab.click("Pause")
+  expect trends(tab).any(trend => trend.starts_with(words))
+  expect tab.is_visible("104 cm across")
+  phones = [320, 340, 360, 375, 390, 430].map(width => (width, 800))
+  for (width, height) in phones + List.filled_by(15, i => (568 + 20 * i, 375)) {
+    tab.resize(width, height)
+    expect not tab.overflows_horizontally(css(".hoop .name small, .orbits, .trend"))
+    others = tab.bounding_boxes(css(".orbits, .trend, .hoop button"))
+    for size in tab.bounding_boxes(css(".name small")) {
+      expect not others.any(box => box.overlaps(BoundingBox { ..size, width: size.width + 6.0 }))
+    }
+  }
 }

@@ -11,7 +11,7 @@ A retired dancer can keep a hoop up with hardly any motion. This page lets you f
 - **The sliders** change her loop, and give her a coat or a belt. The list chooses her hoops and their order. With these and **Show me**, the page can be played from the keyboard.
 - **A finger** sets a slider by a tap, as it's lifted, or by sliding sideways. A swipe that's mostly up or down scrolls the page and changes nothing. Nor does a touch that only stops the page from coasting.
 - **The list says what each hoop's height is doing,** whether it's on its own, carried or pressed against another. It's “climbing” or “sinking” if it has risen or dropped at over 1.5 cm a second, and otherwise “level”. That's measured over the fewest of her loops that last half a second, so a hoop that only bobs with each orbit is level, and the word follows a change within a second, or one loop if that's longer. These are seconds of dancing: slow motion stretches them, and a pause keeps the word. A hoop is “in her hands” until she lets it fly, and “on the floor” within 5 mm of the floor or the pile.
-- **Pick up** is in the row of each hoop that's on the floor, while another is still circling above her knees and she isn't shrinking her loop. She lifts it to 100 cm and sends it off after a second and a half of dancing, at her tempo and the way that most of the others are going. It keeps its count, and the dance, a dare or a lesson goes on. If she's paused, it sets her going. In a narrow row, the button takes the place of the hoop's size.
+- **Pick up** is in the row of each hoop that's on the floor, while another is still circling above her knees and she isn't shrinking her loop. She lifts it to 100 cm and sends it off after a second and a half of dancing, at her tempo and the way that most of the others are going. It keeps its count, and the dance, a dare or a lesson goes on. If she's paused, it sets her going. While a row has the button, only its ring unticks the hoop. In a narrow row, the button takes the place of the hoop's size, and in the narrowest the size of any hoop that she's using is left out.
 - **A hoop that she picks up can't pass another.** So she picks up any that lie on top of it too, and they keep their counts. If one is circling below her waist, she stops just beneath where it was at the press, since pushing it up could make it fall. One that has already sunk below 65 cm rides up on the hoop that she lifts.
 - **The two small drawings** show her push on each hoop, and the heights at which each would climb.
 

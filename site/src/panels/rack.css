@@ -34,11 +34,16 @@
   .hoop label:has(+ .figures button) small { visibility: hidden }
 }
 
+/* Any narrower, and a hoop's size would run into the longest words for its height. */
+@container (max-width: 14rem) {
+  .hoop label:has(+ .figures) small { visibility: hidden }
+}
+
 @container (max-width: 13.5rem) {
   .hoop label { gap: 0.3rem }
   .hoop button { right: calc(100% + 0.25rem); width: min-content; padding: 0 0.3rem; line-height: 1.1; white-space: normal }
 }
 
-/* The button covered the end of the label, where a double click would otherwise untick the hoop. */
-.hoop label:has(+ .picked-up) { pointer-events: none }
+/* The label reaches under the button, where a near miss or a double click would untick the hoop. */
+.hoop label:has(+ .figures button, + .picked-up) { pointer-events: none }
 .hoop input { pointer-events: auto }

@@ -1,3 +1,4 @@
+import json
 import test_tabs { BrowserTab, css, wait }
 
 import ../helpers { open_studio, remark }
@@ -117,4 +118,25 @@ test "a line from before records had to be held is marked, and isn't the smalles
     expect tab.is_visible("smallest yet: 5.4 cm")
     tab.reload()
   }
+}
+
+fn line(run: Int, width: F64, hoops: Str) -> Entry {
+  Entry { run, width, tempo: 1.3, hoops, outfit: "her dress", is_coasted: false }
+}
+
+test "a full notebook keeps the only record for Gold, Sky and Lilac" {
+  set_time_limit(120s)
+  var entries = List.filled_by(48, i => line(i, 0.04, "Lilac"))
+  entries.extend([line(48, 0.054, "Gold, Sky, Lilac"), line(49, 0.05, "Lilac")])
+  tab = open_studio()
+  tab.store(:local, "notebook", json.encode(Notebook { entries }))
+  tab.reload()
+  for name in ["Gold", "Sky"] { tab.click("{name} hoop") }
+  wait(5s)
+  tab.click("Smaller each time")
+  wait(1m)
+  tab.reload()
+  widths = cells(tab).filter(cell => cell.ends_with(" cm"))
+  expect widths == ["2.3 cm"] + List<Text>.filled(48, "4.0 cm") + ["5.4 cm"]
+  expect tab.is_visible("smallest yet: 5.4 cm")
 }

@@ -30,6 +30,14 @@ pub fn Notebook.note(edit self, entry: Entry) {
     identical(@entries, (old @entries).filter(other => other.run != entry.run) + [entry])
   }
 
+  // No "smallest yet" is lost or made wider, so long as there's any line that could go instead.
+  spec others = (old @entries).filter(other => other.run != entry.run)
+  claim if any i in 0..others.size { others[i].is_coasted or is_matched(others + [entry], i) } {
+    every line in others {
+      line.is_coasted or any kept in @entries { identical(kept, line) or is_as_good(kept, line) }
+    }
+  }
+
   @entries.retain(other => other.run != entry.run)
   if @entries.size >= most_entries
       and @entries.max_by(other => (other.is_coasted, other.width)) is some(worst) {
@@ -38,6 +46,14 @@ pub fn Notebook.note(edit self, entry: Entry) {
   }
 
   @entries.push(entry)
+}
+
+spec fn is_as_good(other: Entry, line: Entry) -> Bool {
+  other.hoops == line.hoops and not other.is_coasted and other.width <= line.width
+}
+
+spec fn is_matched(lines: [Entry], index: Int) -> Bool {
+  any i in 0..lines.size { i != index and is_as_good(lines[i], lines[index]) }
 }
 
 // The smallest record for just these hoops, in this order.

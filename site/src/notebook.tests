@@ -62,3 +62,42 @@ test "a full notebook drops its coasted lines, from the widest, before any other
     expect notebook.entries == kept + [entry(50 + i, 0.32)]
   }
 }
+
+// Few sets of hoops and few widths, so that lines often share them.
+type Few = Int where 0 <= it < 8
+type Lines = List<(Few, Few, Bool)> where it.size <= 12
+
+fn line(run: Int, set: Int, cm: Int, is_coasted: Bool = false) -> Entry {
+  Entry { ..entry(run, F64(cm + 1) / 100.0, is_coasted: is_coasted), hoops: "set {set}" }
+}
+
+fn smallest_yet(lines: [Entry], hoops: Str) -> F64? {
+  Notebook { entries: copy lines }.least(hoops)
+}
+
+test "a full notebook drops a coasted line, or else the widest that no smallest yet needs" (
+  drawn: Lines,
+  set: Few,
+  cm: Few,
+) {
+  // The rest of its lines are each the only one for their hoops.
+  lines = List.filled_by(50, run => {
+    (hoops, width, is_old) = drawn.get(run) else return line(run, run + 8, run % 10)
+    line(run, hoops, width, is_coasted: is_old and hoops == 7)
+  })
+
+  newest = line(50, set, cm)
+  var notebook = Notebook { entries: lines }
+  notebook.note(newest)
+  dropped = lines.filter(it => not notebook.entries.has(it))
+  expect dropped.size == 1 and notebook.entries == lines.filter(it => it != dropped[0]) + [newest]
+
+  all = lines + [newest]
+  spare = lines.filter(
+    it => smallest_yet(all.filter(other => other != it), it.hoops) == smallest_yet(all, it.hoops)
+  )
+  choices = [lines.filter(it => it.is_coasted), spare, lines].first_where(it => not it.is_empty())
+  expect choices is some(allowed)
+    and allowed.has(dropped[0])
+    and allowed.all(it => it.width <= dropped[0].width)
+}

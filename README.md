@@ -49,7 +49,7 @@ All of it works from the keyboard, except winning “By hand”. On a phone, hel
 
 ## Limits
 
-- The notebook has 50 lines. When it's full and none is coasted, it drops the widest without a word, even if that's the only record for those hoops.
+- The notebook has 50 lines. When it's full, it keeps the new line and drops another without a word: the widest that's coasted, or else the widest whose loss changes no “smallest yet”. If there's no such line, it drops the widest of all, and the “smallest yet” for those hoops goes with it.
 - The player's own loop isn't saved. A lesson, a new drag or a reload replaces it, and only its width and tempo reach the notebook.
 - The keyboard gets a circle, or a lesson's flat sway. An oval or a lopsided loop needs a pointer.
 - A drag or **Smaller each time** starts over if a hoop is still in her hands, just as it does if one is on the floor.

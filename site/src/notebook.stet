@@ -39,13 +39,32 @@ pub fn Notebook.note(edit self, entry: Entry) {
   }
 
   @entries.retain(other => other.run != entry.run)
-  if @entries.size >= most_entries
-      and @entries.max_by(other => (other.is_coasted, other.width)) is some(worst) {
-    run = worst.run
-    @entries.retain(other => other.run != run)
+  @entries.push(entry)
+  if @entries.size > most_entries { _ = @entries.remove(least_missed(@entries)) }
+}
+
+// The place of the line that a full notebook drops. The last is the new one, which always stays.
+fn least_missed(lines: [Entry]) -> Int {
+  places = List.filled_by(lines.size - 1, i => i)
+  var choices = places.filter(i => lines[i].is_coasted)
+  if choices.is_empty() { choices = places.filter(i => is_spare(lines, i)) }
+  if choices.is_empty() { choices = places }
+  choices.max_by(i => lines[i].width) else panic("a full notebook has older lines")
+}
+
+// Whether the "smallest yet" for this line's hoops would be the same without it.
+fn is_spare(lines: [Entry], index: Int) -> Bool {
+  line = lines[index]
+  for i, other in lines {
+    if i != index
+        and other.hoops == line.hoops
+        and not other.is_coasted
+        and other.width <= line.width {
+      return true
+    }
   }
 
-  @entries.push(entry)
+  false
 }
 
 spec fn is_as_good(other: Entry, line: Entry) -> Bool {

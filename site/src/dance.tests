@@ -520,3 +520,21 @@ test "whatever is done to her, she stays inside every hoop, and only a touching 
     }
   }
 }
+
+test "5.5 cm is too little to start three hoops, and enough if she's narrowed to it" {
+  var dance = Dance(three)
+  _ = pass(edit dance, 5.0)
+  for halves in reverse 11..32 {
+    dance.adjust(F64(halves) / 200.0, 1.3)
+    _ = pass(edit dance, 1.0)
+  }
+
+  _ = pass(edit dance, 120.0)
+  for i, cm in [104.0, 101.0, 91.0] {
+    expect (dance.stack.hoops[i].height() * 100.0).is_near(cm, 1.0)
+  }
+
+  dance.start_over()
+  _ = pass(edit dance, 30.0)
+  expect dance.stack.are_all_down()
+}

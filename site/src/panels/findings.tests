@@ -140,3 +140,20 @@ test "a full notebook keeps the only record for Gold, Sky and Lilac" {
   expect widths == ["2.3 cm"] + List<Text>.filled(48, "4.0 cm") + ["5.4 cm"]
   expect tab.is_visible("smallest yet: 5.4 cm")
 }
+
+test "she says that a record's hoops were already going, and the notebook how to dance it" {
+  set_time_limit(120s)
+  advice =
+    "Starting may take a wider loop than keeping going. You can start wider, and then narrow it."
+  tab = open_studio()
+  wait(5s)
+  expect not tab.is_visible(advice)
+  tab.click("Smaller each time")
+  wait(50s)
+  expect remark(tab).contains(" 5.4 cm ") and remark(tab).contains("already going")
+  expect tab.is_visible(advice)
+
+  tab.type("Width", "0.055")
+  wait(30s)
+  expect tab.texts(css(".trend")) == List.filled(3, "on the floor")
+}

@@ -14,6 +14,12 @@ fn figure(tab: BrowserTab) -> BoundingBox {
   BoundingBox { x: x - scale, y: feet - 1.97 * scale, width: 2.0 * scale, height: 2.24 * scale }
 }
 
+// The top of her bun is 1.8 m up.
+fn top_of_head(tab: BrowserTab) -> F64 {
+  her = figure(tab)
+  her.y + her.height * (1.97 - 1.8) / 2.24
+}
+
 fn is_inside(box: BoundingBox, width: Int, height: Int) -> Bool {
   box.x >= 0.0
     and box.y >= 0.0
@@ -21,7 +27,7 @@ fn is_inside(box: BoundingBox, width: Int, height: Int) -> Bool {
     and box.y + box.height <= F64(height)
 }
 
-test "on a phone held sideways, she, the floor and her longest remark all show, and nothing covers her" {
+test "on a phone, she, the floor and her longest remark all show, and nothing covers her" {
   set_time_limit(120s)
   tab = open_studio()
   tab.type("Width", "0.06")
@@ -38,6 +44,13 @@ test "on a phone held sideways, she, the floor and her longest remark all show, 
     expect is_inside(her, width, height) and her.height > 0.7 * F64(height)
     expect is_inside(tab.bounding_box(css(".remark")), width, height)
     expect not tab.bounding_boxes(css(".remark, .transport button")).any(box => box.overlaps(her))
+  }
+
+  // On an upright phone her words are over the stage, where they have to keep above her head.
+  for (width, height) in [(320, 568), (360, 640), (360, 740), (375, 667), (390, 800)] {
+    tab.resize(width, height)
+    words = tab.bounding_box(css(".remark"))
+    expect is_inside(words, width, height) and words.y + words.height < top_of_head(tab)
   }
 }
 

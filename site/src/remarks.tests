@@ -44,7 +44,7 @@ test "she ends with the run's latest record, and says if it was in other clothes
   dance.wear(Outfit { coat: 1.0 })
   said = remark_on(dance, none)
   latest = records.last() else panic("she can hold 12 cm")
-  expect said.contains(" {centimeters(latest.width())} ")
+  expect said.contains(" {centimeters(latest.width())} ") and said.contains("hoops already going")
   expect said.contains("Before I changed") == (latest.setting.outfit != last_clothes)
 }
 

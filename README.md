@@ -4,7 +4,8 @@ A retired dancer can keep a hoop up with hardly any motion. This page lets you f
 
 - **Drag anywhere on the stage in a loop,** either way round. Her hips follow, and she lets the hoops fly once she feels the beat. Let go, and she carries on with your loop. A press changes nothing until it has moved more than 5 pixels. After four seconds with no loop that she can use, she gives a hint, until she lets the hoops fly.
 - **A loop** has to turn back at the left and the right, be at least 1 cm across, and come 0.5 to 4 times a second.
-- **Smaller each time** has her repeat that loop, 5% smaller each time, until the hoops clatter down. Her notebook keeps the smallest repeat that she could hold: had she stayed at that width, every hoop would have kept up for 30 more seconds. A change of clothes on the way gets its own line, and the repeat that it falls in doesn't count. She ends by giving the run's latest record, and says if it was before she changed. A line from before records had to be held is marked “coasted”. It doesn't count for “smallest yet”, and a full notebook drops it first.
+- **Smaller each time** has her repeat that loop, 5% smaller each time, until the hoops clatter down. Her notebook keeps the smallest repeat that she could hold: had she stayed at that width, every hoop would have kept up for 30 more seconds. A change of clothes on the way gets its own line, and the repeat that it falls in doesn't count. She ends by giving the run's latest record, says that the hoops were already going, and says if it was before she changed. A line from before records had to be held is marked “coasted”. It doesn't count for “smallest yet”, and a full notebook drops it first.
+- **Starting may take a wider loop than keeping going,** so she may drop the hoops if she starts at her record. Start wider, and narrow the loop. The notebook says so too, once it has a line.
 - **She says that hoops are slipping** when one is below her knees or is being picked up, or has lost the beat. That's when it has fallen 0.9 of a turn behind her and is still losing ground, or when some hoop has been at 80% of her tempo or less for 2.75 seconds on end. An old lag is forgotten, by 0.03 of a turn with each loop. So a hoop that only surges and lags in an uneven loop isn't slipping, though it may end a spell or miss a record.
 - **While none is slipping,** or all are at over 80% of her tempo, the counts are kept by **Smaller each time**, once she has reached her tempo, and by a new drag, if the loop is your own. Otherwise they start over.
 - **“Smallest yet”** counts only the lines with the hoops that she has on, in their order. With no such line it isn't shown.

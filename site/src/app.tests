@@ -204,7 +204,8 @@ test "she shrinks her loop until the hoops are down, and gives the smallest that
   expect orbits(tab) == ["39 orbits", "45 orbits", "43 orbits"]
 
   // That's 16 cm × 0.95²¹.
-  expect remark(tab) == "I kept up with a loop just 5.4 cm across. Can you find me a smaller one?"
+  expect remark(tab)
+    == "I kept up with a loop just 5.4 cm across, with the hoops already going. Can you find me a smaller one?"
   expect tab.texts(css(".findings td"))
     == ["5.4 cm", "1.30 a second", "Gold, Sky, Lilac", "her dress"]
   expect tab.is_visible("smallest yet: 5.4 cm") and readings(tab)[0] == "16.0 cm"

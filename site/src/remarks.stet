@@ -123,5 +123,5 @@ fn verdict(dance: Dance) -> Text {
   record = shrinking.record else return "Over too soon to count. Start me wider, or quicker."
   when = if record.changes == shrinking.changes { "" } else { "Before I changed, " }
   width = centimeters(record.width())
-  "{when}I kept up with a loop just {width} across. Can you find me a smaller one?"
+  "{when}I kept up with a loop just {width} across, with the hoops already going. Can you find me a smaller one?"
 }

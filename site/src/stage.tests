@@ -133,7 +133,8 @@ test "a click doesn't end her shrinking" {
   expect tab.is_visible("Hold this size")
   wait(22s)
   expect tab.texts(css(".orbits")) == ["39 orbits", "45 orbits", "43 orbits"]
-  expect remark(tab) == "I kept up with a loop just 5.4 cm across. Can you find me a smaller one?"
+  expect remark(tab)
+    == "I kept up with a loop just 5.4 cm across, with the hoops already going. Can you find me a smaller one?"
 }
 
 // She's paused, so that anything at all that a press changes will show.

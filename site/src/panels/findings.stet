@@ -56,6 +56,9 @@ pub view Findings() {
           }
         }
       </data_table.Table>
+      <p class="note">
+        "Starting may take a wider loop than keeping going. You can start wider, and then narrow it."
+      </p>
       if @saved.value.entries.any(entry => entry.is_coasted) {
         <p class="note">"A coasted line is an older record, which she may not be able to hold."</p>
       }

@@ -54,7 +54,11 @@ test "a loop that never held the hoops isn't noted" {
 test "from 6 cm the third repeat is a record, and from 5 cm none is" {
   set_time_limit(120s)
   (width, lines, verdict) = each(
-    ("0.06", 1, "I kept up with a loop just 5.4 cm across. Can you find me a smaller one?"),
+    (
+      "0.06",
+      1,
+      "I kept up with a loop just 5.4 cm across, with the hoops already going. Can you find me a smaller one?",
+    ),
     ("0.05", 0, "Over too soon to count. Start me wider, or quicker."),
   )
 
@@ -97,7 +101,7 @@ test "if her last clothes earn no record, she gives the one from before she chan
   wait(15s)
   expect cells(tab) == ["5.4 cm", "1.30 a second", "Gold, Sky, Lilac", "her dress"]
   expect remark(tab)
-    == "Before I changed, I kept up with a loop just 5.4 cm across. Can you find me a smaller one?"
+    == "Before I changed, I kept up with a loop just 5.4 cm across, with the hoops already going. Can you find me a smaller one?"
 }
 
 const old_notebook = `{"entries":[{"run":103644820,"width":0.04005505435879279,"tempo":1.3,"hoops":"Gold, Sky, Lilac","outfit":"her dress"}]}`

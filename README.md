@@ -53,7 +53,11 @@ All of it works from the keyboard, except winning “By hand”. On a phone, hel
 - The notebook has 50 lines. When it's full, it keeps the new line and drops another without a word: the widest that's coasted, or else the widest whose loss changes no “smallest yet”. If there's no such line, it drops the widest of all, and the “smallest yet” for those hoops goes with it.
 - The player's own loop isn't saved. A lesson, a new drag or a reload replaces it, and only its width and tempo reach the notebook.
 - The keyboard gets a circle, or a lesson's flat sway. An oval or a lopsided loop needs a pointer.
-- A drag or **Smaller each time** starts over if a hoop is still in her hands, just as it does if one is on the floor.
+- A hoop that's picked up can crowd another, which then loses the beat. It can also fall where **Start over** would hold it, since she sends it off from lower down.
+- A drag or **Smaller each time** during a lift starts over, just as it does if a hoop is on the floor.
+- Slow motion slows a lift too, so that it takes six seconds.
+- The list's word can keep changing for a hoop that bobs once in two orbits.
+- A saved notebook or scores that are damaged are set aside without a warning, and she starts them afresh.
 - The browser won't scroll for a swipe that sets off sideways along a slider. Once it has gone 24 pixels further across than up or down, it's a slide, wherever it goes next.
 - It takes her about half a second to tell a slip from a surge, and until then **Smaller each time** or a new drag carries on. A hoop that misses one loop and catches the beat again may pass without remark. In a slow loop in a tight belt, a hoop that slips and then speeds up as it falls can take her four seconds to notice, since at first it looks just like a surge.
 - On an upright phone, the stage and the sliders don't fit on the screen together. On the shortest, a dare's figures other than the tally are a short scroll below it.

@@ -103,7 +103,8 @@ The dance moves in ticks, 240 to a second. The proofs take three things as given
 - Proved: noting a record changes no hoop or count, and nothing about her body, her width or her timing. The compiler checks that the search for one can't touch the page, so it can't move a hoop, or count or sound an orbit.
 - A change of clothes never makes a run forget its record, and a record that's found late goes to no other run. It's proved that a run only gives up its record for another of its own. That it's still the same run after a change of clothes, that two runs are told apart, and what she says are only tested.
 - Proved: noting a record loses no other run's line, until the notebook has 50, and “smallest yet” is never a coasted line, or one that names other hoops. That it's the smallest of the rest is only tested.
-- Only tested: when a repeat ends, that her hips follow its width, and that the copy starts from there and dances as she would. So are which figures reach the notebook, saving it, and which line a full one drops.
+- Proved: a full notebook keeps the new line. If any older line is coasted, or is no smaller than another for the same hoops, then every other run's record is kept, or one as small for its hoops is.
+- Only tested: when a repeat ends, that her hips follow its width, and that the copy starts from there and dances as she would. So are which figures reach the notebook, saving it, and that a full one drops just one line, the widest that it may.
 
 **A dare is won by 20 whole orbits on stage, in one unbroken spell.**
 - Proved: a tick belongs to a spell just when every hoop flew through it, the dare's aim is met, and every hoop is above her knees and at over 80% of her tempo. Any other tick ends the spell, leaves the tally at 0 and wins nothing.
@@ -118,8 +119,13 @@ The dance moves in ticks, 240 to a second. The proofs take three things as given
 - Proved: it's “in her hands” just when she holds it, and otherwise “on the floor” just when it's down.
 - Only tested: that the heights noted are the hoop's own, how long it has flown, the word in its first two seconds, that bobbing doesn't make the word flicker, and that the list shows it. A lookout, in site/src/history.tests, plays generated sessions and checks the word against the hoops' real heights.
 
+**She doesn't complain of hoops that keep her beat.**
+- Proved: they count as slipping if one is below her knees, or once the time that she has counted with some hoop out of step reaches three seconds.
+- Proved: while they're flying and none counts as slipping, she doesn't gather them for **Smaller each time** once she's at her tempo, or for a new drag if the loop is your own.
+- Only tested: that a hoop which keeps the beat never counts as slipping, that the time is counted at every tick, and what she says. A listener, in site/src/beat.tests, plays generated uneven loops and checks her words against where the hoops really go.
+
 **Scrolling never changes the dance.**
-- Proved: a finger that's over 16 pixels above or below where it landed, and no further to the side, is taken for neither a slide nor a tap.
+- Proved: a finger that's over 16 pixels above or below where it landed, and has gone at least as far that way as sideways, is taken for neither a slide nor a tap. One that has gone 60 pixels across and at most 30 up or down is a slide, and one that's lifted within 10 is a tap, unless the page was coasting.
 - Only tested: that each slider waits for that answer, and that taps, slides, the mouse and the keyboard set it. How the browser marks a touch on a coasting page was only tried by hand.
 
 Everything else is only tested too: how hoops climb and sink, finding a loop in a drag, and what the page shows. A referee, in site/src/referee.tests, plays generated sessions and checks every tick against plain physics.

@@ -119,6 +119,13 @@ pub fn Dance.pick_up(edit self, index: Int) {
 
 // She repeats the last gesture, smaller each time, until the hoops are all down.
 pub fn Dance.shrink(edit self) {
+  // Unless she says that they're slipping, she doesn't gather the hoops once she's at her tempo.
+  claim if old (@grip == :released
+      and not @is_any_slipping()
+      and @tempo().is_near(@gesture.tempo, 0.2)) {
+    @grip == :released
+  }
+
   if @lead is :player(_) { return }
   is_settled = @can_carry_on() and @tempo().is_near(@gesture.tempo, 0.2)
   if not is_settled { @start_over() }
@@ -192,6 +199,10 @@ pub fn Dance.change_hoops(edit self, kinds: Kinds) {
 // The player can join in with a loop of their own that's going well. For any other, they'd have to
 // guess its direction and tempo, so she gathers the hoops and waits for theirs.
 pub fn Dance.take_hold(edit self) {
+  claim if old (@grip == :released and not @is_any_slipping() and @is_players_gesture) {
+    @grip == :released
+  }
+
   if not (@is_players_gesture and @can_carry_on()) { @grip = :waiting }
   @shrinking = none
   @ticks_waited = 0
@@ -229,6 +240,9 @@ pub fn Dance.are_all_in_step(self) -> Bool { @stack.hoops.all(hoop => @is_in_ste
 // Whether any hoop is being picked up, has fallen or has lost the beat. One that's only out of step
 // for part of a surge isn't slipping.
 pub fn Dance.is_any_slipping(self) -> Bool {
+  claim if any hoop in @stack.hoops { hoop.height() <= 0.45 } { result }
+  claim if @beat.ticks_out_of_step >= 240 * 3 { result }
+
   for i, hoop in @stack.hoops {
     if not hoop.is_circling() or @beat.is_lost_by(i, hoop, @tempo()) { return true }
   }

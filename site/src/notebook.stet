@@ -45,6 +45,11 @@ pub fn Notebook.note(edit self, entry: Entry) {
 
 // The place of the line that a full notebook drops. The last is the new one, which always stays.
 fn least_missed(lines: [Entry]) -> Int {
+  claim 0 <= result < lines.size - 1
+  claim if any i in 0..lines.size - 1 { lines[i].is_coasted or is_matched(lines, i) } {
+    lines[result].is_coasted or is_matched(lines, result)
+  }
+
   places = List.filled_by(lines.size - 1, i => i)
   var choices = places.filter(i => lines[i].is_coasted)
   if choices.is_empty() { choices = places.filter(i => is_spare(lines, i)) }
@@ -54,6 +59,8 @@ fn least_missed(lines: [Entry]) -> Int {
 
 // Whether the "smallest yet" for this line's hoops would be the same without it.
 fn is_spare(lines: [Entry], index: Int) -> Bool {
+  claim result == is_matched(lines, index)
+
   line = lines[index]
   for i, other in lines {
     if i != index

@@ -165,3 +165,19 @@ test "on a phone held sideways, she and the tally stay in view while the sliders
     expect is_inside(figure(tab), 667, 375) and shows_whole(tab, ".remark, .dare", 667, 375)
   }
 }
+
+// Pointing fails if something else is at that point.
+test "in any window, nothing covers the drawings, her notebook or her secret" {
+  set_time_limit(120s)
+  tab = open_studio()
+  for (width, height) in [
+    (667, 375), (568, 320), (844, 390), (1280, 500), (390, 800), (1280, 720),
+  ] {
+    tab.resize(width, height)
+    for title in ["From above", "Climbing and sinking", "Her notebook", "Her secret"] {
+      heading = css("h2", text: title)
+      tab.scroll_by(css("html"), 0.0, tab.bounding_box(heading).y - 100.0)
+      tab.point_at(heading, 5.0, 5.0)
+    }
+  }
+}

@@ -16,7 +16,7 @@ A retired dancer can keep a hoop up with hardly any motion. This page lets you f
 - **A hoop that she picks up can't pass another.** So she picks up any that lie on top of it too, and they keep their counts. If one is circling below her waist, she stops just beneath where it was at the press, since pushing it up could make it fall. One that has already sunk below 65 cm rides up on the hoop that she lifts.
 - **The two small drawings** show her push on each hoop, and the heights at which each would climb.
 
-The stage is never taller than the window, and always leaves somewhere to scroll the page by. In a low window, such as a phone held sideways, the buttons and sliders are beside it.
+The stage is never taller than the window, and always leaves somewhere to scroll the page by. In a low window, such as a phone held sideways, the buttons and sliders are beside it, and the drawings and her notebook scroll over it.
 
 ```sh
 stet run --watch    # serves it at http://127.0.0.1:8080

@@ -149,6 +149,9 @@ h2 {
   .transport { grid-area: transport }
   .transport .menus { flex-basis: 100% }
 
+  /* The stage stays put even past the controls, so what comes after them slides over it. */
+  .instruments, .studio > footer { position: relative; background: var(--wall) }
+
   /* The dare's card stays beside her as the sliders scroll under it, and the focus keeps clear. */
   .controls .dare { position: sticky; top: 0; z-index: 1; margin-inline: -0.75rem }
   .dare ~ section * { scroll-margin-top: 11.5rem }

@@ -166,7 +166,6 @@ test "on a phone held sideways, she and the tally stay in view while the sliders
   }
 }
 
-// Pointing fails if something else is at that point.
 test "in any window, nothing covers the drawings, her notebook or her secret" {
   set_time_limit(120s)
   tab = open_studio()
@@ -178,6 +177,7 @@ test "in any window, nothing covers the drawings, her notebook or her secret" {
       heading = css("h2", text: title)
       tab.scroll_by(css("html"), 0.0, tab.bounding_box(heading).y - 100.0)
       tab.point_at(heading, 5.0, 5.0)
+      expect tab.texts(css("h2:hover")) == [title]
     }
   }
 }

@@ -41,7 +41,7 @@ It's written in Stet, whose pages are experimental. It has been tried only in Ch
 
 - **Her movement** is the greatest distance between two places that her hips have really been in the last two seconds of dancing, even if the dare began within them. Heights are those in the hoop list, and how fast a hoop circles is averaged over about half a second. An aim goes by the figure before it's rounded, so a near miss is shown as “< 120.0 cm”.
 - **Choosing a dare** starts a new dance with its hoops, her dress and the opening loop. Every control works as usual, and the dare only watches. Choosing or moving one of her hoops, a lesson or a reload ends it. So does **Leave the dare**, and then she dances on. Moving a hoop that she isn't using doesn't interrupt her, so it doesn't end the dare.
-- **A spell** lasts while every hoop is flying, the aim is met, and every hoop is above her knees and at over 80% of her tempo. One tick without all that ends it, and the page says why. Pausing neither adds to a spell nor ends it.
+- **A spell** lasts while every hoop is flying, the aim is met, and every hoop is above her knees and at over 80% of her tempo. One tick without all that ends it, and the page says why. If a surge in your drag ends it, she asks for a smoother loop. Pausing neither adds to a spell nor ends it.
 - **The tally** is the fewest orbits that any hoop has both begun and finished within the spell. A hoop that skips off her loses that orbit, but the spell goes on.
 - **At 20 you win,** and a fresh spell begins on that same tick. The score is her largest movement during the spell, to 0.1 cm, and each dare keeps its smallest through reloads. A record in her notebook wins nothing.
 - **She celebrates** a first win, or one that shows a smaller score, for five seconds. **Hint** has her say what to try, without figures, for ten, and her coaching in a drag never urges you against the aim.
@@ -55,11 +55,12 @@ All of it works from the keyboard, except winning “By hand”. On a phone, hel
 - The keyboard gets a circle, or a lesson's flat sway. An oval or a lopsided loop needs a pointer.
 - A hoop that's picked up can crowd another, which then loses the beat. It can also fall where **Start over** would hold it, since she sends it off from lower down.
 - A drag or **Smaller each time** during a lift starts over, just as it does if a hoop is on the floor.
-- Slow motion slows a lift too, so that it takes six seconds.
+- Slow motion slows a lift too, so that it takes six seconds. It doesn't slow a drag.
 - The list's word can keep changing for a hoop that bobs once in two orbits.
 - A saved notebook or scores that are damaged are set aside without a warning, and she starts them afresh.
 - The browser won't scroll for a swipe that sets off sideways along a slider. Once it has gone 24 pixels further across than up or down, it's a slide, wherever it goes next.
 - It takes her about half a second to tell a slip from a surge, and until then **Smaller each time** or a new drag carries on. A hoop that misses one loop and catches the beat again may pass without remark. In a slow loop in a tight belt, a hoop that slips and then speeds up as it falls can take her four seconds to notice, since at first it looks just like a surge.
+- On rare occasions she complains for a moment as a wild drag is let go.
 - On an upright phone, the stage and the sliders don't fit on the screen together. On the shortest, a dare's figures other than the tally are a short scroll below it.
 - A hoop that's more than 2 mm from her, even for a tick, isn't in contact, and loses the orbit that it was on.
 

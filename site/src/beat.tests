@@ -4,7 +4,8 @@ import test_tabs { css, wait }
 
 import ./attempt { Attempt }
 import ./body { tick }
-import ./dance { Dance, Happening }
+import ./dance { Dance }
+import ./dance_helpers { counts, pass, step, three, ticks_in }
 import ./dares { Dare }
 import ./helpers { open_studio, orbits, remark, stage }
 import ./hoop { Kind }
@@ -16,23 +17,16 @@ import ./stack { Kinds }
 const offer: Text = "I have your loop now. Shall I try it smaller each time?"
 const lament: Text = "Oh dear. That’s not enough for all of them."
 
-fn step(edit dance: Dance, drag: Point = origin) {
-  var happenings = List<Happening>()
-  dance.advance(drag, edit happenings)
-}
-
-// Returns all that she says meanwhile.
-fn pass(edit dance: Dance, seconds: Int) -> Set<Text> {
+// Passes the time, and returns all that she says meanwhile.
+fn remarks_in(edit dance: Dance, time: Duration) -> Set<Text> {
   var said = Set<Text>()
-  for _ in 0..240 * seconds {
+  for _ in 0..ticks_in(time) {
     step(edit dance)
     said.add(remark_on(dance, none))
   }
 
   said
 }
-
-fn counts(dance: Dance) -> List<Int> { dance.stack.hoops.map(hoop => hoop.orbits.count) }
 
 // A place on a circle of radius 1, which is drawn 1.5 times a second and is quicker at the top.
 fn uneven_circle(seconds: F64) -> Point {
@@ -47,11 +41,11 @@ fn uneven_stride(count: Int) -> Point {
 }
 
 // Drags it and lets go. Returns all that she says from the fourth second on.
-fn drag_unevenly(edit dance: Dance, seconds: Int) -> Set<Text> {
+fn drag_unevenly(edit dance: Dance, time: Duration) -> Set<Text> {
   var said = Set<Text>()
-  _ = pass(edit dance, 5)
+  pass(edit dance, 5s)
   dance.take_hold()
-  for count in 0..240 * seconds {
+  for count in 0..ticks_in(time) {
     step(edit dance, drag: uneven_stride(count))
     if count >= 240 * 3 { said.add(remark_on(dance, none)) }
   }
@@ -61,20 +55,20 @@ fn drag_unevenly(edit dance: Dance, seconds: Int) -> Set<Text> {
 }
 
 test "she has no complaint of an uneven circle that keeps every hoop up" {
-  var dance = Dance([:gold, :sky, :lilac])
-  expect drag_unevenly(edit dance, 12)
+  var dance = Dance(three)
+  expect drag_unevenly(edit dance, 12s)
     == Set.of(["That’s it! Let go when you like, and I’ll carry on."])
   expect dance.width().is_near(0.294, 0.001) and dance.tempo().is_near(1.5, 0.005)
-  _ = pass(edit dance, 5)
+  pass(edit dance, 5s)
   before = counts(dance)
-  expect pass(edit dance, 20) == Set.of([offer])
+  expect remarks_in(edit dance, 20s) == Set.of([offer])
   expect counts(dance) == before.map(count => count + 30)
 }
 
 test "shrinking an uneven circle, or joining in with it, keeps the counts at any moment" {
-  var dance = Dance([:gold, :sky, :lilac])
-  _ = drag_unevenly(edit dance, 8)
-  _ = pass(edit dance, 20)
+  var dance = Dance(three)
+  _ = drag_unevenly(edit dance, 8s)
+  pass(edit dance, 20s)
   expect counts(dance).all(count => 38 <= count <= 40)
   for _ in 0..40 {
     var shrunk = copy dance, joined = copy dance
@@ -82,18 +76,18 @@ test "shrinking an uneven circle, or joining in with it, keeps the counts at any
     joined.take_hold()
     step(edit joined)
     expect joined.grip == :released
-    expect pass(edit shrunk, 5) == Set.of(["The same again, only a little smaller."])
+    expect remarks_in(edit shrunk, 5s) == Set.of(["The same again, only a little smaller."])
     for i, count in counts(dance) {
       expect counts(shrunk)[i] >= count + 7 and counts(joined)[i] >= count
     }
 
-    for _ in 0..12 { step(edit dance) }
+    pass(edit dance, 50ms)
   }
 }
 
 test "she says so when a hoop is on the floor, or lies on another without the beat" {
-  var dance = Dance([:gold, :sky, :lilac])
-  _ = pass(edit dance, 5)
+  var dance = Dance(three)
+  pass(edit dance, 5s)
   dance.adjust(0.16, 1.0)
   for _ in 0..240 * 10 {
     step(edit dance)
@@ -102,14 +96,14 @@ test "she says so when a hoop is on the floor, or lies on another without the be
 
   expect dance.stack.is_down(2)
   dance.adjust(0.16, 3.0)
-  _ = pass(edit dance, 10)
+  pass(edit dance, 10s)
   dance.wear(Outfit { coat: 1.0, belt: 1.0 })
-  _ = pass(edit dance, 5)
+  pass(edit dance, 5s)
   dance.adjust(0.12, 3.0)
-  _ = pass(edit dance, 10)
+  pass(edit dance, 10s)
   dance.pick_up(2)
-  _ = pass(edit dance, 10)
-  expect pass(edit dance, 50) == Set.of([lament])
+  pass(edit dance, 10s)
+  expect remarks_in(edit dance, 50s) == Set.of([lament])
   expect dance.stack.hoops[0].height().is_near(1.12, 0.01)
 }
 
@@ -134,7 +128,7 @@ test "she says so within three seconds as a hoop slides down her coat" {
   var dance = Dance([each(Kind.all)]), ticks_since_slow = 0
   dance.wear(Outfit { coat: each(0.2, 0.4) })
   dance.adjust(0.06, each(1.45, 1.6))
-  _ = pass(edit dance, 3)
+  pass(edit dance, 3s)
   dance.shrink()
   while remark_on(dance, none) != "Ah. There they go." {
     step(edit dance)

@@ -1,19 +1,13 @@
 import math { pi, tau }
 
+import ./dance_helpers {
+  all_five, counts, happenings_in, pass, records_among, records_in, step, three,
+}
 import ./gesture { Shape }
 import ./history { History }
 import ./lessons { Lesson, setting_of }
 import ./outline { shoulders }
-import ./records { record_of }
 import ./plane { angle_of, heading, point, quarter_turn }
-
-const three: Kinds = [:gold, :sky, :lilac]
-
-fn pass(edit dance: Dance, seconds: F64) -> List<Happening> {
-  var happenings = List<Happening>()
-  for _ in 0..(seconds * 240.0).to_int_clamped() { dance.advance(origin, edit happenings) }
-  happenings
-}
 
 fn circle(edit dance: Dance, width: F64, tempo: F64, seconds: F64) {
   circle_at(edit dance, width, seconds, _ => tempo)
@@ -21,21 +15,20 @@ fn circle(edit dance: Dance, width: F64, tempo: F64, seconds: F64) {
 
 // Drags in circles as a hand does, with its tempo and size wandering by about a tenth.
 fn circle_at(edit dance: Dance, width: F64, seconds: F64, tempo: fn(F64) -> F64) {
-  var happenings = List<Happening>(), angle = 0.0, hand = point(width / 2.0, 0.0)
+  var angle = 0.0, hand = point(width / 2.0, 0.0)
   for count in 0..(seconds * 240.0).to_int_clamped() {
     t = F64(count) * tick
     angle += tau * tempo(t) * tick * (1.0 + 0.06 * (1.7 * t).sin() + 0.06 * (7.3 * t).sin())
     next = heading(angle) * (width / 2.0 * (1.0 + 0.1 * (2.9 * t).sin()))
-    dance.advance(next - hand, edit happenings)
+    step(edit dance, drag: next - hand)
     hand = next
   }
 }
 
 // Drags along a path, which is given as a function of seconds.
 fn drag_along(edit dance: Dance, seconds: F64, path: fn(F64) -> Point) {
-  var happenings = List<Happening>()
   for count in 0..(seconds * 240.0).to_int_clamped() {
-    dance.advance(path(F64(count + 1) * tick) - path(F64(count) * tick), edit happenings)
+    step(edit dance, drag: path(F64(count + 1) * tick) - path(F64(count) * tick))
   }
 }
 
@@ -44,11 +37,9 @@ fn oval(turns: F64, depth: F64) -> Point {
   point((tau * turns).cos(), depth * (tau * turns).sin()) / 2.0
 }
 
-fn counts(dance: Dance) -> List<Int> { dance.stack.hoops.map(hoop => hoop.orbits.count) }
-
 test "by herself she keeps the hoops up, and every orbit is reported once" {
   var dance = Dance(three)
-  happenings = pass(edit dance, 20.5)
+  happenings = happenings_in(edit dance, 20.5s)
 
   // She lets go a quarter of the way into the first of 26.65 loops.
   expect counts(dance) == [26, 26, 26] and dance.are_all_in_step()
@@ -68,15 +59,15 @@ test "an unsteady hand keeps them up either way round, and she carries on when i
   circle(edit dance, F64(cm) / 100.0, F64(if is_clockwise { tenths } else { -tenths }) / 10.0, 6.0)
   expect dance.are_all_in_step()
   dance.let_go()
-  _ = pass(edit dance, 4.0)
+  pass(edit dance, 4s)
   expect dance.are_all_in_step() and counts(dance).all(count => count >= 10)
 }
 
 test "she holds the hoops until there's been a loop" {
   var dance = Dance(three)
-  _ = pass(edit dance, 3.0)
+  pass(edit dance, 3s)
   dance.take_hold()
-  _ = pass(edit dance, 5.0)
+  pass(edit dance, 5s)
   expect dance.grip == :waiting and counts(dance) == [0, 0, 0]
 }
 
@@ -84,7 +75,7 @@ test "a hand that stops lets them fall, and then she picks them up for another g
   var dance = Dance(three)
   dance.take_hold()
   circle(edit dance, 0.2, 1.5, 4.0)
-  happenings = pass(edit dance, 15.0)
+  happenings = happenings_in(edit dance, 15s)
   expect happenings.any(it => it is :knock(_))
   expect dance.grip == :waiting and dance.stack.is_gathered(dance.body)
 }
@@ -94,9 +85,9 @@ test "she catches the hoops after a hand that hesitates before letting go" {
     var dance = Dance(three)
     dance.take_hold()
     circle(edit dance, 0.2, 1.6, 4.0)
-    _ = pass(edit dance, F64(tenths) / 10.0)
+    pass(edit dance, 100ms * tenths)
     dance.let_go()
-    _ = pass(edit dance, 6.0)
+    pass(edit dance, 6s)
     expect dance.are_all_in_step()
   }
 }
@@ -107,22 +98,22 @@ test "a hand may start slowly, and slow to a stop before it lets go" {
   dance.take_hold()
   circle_at(edit dance, width, seconds, t => min(min(0.5 + 0.5 * t, 1.5), 3.0 * (seconds - t)))
   dance.let_go()
-  _ = pass(edit dance, 15.0)
+  pass(edit dance, 15s)
   expect dance.are_all_in_step()
 }
 
 // The hoops knock each other off the belt's slopes, after her shove for the tick has been given.
 test "a hoop that ends a tick more than 2 mm from her has lost its orbit, even in a wild drag" {
-  var dance = Dance([:gold, :coral, :sky, :mint, :lilac]), happenings = List<Happening>()
+  var dance = Dance(all_five)
   dance.wear(Outfit { coat: 1.0, belt: 1.0, belt_height: 0.94 })
   dance.take_hold()
-  step = tau * each(3.9, -3.9) * tick
+  turn = tau * each(3.9, -3.9) * tick
   var near_misses = 0
   for count in 0..240 * 10 {
     // After five seconds, the hand doubles back every half second.
-    stride = if count < 240 * 5 or count / 120 % 2 == 0 { step } else { -step }
+    stride = if count < 240 * 5 or count / 120 % 2 == 0 { turn } else { -turn }
     drag = (heading(stride * F64(count + 1)) - heading(stride * F64(count))) * 0.16
-    dance.advance(drag, edit happenings)
+    step(edit dance, drag: drag)
     for hoop in dance.stack.hoops {
       gap = hoop.slack(dance.body) - hoop.offset(dance.body).length()
       if gap > 0.002 {
@@ -137,11 +128,11 @@ test "a hoop that ends a tick more than 2 mm from her has lost its orbit, even i
 }
 
 test "a hoop that's whirled at her quickest tempo holds its height without shaking" {
-  var dance = Dance([:gold]), happenings = List<Happening>()
+  var dance = Dance([:gold])
   dance.adjust(0.16, 4.0)
-  _ = pass(edit dance, 8.0)
+  pass(edit dance, 8s)
   for _ in 0..240 {
-    dance.advance(origin, edit happenings)
+    step(edit dance)
     expect dance.are_all_in_step() and dance.stack.hoops[0].climb.abs() < 0.001
   }
 }
@@ -150,18 +141,18 @@ test "hoops that a belt presses together ride in silence" {
   var dance = Dance(three)
   dance.wear(Outfit { coat: 1.0, belt: 1.0 })
   dance.adjust(0.2, 3.0)
-  _ = pass(edit dance, 8.0)
-  expect pass(edit dance, 1.0).count(it => it is :knock(_)) == 0 and dance.are_all_in_step()
+  pass(edit dance, 8s)
+  expect happenings_in(edit dance, 1s).count(it => it is :knock(_)) == 0 and dance.are_all_in_step()
 }
 
 // Whether she gets every hoop going again, at whichever moment of a second she starts over.
 fn can_start_over(edit dance: Dance, width: F64) -> Bool {
   for _ in 0..50 {
-    _ = pass(edit dance, 0.021)
+    pass(edit dance, 21ms)
     var again = copy dance
     again.adjust(width, again.gesture.tempo)
     again.start_over()
-    _ = pass(edit again, 8.0)
+    pass(edit again, 8s)
     if not again.are_all_in_step() { return false }
   }
 
@@ -172,11 +163,11 @@ test "starting over picks up a fallen hoop, though the top one is still at her w
   var dance = Dance([:gold, :lilac])
   dance.wear(Outfit { coat: 1.0 })
   dance.adjust(0.16, 1.7)
-  _ = pass(edit dance, 25.0)
+  pass(edit dance, 25s)
   dance.wear(Outfit {})
-  var history = History(), happenings = List<Happening>()
+  var history = History()
   for _ in 0..240 * 8 {
-    dance.advance(origin, edit happenings)
+    step(edit dance)
     history.follow(dance)
   }
 
@@ -187,9 +178,9 @@ test "starting over picks up a fallen hoop, though the top one is still at her w
 test "starting over brings round a hoop that has lost the beat, though it hasn't sunk yet" {
   var dance = Dance([:gold])
   dance.adjust(0.12, 2.0)
-  _ = pass(edit dance, 5.0)
+  pass(edit dance, 5s)
   dance.adjust(0.01, 2.0)
-  _ = pass(edit dance, 1.0)
+  pass(edit dance, 1s)
   expect can_start_over(edit dance, 0.12)
 }
 
@@ -198,7 +189,7 @@ test "a sway keeps the hoops in step, though the hand's slight wobble changes di
   dance.take_hold()
   drag_along(edit dance, 8.0, t => oval(1.5 * t, 0.005 * (4.0 - t)) * 0.24)
   dance.let_go()
-  _ = pass(edit dance, 10.0)
+  pass(edit dance, 10s)
   expect counts(dance).all(count => count >= 23)
   expect dance.are_all_in_step()
 }
@@ -206,7 +197,7 @@ test "a sway keeps the hoops in step, though the hand's slight wobble changes di
 test "a small circle gets the hoops going, wherever on it the hand starts" {
   (start, way) = (F64(each(0..12)) / 12.0, each(1.0, -1.0))
   var dance = Dance(three)
-  _ = pass(edit dance, 2.0)
+  pass(edit dance, 2s)
   dance.take_hold()
   drag_along(edit dance, 7.0, t => oval(start + 1.5 * t, way) * 0.07)
   expect dance.are_all_in_step()
@@ -225,7 +216,7 @@ test "she carries on with a sway, wherever in it the hand lets go" {
   drag_along(edit dance, 6.0 + F64(each(0..15)) / 22.5, t => oval(1.5 * t, 0.0) * 0.16)
   expect dance.are_all_in_step()
   dance.let_go()
-  _ = pass(edit dance, 10.0)
+  pass(edit dance, 10s)
   expect dance.are_all_in_step()
 }
 
@@ -251,7 +242,7 @@ test "any oval gets the hoops going and she carries it on, wherever the hand sta
 
   expect dance.are_all_in_step()
   dance.let_go()
-  _ = pass(edit dance, 10.0)
+  pass(edit dance, 10s)
   expect dance.are_all_in_step()
 }
 
@@ -266,9 +257,9 @@ test "she calls a hoop in step if it orbits once a loop, and not if it doesn't, 
   }
 
   dance.let_go()
-  _ = pass(edit dance, 12.0)
+  pass(edit dance, 12s)
   before = counts(dance)
-  _ = pass(edit dance, 8.0)
+  pass(edit dance, 8s)
   for i, hoop in dance.stack.hoops {
     orbits = F64(hoop.orbits.count - before[i])
     expect dance.is_in_step(hoop) == orbits.is_near(8.0 * dance.tempo(), 1.0)
@@ -280,13 +271,9 @@ test "a player can rejoin their own loop without losing its orbits" {
   dance.take_hold()
   circle(edit dance, 0.2, 1.5, 4.0)
   dance.let_go()
-  _ = pass(edit dance, 2.0)
+  pass(edit dance, 2s)
   dance.take_hold()
   expect dance.grip == :released
-}
-
-fn records_in(happenings: [Happening]) -> List<Record> {
-  happenings.filter_map(it => if it is :repeat(dance) { record_of(dance) } else { none })
 }
 
 // The least width that she finds, in centimeters, having shrunk her loop until the hoops are down.
@@ -294,9 +281,9 @@ fn least(kinds: Kinds, outfit: Outfit, tempo: F64, from: F64 = 0.16) -> F64? {
   var dance = Dance(kinds)
   dance.wear(outfit)
   dance.adjust(from, tempo)
-  _ = pass(edit dance, 5.0)
+  pass(edit dance, 5s)
   dance.shrink()
-  for record in records_in(pass(edit dance, 120.0)) { dance.note(record) }
+  for record in records_in(edit dance, 120s) { dance.note(record) }
   expect dance.stack.are_all_down() and dance.lead is :nobody and dance.width() == from
   (try dance.shrinking?.record).width() * 100.0
 }
@@ -318,12 +305,12 @@ test "her record is the smallest repeat that she could hold, however early it co
 // Whether every hoop stays above her knees, at her tempo and within half a turn of her, for 30
 // seconds at this width.
 fn holds(dance: Dance, width: F64) -> Bool {
-  var held = copy dance, happenings = List<Happening>()
+  var held = copy dance
   (held.shrinking, held.gesture.width) = (none, width)
   var turns = 0.0, angles = List.filled(dance.stack.hoops.size, 0.0)
   for _ in 0..240 * 30 {
     offsets = held.stack.hoops.map(hoop => hoop.offset(held.body))
-    held.advance(origin, edit happenings)
+    step(edit held)
     turns += held.tempo() / 240.0
     for i, hoop in held.stack.hoops {
       stride = angle_of(hoop.offset(held.body)) - angle_of(offsets[i])
@@ -347,7 +334,7 @@ fn check_records(edit dance: Dance) -> Int {
     width = dance.width()
     dance.advance(origin, edit happenings)
     is_record = dance.is_shrinking() and dance.width() < width and holds(dance, width)
-    noted = records_in(happenings).map(record => record.width())
+    noted = records_among(happenings).map(record => record.width())
     expect noted == if is_record { [width] } else { [] }
     records += noted.size
   }
@@ -371,14 +358,14 @@ test "a repeat sets a record just when she could hold it, with any hoops, clothe
   gesture = Gesture { shape, width: F64(cm) / 100.0, tempo: F64(tenths) / 10.0 }
   var dance = Dance(hoops)
   dance.perform(Setting { hoops, outfit, gesture })
-  _ = pass(edit dance, 2.0)
+  pass(edit dance, 2s)
   _ = check_records(edit dance)
 }
 
 test "every lesson can be shrunk to a record that she could hold" {
   var dance = Dance(three)
   dance.perform(setting_of(each(Lesson.all)))
-  _ = pass(edit dance, 5.0)
+  pass(edit dance, 5s)
   expect check_records(edit dance) > 0
 }
 
@@ -390,12 +377,12 @@ test "hoops that keep up at a quick tempo in a tight belt set a record" {
 test "the repeat in which she changes clothes sets no record, and the next one may" {
   var dance = Dance(three)
   dance.adjust(0.16, 2.0)
-  _ = pass(edit dance, 5.0)
+  pass(edit dance, 5s)
   dance.shrink()
-  var happenings = pass(edit dance, 0.75)
+  var happenings = happenings_in(edit dance, 750ms)
   dance.wear(Outfit { belt: 0.5 })
-  happenings.append(pass(edit dance, 1.0))
-  expect records_in(happenings).map(record => (record.width(), record.setting.outfit.belt))
+  happenings.append(happenings_in(edit dance, 1s))
+  expect records_among(happenings).map(record => (record.width(), record.setting.outfit.belt))
     == [(0.16, 0.0), (0.16 * 0.95 * 0.95, 0.5)]
 }
 
@@ -403,13 +390,13 @@ test "a change of clothes before she lets go doesn't spoil the first repeat" {
   var dance = Dance(three)
   dance.shrink()
   dance.wear(Outfit { belt: 0.5 })
-  expect records_in(pass(edit dance, 2.0))[0].width() == 0.16
+  expect records_in(edit dance, 2s)[0].width() == 0.16
 }
 
 test "a record that's found after she has begun again isn't taken for the new run's" {
   var dance = Dance(three)
   dance.shrink()
-  late = records_in(pass(edit dance, 2.0))[0]
+  late = records_in(edit dance, 2s)[0]
   dance.start_over()
   dance.shrink()
   dance.note(late)
@@ -419,19 +406,19 @@ test "a record that's found after she has begun again isn't taken for the new ru
 test "her hips really do move less with each repeat" {
   var dance = Dance(three)
   dance.adjust(0.2, 2.0)
-  _ = pass(edit dance, 2.0)
+  pass(edit dance, 2s)
   dance.shrink()
-  _ = pass(edit dance, 0.45)
+  pass(edit dance, 450ms)
   for repeat in 0..20 {
     expect (2.0 * dance.body.hips.length()).is_near(0.2 * 0.95.powi(repeat), 0.001)
-    _ = pass(edit dance, 0.5)
+    pass(edit dance, 500ms)
   }
 }
 
 test "taking hold of her ends the shrinking for good" {
   var dance = Dance(three)
   dance.shrink()
-  _ = pass(edit dance, 3.0)
+  pass(edit dance, 3s)
   dance.take_hold()
   circle(edit dance, 0.2, 1.5, 4.0)
   dance.let_go()
@@ -454,7 +441,7 @@ test "a loop that's too small from the start sets no record while the hoop coast
     dance.wear(Outfit { belt: 1.0 })
     dance.adjust(0.005, tempo)
     dance.shrink()
-    expect records_in(pass(edit dance, 30.0)).is_empty()
+    expect records_in(edit dance, 30s).is_empty()
   }
 }
 
@@ -469,7 +456,7 @@ test "a hoop that's only coasting against her circle sets no record" {
 
   // If she has seen it slip, she starts over and the hoop then goes her way.
   for _ in 0..300 {
-    if not records_in(pass(edit dance, 0.1)).is_empty() {
+    if not records_in(edit dance, 100ms).is_empty() {
       expect dance.stack.hoops[0].tempo * dance.gesture.shape.way() > 0.0
     }
   }
@@ -523,18 +510,18 @@ test "whatever is done to her, she stays inside every hoop, and only a touching 
 
 test "5.5 cm is too little to start three hoops, and enough if she's narrowed to it" {
   var dance = Dance(three)
-  _ = pass(edit dance, 5.0)
+  pass(edit dance, 5s)
   for halves in reverse 11..32 {
     dance.adjust(F64(halves) / 200.0, 1.3)
-    _ = pass(edit dance, 1.0)
+    pass(edit dance, 1s)
   }
 
-  _ = pass(edit dance, 120.0)
+  pass(edit dance, 120s)
   for i, cm in [104.0, 101.0, 91.0] {
     expect (dance.stack.hoops[i].height() * 100.0).is_near(cm, 1.0)
   }
 
   dance.start_over()
-  _ = pass(edit dance, 30.0)
+  pass(edit dance, 30s)
   expect dance.stack.are_all_down()
 }

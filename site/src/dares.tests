@@ -1,16 +1,11 @@
-import ./dance { Happening }
+import ./dance
+import ./dance_helpers { pass, step, three }
 import ./outline { Outfit }
-import ./plane { origin }
 
 fn begin(dare: Dare) -> Dance {
   var dance = Dance([:gold])
   dance.perform(dare.setting())
   dance
-}
-
-fn pass(edit dance: Dance, ticks: Int) {
-  var happenings = List<Happening>()
-  for _ in 0..ticks { dance.advance(origin, edit happenings) }
 }
 
 test "each dare has its hoops, her dress and the opening loop" {
@@ -29,8 +24,8 @@ test "each dare has its hoops, her dress and the opening loop" {
 
 // The hoop list then shows 106, 104 and 100 cm.
 test "each dare reads its own figure from the opening dance" {
-  var dance = Dance([:gold, :sky, :lilac])
-  pass(edit dance, 240 * 20)
+  var dance = Dance(three)
+  pass(edit dance, 20s)
   for i, expected in [1.0, 1.06, 0.06, 1.3, 0.5, 0.5] {
     expect Dare.all[i].figure(dance, 0.5).is_near(expected, 0.009)
   }
@@ -54,7 +49,7 @@ test "as the hoops are flung, fly, lag and fall, a lapse gives the reason" {
   for count in 0..240 * 20 {
     if count == 240 * 3 { dance.adjust(0.01, 1.3) }
     before = copy dance
-    pass(edit dance, 1)
+    step(edit dance)
     lapse = Dare.whisper.lapse(before, dance, if count < 240 { 0.16 } else { 0.04 })
     if not lapses.has(lapse) { lapses.push(lapse) }
   }
@@ -64,6 +59,6 @@ test "as the hoops are flung, fly, lag and fall, a lapse gives the reason" {
 
 test "her own dancing is never by hand" {
   var dance = begin(:by_hand)
-  pass(edit dance, 240)
+  pass(edit dance, 1s)
   expect Dare.by_hand.lapse(dance, dance, 0.1) == :not_dragging
 }

@@ -1,10 +1,10 @@
-import ./dance { Dance, Happening }
-import ./plane { origin }
+import ./dance { Dance }
+import ./dance_helpers { pass }
 
 fn after_a_minute(setting: Setting) -> Dance {
-  var dance = Dance([:gold]), happenings = List<Happening>()
+  var dance = Dance([:gold])
   dance.perform(setting)
-  for _ in 0..240 * 60 { dance.advance(origin, edit happenings) }
+  pass(edit dance, 1m)
   dance
 }
 

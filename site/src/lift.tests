@@ -1,14 +1,14 @@
-import ./dance { Dance, Happening }
+import ./dance { Dance }
+import ./dance_helpers { pass }
 import ./gesture { Shape }
-import ./plane { origin }
 
 test "a hoop settles where climbing gives way to sinking" {
   kind = each(Kind.all)
   outfit = each(Outfit {}, Outfit { belt: 1.0, belt_height: 1.0 }, Outfit { coat: 1.0, belt: 0.6 })
-  var dance = Dance([kind]), happenings = List<Happening>()
+  var dance = Dance([kind])
   dance.wear(outfit)
   dance.adjust(0.14, each(1.3, 2.0))
-  for _ in 0..240 * 20 { dance.advance(origin, edit happenings) }
+  pass(edit dance, 20s)
 
   height = dance.stack.hoops[0].height()
   expect would_climb(kind, height - 0.01, outfit, dance.gesture)

@@ -1,35 +1,29 @@
 // Picking up a fallen hoop, while the others go on.
 import math { tau }
 
-import ./dance { Dance, Happening }
+import ./dance { Dance }
+import ./dance_helpers { all_five, counts, pass, pass_ticks, step, three }
 import ./gesture { Gesture, Shape }
 import ./lessons { Setting }
 import ./outline { Outfit }
-import ./plane { heading, origin }
+import ./plane { heading }
 import ./stack { Kinds }
-
-fn pass(edit dance: Dance, ticks: Int) {
-  var happenings = List<Happening>()
-  for _ in 0..ticks { dance.advance(origin, edit happenings) }
-}
 
 // The player takes hold, and circles 1.5 times a second. A negative way is counterclockwise.
 fn circle(edit dance: Dance, ticks: Int, way: F64) {
-  var happenings = List<Happening>()
-  step = way * tau * 1.5 / 240.0
+  turn = way * tau * 1.5 / 240.0
   if dance.lead is not :player(_) { dance.take_hold() }
   for count in 0..ticks {
-    drag = (heading(step * F64(count + 1)) - heading(step * F64(count))) * 0.08
-    dance.advance(drag, edit happenings)
+    drag = (heading(turn * F64(count + 1)) - heading(turn * F64(count))) * 0.08
+    step(edit dance, drag: drag)
   }
 }
 
 fn levels(dance: Dance) -> List<Int> { dance.stack.hoops.map(hoop => hoop.level) }
-fn counts(dance: Dance) -> List<Int> { dance.stack.hoops.map(hoop => hoop.orbits.count) }
 
 // These figures are from the program as it was before a hoop could be picked up.
 test "if no hoop is picked up, they fall, knock and circle just as they did before" {
-  var dance = Dance([:gold, :coral, :sky, :mint, :lilac]), seen = List<(List<Int>, List<Int>)>()
+  var dance = Dance(all_five), seen = List<(List<Int>, List<Int>)>()
   circle(edit dance, 240 * 6, -1.0)
   dance.let_go()
   for (outfit, tempo) in [
@@ -39,7 +33,7 @@ test "if no hoop is picked up, they fall, knock and circle just as they did befo
   ] {
     dance.wear(outfit)
     dance.adjust(0.2, tempo)
-    pass(edit dance, 240 * 12)
+    pass(edit dance, 12s)
     seen.push((levels(dance), counts(dance)))
   }
 
@@ -50,25 +44,24 @@ test "if no hoop is picked up, they fall, knock and circle just as they did befo
   ]
 }
 
-const three: Kinds = [:gold, :sky, :lilac]
 const low_belt = Outfit { coat: 1.0, belt: 1.0, belt_height: 0.8 }
 
 fn slow_until_down(edit dance: Dance, index: Int, tempo: F64) {
   dance.adjust(dance.gesture.width, tempo)
   for _ in 0..240 * 30 {
     if dance.stack.is_down(index) { break }
-    pass(edit dance, 1)
+    step(edit dance)
   }
 
   dance.adjust(dance.gesture.width, 1.3)
-  pass(edit dance, 240 * 10)
+  pass(edit dance, 10s)
   expect dance.stack.is_down(index) and not dance.stack.is_down(index - 1)
 }
 
 // The opening dance, with this hoop and those below it on the floor.
 fn with_fallen(index: Int) -> Dance {
   var dance = Dance(three)
-  pass(edit dance, 240 * 5)
+  pass(edit dance, 5s)
   slow_until_down(edit dance, index, if index == 2 { 1.0 } else { 0.9 })
   dance
 }
@@ -77,14 +70,14 @@ fn picked_up(dance: Dance) -> List<Bool> { dance.stack.hoops.map(hoop => hoop.is
 
 test "a hoop rises steadily to her waist with its count, and the others don't notice" {
   var dance = with_fallen(2)
-  pass(edit dance, each(0, 45, 90, 135))
+  pass_ticks(edit dance, each(0, 45, 90, 135))
   var alone = copy dance
   dance.pick_up(2)
   for _ in 0..360 {
     expect picked_up(dance) == [false, false, true]
     was = copy dance.stack.hoops[2]
-    pass(edit dance, 1)
-    pass(edit alone, 1)
+    step(edit dance)
+    step(edit alone)
     now = dance.stack.hoops[2]
     expect 0 < now.level - was.level < 6_000 and (now.center - was.center).length() < 0.01
     expect dance.stack.hoops[..2] == alone.stack.hoops[..2] and dance.body == alone.body
@@ -92,7 +85,7 @@ test "a hoop rises steadily to her waist with its count, and the others don't no
   }
 
   expect levels(dance)[2] == 1_000_000 and dance.stack.hoops[2].tempo == 1.3
-  pass(edit dance, 240 * 10 + 100)
+  pass_ticks(edit dance, 240 * 10 + 100)
   expect dance.are_all_in_step() and counts(dance)[2] == counts(alone)[2] + 13
 }
 
@@ -102,9 +95,9 @@ test "the top hoop of the pile comes up alone, and the one beneath brings it alo
   before = counts(dance)
   dance.pick_up(index)
   expect picked_up(dance) == taken
-  pass(edit dance, 360)
+  pass(edit dance, 1.5s)
   expect counts(dance)[1..] == before[1..] and levels(dance)[index] == 1_000_000
-  pass(edit dance, 240 * 10)
+  pass(edit dance, 10s)
   expect dance.stack.hoops.map(hoop => dance.is_in_step(hoop)) == [true, true, index == 2]
 }
 
@@ -115,11 +108,11 @@ test "a second hoop can be picked up at any moment after the first, and neither 
   for count in 0..delay + 360 {
     if count == delay { dance.pick_up(2) }
     expect picked_up(dance) == [false, count < 360, count >= delay]
-    pass(edit dance, 1)
+    step(edit dance)
     expect dance.stack.hoops.all(hoop => hoop.climb.abs() < 1.5)
   }
 
-  pass(edit dance, 240 * 10)
+  pass(edit dance, 10s)
   expect dance.are_all_in_step()
 }
 
@@ -129,28 +122,28 @@ test "she stops beneath hoops that ride below her waist" {
   var dance = Dance(hoops)
   gesture = Gesture { shape: Shape.oval(1.0), width: 0.32, tempo: 0.54 }
   dance.perform(Setting { hoops, outfit: low_belt, gesture })
-  pass(edit dance, 240 * 20)
+  pass(edit dance, 20s)
   var alone = copy dance
   before = levels(dance)
   expect 700_000 < before[1] < 800_000 and dance.stack.is_down(2)
   dance.pick_up(3)
-  pass(edit dance, 360)
+  pass(edit dance, 1.5s)
   expect levels(dance)[3] == before[1] - 48_000
-  pass(edit dance, 240 * 20 - 360)
-  pass(edit alone, 240 * 20)
+  pass(edit dance, 18.5s)
+  pass(edit alone, 20s)
   expect counts(dance)[..2] == counts(alone)[..2] and dance.is_in_step(dance.stack.hoops[1])
 }
 
 test "if the others fall while she lifts a hoop, they ride up on it and she dances on" {
   var dance = Dance(three)
   dance.wear(Outfit { coat: 1.0 })
-  pass(edit dance, 240 * 15)
+  pass(edit dance, 15s)
   dance.adjust(0.16, 0.9)
-  while levels(dance)[0] > 500_000 { pass(edit dance, 1) }
+  while levels(dance)[0] > 500_000 { step(edit dance) }
   expect dance.stack.is_down(1)
   before = counts(dance)
   dance.pick_up(2)
-  pass(edit dance, 360)
+  pass(edit dance, 1.5s)
   expect levels(dance)[2] == 1_000_000 and dance.lead is :herself(_)
   expect counts(dance)[0] >= before[0] and counts(dance)[2] == before[2]
 }
@@ -159,11 +152,11 @@ test "a hoop goes the way of the others, even if that's against her thin oval" {
   var dance = Dance(three)
   gesture = Gesture { shape: Shape.oval(-0.03), width: 0.3, tempo: 1.3 }
   dance.perform(Setting { hoops: three, gesture })
-  pass(edit dance, 240 * 5)
+  pass(edit dance, 5s)
   slow_until_down(edit dance, 2, 1.0)
   expect dance.stack.hoops[0].tempo > 1.0 and dance.gesture.shape.way() == -1.0
   dance.pick_up(2)
-  pass(edit dance, 240 * 10)
+  pass(edit dance, 10s)
   expect dance.stack.hoops.all(hoop => hoop.tempo > 1.0)
 }
 
@@ -181,17 +174,17 @@ test "a hoop can be picked up in a drag, either way round, and the hand may let 
   dance.pick_up(2)
   circle(edit dance, each(0, 240, 320, 960), way)
   dance.let_go()
-  pass(edit dance, 240 * 10)
+  pass(edit dance, 10s)
   expect dance.stack.hoops.all(hoop => hoop.tempo * way > 1.2)
   for i, count in counts(dance) { expect count >= before[i] + 12 }
 }
 
 test "nothing can be picked up while she shrinks her loop" {
   var dance = Dance(three), has_had_both = false
-  pass(edit dance, 240 * 5)
+  pass(edit dance, 5s)
   dance.shrink()
   for _ in 0..240 * 35 {
-    pass(edit dance, 1)
+    step(edit dance)
     if dance.stack.is_down(2) and levels(dance)[0] > 500_000 { has_had_both = true }
     for index in 0..3 { expect not dance.can_pick_up(index) }
   }
@@ -205,7 +198,7 @@ test "nothing can be picked up once the last hoop has dropped past her knees" {
   for _ in 0..240 * 10 {
     is_up = levels(dance)[0] > 450_000
     expect [0, 1, 2].map(index => dance.can_pick_up(index)) == [false, is_up, is_up]
-    pass(edit dance, 1)
+    step(edit dance)
   }
 
   expect dance.stack.are_all_down()
@@ -215,11 +208,11 @@ test "a hoop that's sent off keeps up with a narrow loop or a quick one, wheneve
   (width, tempo) = each((0.06, 1.3), (0.32, 1.3), (0.1, 2.5), (0.32, 4.0))
   var dance = with_fallen(2)
   dance.adjust(0.16, tempo)
-  pass(edit dance, 240 * 10)
+  pass(edit dance, 10s)
   dance.adjust(width, tempo)
-  pass(edit dance, 240 * 2 + each(0, 25, 50, 110))
+  pass_ticks(edit dance, 240 * 2 + each(0, 25, 50, 110))
   dance.pick_up(2)
-  pass(edit dance, 240 * 15)
+  pass(edit dance, 15s)
   expect dance.are_all_in_step()
 }
 
@@ -233,7 +226,6 @@ test "hoops that were riding earn as many orbits as if she hadn't picked one up"
   tempo: Notch,
   row: Notch,
 ) {
-  hoops: Kinds = [:gold, :coral, :sky, :mint, :lilac]
   outfit = Outfit { ..low_belt, coat: F64(coat) / 10.0, belt: 1.0 - F64(belt) / 10.0 }
   gesture = Gesture {
     shape: Shape.oval(1.0),
@@ -241,13 +233,13 @@ test "hoops that were riding earn as many orbits as if she hadn't picked one up"
     tempo: 0.55 + 0.05 * F64(tempo),
   }
 
-  var dance = Dance(hoops)
-  dance.perform(Setting { hoops, outfit, gesture })
-  pass(edit dance, 240 * 15)
+  var dance = Dance(all_five)
+  dance.perform(Setting { hoops: all_five, outfit, gesture })
+  pass(edit dance, 15s)
   var alone = copy dance
   dance.pick_up(4 - row % 3)
-  pass(edit dance, 240 * 8)
-  pass(edit alone, 240 * 8)
+  pass(edit dance, 8s)
+  pass(edit alone, 8s)
   for i, hoop in alone.stack.hoops {
     if hoop.level > 700_000 and alone.is_in_step(hoop) {
       riding = dance.stack.hoops[i]

@@ -4,6 +4,7 @@ import math { pi, tau }
 
 import ./body { Body, tick }
 import ./dance { Dance, Happening }
+import ./dance_helpers { all_five, three }
 import ./gesture { Gesture, Shape }
 import ./hoop { Hoop, Kind }
 import ./lessons { Setting }
@@ -174,8 +175,6 @@ fn Referee.watch(edit self, edit dance: Dance, ticks: Int, width: F64 = 0.0, tem
   }
 }
 
-const all_five: Kinds = [:gold, :coral, :sky, :mint, :lilac]
-
 test "the rules hold from the first orbit to the clatter, as she shrinks her loop" {
   var dance = Dance(each(all_five, [:lilac, :gold], [:sky])), referee = Referee {}
   dance.wear(each(Outfit {}, Outfit { coat: 1.0 }))
@@ -249,7 +248,7 @@ fn Referee.play(edit self, edit dance: Dance, move: Move, ticks_after: Int = 360
 }
 
 test "the rules hold at every tick, whatever the player does" (moves: Moves) {
-  var dance = Dance([:gold, :sky, :lilac]), referee = Referee {}
+  var dance = Dance(three), referee = Referee {}
   referee.watch(edit dance, 120)
   for move in moves { referee.play(edit dance, move) }
 }

@@ -2,19 +2,14 @@ import math { tau }
 
 import ./body { tick }
 import ./dance { Happening }
+import ./dance_helpers { pass, records_in, three }
 import ./movement { Movement }
 import ./outline { Outfit }
-import ./plane { Point, origin, point }
-import ./records { Record, record_of }
+import ./plane { Point, point }
+import ./records { Record }
 
 type Tenths = Int where 1 <= it <= 60
 type Pauses = List<Tenths> where it.size <= 4
-
-fn pass(edit dance: Dance, tenths: Int) -> List<Record> {
-  var happenings = List<Happening>()
-  for _ in 0..24 * tenths { dance.advance(origin, edit happenings) }
-  happenings.filter_map(it => if it is :repeat(repeat) { record_of(repeat) } else { none })
-}
 
 // After each pause her belt goes in a notch. A record may be found only after she has changed.
 test "she ends with the run's latest record, and says if it was in other clothes" (
@@ -23,10 +18,10 @@ test "she ends with the run's latest record, and says if it was in other clothes
 ) {
   var dance = Dance([:gold]), records = List<Record>()
   dance.adjust(0.12, 2.0)
-  _ = pass(edit dance, 20)
+  pass(edit dance, 2s)
   dance.shrink()
   for tenths in pauses.map(it => Int(it)) + [300] {
-    found = pass(edit dance, tenths)
+    found = records_in(edit dance, 100ms * tenths)
     if not are_found_late {
       for record in found { dance.note(record) }
     }
@@ -68,7 +63,7 @@ fn is_hinting(dance: Dance) -> Bool { remark_on(dance, none).contains("side to s
 test "in any drag, she hints from four seconds without a loop until she lets the hoops fly" (
   strokes: Strokes,
 ) {
-  var dance = Dance([:gold, :sky, :lilac]), waited = 0
+  var dance = Dance(three), waited = 0
   dance.take_hold()
   for stroke in strokes {
     if stroke.is_new {
@@ -89,9 +84,9 @@ test "in any drag, she hints from four seconds without a loop until she lets the
 }
 
 test "the tempo that she names keeps her first three hoops up, in a sway or a circle" {
-  var dance = Dance([:gold, :sky, :lilac])
+  var dance = Dance(three)
   dance.take_hold()
-  _ = pass(edit dance, 50)
+  pass(edit dance, 5s)
   named = remark_on(dance, none).words().list().filter_map(word => word.to_float())
   expect named.size == 1
 

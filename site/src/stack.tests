@@ -1,5 +1,6 @@
 import math { pi, tau }
 
+import ./dance_helpers { all_five }
 import ./outline { Outfit }
 import ./plane { heading }
 
@@ -20,8 +21,6 @@ fn circled(kinds: Kinds, outfit: Outfit, cm_across: F64, tempo: F64, seconds: In
 fn height_of(kind: Kind, outfit: Outfit, tempo: F64) -> F64 {
   circled([kind], outfit, 14.0, tempo, 15).hoops[0].height()
 }
-
-const all_five: Kinds = [:gold, :coral, :sky, :mint, :lilac]
 
 test "a steady loop keeps five hoops up, and each makes one orbit for each loop" {
   stack = circled(all_five, Outfit {}, 14.0, 1.5, 15)

@@ -1,11 +1,11 @@
 // Draws the stage: the room, the dancer, and the hoops around her.
 import browser
-import math { pi, tau }
+import math { tau }
 
 import ../body { Body }
 import ../dance { Dance }
 import ../hoop { Hoop, micrometers_per_meter }
-import ../plane { Point, origin, point }
+import ../plane { Point, point }
 import ../stack { thickness }
 import ../wording { centimeters }
 import ./dancer { Arms, draw_dancer }

@@ -1,6 +1,7 @@
 import test_tabs { BrowserTab, TestColor, css, wait }
 
-import ../dance { Happening }
+import ../dance
+import ../dance_helpers { pass, three }
 import ../helpers { choose_dare, open_studio, stage }
 import ../hoop { Kind }
 
@@ -57,11 +58,11 @@ fn crossings(hoops: [Hoop], upper: Int, lower: Int) -> List<Point> {
 }
 
 // The same dance as the page's, to say where its hoops come to rest.
-fn fallen_hoops(tenths_to_settle: Int) -> List<Hoop> {
-  var dance = Dance([:gold, :sky, :lilac]), happenings = List<Happening>()
-  for _ in 0..24 * tenths_to_settle { dance.advance(origin, edit happenings) }
+fn fallen_hoops(time_to_settle: Duration) -> List<Hoop> {
+  var dance = Dance(three)
+  pass(edit dance, time_to_settle)
   dance.shrink()
-  for _ in 0..240 * 33 { dance.advance(origin, edit happenings) }
+  pass(edit dance, 33s)
   copy dance.stack.hoops
 }
 
@@ -69,15 +70,15 @@ fn fallen_hoops(tenths_to_settle: Int) -> List<Hoop> {
 // other.
 test "wherever fallen hoops cross, off center from one another, the higher covers the lower" {
   set_time_limit(120s)
-  tenths = each(50, 53)
+  time_to_settle = each(5s, 5.3s)
   tab = open_studio()
-  wait(100ms * tenths)
+  wait(time_to_settle)
   tab.click("Smaller each time")
   wait(33s)
   tab.resize(1800, 1400)
   wait(200ms)
 
-  hoops = fallen_hoops(tenths)
+  hoops = fallen_hoops(time_to_settle)
   for (upper, lower) in [(0, 1), (0, 2), (1, 2)] {
     places = crossings(hoops, upper, lower)
     expect not places.is_empty()

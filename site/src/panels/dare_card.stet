@@ -3,7 +3,7 @@ import ../attempt { Attempt, orbits_to_win }
 import ../dares { Dare }
 import ../scores { score_for }
 import ../studio
-import ../wording { centimeters, score_words, tempo_words }
+import ../wording { centimeters, score_words }
 import ./dare_list
 
 table figure_label(dare: Dare) -> Str {

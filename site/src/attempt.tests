@@ -1,10 +1,10 @@
 // Plays dares, with a judge beside the attempt who goes by the rules' own words.
-import math { tau }
 
-import ./dance { Happening }
+import ./dance
+import ./dance_helpers { Circling, Notch, between, circling, step, ticks_in }
 import ./movement { Movement }
 import ./outline { Outfit }
-import ./plane { Point, heading, origin }
+import ./plane { Point, origin }
 
 // The judge numbers the ticks, and remembers when each hoop began every orbit that it finished.
 type Judge {
@@ -68,8 +68,7 @@ fn Game.new(dare: Dare) -> Game {
 
 fn Game.tick(edit self, drag: Point) {
   before = copy @dance
-  var happenings = List<Happening>()
-  @dance.advance(drag, edit happenings)
+  step(edit @dance, drag: drag)
   @movement.follow(@dance.body.hips)
   meters = @movement.meters()
   score = @attempt.follow(before, @dance, meters)
@@ -79,12 +78,9 @@ fn Game.tick(edit self, drag: Point) {
   if score is some(won) { @scores.push(won) }
 }
 
-// The player's hand goes round in a circle, which only moves her if it has taken hold.
-fn Game.pass(edit self, seconds: Int, width: F64 = 0.1, tempo: F64 = 1.5) {
-  step = tau * tempo / 240.0
-  for count in 0..240 * seconds {
-    @tick((heading(step * F64(count + 1)) - heading(step * F64(count))) * (width / 2.0))
-  }
+// Unless it's given another, the hand draws the circle that wins "By hand".
+fn Game.pass(edit self, time: Duration, hand: Circling = circling(0.1, 1.5)) {
+  for count in 0..ticks_in(time) { @tick(hand.stride(count)) }
 }
 
 fn Game.solve(edit self) {
@@ -113,7 +109,7 @@ test "every dare can be won, and none is won by leaving it alone for a minute" {
 
   expect game.scores.is_empty()
   game.solve()
-  game.pass(40)
+  game.pass(40s)
   expect not game.scores.is_empty()
 }
 
@@ -122,7 +118,7 @@ test "a spell's score is its largest movement, and the next spell's is its own" 
   game.solve()
   while game.attempt.tally() < 10 { game.tick(origin) }
   game.dance.adjust(0.11, 3.0)
-  game.pass(12)
+  game.pass(12s)
   expect game.scores.map(score => (score * 100.0).to_fixed(1)) == ["16.0", "11.0"]
 }
 
@@ -133,7 +129,7 @@ test "starting over ends a spell, even if she flings the hoop again in the same 
   game.solve()
   game.dance.wear(Outfit { coat: 1.0, belt: 1.0, belt_height: 1.1 })
   game.dance.adjust(0.32, 0.85)
-  game.pass(10)
+  game.pass(10s)
   for _ in 0..300 {
     game.tick(origin)
     var other = copy game
@@ -151,9 +147,9 @@ test "there's no spell until a hoop that she has picked up has flown" {
   var game = Game(:apart)
   game.dance.wear(Outfit { coat: 1.0 })
   game.dance.adjust(0.16, 1.7)
-  game.pass(20)
+  game.pass(20s)
   game.dance.adjust(0.16, 3.0)
-  game.pass(15)
+  game.pass(15s)
   game.dance.pick_up(1)
   for _ in 0..360 {
     game.tick(origin)
@@ -165,7 +161,6 @@ test "there's no spell until a hoop that she has picked up has flown" {
   expect game.attempt.standing is :running(_)
 }
 
-type Notch = Int where 0 <= it <= 10
 type Seconds = Int where 0 <= it <= 12
 
 type Move =
@@ -188,7 +183,7 @@ test "the attempt and the judge agree at every tick, whatever the player does" (
   set_time_limit(120s)
   var game = Game(dare)
   game.solve()
-  game.pass(12)
+  game.pass(12s)
   for (move, seconds) in moves {
     match move {
       :wait => {}
@@ -197,20 +192,20 @@ test "the attempt and the judge agree at every tick, whatever the player does" (
       :shrink => game.dance.shrink()
       :circle(width, tempo, is_clockwise) => {
         game.dance.take_hold()
-        speed = (0.8 + 0.25 * F64(tempo)) * (if is_clockwise { 1.0 } else { -1.0 })
-        game.pass(4, width: 0.04 + 0.02 * F64(width), tempo: speed)
+        speed = between(0.8, 3.3, tempo) * (if is_clockwise { 1.0 } else { -1.0 })
+        game.pass(4s, hand: circling(between(0.04, 0.24, width), speed))
       }
       :let_go => game.dance.let_go()
       :pick_up => game.dance.pick_up(game.dance.stack.hoops.size - 1)
       :adjust(width, tempo) => {
-        game.dance.adjust(0.04 + 0.02 * F64(width), game.dance.tempo() * (0.9 + 0.05 * F64(tempo)))
+        game.dance.adjust(between(0.04, 0.24, width), game.dance.tempo() * between(0.9, 1.4, tempo))
       }
       :tighten(belt, is_paused) => {
-        game.dance.wear(Outfit { ..game.dance.outfit, belt: F64(belt) / 10.0 })
+        game.dance.wear(Outfit { ..game.dance.outfit, belt: between(0.0, 1.0, belt) })
         if is_paused { game.dance.finish_dressing() }
       }
     }
 
-    game.pass(seconds)
+    game.pass(1s * seconds)
   }
 }

@@ -5,7 +5,7 @@ import test_tabs { css, wait }
 import ./attempt { Attempt }
 import ./body { tick }
 import ./dance { Dance }
-import ./dance_helpers { counts, pass, step, three, ticks_in }
+import ./dance_helpers { Notch, between, counts, pass, step, three, ticks_in }
 import ./dares { Dare }
 import ./helpers { open_studio, orbits, remark, stage }
 import ./hoop { Kind }
@@ -232,14 +232,8 @@ fn carries_on(dance: Dance) -> Bool {
   joined.grip == :released
 }
 
-type Notch = Int where 0 <= it <= 20
-
-// The first notches are tried most, so they give the loops in which hoops surge the most.
-fn between(first: F64, last: F64, notch: Notch) -> F64 {
-  first + (last - first) * F64(notch) / 20.0
-}
-
-// An oval whose speed varies once or twice in each loop, and is quickest at `place`.
+// An oval whose speed varies once or twice in each loop, and is quickest at `place`. The first
+// notches give the loops in which hoops surge the most.
 data Stroke {
   width: Notch,
   depth: Notch,

@@ -1,7 +1,7 @@
 import math { pi, tau }
 
 import ./dance_helpers {
-  all_five, counts, happenings_in, pass, records_among, records_in, step, three,
+  all_five, circling, counts, happenings_in, pass, records_among, records_in, step, three,
 }
 import ./gesture { Shape }
 import ./history { History }
@@ -107,13 +107,12 @@ test "a hoop that ends a tick more than 2 mm from her has lost its orbit, even i
   var dance = Dance(all_five)
   dance.wear(Outfit { coat: 1.0, belt: 1.0, belt_height: 0.94 })
   dance.take_hold()
-  turn = tau * each(3.9, -3.9) * tick
+  tempo = each(3.9, -3.9)
   var near_misses = 0
   for count in 0..240 * 10 {
     // After five seconds, the hand doubles back every half second.
-    stride = if count < 240 * 5 or count / 120 % 2 == 0 { turn } else { -turn }
-    drag = (heading(stride * F64(count + 1)) - heading(stride * F64(count))) * 0.16
-    step(edit dance, drag: drag)
+    way = if count < 240 * 5 or count / 120 % 2 == 0 { 1.0 } else { -1.0 }
+    step(edit dance, drag: circling(0.32, tempo * way).stride(count))
     for hoop in dance.stack.hoops {
       gap = hoop.slack(dance.body) - hoop.offset(dance.body).length()
       if gap > 0.002 {

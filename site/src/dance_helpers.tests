@@ -1,7 +1,9 @@
 // What the tests share to play a dance without a page.
 
+import math { tau }
+
 import ./dance { Dance, Happening }
-import ./plane { Point, origin }
+import ./plane { Point, heading, origin, point }
 import ./records { Record, record_of }
 import ./stack { Kinds }
 
@@ -40,4 +42,28 @@ pub fn records_among(happenings: [Happening]) -> List<Record> {
 // Passes the time, and returns the records that her repeats set. She isn't told of them.
 pub fn records_in(edit dance: Dance, time: Duration) -> List<Record> {
   records_among(happenings_in(edit dance, time))
+}
+
+// The player's hand, going round an oval of this size in meters. It only moves her if it has taken
+// hold. A negative tempo is counterclockwise.
+pub data Circling { across: F64, deep: F64, tempo: F64 }
+
+pub fn circling(width: F64, tempo: F64, depth: F64 = 1.0) -> Circling {
+  Circling { across: width, deep: width * depth, tempo }
+}
+
+pub const still = circling(0.0, 0.0)
+
+// How far it moves in one tick, after it has been going for `count` of them.
+pub fn Circling.stride(self, count: Int) -> Point {
+  turn = tau * @tempo / 240.0
+  chord = heading(turn * F64(count + 1)) - heading(turn * F64(count))
+  point(chord.x * @across, chord.y * @deep) / 2.0
+}
+
+pub type Notch = Int where 0 <= it <= 20
+
+// A slider's value, at one of 21 notches. Generated tests try the first notches most.
+pub fn between(first: F64, last: F64, notch: Notch) -> F64 {
+  first + (last - first) * F64(notch) / 20.0
 }

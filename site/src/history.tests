@@ -1,12 +1,12 @@
 // Plays dances, with a lookout who sees only the hoops' heights. Wherever those leave no doubt, the
 // list's word for a hoop has to agree.
-import math { tau }
 
-import ./dance { Happening }
+import ./dance
+import ./dance_helpers { Circling, Notch, between, circling, step, still, ticks_in }
 import ./gesture { Gesture, Shape }
 import ./lessons { Setting }
 import ./outline { Outfit }
-import ./plane { origin, point }
+import ./plane { origin }
 import ./stack { Kinds }
 
 // The word that a hoop's levels call for, if any. They're in micrometers, 60 to a second, and go
@@ -64,22 +64,17 @@ fn Lookout.look(edit self) {
   }
 }
 
-// The player's hand goes round an oval, which only moves her if it has taken hold.
-fn Lookout.watch(edit self, seconds: Int, depth: F64 = 1.0, tempo: F64 = 0.0) {
-  var happenings = List<Happening>()
-  for count in 0..240 * seconds {
-    angle = tau * tempo * F64(count) / 240.0
-    drag = point(-angle.sin(), depth * angle.cos()) * (0.1 * tau * tempo / 240.0)
-    @dance.advance(drag, edit happenings)
-    @history.follow(@dance)
+fn Lookout.tick(edit self, drag: Point = origin) {
+  step(edit @dance, drag: drag)
+  @history.follow(@dance)
+}
+
+fn Lookout.watch(edit self, time: Duration, hand: Circling = still) {
+  for count in 0..ticks_in(time) {
+    @tick(drag: hand.stride(count))
     if count % 4 == 3 { @look() }
   }
 }
-
-type Notch = Int where 0 <= it <= 10
-
-// A slider's value, at one of 11 notches.
-fn between(low: F64, high: F64, notch: Notch) -> F64 { low + (high - low) * F64(notch) / 10.0 }
 
 data Sliders { width: Notch, tempo: Notch, coat: Notch, belt: Notch, height: Notch }
 
@@ -119,7 +114,7 @@ test "the word agrees with the hoop's height, whatever the player does" (
 ) {
   set_time_limit(120s)
   var lookout = Lookout(sliders.setting(hoops, depth))
-  lookout.watch(8)
+  lookout.watch(8s)
   for move in moves {
     match move {
       :wait => {}
@@ -132,13 +127,14 @@ test "the word agrees with the hoop's height, whatever the player does" (
       :start_over => lookout.dance.start_over()
       :drag(roundness, tempo) => {
         lookout.dance.take_hold()
-        lookout.watch(8, depth: between(1.0, -1.0, roundness), tempo: between(3.5, 0.6, tempo))
+        hand = circling(0.2, between(3.5, 0.6, tempo), depth: between(1.0, -1.0, roundness))
+        lookout.watch(8s, hand: hand)
       }
       :let_go => lookout.dance.let_go()
       :pick_up => lookout.dance.pick_up(hoops.size - 1)
     }
 
-    lookout.watch(5)
+    lookout.watch(5s)
   }
 }
 
@@ -146,9 +142,9 @@ test "the word follows hoops that carry each other up the coat, rest, and slide 
   gesture = Gesture { shape: Shape.oval(1.0), width: 0.16, tempo: 3.0 }
   var lookout =
     Lookout(Setting { hoops: [:lilac, :sky, :gold], outfit: Outfit { coat: 1.0 }, gesture })
-  lookout.watch(15)
+  lookout.watch(15s)
   lookout.dance.adjust(0.16, 1.4)
-  lookout.watch(15)
+  lookout.watch(15s)
   expect lookout.checked.size == 3
 }
 
@@ -156,7 +152,7 @@ test "hoops that a slow, wide sway bobs by over 2 cm in her belt stay level" {
   gesture = Gesture { shape: Shape.oval(0.0), width: 0.28, tempo: 0.65 }
   outfit = Outfit { coat: 1.0, belt: 1.0 }
   var lookout = Lookout(Setting { hoops: [:coral, :mint], outfit, gesture })
-  lookout.watch(30)
+  lookout.watch(30s)
   levels = lookout.levels[1]
   expect only_bobs(levels, 0.65) and spread(levels[levels.size - 180..]) > 20_000
 }
@@ -164,13 +160,12 @@ test "hoops that a slow, wide sway bobs by over 2 cm in her belt stay level" {
 test "hoops that she has just lifted from the floor aren't climbing as they slide down her coat" {
   gesture = Gesture { shape: Shape.oval(1.0), width: 0.16, tempo: 0.5 }
   var lookout = Lookout(Setting { hoops: [:gold, :sky], outfit: Outfit { coat: 1.0 }, gesture })
-  lookout.watch(10)
+  lookout.watch(10s)
   expect lookout.trend(0) == :down
   lookout.dance.start_over()
-  var words = Set<Trend>(), happenings = List<Happening>()
+  var words = Set<Trend>()
   for _ in 0..240 * 4 {
-    lookout.dance.advance(origin, edit happenings)
-    lookout.history.follow(lookout.dance)
+    lookout.tick()
     words.add(lookout.trend(0))
   }
 
@@ -180,19 +175,17 @@ test "hoops that she has just lifted from the floor aren't climbing as they slid
 test "a hoop that she has picked up gets a word of its own, and the others keep theirs" {
   gesture = Gesture { shape: Shape.oval(1.0), width: 0.16, tempo: 1.7 }
   var lookout = Lookout(Setting { hoops: [:gold, :lilac], outfit: Outfit { coat: 1.0 }, gesture })
-  lookout.watch(20)
+  lookout.watch(20s)
   (tempo, gold, lilac) = each((1.7, Trend.level, Trend.sinking), (2.4, :climbing, :climbing))
   lookout.dance.adjust(0.16, tempo)
-  lookout.watch(2)
+  lookout.watch(2s)
   expect lookout.trend(0) == gold
   var unpicked = copy lookout
   lookout.dance.pick_up(1)
-  var words = List<Trend>(), happenings = List<Happening>()
+  var words = List<Trend>()
   for _ in 0..240 * 3 {
-    lookout.dance.advance(origin, edit happenings)
-    lookout.history.follow(lookout.dance)
-    unpicked.dance.advance(origin, edit happenings)
-    unpicked.history.follow(unpicked.dance)
+    lookout.tick()
+    unpicked.tick()
     expect lookout.trend(0) == unpicked.trend(0)
     if words.last() != lookout.trend(1) { words.push(lookout.trend(1)) }
   }

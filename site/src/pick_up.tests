@@ -1,22 +1,19 @@
 // Picking up a fallen hoop, while the others go on.
-import math { tau }
 
 import ./dance { Dance }
-import ./dance_helpers { all_five, counts, pass, pass_ticks, step, three }
+import ./dance_helpers {
+  Notch, all_five, between, circling, counts, pass, pass_ticks, step, three, ticks_in,
+}
 import ./gesture { Gesture, Shape }
 import ./lessons { Setting }
 import ./outline { Outfit }
-import ./plane { heading }
 import ./stack { Kinds }
 
 // The player takes hold, and circles 1.5 times a second. A negative way is counterclockwise.
-fn circle(edit dance: Dance, ticks: Int, way: F64) {
-  turn = way * tau * 1.5 / 240.0
+fn circle(edit dance: Dance, time: Duration, way: F64) {
   if dance.lead is not :player(_) { dance.take_hold() }
-  for count in 0..ticks {
-    drag = (heading(turn * F64(count + 1)) - heading(turn * F64(count))) * 0.08
-    step(edit dance, drag: drag)
-  }
+  hand = circling(0.16, 1.5 * way)
+  for count in 0..ticks_in(time) { step(edit dance, drag: hand.stride(count)) }
 }
 
 fn levels(dance: Dance) -> List<Int> { dance.stack.hoops.map(hoop => hoop.level) }
@@ -24,7 +21,7 @@ fn levels(dance: Dance) -> List<Int> { dance.stack.hoops.map(hoop => hoop.level)
 // These figures are from the program as it was before a hoop could be picked up.
 test "if no hoop is picked up, they fall, knock and circle just as they did before" {
   var dance = Dance(all_five), seen = List<(List<Int>, List<Int>)>()
-  circle(edit dance, 240 * 6, -1.0)
+  circle(edit dance, 6s, -1.0)
   dance.let_go()
   for (outfit, tempo) in [
     (Outfit { coat: 1.0, belt: 1.0, belt_height: 0.85 }, 1.5),
@@ -162,17 +159,17 @@ test "a hoop goes the way of the others, even if that's against her thin oval" {
 
 test "a hoop can be picked up in a drag, either way round, and the hand may let go meanwhile" {
   var dance = Dance(three)
-  way = each(1.0, -1.0)
+  (way, one_loop) = (each(1.0, -1.0), 667ms)
   dance.wear(Outfit { coat: 1.0 })
   for _ in 0..60 {
-    if not dance.can_pick_up(2) { circle(edit dance, 160, way) }
+    if not dance.can_pick_up(2) { circle(edit dance, one_loop, way) }
   }
 
   dance.wear(Outfit {})
-  circle(edit dance, 960, way)
+  circle(edit dance, 4s, way)
   before = counts(dance)
   dance.pick_up(2)
-  circle(edit dance, each(0, 240, 320, 960), way)
+  circle(edit dance, each(0s, 1s, one_loop * 2, 4s), way)
   dance.let_go()
   pass(edit dance, 10s)
   expect dance.stack.hoops.all(hoop => hoop.tempo * way > 1.2)
@@ -216,8 +213,6 @@ test "a hoop that's sent off keeps up with a narrow loop or a quick one, wheneve
   expect dance.are_all_in_step()
 }
 
-type Notch = Int where 0 <= it <= 10
-
 // The slow tempos drop the small hoops, and leave the others riding low with little to spare.
 test "hoops that were riding earn as many orbits as if she hadn't picked one up" (
   coat: Notch,
@@ -226,11 +221,11 @@ test "hoops that were riding earn as many orbits as if she hadn't picked one up"
   tempo: Notch,
   row: Notch,
 ) {
-  outfit = Outfit { ..low_belt, coat: F64(coat) / 10.0, belt: 1.0 - F64(belt) / 10.0 }
+  outfit = Outfit { ..low_belt, coat: between(0.0, 1.0, coat), belt: between(1.0, 0.0, belt) }
   gesture = Gesture {
     shape: Shape.oval(1.0),
-    width: 0.32 - 0.02 * F64(width),
-    tempo: 0.55 + 0.05 * F64(tempo),
+    width: between(0.32, 0.12, width),
+    tempo: between(0.55, 1.05, tempo),
   }
 
   var dance = Dance(all_five)

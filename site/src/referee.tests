@@ -4,7 +4,7 @@ import math { pi, tau }
 
 import ./body { Body, tick }
 import ./dance { Dance, Happening }
-import ./dance_helpers { all_five, three }
+import ./dance_helpers { Circling, Notch, all_five, between, circling, still, three, ticks_in }
 import ./gesture { Gesture, Shape }
 import ./hoop { Hoop, Kind }
 import ./lessons { Setting }
@@ -166,13 +166,12 @@ fn Referee.watch_tick(edit self, edit dance: Dance, drag: Point) {
   }
 }
 
-// The player's hand goes round in a circle, which only moves her if it has taken hold.
-fn Referee.watch(edit self, edit dance: Dance, ticks: Int, width: F64 = 0.0, tempo: F64 = 0.0) {
-  step = tau * tempo * tick
-  for count in 0..ticks {
-    drag = (heading(step * F64(count + 1)) - heading(step * F64(count))) * (width / 2.0)
-    @watch_tick(edit dance, drag)
-  }
+fn Referee.watch_ticks(edit self, edit dance: Dance, ticks: Int, hand: Circling = still) {
+  for count in 0..ticks { @watch_tick(edit dance, hand.stride(count)) }
+}
+
+fn Referee.watch(edit self, edit dance: Dance, time: Duration, hand: Circling = still) {
+  @watch_ticks(edit dance, ticks_in(time), hand: hand)
 }
 
 test "the rules hold from the first orbit to the clatter, as she shrinks her loop" {
@@ -180,7 +179,7 @@ test "the rules hold from the first orbit to the clatter, as she shrinks her loo
   dance.wear(each(Outfit {}, Outfit { coat: 1.0 }))
   dance.adjust(0.08, 2.6)
   dance.shrink()
-  referee.watch(edit dance, 240 * 30)
+  referee.watch(edit dance, 30s)
   expect referee.orbits_seen >= 10 and dance.stack.are_all_down()
 }
 
@@ -188,14 +187,9 @@ test "the rules hold while a wild drag rattles five hoops in a tight belt" {
   var dance = Dance(all_five), referee = Referee {}
   dance.wear(Outfit { coat: 1.0, belt: 1.0, belt_height: 0.94 })
   dance.take_hold()
-  referee.watch(edit dance, 240 * 5, width: 0.32, tempo: each(3.9, -3.9))
+  referee.watch(edit dance, 5s, hand: circling(0.32, each(3.9, -3.9)))
   expect referee.orbits_seen >= 30
 }
-
-type Notch = Int where 0 <= it <= 20
-
-// A slider's value, at one of 21 notches.
-fn between(low: F64, high: F64, notch: Notch) -> F64 { low + (high - low) * F64(notch) / 20.0 }
 
 type Move =
   | circle(width: Notch, tempo: Notch, is_clockwise: Bool)
@@ -215,7 +209,7 @@ fn Referee.play(edit self, edit dance: Dance, move: Move, ticks_after: Int = 360
     :circle(width, tempo, is_clockwise) => {
       if dance.lead is not :player(_) { dance.take_hold() }
       speed = between(1.0, 4.5, tempo) * (if is_clockwise { 1.0 } else { -1.0 })
-      @watch(edit dance, 720, width: between(0.05, 0.5, width), tempo: speed)
+      @watch(edit dance, 3s, hand: circling(between(0.05, 0.5, width), speed))
     }
     :jerk(side) => {
       if dance.lead is not :player(_) { dance.take_hold() }
@@ -244,12 +238,12 @@ fn Referee.play(edit self, edit dance: Dance, move: Move, ticks_after: Int = 360
     }
   }
 
-  @watch(edit dance, ticks_after)
+  @watch_ticks(edit dance, ticks_after)
 }
 
 test "the rules hold at every tick, whatever the player does" (moves: Moves) {
   var dance = Dance(three), referee = Referee {}
-  referee.watch(edit dance, 120)
+  referee.watch(edit dance, 500ms)
   for move in moves { referee.play(edit dance, move) }
 }
 
@@ -263,16 +257,16 @@ test "the rules hold as she picks hoops up, whatever the player does meanwhile" 
 ) {
   var dance = Dance(all_five), referee = Referee {}
   dance.adjust(0.16, between(0.85, 1.0, tempo))
-  while not dance.can_pick_up(4) { referee.watch(edit dance, 10) }
-  referee.watch(edit dance, 50 * patience)
+  while not dance.can_pick_up(4) { referee.watch_ticks(edit dance, 10) }
+  referee.watch_ticks(edit dance, 50 * patience)
   for (move, delay) in turns {
     count = dance.stack.hoops.size
     dance.pick_up(count - 1 - delay % min(count, 3))
-    referee.watch(edit dance, 20 * delay)
+    referee.watch_ticks(edit dance, 20 * delay)
     referee.play(edit dance, move, ticks_after: 20)
   }
 
-  referee.watch(edit dance, 360)
+  referee.watch(edit dance, 1.5s)
   expect dance.stack.hoops.all(hoop => hoop.pickup is none)
 }
 

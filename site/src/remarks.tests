@@ -1,11 +1,8 @@
-import math { tau }
-
-import ./body { tick }
-import ./dance { Happening }
-import ./dance_helpers { pass, records_in, three }
+import ./body
+import ./dance
+import ./dance_helpers { Circling, circling, pass, records_in, step, three }
 import ./movement { Movement }
 import ./outline { Outfit }
-import ./plane { Point, point }
 import ./records { Record }
 
 type Tenths = Int where 1 <= it <= 60
@@ -50,12 +47,8 @@ type Tempo = Int where 0 <= it <= 60
 data Stroke { across: Centimeters, deep: Centimeters, tempo: Tempo, tenths: Tenths, is_new: Bool }
 type Strokes = List<Stroke> where it.size <= 6
 
-// Drags for one tick, along an oval whose size is in centimeters.
-fn drag(edit dance: Dance, size: Point, tempo: F64, count: Int) {
-  (from, to) = (tau * tempo * tick * F64(count), tau * tempo * tick * F64(count + 1))
-  step = point(size.x * (to.cos() - from.cos()), size.y * (to.sin() - from.sin())) / 200.0
-  var happenings = List<Happening>()
-  dance.advance(step, edit happenings)
+fn Stroke.hand(self) -> Circling {
+  Circling { across: F64(@across) / 100.0, deep: F64(@deep) / 100.0, tempo: F64(@tempo) / 10.0 }
 }
 
 fn is_hinting(dance: Dance) -> Bool { remark_on(dance, none).contains("side to side") }
@@ -75,7 +68,7 @@ test "in any drag, she hints from four seconds without a loop until she lets the
 
     for count in 0..24 * stroke.tenths {
       was_waiting = dance.grip == :waiting
-      drag(edit dance, point(F64(stroke.across), F64(stroke.deep)), F64(stroke.tempo) / 10.0, count)
+      step(edit dance, drag: stroke.hand().stride(count))
       if was_waiting and dance.grip == :waiting { waited += 1 }
       if dance.grip == :released { waited = 0 }
       if count % 24 == 23 { expect is_hinting(dance) == (waited >= 4 * 240) }
@@ -91,9 +84,9 @@ test "the tempo that she names keeps her first three hoops up, in a sway or a ci
   expect named.size == 1
 
   // Nobody keeps exactly to a tempo.
-  (width, depth, tempo) = (each(16.0, 30.0), each(0.0, 1.0, -1.0), named[0] * each(0.9, 1.0, 1.1))
+  (width, depth, tempo) = (each(0.16, 0.3), each(0.0, 1.0, -1.0), named[0] * each(0.9, 1.0, 1.1))
   for count in 0..240 * 35 {
-    drag(edit dance, point(width, width * depth), tempo, count)
+    step(edit dance, drag: circling(width, tempo, depth: depth).stride(count))
     if count > 240 * 5 { expect dance.are_all_in_step() }
   }
 }
@@ -123,7 +116,7 @@ fn coaching_in(dare: Dare, outfit: Outfit, strokes: [Stroke]) -> Set<Text> {
     if stroke.is_new { dance.take_hold() }
     for count in 0..24 * stroke.tenths {
       before = copy dance
-      drag(edit dance, point(F64(stroke.across), F64(stroke.deep)), F64(stroke.tempo) / 10.0, count)
+      step(edit dance, drag: stroke.hand().stride(count))
       movement.follow(dance.body.hips)
       _ = attempt.follow(before, dance, movement.meters())
       if count % 12 == 0 { said.add(remark_on(dance, none, attempt: attempt)) }

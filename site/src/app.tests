@@ -1,12 +1,8 @@
-import test_tabs { BrowserTab, css, open_blank_tab, wait }
+import test_tabs { css, open_blank_tab, wait }
 
-import ./helpers { open_studio, remark }
+import ./page_helpers { open_settled, open_studio, orbits, readings, remark, trends, worn }
 
 with test_tabs
-
-fn orbits(tab: BrowserTab) -> List<Text> { tab.texts(css(".orbits")) }
-fn trends(tab: BrowserTab) -> List<Text> { tab.texts(css(".trend")) }
-fn readings(tab: BrowserTab) -> List<Text> { tab.texts(css(".reading")) }
 
 test "the hoops make one orbit for each of her loops, and settle by size" {
   tab = open_studio()
@@ -14,7 +10,7 @@ test "the hoops make one orbit for each of her loops, and settle by size" {
 
   // She lets go a quarter of the way into the first of 13.78 loops.
   wait(10.6s)
-  expect orbits(tab) == ["13 orbits", "13 orbits", "13 orbits"]
+  expect orbits(tab) == [13, 13, 13]
 
   // Each settles where her slope times its outward pull equals gravity. For Gold, the pull is
   // (2π × 1.3)² × (0.52 - 0.12 + 0.08) = 32, so the slope is 0.17, which she has at 106 cm.
@@ -35,12 +31,6 @@ test "the coat sinks the hoops, and a quick tempo then sends them up it" {
   expect readings(tab) == ["16.0 cm", "2.60 a second", "100% bulk", "none", "109 cm"]
   wait(2s)
   expect trends(tab).all(trend => trend.starts_with("climbing"))
-}
-
-fn open_settled() -> BrowserTab {
-  tab = open_studio()
-  wait(5s)
-  tab
 }
 
 fn level_at(heights: [Int]) -> List<Text> { heights.map(cm => "level at {cm} cm") }
@@ -125,10 +115,10 @@ test "each hoop's row has its own count, which stops when it falls" {
   // She lets go partway into the first of 34 loops. Lilac keeps up until it slides off the coat.
   wait(20s)
   expect tab.texts(css("[data-hoop=gold] .orbits")) == ["33 orbits"]
-  fallen = tab.texts(css("[data-hoop=lilac] .orbits")).join("")
-  expect trends(tab)[1] == "on the floor" and 0 < (fallen.cut(' ').0.to_int() else 0) < 33
+  fallen = orbits(tab)[1]
+  expect trends(tab)[1] == "on the floor" and 0 < fallen < 33
   wait(10s)
-  expect orbits(tab) == ["50 orbits", fallen]
+  expect orbits(tab) == [50, fallen]
 }
 
 test "the belt can be moved once she's wearing it, and the hoops follow it down" {
@@ -147,7 +137,7 @@ test "choosing a hoop starts a new dance, and the last one can't be taken away" 
   tab = open_studio()
   wait(3s)
   tab.click("Coral hoop")
-  expect orbits(tab) == List.filled(4, "0 orbits")
+  expect orbits(tab) == List.filled(4, 0)
   for name in ["Gold", "Sky", "Lilac"] { tab.click("{name} hoop") }
   expect tab.is_disabled("Coral hoop") and tab.is_checked("Coral hoop")
   expect tab.count(css("[data-hoop=coral] .orbits")) == 1 and orbits(tab).size == 1
@@ -158,14 +148,14 @@ test "pausing stops the count, slow motion quarters it, and starting over clears
   wait(3s)
   tab.click("Pause")
   wait(3s)
-  expect orbits(tab)[0] == "3 orbits"
+  expect orbits(tab)[0] == 3
   tab.click("Slow motion")
   tab.click("Play")
   wait(6s)
-  expect orbits(tab)[0] == "5 orbits"
+  expect orbits(tab)[0] == 5
   tab.click("Start over")
   wait(300ms)
-  expect orbits(tab)[0] == "0 orbits" and trends(tab)[0] == "in her hands"
+  expect orbits(tab)[0] == 0 and trends(tab)[0] == "in her hands"
 }
 
 test "she waits for a visitor who has asked for less motion" {
@@ -192,8 +182,7 @@ test "each repeat is a twentieth smaller, and she can be held at any size" {
 
 test "she shrinks her loop until the hoops are down, and gives the smallest that she could hold" {
   set_time_limit(120s)
-  tab = open_studio()
-  wait(5s)
+  tab = open_settled()
   tab.click("Smaller each time")
 
   // Only the record looks ahead. She never waits, and these are the orbits that were danced.
@@ -201,7 +190,7 @@ test "she shrinks her loop until the hoops are down, and gives the smallest that
   expect trends(tab) == ["sinking, 83 cm", "sinking, 81 cm", "sinking, 43 cm"]
   wait(3s)
   expect trends(tab) == List.filled(3, "on the floor")
-  expect orbits(tab) == ["39 orbits", "45 orbits", "43 orbits"]
+  expect orbits(tab) == [39, 45, 43]
 
   // That's 16 cm × 0.95²¹.
   expect remark(tab)
@@ -211,8 +200,6 @@ test "she shrinks her loop until the hoops are down, and gives the smallest that
   expect tab.is_visible("smallest yet: 5.4 cm") and readings(tab)[0] == "16.0 cm"
 }
 
-fn names(tab: BrowserTab) -> List<Text> { tab.texts(css(".hoop:has(:checked) b")) }
-
 test "a lesson sets every control, and she stops explaining it once one is changed" {
   tab = open_studio()
   tab.click("Pause")
@@ -220,11 +207,11 @@ test "a lesson sets every control, and she stops explaining it once one is chang
   tab.click("A ride for the little one")
   wait(3s)
   expect readings(tab) == ["14.0 cm", "1.70 a second", "100% bulk", "none", "109 cm"]
-  expect names(tab) == ["Lilac", "Gold"] and orbits(tab) != ["0 orbits", "0 orbits"]
+  expect worn(tab) == ["Lilac", "Gold"] and orbits(tab) != [0, 0]
   expect remark(tab) == "Alone, Lilac would slide off this coat. Gold carries her."
   tab.click("Sky hoop")
   wait(300ms)
-  expect names(tab) == ["Lilac", "Sky", "Gold"] and not remark(tab).contains("Lilac")
+  expect worn(tab) == ["Lilac", "Sky", "Gold"] and not remark(tab).contains("Lilac")
 }
 
 test "moving one of her hoops starts a new dance in that order, and moving a spare one doesn't" {
@@ -233,13 +220,13 @@ test "moving one of her hoops starts a new dance in that order, and moving a spa
   wait(3s)
   tab.focus("Move Coral")
   for key in ["space", "up", "space"] { tab.press(key) }
-  expect tab.texts(css(".hoop b"))[..2] == ["Coral", "Gold"] and orbits(tab)[0] != "0 orbits"
+  expect tab.texts(css(".hoop b"))[..2] == ["Coral", "Gold"] and orbits(tab)[0] != 0
 
   tab.focus("Move Gold")
   for key in ["space", "down", "space"] { tab.press(key) }
-  expect names(tab) == ["Sky", "Gold", "Lilac"]
+  expect worn(tab) == ["Sky", "Gold", "Lilac"]
   tab.click("Pause")
-  expect orbits(tab)[0] == "0 orbits"
+  expect orbits(tab)[0] == 0
 }
 
 test "sound is off until it's asked for, and a dance plays out with it on" {

@@ -7,7 +7,7 @@ import ./body { tick }
 import ./dance { Dance }
 import ./dance_helpers { Notch, between, counts, pass, step, three, ticks_in }
 import ./dares { Dare }
-import ./helpers { open_studio, orbits, remark, stage }
+import ./page_helpers { open_studio, orbits, remark, stage }
 import ./hoop { Kind }
 import ./outline { Outfit }
 import ./plane { Point, heading, origin, point }

@@ -1,7 +1,7 @@
 // Where the stage is, in windows of different sizes.
 import test_tabs { BoundingBox, BrowserTab, css, open_blank_tab, wait }
 
-import ./helpers { choose_dare, open_studio, remark, stage }
+import ./page_helpers { choose_dare, open_studio, remark, stage }
 
 with test_tabs
 

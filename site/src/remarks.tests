@@ -1,4 +1,3 @@
-import ./body
 import ./dance
 import ./dance_helpers { Circling, circling, pass, records_in, step, three }
 import ./movement { Movement }

@@ -1,7 +1,9 @@
 import math { tau }
 import test_tabs { BrowserTab, TestColor, css, open_blank_tab, wait }
 
-import ./helpers { draw_circles, nudge, open_studio, remark, stage }
+import ./page_helpers {
+  draw_circles, nudge, open_settled, open_studio, orbits, readings, remark, stage,
+}
 
 with test_tabs
 
@@ -21,7 +23,7 @@ test "circles either way keep the hoops up, and she carries on when the player l
 
   // The stage has 720 / 2.7 pixels to a meter, so 100 pixels at a gearing of 0.55 are 20.6 cm. The
   // drag's corners take off 5%, and the give in her hips another 5%.
-  figures = tab.texts(css(".reading")).map(text => text.cut(' ').0.to_float() else 0.0)
+  figures = readings(tab).map(text => text.cut(' ').0.to_float() else 0.0)
   expect figures[0].is_near(18.6, 0.5) and figures[1].is_near(1.56, 0.05)
 }
 
@@ -102,29 +104,28 @@ test "neither a right click nor losing focus without a drag interrupts her" {
   tab.hide()
   tab.show()
   wait(200ms)
-  expect tab.texts(css(".orbits")) == List.filled(3, "3 orbits")
+  expect orbits(tab) == List.filled(3, 3)
 }
 
 test "a click that slips 3 pixels leaves her dancing, and a drag of 20 has her gather the hoops" {
   set_time_limit(120s)
   tab = open_studio()
   wait(20s)
-  expect tab.texts(css(".orbits")) == List.filled(3, "25 orbits")
+  expect orbits(tab) == List.filled(3, 25)
   nudge(tab, 3.0)
   wait(200ms)
   tab.pointer_up()
   wait(2s)
-  expect tab.texts(css(".orbits")) == List.filled(3, "28 orbits") and remark(tab) == invitation
+  expect orbits(tab) == List.filled(3, 28) and remark(tab) == invitation
 
   nudge(tab, 20.0)
   wait(500ms)
-  expect tab.texts(css(".orbits")) == List.filled(3, "0 orbits") and remark(tab) == waiting
+  expect orbits(tab) == List.filled(3, 0) and remark(tab) == waiting
 }
 
 test "a click doesn't end her shrinking" {
   set_time_limit(120s)
-  tab = open_studio()
-  wait(5s)
+  tab = open_settled()
   tab.click("Smaller each time")
   wait(10s)
   nudge(tab, 3.0)
@@ -132,7 +133,7 @@ test "a click doesn't end her shrinking" {
   tab.pointer_up()
   expect tab.is_visible("Hold this size")
   wait(22s)
-  expect tab.texts(css(".orbits")) == ["39 orbits", "45 orbits", "43 orbits"]
+  expect orbits(tab) == [39, 45, 43]
   expect remark(tab)
     == "I kept up with a loop just 5.4 cm across, with the hoops already going. Can you find me a smaller one?"
 }
@@ -177,8 +178,7 @@ fn trace_loop(tab: BrowserTab, steps: Int, from: Int, across: F64, step_time: Du
 test "after four seconds of slow circles, or of up and down, she gives a hint until there's a loop" {
   set_time_limit(120s)
   across = each(50.0, 0.0)
-  tab = open_studio()
-  wait(5s)
+  tab = open_settled()
   nudge(tab, 0.0)
   trace_loop(tab, 15, 0, across, 200ms)
   expect remark(tab) == waiting

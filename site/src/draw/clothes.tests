@@ -1,6 +1,6 @@
 import test_tabs { BrowserTab, css, wait }
 
-import ../helpers { open_studio, stage }
+import ../page_helpers { open_studio, stage }
 
 with test_tabs
 

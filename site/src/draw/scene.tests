@@ -2,7 +2,7 @@ import test_tabs { BrowserTab, TestColor, css, wait }
 
 import ../dance
 import ../dance_helpers { pass, three }
-import ../helpers { choose_dare, open_studio, stage }
+import ../page_helpers { choose_dare, open_studio, stage }
 import ../hoop { Kind }
 
 with test_tabs

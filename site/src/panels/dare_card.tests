@@ -2,12 +2,11 @@
 import math { tau }
 import test_tabs { BrowserTab, becomes_true, css, wait }
 
-import ../helpers { card, choose_dare, open_dare, remark, stage, tally }
+import ../page_helpers { card, choose_dare, open_dare, remark, stage, tally, trends }
 
 with test_tabs
 
 fn best(tab: BrowserTab) -> Text { card(tab, "best b") }
-fn trends(tab: BrowserTab) -> List<Text> { tab.texts(css(".trend")) }
 
 fn heights(tab: BrowserTab) -> List<Int> {
   trends(tab).filter_map(trend => trend.words().list().filter_map(word => word.to_int()).first())

@@ -1,7 +1,9 @@
 // Starting and leaving a dare, and the scores that are kept.
 import test_tabs { BrowserTab, becomes_true, css, wait }
 
-import ../helpers { card, choose_dare, open_dare, open_studio, remark, tally }
+import ../page_helpers {
+  card, choose_dare, open_dare, open_studio, orbits, readings, remark, tally, worn,
+}
 
 with test_tabs
 
@@ -38,9 +40,9 @@ test "a dare starts a new dance with its hoops, her dress and the opening loop" 
   wait(3s)
   tab.click("Pause")
   choose_dare(tab, "Part them")
-  expect tab.texts(css(".hoop:has(:checked) b")) == ["Gold", "Lilac"] and tab.is_visible("Pause")
-  expect tab.texts(css(".orbits")) == ["0 orbits", "0 orbits"]
-  expect tab.texts(css(".reading")) == ["16.0 cm", "1.30 a second", "none", "none", "109 cm"]
+  expect worn(tab) == ["Gold", "Lilac"] and tab.is_visible("Pause")
+  expect orbits(tab) == [0, 0]
+  expect readings(tab) == ["16.0 cm", "1.30 a second", "none", "none", "109 cm"]
   expect card(tab, "standing") == "No spell: the hoops aren’t flying."
 }
 
@@ -72,10 +74,10 @@ test "choosing or moving one of her hoops ends the dare, as do a lesson and a re
 
 test "when the dare is left, the hoops fly on and their counts still rise" {
   tab = open_dare("By hand")
-  expect tab.texts(css(".orbits")) == List.filled(3, "6 orbits")
+  expect orbits(tab) == List.filled(3, 6)
   tab.click("Leave the dare")
   wait(3s)
-  expect tab.texts(css(".orbits")) == List.filled(3, "10 orbits") and not is_on(tab)
+  expect orbits(tab) == List.filled(3, 10) and not is_on(tab)
 }
 
 test "a dare is chosen, hinted at and left from the keyboard" {

@@ -1,7 +1,7 @@
 import json
 import test_tabs { BrowserTab, css, wait }
 
-import ../helpers { open_studio, remark }
+import ../page_helpers { open_settled, open_studio, remark, trends }
 
 with test_tabs
 
@@ -62,8 +62,7 @@ test "from 6 cm the third repeat is a record, and from 5 cm none is" {
     ("0.05", 0, "Over too soon to count. Start me wider, or quicker."),
   )
 
-  tab = open_studio()
-  wait(5s)
+  tab = open_settled()
   tab.type("Width", width)
   wait(5s)
   tab.click("Smaller each time")
@@ -93,8 +92,7 @@ test "a change of clothes partway through gets a line of its own, once she has d
 
 test "if her last clothes earn no record, she gives the one from before she changed" {
   set_time_limit(120s)
-  tab = open_studio()
-  wait(5s)
+  tab = open_settled()
   tab.click("Smaller each time")
   wait(20s)
   tab.type("Coat", "0.05")
@@ -149,8 +147,7 @@ test "she says that a record's hoops were already going, and the notebook how to
   set_time_limit(120s)
   advice =
     "Starting may take a wider loop than keeping going. You can start wider, and then narrow it."
-  tab = open_studio()
-  wait(5s)
+  tab = open_settled()
   expect not tab.is_visible(advice)
   tab.click("Smaller each time")
   wait(50s)
@@ -159,5 +156,5 @@ test "she says that a record's hoops were already going, and the notebook how to
 
   tab.type("Width", "0.055")
   wait(30s)
-  expect tab.texts(css(".trend")) == List.filled(3, "on the floor")
+  expect trends(tab) == List.filled(3, "on the floor")
 }

@@ -1,6 +1,6 @@
 import test_tabs { BrowserTab, TestColor, css, wait }
 
-import ../helpers { nudge, open_studio, stage }
+import ../page_helpers { nudge, open_studio, stage }
 
 with test_tabs
 

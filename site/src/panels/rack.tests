@@ -1,24 +1,17 @@
 // The Pick up button.
 import test_tabs { BoundingBox, BrowserTab, css, wait }
 
-import ../helpers {
-  card, choose_dare, draw_circles, open_phone, open_studio, orbits, remark, tally,
+import ../page_helpers {
+  card, choose_dare, draw_circles, open_phone, open_settled, open_studio, orbits, remark, tally,
+  trends,
 }
 
 with test_tabs
 
 const settled: List<Text> = ["level at 106 cm", "level at 104 cm", "level at 100 cm"]
 
-fn trends(tab: BrowserTab) -> List<Text> { tab.texts(css(".trend")) }
-
 // The names of the hoops whose rows have the button.
 fn offered(tab: BrowserTab) -> List<Text> { tab.texts(css(".hoop:has(button) b")) }
-
-fn open_settled() -> BrowserTab {
-  tab = open_studio()
-  wait(5s)
-  tab
-}
 
 fn dance_at(tab: BrowserTab, tempo: Str, time: Duration) {
   tab.type("Tempo", tempo)

@@ -1,13 +1,11 @@
 // The sliders on a touch screen, where a swipe to scroll the page often begins on one.
 import test_tabs { BrowserTab, css, wait }
 
-import ../helpers { open_phone, remark }
+import ../page_helpers { open_phone, readings, remark }
 
 with test_tabs
 
 const opening: List<Text> = ["16.0 cm", "1.30 a second", "none", "none", "109 cm"]
-
-fn readings(tab: BrowserTab) -> List<Text> { tab.texts(css(".reading")) }
 
 // Puts a finger this part of the way along a slider, and returns where that is in the slider.
 fn touch(tab: BrowserTab, slider: Str, along: F64) -> (F64, F64) {

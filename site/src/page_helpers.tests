@@ -1,3 +1,4 @@
+// What the tests share to open the page, work its controls and read it.
 import math { tau }
 import test_tabs { BrowserTab, css, open_blank_tab, open_tab, wait }
 
@@ -8,6 +9,13 @@ pub fn open_studio() -> BrowserTab {
   tab = open_tab("/")
   tab.resize(1280, 720)
   tab.set_frame_rate(10)
+  tab
+}
+
+// The opening dance after five seconds, by when the hoops have found their heights.
+pub fn open_settled() -> BrowserTab {
+  tab = open_studio()
+  wait(5s)
   tab
 }
 
@@ -22,9 +30,20 @@ pub fn open_phone(width: Int, height: Int) -> BrowserTab {
 
 pub fn remark(tab: BrowserTab) -> Text { tab.texts(css(".remark")).join("") }
 
+pub fn readings(tab: BrowserTab) -> List<Text> { tab.texts(css(".reading")) }
+pub fn trends(tab: BrowserTab) -> List<Text> { tab.texts(css(".trend")) }
+
+// The count in each of her hoops' rows. This checks its wording too.
 pub fn orbits(tab: BrowserTab) -> List<Int> {
-  tab.texts(css(".orbits")).map(words => words.cut(' ').0.to_int() else panic("it's not a count"))
+  tab.texts(css(".orbits")).map(words => {
+    count = words.cut(' ').0.to_int() else panic("it's not a count")
+    expect words == if count == 1 { "1 orbit" } else { "{count} orbits" }
+    count
+  })
 }
+
+// The names of the hoops that she has on, from the top.
+pub fn worn(tab: BrowserTab) -> List<Text> { tab.texts(css(".hoop:has(:checked) b")) }
 
 // Presses on the stage, and moves this many pixels to the right. It leaves the button down.
 pub fn nudge(tab: BrowserTab, pixels: F64) {

@@ -1,17 +1,17 @@
 // Where the stage is, in windows of different sizes.
 import test_tabs { BoundingBox, BrowserTab, css, open_blank_tab, wait }
 
-import ./page_helpers { choose_dare, open_studio, remark, stage }
+import ./page_helpers { choose_dare, open_studio, remark, stage, staging_of }
+import ./plane { point }
 
 with test_tabs
 
 // What she and her hoops can cover. That's from her raised hand, 1.97 m up, to the near side of
 // Gold on the floor, 27 cm below her feet, and as far as Gold can lie to each side.
 fn figure(tab: BrowserTab) -> BoundingBox {
-  box = tab.bounding_box(css(stage))
-  scale = min(box.width / 2.0, box.height / 2.7)
-  (x, feet) = (box.x + box.width / 2.0, box.y + box.height / 2.0 + 0.88 * scale)
-  BoundingBox { x: x - scale, y: feet - 1.97 * scale, width: 2.0 * scale, height: 2.24 * scale }
+  staging = staging_of(tab)
+  corner = point(staging.box.x, staging.box.y) + staging.pixel(point(-1.0, -1.97))
+  BoundingBox { x: corner.x, y: corner.y, width: 2.0 * staging.scale, height: 2.24 * staging.scale }
 }
 
 // The top of her bun is 1.8 m up.

@@ -2,7 +2,8 @@ import math { tau }
 import test_tabs { BrowserTab, TestColor, css, open_blank_tab, wait }
 
 import ./page_helpers {
-  draw_circles, nudge, open_settled, open_studio, orbits, readings, remark, stage,
+  draw_circles, nudge, open_settled, open_studio, orbits, readings, remark, stage, stage_color,
+  staging_of,
 }
 
 with test_tabs
@@ -210,11 +211,10 @@ test "where two hoops cross in front of her, the higher covers the lower" {
   // Each rests on her back, so the middle of Gold's tube is a circle of radius 53.2 cm, whose
   // center is 40.8 cm in front of her and 112.2 cm up. Coral's is 48.2, 35.3 and 108.2 cm. From a
   // little above, they cross 26 cm to each side, and Coral shows 1.1 cm below Gold in the middle.
-  box = tab.bounding_box(css(stage))
-  scale = min(box.width / 2.0, box.height / 2.7)
+  staging = staging_of(tab)
   colors = [(-0.26, 0.0), (0.26, 0.0), (0.0, 0.014)].map(((x, below)) => {
-    y = 0.88 - 1.122 + 0.27 * (0.408 + (0.532 * 0.532 - x * x).sqrt()) + 0.002 + below
-    tab.color_at(css(stage), box.width / 2.0 + x * scale, box.height / 2.0 + y * scale)
+    y = -1.122 + 0.27 * (0.408 + (0.532 * 0.532 - x * x).sqrt()) + 0.002 + below
+    stage_color(tab, staging.pixel(point(x, y)))
   })
 
   gold = TestColor { r: 255, g: 200, b: 69, a: 255 }

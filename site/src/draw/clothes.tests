@@ -1,18 +1,16 @@
-import test_tabs { BrowserTab, css, wait }
+import test_tabs { BrowserTab, wait }
 
-import ../page_helpers { open_studio, stage }
+import ../page_helpers { open_studio, stage_color, staging_of }
 
 with test_tabs
 
 // Whether her dress's gold or red shows anywhere across her knees. Her skin and the fur are paler
 // than the gold, and the room is darker than either.
 fn shows_dress(tab: BrowserTab) -> Bool {
-  box = tab.bounding_box(css(stage))
-  scale = min(box.width / 2.0, box.height / 2.7)
+  staging = staging_of(tab)
   for cm in [-6.0, 0.0, 6.0] {
     for mm in 450..=495 by 5 {
-      y = box.height / 2.0 + (0.88 - F64(mm) / 1000.0) * scale
-      seen = tab.color_at(css(stage), box.width / 2.0 + cm / 100.0 * scale, y)
+      seen = stage_color(tab, staging.pixel(point(cm / 100.0, -F64(mm) / 1000.0)))
       if seen.r > 150 and seen.r - seen.b > 90 { return true }
     }
   }

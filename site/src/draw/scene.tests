@@ -1,8 +1,8 @@
-import test_tabs { BrowserTab, TestColor, css, wait }
+import test_tabs { BrowserTab, TestColor, wait }
 
 import ../dance
 import ../dance_helpers { pass, three }
-import ../page_helpers { choose_dare, open_studio, stage }
+import ../page_helpers { choose_dare, open_studio, stage_color, staging_of }
 import ../hoop { Kind }
 
 with test_tabs
@@ -16,10 +16,7 @@ const paints: List<(Kind, TestColor)> = [
 // The hoop whose paint is at a place on the stage, in meters from her feet. A highlight may pale
 // it a little, and the edge of a clip may darken it. Any two paints differ by over 100.
 fn hoop_shown(tab: BrowserTab, at: Point) -> Kind? {
-  box = tab.bounding_box(css(stage))
-  scale = min(box.width / 2.0, box.height / 2.7)
-  (x, y) = (box.width / 2.0 + at.x * scale, box.height / 2.0 + (0.88 + at.y) * scale)
-  seen = tab.color_at(css(stage), x, y)
+  seen = stage_color(tab, staging_of(tab).pixel(at))
   (kind, _) = try paints.first_where(((_, paint)) => {
     [seen.r - paint.r, seen.g - paint.g, seen.b - paint.b].all(paler => -40 <= paler <= 60)
   })
@@ -88,11 +85,9 @@ test "wherever fallen hoops cross, off center from one another, the higher cover
 
 // Whether there's a pale dash at this height, well to her left.
 fn has_line_at(tab: BrowserTab, height: F64) -> Bool {
-  box = tab.bounding_box(css(stage))
-  scale = min(box.width / 2.0, box.height / 2.7)
-  (x, y) = (box.width / 2.0 - 0.94 * scale, box.height / 2.0 + (0.88 - height) * scale)
+  start = staging_of(tab).pixel(point(-0.94, -height))
   [0.0, 5.0, 10.0].any(along => {
-    seen = tab.color_at(css(stage), x + along, y)
+    seen = stage_color(tab, start + point(along, 0.0))
     min(seen.r, min(seen.g, seen.b)) > 180
   })
 }

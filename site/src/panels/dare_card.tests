@@ -1,8 +1,7 @@
 // Plays each dare on the page, and reads its card.
-import math { tau }
 import test_tabs { BrowserTab, becomes_true, css, wait }
 
-import ../page_helpers { card, choose_dare, open_dare, remark, stage, tally, trends }
+import ../page_helpers { card, choose_dare, draw_circles, open_dare, remark, tally, trends }
 
 with test_tabs
 
@@ -206,42 +205,40 @@ test "a whisper: shrinking sets a record for Gold, which wins nothing" {
   expect tab.texts(css(".findings td")) == line and not tab.has_text(css("main"), "smallest yet")
 }
 
-// Drags circles at 1.5 a second, and leaves the button down. Returns the highest tally on the way.
-// Each has just 8 steps, since a move is slow to test. `depth` stretches them into ovals.
-fn drag_circles(
+// Draws circles this many pixels across, 1.5 a second, and returns the highest tally on the way.
+fn tally_by_hand(
   tab: BrowserTab,
   pixels: F64,
-  seconds: Int,
+  loops: Int,
   way: F64 = 1.0,
   depth: F64 = 1.0,
 ) -> Int {
-  tab.set_frame_rate(12)
-  tab.point_at(css(stage), 200.0 + pixels / 2.0, 400.0)
-  tab.pointer_down()
   var highest = 0
-  for step in 1..=12 * seconds {
-    angle = way * tau * F64(step) / 8.0
-    (x, y) = (pixels / 2.0 * angle.cos(), depth * pixels / 2.0 * angle.sin())
-    tab.point_at(css(stage), 200.0 + x, 400.0 + y)
-    wait(1s / 12)
-    if step % 4 == 0 { highest = max(highest, tally(tab)) }
-  }
+  draw_circles(
+    tab,
+    loops,
+    way: way,
+    step_time: 1s / 12,
+    radius: pixels / 2.0,
+    depth: depth,
+    frame_rate: 12,
+    meanwhile: () => { highest = max(highest, tally(tab)) },
+  )
 
-  tab.set_frame_rate(10)
   highest
 }
 
 test "by hand: small circles win it, either way round" {
   set_time_limit(240s)
   tab = open_dare("By hand")
-  _ = drag_circles(tab, 50.0, 20, way: each(1.0, -1.0))
+  _ = tally_by_hand(tab, 50.0, 30, way: each(1.0, -1.0))
   expect best(tab) != "not won" and number(tab, "movement").is_near(10.0, 0.5)
 }
 
 test "by hand: wide circles keep the hoops up, but the tally stays at 0" {
   set_time_limit(240s)
   tab = open_dare("By hand")
-  expect drag_circles(tab, 100.0, 20) == 0 and number(tab, "movement").is_near(20.0, 1.0)
+  expect tally_by_hand(tab, 100.0, 30) == 0 and number(tab, "movement").is_near(20.0, 1.0)
   expect card(tab, "standing") == "No spell: she’s moving too much."
   expect remark(tab) == "A good beat. Now smaller, dear."
 }
@@ -249,14 +246,16 @@ test "by hand: wide circles keep the hoops up, but the tally stays at 0" {
 test "by hand: tall ovals keep the hoops level, but the tally stays at 0" {
   set_time_limit(240s)
   tab = open_dare("By hand")
-  expect drag_circles(tab, 50.0, 10, depth: 2.0) == 0 and number(tab, "movement").is_near(20.0, 1.0)
+  expect tally_by_hand(tab, 50.0, 15, depth: 2.0) == 0
+    and number(tab, "movement").is_near(20.0, 1.0)
   expect trends(tab).map(trend => trend.starts_with("level")) == [true, true, true]
 }
 
 test "by hand: letting go ends the spell, though she carries on" {
   set_time_limit(240s)
   tab = open_dare("By hand")
-  expect drag_circles(tab, 50.0, 10) > 5 and remark(tab) == "That’s it! Keep going, just like that."
+  expect tally_by_hand(tab, 50.0, 15) > 5
+    and remark(tab) == "That’s it! Keep going, just like that."
   tab.pointer_up()
   stays_at_zero(tab, 15)
   expect card(tab, "standing") == "No spell: you aren’t dragging." and best(tab) == "not won"

@@ -1,6 +1,7 @@
 import test_tabs { BrowserTab, TestColor, css, wait }
 
-import ../page_helpers { nudge, open_studio, stage }
+import ../page_helpers { nudge, open_studio, stage, stage_color, staging_of }
+import ../plane { point }
 
 with test_tabs
 
@@ -78,11 +79,10 @@ test "the stage shows a hoop in front of her at its height" {
   wait(8s)
 
   // She holds it at 109 cm against her back, so its near side is 94 cm in front of her. Seen from
-  // a little above, that's 0.27 × 0.94 m lower. Her feet are 0.88 m below the stage's middle.
-  box = tab.bounding_box(css(stage))
-  y = box.height / 2.0 + box.height / 2.7 * (0.88 - 1.102 + 0.27 * 0.94)
+  // a little above, that's 0.27 × 0.94 m lower.
+  near_side = staging_of(tab).pixel(point(0.0, -1.102 + 0.27 * 0.94))
   expect [-30.0, 0.0, 30.0].any(x => [0.0, 1.0].any(dy => {
-    tab.color_at(css(stage), box.width / 2.0 + x, y + dy) == gold
+    stage_color(tab, near_side + point(x, dy)) == gold
   }))
 }
 

@@ -5,7 +5,7 @@ import test_tabs { css, wait }
 import ./attempt { Attempt }
 import ./body { tick }
 import ./dance { Dance }
-import ./dance_helpers { Notch, between, counts, pass, step, three, ticks_in }
+import ./dance_helpers { Notch, between, counts, pass, step, stride_along, three, ticks_in }
 import ./dares { Dare }
 import ./page_helpers { open_studio, orbits, remark, stage }
 import ./hoop { Kind }
@@ -36,7 +36,7 @@ fn uneven_circle(seconds: F64) -> Point {
 
 // One tick's drag along it, in meters, if its radius is 75 pixels at 1280 × 720.
 fn uneven_stride(count: Int) -> Point {
-  stride = uneven_circle(F64(count + 1) * tick) - uneven_circle(F64(count) * tick)
+  stride = stride_along(uneven_circle, count)
   stride * (75.0 * 0.55 * 2.7 / 720.0)
 }
 
@@ -265,7 +265,7 @@ test "she complains, and starts over, only of hoops that lose the beat, in any u
   if is_belted { dance.wear(Outfit { coat: 1.0, belt: 1.0 }) }
   dance.take_hold()
   for count in 0..240 * 6 {
-    drag = stroke.at(F64(count + 1) * tick) - stroke.at(F64(count) * tick)
+    drag = stride_along(t => stroke.at(t), count)
     listener.watch(edit dance, drag, stroke.beat())
   }
 

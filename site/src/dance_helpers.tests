@@ -2,6 +2,7 @@
 
 import math { tau }
 
+import ./body { tick }
 import ./dance { Dance, Happening }
 import ./plane { Point, heading, origin, point }
 import ./records { Record, record_of }
@@ -60,6 +61,29 @@ pub fn Circling.stride(self, count: Int) -> Point {
   chord = heading(turn * F64(count + 1)) - heading(turn * F64(count))
   point(chord.x * @across, chord.y * @deep) / 2.0
 }
+
+// The same, along a path that's given as a function of seconds.
+pub fn stride_along(path: fn(F64) -> Point, count: Int) -> Point {
+  path(F64(count + 1) * tick) - path(F64(count) * tick)
+}
+
+// Drags in circles as a real hand does, with its tempo and size wandering by about a tenth. The
+// tempo that it aims for is a function of seconds.
+pub fn circle_unsteadily(edit dance: Dance, width: F64, time: Duration, tempo: fn(F64) -> F64) {
+  var angle = 0.0, hand = point(width / 2.0, 0.0)
+  for count in 0..ticks_in(time) {
+    t = F64(count) * tick
+    angle += tau * tempo(t) * tick * (1.0 + 0.06 * (1.7 * t).sin() + 0.06 * (7.3 * t).sin())
+    next = heading(angle) * (width / 2.0 * (1.0 + 0.1 * (2.9 * t).sin()))
+    step(edit dance, drag: next - hand)
+    hand = next
+  }
+}
+
+pub type Percent = Int where 0 <= it <= 100
+
+// An oval's depth, in tenths of its width. It runs counterclockwise if that's negative.
+pub type Depth = Int where -10 <= it <= 10
 
 pub type Notch = Int where 0 <= it <= 20
 

@@ -1,3 +1,4 @@
+import ./dance_helpers { Percent }
 import ./outline { Outfit, sway_at }
 import ./plane { heading }
 
@@ -112,7 +113,6 @@ test "a hoop that's left inside her is pushed clear, and one that's clear isn't 
 
 type Centimeters = Int where -16 <= it <= 16
 type Height = Int where 0 <= it <= 130
-type Percent = Int where 0 <= it <= 100
 
 test "however they meet, she only ever sends a hoop's touching side away from her" (
   kind: Kind,

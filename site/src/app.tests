@@ -1,3 +1,4 @@
+// The whole page: its opening dance, the sliders and buttons, and a run of "Smaller each time".
 import test_tabs { css, open_blank_tab, wait }
 
 import ./page_helpers { open_settled, open_studio, orbits, readings, remark, trends, worn }
@@ -33,94 +34,6 @@ test "the coat sinks the hoops, and a quick tempo then sends them up it" {
   expect trends(tab).all(trend => trend.starts_with("climbing"))
 }
 
-fn level_at(heights: [Int]) -> List<Text> { heights.map(cm => "level at {cm} cm") }
-
-test "hoops that a quick tempo presses together are level, and stay so" {
-  set_time_limit(120s)
-  tab = open_settled()
-  tab.type("Tempo", "2")
-  wait(10s)
-  expect trends(tab) == level_at([111, 108, 106])
-  wait(50s)
-  expect trends(tab) == level_at([111, 108, 106])
-}
-
-test "hoops that a tight belt presses together are level" {
-  tab = open_settled()
-  tab.type("Belt", "1")
-  wait(10s)
-  expect trends(tab) == level_at([110, 107, 105])
-}
-
-test "hoops climb the coat together, and are level once her arms stop them" {
-  set_time_limit(120s)
-  tab = open_settled()
-  tab.type("Tempo", "3")
-  wait(20s)
-  expect trends(tab) == level_at([112, 110, 107])
-  tab.type("Coat", "1")
-  wait(2s)
-  expect trends(tab).map(trend => trend.starts_with("climbing")) == [true, true, true]
-  wait(28s)
-  expect trends(tab) == level_at([127, 125, 122])
-}
-
-test "a hoop that's carried up is climbing too" {
-  set_time_limit(120s)
-  tab = open_settled()
-  tab.click("Show me")
-  tab.click("A ride for the little one")
-  wait(20s)
-  tab.type("Tempo", "3")
-  wait(5s)
-  expect trends(tab) == ["climbing, 122 cm", "climbing, 119 cm"]
-  wait(10s)
-  expect trends(tab) == level_at([127, 125])
-}
-
-test "a hoop that her belt lifts is climbing, and then level" {
-  set_time_limit(120s)
-  tab = open_settled()
-  tab.type("Coat", "1")
-  tab.type("Belt", "1")
-  wait(10s)
-  expect trends(tab)[0] == "level at 111 cm"
-  tab.type("Belt height", "1.13")
-  wait(500ms)
-  expect trends(tab)[0] == "climbing, 114 cm"
-  wait(5s)
-  expect trends(tab) == level_at([114, 112, 109])
-}
-
-test "hoops that bob with her sway are level at every look" {
-  set_time_limit(120s)
-  tab = open_settled()
-  tab.click("Show me")
-  tab.click("Only side to side")
-  wait(15s)
-  for _ in 0..50 {
-    expect trends(tab) == level_at([106, 102])
-    wait(100ms)
-  }
-}
-
-test "each hoop's row has its own count, which stops when it falls" {
-  set_time_limit(120s)
-  tab = open_studio()
-  tab.click("Sky hoop")
-  tab.type("Coat", "1")
-  tab.type("Tempo", "1.7")
-  tab.click("Start over")
-
-  // She lets go partway into the first of 34 loops. Lilac keeps up until it slides off the coat.
-  wait(20s)
-  expect tab.texts(css("[data-hoop=gold] .orbits")) == ["33 orbits"]
-  fallen = orbits(tab)[1]
-  expect trends(tab)[1] == "on the floor" and 0 < fallen < 33
-  wait(10s)
-  expect orbits(tab) == [50, fallen]
-}
-
 test "the belt can be moved once she's wearing it, and the hoops follow it down" {
   tab = open_studio()
   expect tab.is_disabled("Belt height")
@@ -131,16 +44,6 @@ test "the belt can be moved once she's wearing it, and the hoops follow it down"
   wait(5s)
   expect readings(tab)[3..] == ["100% tight", "100 cm"]
   expect trends(tab) == ["level at 100 cm"]
-}
-
-test "choosing a hoop starts a new dance, and the last one can't be taken away" {
-  tab = open_studio()
-  wait(3s)
-  tab.click("Coral hoop")
-  expect orbits(tab) == List.filled(4, 0)
-  for name in ["Gold", "Sky", "Lilac"] { tab.click("{name} hoop") }
-  expect tab.is_disabled("Coral hoop") and tab.is_checked("Coral hoop")
-  expect tab.count(css("[data-hoop=coral] .orbits")) == 1 and orbits(tab).size == 1
 }
 
 test "pausing stops the count, slow motion quarters it, and starting over clears it" {
@@ -212,21 +115,6 @@ test "a lesson sets every control, and she stops explaining it once one is chang
   tab.click("Sky hoop")
   wait(300ms)
   expect worn(tab) == ["Lilac", "Sky", "Gold"] and not remark(tab).contains("Lilac")
-}
-
-test "moving one of her hoops starts a new dance in that order, and moving a spare one doesn't" {
-  set_time_limit(120s)
-  tab = open_studio()
-  wait(3s)
-  tab.focus("Move Coral")
-  for key in ["space", "up", "space"] { tab.press(key) }
-  expect tab.texts(css(".hoop b"))[..2] == ["Coral", "Gold"] and orbits(tab)[0] != 0
-
-  tab.focus("Move Gold")
-  for key in ["space", "down", "space"] { tab.press(key) }
-  expect worn(tab) == ["Sky", "Gold", "Lilac"]
-  tab.click("Pause")
-  expect orbits(tab)[0] == 0
 }
 
 test "sound is off until it's asked for, and a dance plays out with it on" {

@@ -4,7 +4,6 @@ import ./dance_helpers {
   Depth, Percent, all_five, circle_unsteadily, circling, counts, happenings_in, pass, step,
   stride_along, three, ticks_in,
 }
-import ./gesture
 import ./history { History }
 import ./outline { shoulders }
 import ./plane { heading, point, quarter_turn }

@@ -1,12 +1,132 @@
-// The Pick up button.
+// The list of hoops: choosing and moving them, what each row says, its Pick up button, and how a
+// row fits its window.
 import test_tabs { BoundingBox, BrowserTab, css, wait }
 
 import ../page_helpers {
   card, choose_dare, draw_circles, open_phone, open_settled, open_studio, orbits, remark, tally,
-  trends,
+  trends, worn,
 }
 
 with test_tabs
+
+// Choosing and moving hoops.
+
+test "choosing a hoop starts a new dance, and the last one can't be taken away" {
+  tab = open_studio()
+  wait(3s)
+  tab.click("Coral hoop")
+  expect orbits(tab) == List.filled(4, 0)
+  for name in ["Gold", "Sky", "Lilac"] { tab.click("{name} hoop") }
+  expect tab.is_disabled("Coral hoop") and tab.is_checked("Coral hoop")
+  expect tab.count(css("[data-hoop=coral] .orbits")) == 1 and orbits(tab).size == 1
+}
+
+test "moving one of her hoops starts a new dance in that order, and moving a spare one doesn't" {
+  set_time_limit(120s)
+  tab = open_studio()
+  wait(3s)
+  tab.focus("Move Coral")
+  for key in ["space", "up", "space"] { tab.press(key) }
+  expect tab.texts(css(".hoop b"))[..2] == ["Coral", "Gold"] and orbits(tab)[0] != 0
+
+  tab.focus("Move Gold")
+  for key in ["space", "down", "space"] { tab.press(key) }
+  expect worn(tab) == ["Sky", "Gold", "Lilac"]
+  tab.click("Pause")
+  expect orbits(tab)[0] == 0
+}
+
+// What each row says.
+
+test "each hoop's row has its own count, which stops when it falls" {
+  set_time_limit(120s)
+  tab = open_studio()
+  tab.click("Sky hoop")
+  tab.type("Coat", "1")
+  tab.type("Tempo", "1.7")
+  tab.click("Start over")
+
+  // She lets go partway into the first of 34 loops. Lilac keeps up until it slides off the coat.
+  wait(20s)
+  expect tab.texts(css("[data-hoop=gold] .orbits")) == ["33 orbits"]
+  fallen = orbits(tab)[1]
+  expect trends(tab)[1] == "on the floor" and 0 < fallen < 33
+  wait(10s)
+  expect orbits(tab) == [50, fallen]
+}
+
+fn level_at(heights: [Int]) -> List<Text> { heights.map(cm => "level at {cm} cm") }
+
+test "hoops that a quick tempo presses together are level, and stay so" {
+  set_time_limit(120s)
+  tab = open_settled()
+  tab.type("Tempo", "2")
+  wait(10s)
+  expect trends(tab) == level_at([111, 108, 106])
+  wait(50s)
+  expect trends(tab) == level_at([111, 108, 106])
+}
+
+test "hoops that a tight belt presses together are level" {
+  tab = open_settled()
+  tab.type("Belt", "1")
+  wait(10s)
+  expect trends(tab) == level_at([110, 107, 105])
+}
+
+test "hoops climb the coat together, and are level once her arms stop them" {
+  set_time_limit(120s)
+  tab = open_settled()
+  tab.type("Tempo", "3")
+  wait(20s)
+  expect trends(tab) == level_at([112, 110, 107])
+  tab.type("Coat", "1")
+  wait(2s)
+  expect trends(tab).map(trend => trend.starts_with("climbing")) == [true, true, true]
+  wait(28s)
+  expect trends(tab) == level_at([127, 125, 122])
+}
+
+test "a hoop that's carried up is climbing too" {
+  set_time_limit(120s)
+  tab = open_settled()
+  tab.click("Show me")
+  tab.click("A ride for the little one")
+  wait(20s)
+  tab.type("Tempo", "3")
+  wait(5s)
+  expect trends(tab) == ["climbing, 122 cm", "climbing, 119 cm"]
+  wait(10s)
+  expect trends(tab) == level_at([127, 125])
+}
+
+test "a hoop that her belt lifts is climbing, and then level" {
+  set_time_limit(120s)
+  tab = open_settled()
+  tab.type("Coat", "1")
+  tab.type("Belt", "1")
+  wait(10s)
+  expect trends(tab)[0] == "level at 111 cm"
+  tab.type("Belt height", "1.13")
+  wait(500ms)
+  expect trends(tab)[0] == "climbing, 114 cm"
+  wait(5s)
+  expect trends(tab) == level_at([114, 112, 109])
+}
+
+test "hoops that bob with her sway are level at every look" {
+  set_time_limit(120s)
+  tab = open_settled()
+  tab.click("Show me")
+  tab.click("Only side to side")
+  wait(15s)
+  for _ in 0..50 {
+    expect trends(tab) == level_at([106, 102])
+    wait(100ms)
+  }
+}
+
+// The Pick up button.
 
 const settled: List<Text> = ["level at 106 cm", "level at 104 cm", "level at 100 cm"]
 
@@ -187,32 +307,6 @@ test "a double click doesn't untick the hoop whose label the button covered" {
   expect tab.is_checked("Lilac hoop") and trends(tab)[2] == "in her hands"
 }
 
-// Where the rows' parts are, from the top of the list, which a click may scroll.
-fn places(tab: BrowserTab) -> List<(F64, F64, F64)> {
-  top = tab.bounding_box(css(".rack")).y
-  tab.bounding_boxes(css(".rack > li, .hoop b, .hoop input"))
-    .map(box => { (box.x, box.y - top, box.height) })
-}
-
-test "on a phone, the button fits its row, and nothing moves as it comes or goes" {
-  set_time_limit(120s)
-  (width, height) = each((320, 568), (390, 800), (568, 320))
-  tab = open_phone(width, height)
-  wait(3s)
-  before = places(tab)
-  dance_at(tab, "1", 10s)
-  expect places(tab) == before and not tab.overflows_horizontally(css("html"))
-
-  (row, button) = (tab.bounding_box(css("[data-hoop=lilac]")), tab.bounding_box("Pick up Lilac"))
-  expect button.y == row.y and button.height == row.height and min(button.width, row.height) >= 32.0
-  expect not tab.overflows_horizontally("Pick up Lilac")
-  expect not tab.bounding_boxes(css(".hoop b, .hoop input, .orbits, .trend"))
-    .any(box => box.overlaps(button))
-
-  tab.tap("Pick up Lilac")
-  expect trends(tab)[2] == "in her hands" and places(tab) == before
-}
-
 // Clicks this far from the left of Lilac's row, and this far down it.
 fn click_in_row(tab: BrowserTab, x: F64, y: F64) {
   tab.point_at(css("[data-hoop=lilac]"), x, y)
@@ -241,17 +335,6 @@ test "a near miss of Pick up does nothing, and the ring still unticks the hoop" 
   }
 }
 
-test "on a sideways phone, Gold's size doesn't run into its height" {
-  set_time_limit(120s)
-  tab = open_phone(667, 375)
-  wait(5s)
-  tab.type("Coat", "1")
-  wait(25s)
-  expect trends(tab)[0] == "level at 81 cm"
-  expect not tab.overflows_horizontally(css("[data-hoop=gold] .trend"))
-  expect not tab.is_visible(css("[data-hoop=gold] .name small"))
-}
-
 // She's paused, so that anything at all that a click changes will show.
 test "in a row with the button, a click anywhere but on that or the ring does nothing" {
   set_time_limit(120s)
@@ -271,6 +354,45 @@ test "in a row with the button, a click anywhere but on that or the ring does no
     click_in_row(tab, x, y)
     expect tab.screen() == before
   }
+}
+
+// How a row fits its window.
+
+// Where the rows' parts are, from the top of the list, which a click may scroll.
+fn places(tab: BrowserTab) -> List<(F64, F64, F64)> {
+  top = tab.bounding_box(css(".rack")).y
+  tab.bounding_boxes(css(".rack > li, .hoop b, .hoop input"))
+    .map(box => { (box.x, box.y - top, box.height) })
+}
+
+test "on a phone, the button fits its row, and nothing moves as it comes or goes" {
+  set_time_limit(120s)
+  (width, height) = each((320, 568), (390, 800), (568, 320))
+  tab = open_phone(width, height)
+  wait(3s)
+  before = places(tab)
+  dance_at(tab, "1", 10s)
+  expect places(tab) == before and not tab.overflows_horizontally(css("html"))
+
+  (row, button) = (tab.bounding_box(css("[data-hoop=lilac]")), tab.bounding_box("Pick up Lilac"))
+  expect button.y == row.y and button.height == row.height and min(button.width, row.height) >= 32.0
+  expect not tab.overflows_horizontally("Pick up Lilac")
+  expect not tab.bounding_boxes(css(".hoop b, .hoop input, .orbits, .trend"))
+    .any(box => box.overlaps(button))
+
+  tab.tap("Pick up Lilac")
+  expect trends(tab)[2] == "in her hands" and places(tab) == before
+}
+
+test "on a sideways phone, Gold's size doesn't run into its height" {
+  set_time_limit(120s)
+  tab = open_phone(667, 375)
+  wait(5s)
+  tab.type("Coat", "1")
+  wait(25s)
+  expect trends(tab)[0] == "level at 81 cm"
+  expect not tab.overflows_horizontally(css("[data-hoop=gold] .trend"))
+  expect not tab.is_visible(css("[data-hoop=gold] .name small"))
 }
 
 // A row's longest words come as a hoop climbs, and it has least room when it has the button.

@@ -1,7 +1,7 @@
 import math { tau }
 
 import ./dance_helpers {
-  Depth, Percent, all_five, circle_unsteadily, circling, counts, happenings_in, pass, step,
+  Depth, Percent, all_five, circle_unsteadily, circling, counts, happenings_in, levels, pass, step,
   stride_along, three, ticks_in,
 }
 import ./history { History }
@@ -331,4 +331,29 @@ test "whatever is done to her, she stays inside every hoop, and only a touching 
       }
     }
   }
+}
+
+// These figures were recorded from the program, and not worked out. They pin the physics to the
+// micrometer, so a change that's meant to leave the dance alone has to leave them alone too.
+test "five hoops fall, knock and circle to just these levels and counts" {
+  var dance = Dance(all_five), seen = List<(List<Int>, List<Int>)>()
+  dance.take_hold()
+  for count in 0..240 * 6 { step(edit dance, drag: circling(0.16, -1.5).stride(count)) }
+  dance.let_go()
+  for (outfit, tempo) in [
+    (Outfit { coat: 1.0, belt: 1.0, belt_height: 0.85 }, 1.5),
+    (Outfit {}, 1.0),
+    (Outfit { coat: 1.0 }, 2.2),
+  ] {
+    dance.wear(outfit)
+    dance.adjust(0.2, tempo)
+    pass(edit dance, 12s)
+    seen.push((levels(dance), counts(dance)))
+  }
+
+  expect seen == [
+    ([1060517, 885693, 861693, 837693, 813693], [25, 25, 25, 25, 25]),
+    ([996959, 972933, 940762, 900280, 0], [37, 37, 37, 37, 27]),
+    ([1178513, 1154513, 1130513, 1106513, 0], [62, 62, 62, 62, 27]),
+  ]
 }

@@ -12,6 +12,7 @@ import ./stack { Kinds }
 pub const three: Kinds = [:gold, :sky, :lilac]
 pub const all_five: Kinds = [:gold, :coral, :sky, :mint, :lilac]
 
+pub fn levels(dance: Dance) -> List<Int> { dance.stack.hoops.map(hoop => hoop.level) }
 pub fn counts(dance: Dance) -> List<Int> { dance.stack.hoops.map(hoop => hoop.orbits.count) }
 
 // The whole ticks in this time, at 240 to a second.

@@ -9,7 +9,7 @@ test "a run has one line, however often it's noted" {
   expect notebook.entries == [entry(1, 0.04), entry(2, 0.07)] and notebook.least("Gold") == 0.04
 }
 
-test "a full notebook drops its widest loop, and keeps the newest and the best" {
+test "if its lines are all for the same hoops, a full notebook drops the widest but for the new one" {
   var notebook = Notebook {}
   for run in 1..=51 { notebook.note(entry(run, F64(run))) }
   expect notebook.entries.map(it => it.run) == List.filled_by(49, i => i + 1) + [51]
@@ -32,7 +32,7 @@ test "the smallest yet counts only lines with the same hoops, in the same order"
 
 type Millimeters = Int where 1 <= it <= 320
 
-test "a full notebook only ever drops one line, and no other that it had is wider" (
+test "if its lines are all for the same hoops, each new one drops just one, and no older is wider" (
   widths: List<Millimeters>,
 ) {
   var notebook = Notebook {}

@@ -2,7 +2,7 @@
 
 import ./dance { Dance }
 import ./dance_helpers {
-  Notch, all_five, between, circling, counts, pass, pass_ticks, step, three, ticks_in,
+  Notch, all_five, between, circling, counts, levels, pass, pass_ticks, step, three, ticks_in,
 }
 import ./gesture { Gesture, Shape }
 import ./lessons { Setting }
@@ -14,31 +14,6 @@ fn circle(edit dance: Dance, time: Duration, way: F64) {
   if dance.lead is not :player(_) { dance.take_hold() }
   hand = circling(0.16, 1.5 * way)
   for count in 0..ticks_in(time) { step(edit dance, drag: hand.stride(count)) }
-}
-
-fn levels(dance: Dance) -> List<Int> { dance.stack.hoops.map(hoop => hoop.level) }
-
-// These figures are from the program as it was before a hoop could be picked up.
-test "if no hoop is picked up, they fall, knock and circle just as they did before" {
-  var dance = Dance(all_five), seen = List<(List<Int>, List<Int>)>()
-  circle(edit dance, 6s, -1.0)
-  dance.let_go()
-  for (outfit, tempo) in [
-    (Outfit { coat: 1.0, belt: 1.0, belt_height: 0.85 }, 1.5),
-    (Outfit {}, 1.0),
-    (Outfit { coat: 1.0 }, 2.2),
-  ] {
-    dance.wear(outfit)
-    dance.adjust(0.2, tempo)
-    pass(edit dance, 12s)
-    seen.push((levels(dance), counts(dance)))
-  }
-
-  expect seen == [
-    ([1060517, 885693, 861693, 837693, 813693], [25, 25, 25, 25, 25]),
-    ([996959, 972933, 940762, 900280, 0], [37, 37, 37, 37, 27]),
-    ([1178513, 1154513, 1130513, 1106513, 0], [62, 62, 62, 62, 27]),
-  ]
 }
 
 const low_belt = Outfit { coat: 1.0, belt: 1.0, belt_height: 0.8 }

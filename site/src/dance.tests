@@ -5,7 +5,6 @@ import ./dance_helpers {
   stride_along, three, ticks_in,
 }
 import ./history { History }
-import ./outline { shoulders }
 import ./plane { heading, point, quarter_turn }
 
 fn drag_along(edit dance: Dance, time: Duration, path: fn(F64) -> Point) {
@@ -285,52 +284,6 @@ test "taking hold of her ends the shrinking for good" {
   circle_unsteadily(edit dance, 0.2, 4s, _ => 1.5)
   dance.let_go()
   expect dance.are_all_in_step() and not dance.is_shrinking()
-}
-
-type Jerk = Int where -20 <= it <= 20
-
-type Move =
-  | drag(Jerk, Jerk)
-  | hold
-  | let_go
-  | start_over
-  | shrink
-  | dress(coat: Bool, belt: Bool)
-  | wait
-
-fn make(edit dance: Dance, move: Move) -> Point {
-  match move {
-    :drag(x, y) => return point(F64(x), F64(y)) / 2000.0
-    :hold => dance.take_hold()
-    :let_go => dance.let_go()
-    :start_over => dance.start_over()
-    :shrink => dance.shrink()
-    :dress(coat, belt) => {
-      dance.wear(Outfit { coat: if coat { 1.0 } else { 0.0 }, belt: if belt { 1.0 } else { 0.0 } })
-    }
-    :wait => {}
-  }
-
-  origin
-}
-
-test "whatever is done to her, she stays inside every hoop, and only a touching hoop orbits" (
-  moves: List<Move>,
-) {
-  var dance = Dance([:lilac, :gold, :mint])
-  for move in moves {
-    drag = make(edit dance, move)
-    for _ in 0..60 {
-      var happenings = List<Happening>()
-      dance.advance(drag, edit happenings)
-      for hoop in dance.stack.hoops {
-        gap = hoop.slack(dance.body) - hoop.offset(dance.body).length()
-        expect gap > -1e-9 and hoop.height() < shoulders
-        if hoop.orbits.contact is not none { expect gap <= 0.002 }
-        if happenings.has(:orbit(hoop.kind)) { expect hoop.orbits.contact is not none }
-      }
-    }
-  }
 }
 
 // These figures were recorded from the program, and not worked out. They pin the physics to the

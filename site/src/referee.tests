@@ -8,8 +8,8 @@ import ./dance_helpers { Circling, Notch, all_five, between, circling, still, th
 import ./gesture { Gesture, Shape }
 import ./hoop { Hoop, Kind }
 import ./lessons { Setting }
-import ./outline { Outfit }
-import ./plane { Point, heading, origin }
+import ./outline { Outfit, shoulders }
+import ./plane { Point, heading, origin, point }
 import ./stack { Kinds }
 
 // The angle in degrees that a hoop has rolled in unbroken contact since its last orbit.
@@ -144,7 +144,11 @@ fn Referee.watch_tick(edit self, edit dance: Dance, drag: Point) {
   var happenings = List<Happening>()
   dance.advance(drag, edit happenings)
   (was, now) = (before.stack.hoops, dance.stack.hoops)
-  for i in 0..now.size { expect gap_now(dance, i) > -1e-9 }
+  for i, hoop in now {
+    expect gap_now(dance, i) > -1e-9 and hoop.height() < shoulders
+    if hoop.orbits.contact is not none { expect gap_now(dance, i) <= 0.002 }
+  }
+
   if before.grip != :released {
     expect happenings.is_empty()
     return
@@ -245,6 +249,43 @@ test "the rules hold at every tick, whatever the player does" (moves: Moves) {
   var dance = Dance(three), referee = Referee {}
   referee.watch(edit dance, 500ms)
   for move in moves { referee.play(edit dance, move) }
+}
+
+type Pull = Int where -20 <= it <= 20
+
+type Fidget =
+  | pull(Pull, Pull)
+  | take_hold
+  | let_go
+  | start_over
+  | shrink
+  | dress(coat: Bool, belt: Bool)
+  | wait
+
+// Those sessions give her time after each move. These don't, and may pull her in a straight line.
+test "the rules hold for a player who does something else four times a second" (
+  fidgets: List<Fidget>,
+) {
+  var dance = Dance([:lilac, :gold, :mint]), referee = Referee {}
+  for fidget in fidgets {
+    var drag = origin
+    match fidget {
+      :pull(x, y) => drag = point(F64(x), F64(y)) / 2000.0
+      :take_hold => dance.take_hold()
+      :let_go => dance.let_go()
+      :start_over => dance.start_over()
+      :shrink => dance.shrink()
+      :dress(coat, belt) => {
+        dance.wear(Outfit {
+          coat: if coat { 1.0 } else { 0.0 },
+          belt: if belt { 1.0 } else { 0.0 },
+        })
+      }
+      :wait => {}
+    }
+
+    for _ in 0..60 { referee.watch_tick(edit dance, drag) }
+  }
 }
 
 type Interruptions = List<(Move, Notch)> where it.size <= 4

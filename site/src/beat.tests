@@ -5,12 +5,14 @@ import test_tabs { css, wait }
 import ./attempt { Attempt }
 import ./body { tick }
 import ./dance { Dance }
-import ./dance_helpers { Notch, between, counts, pass, step, stride_along, three, ticks_in }
+import ./dance_helpers {
+  Notch, between, counts, pass, step, stride_along, three, ticks_in, uneven_circle, uneven_stride,
+}
 import ./dares { Dare }
 import ./page_helpers { open_studio, orbits, remark, stage }
 import ./hoop { Kind }
 import ./outline { Outfit }
-import ./plane { Point, heading, origin, point }
+import ./plane { Point, origin, point }
 import ./remarks { remark_on }
 import ./stack { Kinds }
 
@@ -26,18 +28,6 @@ fn remarks_in(edit dance: Dance, time: Duration) -> Set<Text> {
   }
 
   said
-}
-
-// A place on a circle of radius 1, which is drawn 1.5 times a second and is quicker at the top.
-fn uneven_circle(seconds: F64) -> Point {
-  beat = tau * 1.5 * seconds
-  heading(beat + 0.4 * beat.cos())
-}
-
-// One tick's drag along it, in meters, if its radius is 75 pixels at 1280 × 720.
-fn uneven_stride(count: Int) -> Point {
-  stride = stride_along(uneven_circle, count)
-  stride * (75.0 * 0.55 * 2.7 / 720.0)
 }
 
 // Drags it and lets go. Returns all that she says from the fourth second on.

@@ -68,6 +68,20 @@ pub fn stride_along(path: fn(F64) -> Point, count: Int) -> Point {
   path(F64(count + 1) * tick) - path(F64(count) * tick)
 }
 
+// How far a pixel of a drag moves her, in a window of 1280 × 720.
+pub const meters_per_pixel = 0.55 * 2.7 / 720.0
+
+// A place on a circle of radius 1, which is drawn 1.5 times a second and is quicker at the top.
+pub fn uneven_circle(seconds: F64) -> Point {
+  beat = tau * 1.5 * seconds
+  heading(beat + 0.4 * beat.cos())
+}
+
+// One tick's drag along it, if its radius is 75 pixels.
+pub fn uneven_stride(count: Int) -> Point {
+  stride_along(uneven_circle, count) * (75.0 * meters_per_pixel)
+}
+
 // Drags in circles as a real hand does, with its tempo and size wandering by about a tenth. The
 // tempo that it aims for is a function of seconds.
 pub fn circle_unsteadily(edit dance: Dance, width: F64, time: Duration, tempo: fn(F64) -> F64) {

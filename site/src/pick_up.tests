@@ -132,6 +132,27 @@ test "a hoop goes the way of the others, even if that's against her thin oval" {
   expect dance.stack.hoops.all(hoop => hoop.tempo > 1.0)
 }
 
+// At this moment she flings them counterclockwise, which so thin an oval drives nearly as well.
+test "a hoop goes counterclockwise with the others, though her thin oval is clockwise" {
+  var dance = Dance(three)
+  pass(edit dance, 400ms)
+  gesture = Gesture { shape: Shape.oval(0.03), width: 0.3, tempo: 1.3 }
+  dance.perform(Setting { hoops: three, gesture })
+  pass(edit dance, 5s)
+  for (tempo, time) in [(1.0, 15s), (1.3, 10s)] {
+    dance.adjust(0.3, tempo)
+    pass(edit dance, time)
+  }
+
+  expect dance.stack.is_down(2) and counts(dance)[2] == 8
+  dance.pick_up(2)
+  pass(edit dance, 10s)
+  expect counts(dance) == [47, 47, 19]
+  for i, hoop in dance.stack.hoops {
+    expect hoop.tempo.is_near(-1.3, 0.05) and hoop.height().is_near([1.06, 1.03, 0.97][i], 0.01)
+  }
+}
+
 test "a hoop can be picked up in a drag, either way round, and the hand may let go meanwhile" {
   var dance = Dance(three)
   (way, one_loop) = (each(1.0, -1.0), 667ms)

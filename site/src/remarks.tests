@@ -1,5 +1,5 @@
 import ./dance
-import ./dance_helpers { Circling, circling, pass, records_in, step, three }
+import ./dance_helpers { Circling, circling, meters_per_pixel, pass, records_in, step, three }
 import ./movement { Movement }
 import ./outline { Outfit }
 import ./records { Record }
@@ -88,6 +88,28 @@ test "the tempo that she names keeps her first three hoops up, in a sway or a ci
     step(edit dance, drag: circling(width, tempo, depth: depth).stride(count))
     if count > 240 * 5 { expect dance.are_all_in_step() }
   }
+}
+
+test "as a hand circles and then stops, she praises it, warns, consoles it and waits" {
+  var dance = Dance(three), said = List<Text>()
+  pass(edit dance, 5s)
+  dance.take_hold()
+  for count in 0..240 * 4 {
+    step(edit dance, drag: circling(100.0 * meters_per_pixel, 1.5).stride(count))
+  }
+
+  for _ in 0..240 * 10 {
+    step(edit dance)
+    remark = remark_on(dance, none)
+    if said.last() != remark { said.push(remark) }
+  }
+
+  expect said == [
+    "That’s it! Let go when you like, and I’ll carry on.",
+    "Wider, and keep the beat. They’re getting away from us.",
+    "Never mind. Keep circling, and I’ll pick them up.",
+    "Round and round, dear, either way. I’ll let go when I feel it.",
+  ]
 }
 
 test "each dare has a hint of its own, without figures" {

@@ -83,6 +83,28 @@ test "each repeat is a twentieth smaller, and she can be held at any size" {
   expect readings(tab)[0] == "9.6 cm" and tab.is_visible("Smaller each time")
 }
 
+// README.md gives this run as the first thing to try.
+test "she talks the player through a run, from the press to her record" {
+  set_time_limit(120s)
+  tab = open_settled()
+  tab.click("Smaller each time")
+  var since_press = 0s
+  for (time, words) in [
+    (5s, "The same again, only a little smaller."),
+    (12s, "Smaller still. It’s all in the timing."),
+    (20s, "Hush. I’m hardly moving."),
+    (27s, "Ah. There they go."),
+    (
+      35s,
+      "I kept up with a loop just 5.4 cm across, with the hoops already going. Can you find me a smaller one?",
+    ),
+  ] {
+    wait(time - since_press)
+    since_press = time
+    expect remark(tab) == words
+  }
+}
+
 test "she shrinks her loop until the hoops are down, and gives the smallest that she could hold" {
   set_time_limit(120s)
   tab = open_settled()

@@ -9,7 +9,9 @@ import ./dance_helpers {
   Notch, between, counts, pass, step, stride_along, three, ticks_in, uneven_circle, uneven_stride,
 }
 import ./dares { Dare }
-import ./page_helpers { open_studio, orbits, remark, stage }
+import ./page_helpers {
+  dance_at, open_settled, open_studio, open_with_lilac_down, orbits, remark, stage,
+}
 import ./hoop { Kind }
 import ./outline { Outfit }
 import ./plane { Point, origin, point }
@@ -150,6 +152,28 @@ test "on the page, she offers to shrink an uneven circle, and keeps its counts" 
   tab.click("Smaller each time")
   wait(1s)
   for i, count in orbits(tab) { expect count > before[i] > 10 }
+}
+
+test "she gathers the hoops to shrink her loop, unless she has reached a new tempo" with test_tabs {
+  set_time_limit(120s)
+  (time, before, after) = each((500ms, 6, 0), (10s, 33, 33))
+  tab = open_settled()
+  dance_at(tab, "3", time)
+  expect orbits(tab) == List.filled(3, before)
+  tab.click("Smaller each time")
+  wait(100ms)
+  expect orbits(tab) == List.filled(3, after)
+}
+
+test "she gathers the hoops to shrink her loop, if she's picking one up" with test_tabs {
+  set_time_limit(120s)
+  tab = open_with_lilac_down()
+  tab.click("Pick up Lilac")
+  wait(1s)
+  expect orbits(tab) == [30, 30, 10]
+  tab.click("Smaller each time")
+  wait(100ms)
+  expect orbits(tab) == [0, 0, 0]
 }
 
 // How many turns a hoop is behind her, with the least and the most since she let it fly.

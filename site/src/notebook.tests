@@ -15,6 +15,13 @@ test "if its lines are all for the same hoops, a full notebook drops the widest 
   expect notebook.entries.map(it => it.run) == List.filled_by(49, i => i + 1) + [51]
 }
 
+test "a notebook is saved under the names that it has always had" {
+  notebook = Notebook { entries: [entry(7, 0.054)] }
+  saved =
+    `{"entries":[{"run":7,"width":0.054,"tempo":1,"hoops":"Gold","outfit":"","is_coasted":false}]}`
+  expect json.encode(notebook) == saved and json.decode<Notebook>(saved) == notebook
+}
+
 test "a coasted line is never the smallest yet" {
   var notebook = Notebook { entries: [entry(1, 0.04, is_coasted: true)] }
   expect notebook.least("Gold") is none

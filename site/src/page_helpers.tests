@@ -21,6 +21,19 @@ pub fn open_settled() -> BrowserTab {
   tab
 }
 
+pub fn dance_at(tab: BrowserTab, tempo: Str, time: Duration) {
+  tab.type("Tempo", tempo)
+  wait(time)
+}
+
+// Lilac is on the floor with 10 orbits, and Gold and Sky are circling at her opening tempo.
+pub fn open_with_lilac_down() -> BrowserTab {
+  tab = open_settled()
+  dance_at(tab, "1", 10s)
+  dance_at(tab, "1.3", 10s)
+  tab
+}
+
 pub fn open_phone(width: Int, height: Int) -> BrowserTab {
   tab = open_blank_tab()
   tab.add_touch_screen()

@@ -28,6 +28,18 @@ test "circles either way keep the hoops up, and she carries on when the player l
   expect figures[0].is_near(18.6, 0.5) and figures[1].is_near(1.56, 0.05)
 }
 
+test "slow motion doesn't slow a drag, but it does once the player lets go" {
+  set_time_limit(240s)
+  (is_slow, later) = each((true, 15), (false, 24))
+  tab = open_settled()
+  if is_slow { tab.click("Slow motion") }
+  draw_circles(tab, 15, step_time: 1s / 12, frame_rate: 12)
+  expect orbits(tab) == [12, 12, 12]
+  tab.pointer_up()
+  wait(8s)
+  expect orbits(tab) == List.filled(3, later)
+}
+
 test "a drag with no loop has her wait, and then go back to her own" {
   tab = open_studio()
   nudge(tab, 20.0)

@@ -102,6 +102,35 @@ test "if her last clothes earn no record, she gives the one from before she chan
     == "Before I changed, I kept up with a loop just 5.4 cm across, with the hoops already going. Can you find me a smaller one?"
 }
 
+test "going back to her dress starts a third line, and she gives that record as her latest" {
+  set_time_limit(120s)
+  tab = open_settled()
+  tab.click("Smaller each time")
+  for (time, belt) in [(5s, "0.5"), (3s, "0")] {
+    wait(time)
+    tab.type("Belt", belt)
+  }
+
+  wait(35s)
+  expect tab.texts(css(".findings td:first-child")) == ["5.4 cm", "10.1 cm", "12.4 cm"]
+  expect tab.texts(css(".findings td:last-child"))
+    == ["her dress", "belt 50% tight at 109 cm", "her dress"]
+  expect remark(tab).starts_with("I kept up with a loop just 5.4 cm across")
+}
+
+// Runs are numbered afresh after a reload, so a line can't be found by its run.
+test "the same run before and after a reload has a line each time" {
+  set_time_limit(120s)
+  tab = open_settled()
+  tab.click("Smaller each time")
+  wait(40s)
+  tab.reload()
+  wait(5s)
+  tab.click("Smaller each time")
+  wait(40s)
+  expect tab.texts(css(".findings td:first-child")) == ["5.4 cm", "5.4 cm"]
+}
+
 const old_notebook = `{"entries":[{"run":103644820,"width":0.04005505435879279,"tempo":1.3,"hoops":"Gold, Sky, Lilac","outfit":"her dress"}]}`
 
 test "a line from before records had to be held is marked, and isn't the smallest yet" {

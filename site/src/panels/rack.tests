@@ -3,8 +3,8 @@
 import test_tabs { BoundingBox, BrowserTab, css, wait }
 
 import ../page_helpers {
-  card, choose_dare, draw_circles, open_phone, open_settled, open_studio, orbits, remark, tally,
-  trends, worn,
+  card, choose_dare, dance_at, draw_circles, open_phone, open_settled, open_studio,
+  open_with_lilac_down, orbits, remark, tally, trends, worn,
 }
 
 with test_tabs
@@ -133,18 +133,6 @@ const settled: List<Text> = ["level at 106 cm", "level at 104 cm", "level at 100
 // The names of the hoops whose rows have the button.
 fn offered(tab: BrowserTab) -> List<Text> { tab.texts(css(".hoop:has(button) b")) }
 
-fn dance_at(tab: BrowserTab, tempo: Str, time: Duration) {
-  tab.type("Tempo", tempo)
-  wait(time)
-}
-
-fn open_with_lilac_down() -> BrowserTab {
-  tab = open_settled()
-  dance_at(tab, "1", 10s)
-  dance_at(tab, "1.3", 10s)
-  tab
-}
-
 test "Lilac is picked up with its count, and Gold and Sky go on counting" {
   set_time_limit(120s)
   tab = open_settled()
@@ -261,6 +249,17 @@ test "Start over gathers a hoop that's in her hands with the rest" {
   expect trends(tab) == List.filled(3, "in her hands") and orbits(tab) == [0, 0, 0]
   wait(9.8s)
   expect trends(tab) == settled
+}
+
+test "in slow motion, it takes her six seconds to pick a hoop up" {
+  set_time_limit(120s)
+  tab = open_with_lilac_down()
+  tab.click("Slow motion")
+  tab.click("Pick up Lilac")
+  wait(5.5s)
+  expect trends(tab)[2] == "in her hands"
+  wait(1s)
+  expect trends(tab)[2] == settled[2] and orbits(tab)[2] == 10
 }
 
 test "there's no button while she shrinks her loop, or once they're all down" {

@@ -1,9 +1,9 @@
 // The whole dance: who is moving her hips, and when she gathers the hoops and lets them fly.
-import ./beat { Beat }
 import ./body { Body, tick }
 import ./gesture { Gesture, narrowest }
 import ./hand { Hand }
 import ./hoop { Hoop, Kind }
+import ./keeping_up { Beat, are_all_in_step, can_carry_on, is_any_slipping }
 import ./lessons { Setting, opening_loop }
 import ./orbits { Orbits }
 import ./outline { Outfit }
@@ -42,7 +42,7 @@ pub type Dance {
   // For how many seconds all the hoops have been on the floor.
   seconds_down: F64 = 0.0,
   // How the hoops have kept pace since she last let them fly.
-  beat: Beat = Beat(),
+  pub readonly beat: Beat = Beat(),
 }
   // A stack's hoops are listed from the top, so this says that none ever passes another.
   claim every pub method except [perform, change_hoops] {
@@ -121,13 +121,13 @@ pub fn Dance.pick_up(edit self, index: Int) {
 pub fn Dance.shrink(edit self) {
   // Unless she says that they're slipping, she doesn't gather the hoops once she's at her tempo.
   claim if old (@grip == :released
-      and not @is_any_slipping()
+      and not is_any_slipping(self)
       and @tempo().is_near(@gesture.tempo, 0.2)) {
     @grip == :released
   }
 
   if @lead is :player(_) { return }
-  is_settled = @can_carry_on() and @tempo().is_near(@gesture.tempo, 0.2)
+  is_settled = can_carry_on(self) and @tempo().is_near(@gesture.tempo, 0.2)
   if not is_settled { @start_over() }
   @runs += 1
   @shrinking = Shrinking(@runs, @gesture.width)
@@ -199,11 +199,11 @@ pub fn Dance.change_hoops(edit self, kinds: Kinds) {
 // The player can join in with a loop of their own that's going well. For any other, they'd have to
 // guess its direction and tempo, so she gathers the hoops and waits for theirs.
 pub fn Dance.take_hold(edit self) {
-  claim if old (@grip == :released and not @is_any_slipping() and @is_players_gesture) {
+  claim if old (@grip == :released and not is_any_slipping(self) and @is_players_gesture) {
     @grip == :released
   }
 
-  if not (@is_players_gesture and @can_carry_on()) { @grip = :waiting }
+  if not (@is_players_gesture and can_carry_on(self)) { @grip = :waiting }
   @shrinking = none
   @ticks_waited = 0
   @lead = :player(Hand(@body))
@@ -226,33 +226,6 @@ pub fn Dance.let_go(edit self) {
 
 pub fn Dance.tempo(self) -> F64 {
   if @lead is :herself(routine) { routine.tempo } else { @gesture.tempo }
-}
-
-// Whether the hoop is above her knees and keeping up with her hips, as a spell or a record needs it
-// to at every tick. It may skip off her for a moment, which costs it an orbit but isn't a slip. It
-// may go either way round, since a thin oval can drive a hoop against its own direction.
-pub fn Dance.is_in_step(self, hoop: Hoop) -> Bool {
-  hoop.is_circling() and hoop.tempo.abs() > 0.8 * @tempo()
-}
-
-pub fn Dance.are_all_in_step(self) -> Bool { @stack.hoops.all(hoop => @is_in_step(hoop)) }
-
-// Whether any hoop is being picked up, has fallen or has lost the beat. One that's only out of step
-// for part of a surge isn't slipping.
-pub fn Dance.is_any_slipping(self) -> Bool {
-  claim if any hoop in @stack.hoops { hoop.height() <= 0.45 } { result }
-  claim if @beat.ticks_out_of_step >= 240 * 3 { result }
-
-  for i, hoop in @stack.hoops {
-    if not hoop.is_circling() or @beat.is_lost_by(i, hoop, @tempo()) { return true }
-  }
-
-  @beat.is_overdue()
-}
-
-// Whether the hoops are going well enough to be kept flying, rather than gathered for a new start.
-fn Dance.can_carry_on(self) -> Bool {
-  @are_all_in_step() or (@grip == :released and not @is_any_slipping())
 }
 
 // One tick, in which the player's hand moved by `drag`.
@@ -326,7 +299,7 @@ fn Dance.fly(edit self, edit happenings: List<Happening>) {
     if hoop.orbits.count > counts[i] { happenings.push(:orbit(hoop.kind)) }
   }
 
-  @beat.follow(@stack.hoops, @body, @tempo(), @are_all_in_step())
+  @beat.follow(@stack.hoops, @body, @tempo(), are_all_in_step(self))
   if @is_shrinking() { @count_repeats(edit happenings) }
 
   @seconds_down = if @stack.are_all_down() { @seconds_down + tick } else { 0.0 }

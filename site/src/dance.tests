@@ -1,20 +1,9 @@
-import math { tau }
-
 import ./dance_helpers {
-  Depth, Percent, all_five, circle_unsteadily, circling, counts, happenings_in, levels, pass, step,
-  stride_along, three, ticks_in,
+  Depth, Percent, all_five, circle_unsteadily, circling, counts, drag_along, happenings_in, levels,
+  oval, pass, step, three,
 }
 import ./history { History }
-import ./plane { heading, point, quarter_turn }
-
-fn drag_along(edit dance: Dance, time: Duration, path: fn(F64) -> Point) {
-  for count in 0..ticks_in(time) { step(edit dance, drag: stride_along(path, count)) }
-}
-
-// A place on an oval that's 1 across. It runs counterclockwise if its depth is negative.
-fn oval(turns: F64, depth: F64) -> Point {
-  point((tau * turns).cos(), depth * (tau * turns).sin()) / 2.0
-}
+import ./plane { heading, quarter_turn }
 
 // She stops shrinking, and keeps to this width. It's for records.tests, which can't change these
 // fields itself, and has to work apart from `staying_at`.
@@ -29,7 +18,7 @@ test "by herself she keeps the hoops up, and every orbit is reported once" {
   happenings = happenings_in(edit dance, 20.5s)
 
   // She lets go a quarter of the way into the first of 26.65 loops.
-  expect counts(dance) == [26, 26, 26] and dance.are_all_in_step()
+  expect counts(dance) == [26, 26, 26] and are_all_in_step(dance)
   expect happenings.count(it => it == :orbit(:sky)) == 26
 }
 
@@ -45,10 +34,10 @@ test "an unsteady hand keeps them up either way round, and she carries on when i
   dance.take_hold()
   tempo = F64(if is_clockwise { tenths } else { -tenths }) / 10.0
   circle_unsteadily(edit dance, F64(cm) / 100.0, 6s, _ => tempo)
-  expect dance.are_all_in_step()
+  expect are_all_in_step(dance)
   dance.let_go()
   pass(edit dance, 4s)
-  expect dance.are_all_in_step() and counts(dance).all(count => count >= 10)
+  expect are_all_in_step(dance) and counts(dance).all(count => count >= 10)
 }
 
 test "she holds the hoops until there's been a loop" {
@@ -76,7 +65,7 @@ test "she catches the hoops after a hand that hesitates before letting go" {
     pass(edit dance, 100ms * tenths)
     dance.let_go()
     pass(edit dance, 6s)
-    expect dance.are_all_in_step()
+    expect are_all_in_step(dance)
   }
 }
 
@@ -90,7 +79,7 @@ test "a hand may start slowly, and slow to a stop before it lets go" {
 
   dance.let_go()
   pass(edit dance, 15s)
-  expect dance.are_all_in_step()
+  expect are_all_in_step(dance)
 }
 
 // The hoops knock each other off the belt's slopes, after her shove for the tick has been given.
@@ -123,7 +112,7 @@ test "a hoop that's whirled at her quickest tempo holds its height without shaki
   pass(edit dance, 8s)
   for _ in 0..240 {
     step(edit dance)
-    expect dance.are_all_in_step() and dance.stack.hoops[0].climb.abs() < 0.001
+    expect are_all_in_step(dance) and dance.stack.hoops[0].climb.abs() < 0.001
   }
 }
 
@@ -132,7 +121,7 @@ test "hoops that a belt presses together ride in silence" {
   dance.wear(Outfit { coat: 1.0, belt: 1.0 })
   dance.adjust(0.2, 3.0)
   pass(edit dance, 8s)
-  expect happenings_in(edit dance, 1s).count(it => it is :knock(_)) == 0 and dance.are_all_in_step()
+  expect happenings_in(edit dance, 1s).count(it => it is :knock(_)) == 0 and are_all_in_step(dance)
 }
 
 // Whether she gets every hoop going again, at whichever moment of a second she starts over.
@@ -143,7 +132,7 @@ fn can_start_over(edit dance: Dance, width: F64) -> Bool {
     again.adjust(width, again.gesture.tempo)
     again.start_over()
     pass(edit again, 8s)
-    if not again.are_all_in_step() { return false }
+    if not are_all_in_step(again) { return false }
   }
 
   true
@@ -181,7 +170,7 @@ test "a sway keeps the hoops in step, though the hand's slight wobble changes di
   dance.let_go()
   pass(edit dance, 10s)
   expect counts(dance).all(count => count >= 23)
-  expect dance.are_all_in_step()
+  expect are_all_in_step(dance)
 }
 
 test "a small circle gets the hoops going, wherever on it the hand starts" {
@@ -190,24 +179,24 @@ test "a small circle gets the hoops going, wherever on it the hand starts" {
   pass(edit dance, 2s)
   dance.take_hold()
   drag_along(edit dance, 7s, t => oval(start + 1.5 * t, way) * 0.07)
-  expect dance.are_all_in_step()
+  expect are_all_in_step(dance)
 }
 
 test "a sway on a slant gets the hoops going, as one from side to side does" {
   var dance = Dance(three)
   dance.take_hold()
   drag_along(edit dance, 7s, t => heading(0.8) * oval(1.5 * t, 0.0).x * 0.24)
-  expect dance.are_all_in_step()
+  expect are_all_in_step(dance)
 }
 
 test "she carries on with a sway, wherever in it the hand lets go" {
   var dance = Dance(three)
   dance.take_hold()
   drag_along(edit dance, 6s + 2s * each(0..15) / 45, t => oval(1.5 * t, 0.0) * 0.16)
-  expect dance.are_all_in_step()
+  expect are_all_in_step(dance)
   dance.let_go()
   pass(edit dance, 10s)
-  expect dance.are_all_in_step()
+  expect are_all_in_step(dance)
 }
 
 type Slant = Int where -75 <= it <= 75
@@ -228,30 +217,10 @@ test "any oval gets the hoops going and she carries it on, wherever the hand sta
     across * at.x + quarter_turn(across) * at.y
   })
 
-  expect dance.are_all_in_step()
+  expect are_all_in_step(dance)
   dance.let_go()
   pass(edit dance, 10s)
-  expect dance.are_all_in_step()
-}
-
-test "she calls a hoop in step if it orbits once a loop, and not if it doesn't, in any oval" (
-  first: Depth,
-  last: Depth,
-) {
-  var dance = Dance(three)
-  dance.take_hold()
-  for depth in [first, last] {
-    drag_along(edit dance, 4s, t => oval(1.5 * t, F64(depth) / 10.0) * 0.3)
-  }
-
-  dance.let_go()
-  pass(edit dance, 12s)
-  before = counts(dance)
-  pass(edit dance, 8s)
-  for i, hoop in dance.stack.hoops {
-    orbits = F64(hoop.orbits.count - before[i])
-    expect dance.is_in_step(hoop) == orbits.is_near(8.0 * dance.tempo(), 1.0)
-  }
+  expect are_all_in_step(dance)
 }
 
 test "a player can rejoin their own loop without losing its orbits" {
@@ -283,7 +252,7 @@ test "taking hold of her ends the shrinking for good" {
   dance.take_hold()
   circle_unsteadily(edit dance, 0.2, 4s, _ => 1.5)
   dance.let_go()
-  expect dance.are_all_in_step() and not dance.is_shrinking()
+  expect are_all_in_step(dance) and not dance.is_shrinking()
 }
 
 // These figures were recorded from the program, and not worked out. They pin the physics to the

@@ -68,6 +68,15 @@ pub fn stride_along(path: fn(F64) -> Point, count: Int) -> Point {
   path(F64(count + 1) * tick) - path(F64(count) * tick)
 }
 
+pub fn drag_along(edit dance: Dance, time: Duration, path: fn(F64) -> Point) {
+  for count in 0..ticks_in(time) { step(edit dance, drag: stride_along(path, count)) }
+}
+
+// A place on an oval that's 1 across. It runs counterclockwise if its depth is negative.
+pub fn oval(turns: F64, depth: F64) -> Point {
+  point((tau * turns).cos(), depth * (tau * turns).sin()) / 2.0
+}
+
 // How far a pixel of a drag moves her, in a window of 1280 × 720.
 pub const meters_per_pixel = 0.55 * 2.7 / 720.0
 

@@ -1,6 +1,7 @@
 // The six dares, and what each asks of the dance.
 import ./dance { Dance }
 import ./hoop { Hoop, Kind, micrometers_per_meter }
+import ./keeping_up { is_in_step }
 import ./lessons { Setting, opening_loop }
 import ./outline { knees }
 import ./stack { Kinds }
@@ -79,7 +80,7 @@ pub fn Dare.lapse(self, before: Dance, after: Dance, movement: F64) -> Lapse? {
   }
 
   for hoop in after.stack.hoops {
-    if not after.is_in_step(hoop) { return :lagging(hoop.kind) }
+    if not is_in_step(after, hoop) { return :lagging(hoop.kind) }
   }
 
   if self == :by_hand and after.lead is not :player(_) { return :not_dragging }

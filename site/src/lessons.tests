@@ -1,5 +1,6 @@
 import ./dance { Dance }
 import ./dance_helpers { pass }
+import ./keeping_up { are_all_in_step }
 
 fn after_a_minute(setting: Setting) -> Dance {
   var dance = Dance([:gold])
@@ -9,7 +10,7 @@ fn after_a_minute(setting: Setting) -> Dance {
 }
 
 test "every lesson keeps its hoops up" {
-  expect after_a_minute(setting_of(each(Lesson.all))).are_all_in_step()
+  expect are_all_in_step(after_a_minute(setting_of(each(Lesson.all))))
 }
 
 test "the hoops climb the coat almost to her arms" {

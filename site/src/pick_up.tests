@@ -5,6 +5,7 @@ import ./dance_helpers {
   Notch, all_five, between, circling, counts, levels, pass, pass_ticks, step, three, ticks_in,
 }
 import ./gesture { Gesture, Shape }
+import ./keeping_up { are_all_in_step, is_in_step }
 import ./lessons { Setting }
 import ./outline { Outfit }
 import ./stack { Kinds }
@@ -58,7 +59,7 @@ test "a hoop rises steadily to her waist with its count, and the others don't no
 
   expect levels(dance)[2] == 1_000_000 and dance.stack.hoops[2].tempo == 1.3
   pass_ticks(edit dance, 240 * 10 + 100)
-  expect dance.are_all_in_step() and counts(dance)[2] == counts(alone)[2] + 13
+  expect are_all_in_step(dance) and counts(dance)[2] == counts(alone)[2] + 13
 }
 
 test "the top hoop of the pile comes up alone, and the one beneath brings it along" {
@@ -70,7 +71,7 @@ test "the top hoop of the pile comes up alone, and the one beneath brings it alo
   pass(edit dance, 1.5s)
   expect counts(dance)[1..] == before[1..] and levels(dance)[index] == 1_000_000
   pass(edit dance, 10s)
-  expect dance.stack.hoops.map(hoop => dance.is_in_step(hoop)) == [true, true, index == 2]
+  expect dance.stack.hoops.map(hoop => is_in_step(dance, hoop)) == [true, true, index == 2]
 }
 
 test "a second hoop can be picked up at any moment after the first, and neither waits" {
@@ -85,7 +86,7 @@ test "a second hoop can be picked up at any moment after the first, and neither 
   }
 
   pass(edit dance, 10s)
-  expect dance.are_all_in_step()
+  expect are_all_in_step(dance)
 }
 
 // If she pushed Gold and Coral up out of her belt, Coral would fall.
@@ -103,7 +104,7 @@ test "she stops beneath hoops that ride below her waist" {
   expect levels(dance)[3] == before[1] - 48_000
   pass(edit dance, 18.5s)
   pass(edit alone, 20s)
-  expect counts(dance)[..2] == counts(alone)[..2] and dance.is_in_step(dance.stack.hoops[1])
+  expect counts(dance)[..2] == counts(alone)[..2] and is_in_step(dance, dance.stack.hoops[1])
 }
 
 test "if the others fall while she lifts a hoop, they ride up on it and she dances on" {
@@ -206,7 +207,7 @@ test "a hoop that's sent off keeps up with a narrow loop or a quick one, wheneve
   pass_ticks(edit dance, 240 * 2 + each(0, 25, 50, 110))
   dance.pick_up(2)
   pass(edit dance, 15s)
-  expect dance.are_all_in_step()
+  expect are_all_in_step(dance)
 }
 
 // The slow tempos drop the small hoops, and leave the others riding low with little to spare.
@@ -232,9 +233,9 @@ test "hoops that were riding earn as many orbits as if she hadn't picked one up"
   pass(edit dance, 8s)
   pass(edit alone, 8s)
   for i, hoop in alone.stack.hoops {
-    if hoop.level > 700_000 and alone.is_in_step(hoop) {
+    if hoop.level > 700_000 and is_in_step(alone, hoop) {
       riding = dance.stack.hoops[i]
-      expect dance.is_in_step(riding)
+      expect is_in_step(dance, riding)
 
       // A new neighbor may shift a hoop by a few degrees, just as it's finishing an orbit.
       expect 360 * riding.orbits.count + riding.orbits.swept.abs() >= 360 * hoop.orbits.count - 5

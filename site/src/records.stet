@@ -1,9 +1,8 @@
 // A hoop can coast for a few loops, so a repeat only sets a record if she could hold it. To find
 // out, a copy of her dances on at that width, off stage.
-import math { tau }
 
-import ./body { tick }
 import ./dance { Dance, Happening }
+import ./keeping_up { Turns, are_all_in_step }
 import ./lessons { Setting }
 import ./plane { origin }
 
@@ -47,14 +46,14 @@ fn can_hold(start: Dance) -> Bool {
     every ticks in 1..=240 * 30 { keep_up(after(start, ticks)) }
   }
 
-  var dance = copy start, pace = Pace(start.stack.hoops.size)
+  var dance = copy start, turns = Turns(start.stack.hoops.size)
   for count in 0..ticks_to_hold {
     invariant identical(dance, after(start, count))
     invariant every ticks in 1..=count { keep_up(after(start, ticks)) }
 
     next = a_tick_later(dance)
-    pace.follow(dance, next)
-    if not next.are_all_in_step() or pace.has_slipped() { return false }
+    turns.follow(dance, next)
+    if not are_all_in_step(next) or turns.is_any_half_a_turn_behind() { return false }
     dance = next
   }
 
@@ -67,20 +66,3 @@ fn a_tick_later(take dance: Dance) -> Dance {
   dance.advance(origin, edit unheard)
   dance
 }
-
-// How many turns her hips have made, and each hoop. It goes by where the hoops really are, since
-// their tempos read a little low, and in half a minute that can add up to a slip.
-type Pace { hers: F64 = 0.0, hoops: List<F64> }
-
-fn Pace.new(hoop_count: Int) -> Pace { Pace { hoops: List.filled(hoop_count, 0.0) } }
-
-fn Pace.follow(edit self, before: Dance, after: Dance) {
-  @hers += after.tempo() * tick
-  for i, hoop in after.stack.hoops {
-    (from, to) = (before.stack.hoops[i].offset(before.body), hoop.offset(after.body))
-    @hoops[i] += from.cross(to).atan2(from.dot(to)) / tau
-  }
-}
-
-// A hoop that's half a turn behind is no longer being driven, though it may coast for a while.
-fn Pace.has_slipped(self) -> Bool { @hoops.any(turns => @hers - turns.abs() > 0.5) }

@@ -1,5 +1,5 @@
 // Which repeats set a record, as she shrinks her loop.
-import math { pi }
+import math { pi, tau }
 
 import ./dance { kept_at }
 import ./dance_helpers {
@@ -192,9 +192,4 @@ test "5.5 cm is too little to start three hoops, and enough if she's narrowed to
   dance.start_over()
   pass(edit dance, 30s)
   expect dance.stack.are_all_down()
-}
-
-test "one hoop that's half a turn behind is a slip, though the others keep up" {
-  expect not Pace { hers: 10.0, hoops: [10.0, -9.51, 10.0] }.has_slipped()
-  expect Pace { hers: 10.0, hoops: [10.0, -9.49, 10.0] }.has_slipped()
 }

@@ -2,6 +2,7 @@
 import ./attempt { Attempt }
 import ./dance { Dance }
 import ./dares { Dare }
+import ./keeping_up { is_any_slipping }
 import ./lessons { Lesson, explanation }
 import ./lift { has_footing }
 import ./scores { Millimeters, Win }
@@ -40,7 +41,7 @@ fn coaching(dance: Dance, attempt: Attempt?) -> Text {
     return cure_for_sinking(dare)
   }
 
-  if dance.is_any_slipping() { return cure_for_slipping(dare) }
+  if is_any_slipping(dance) { return cure_for_slipping(dare) }
 
   // The aim may be met already, since a spell asks more of a hoop than keeping the beat.
   if attempt?.standing is some(:stopped(:lagging(_))) { cure_for_surging } else { next_step(dare) }
@@ -90,7 +91,7 @@ pub fn celebration(win: Win, score: Millimeters) -> Text? {
 }
 
 fn musing(dance: Dance, lesson: Lesson?, attempt: Attempt?) -> Text {
-  if dance.grip == :released and dance.is_any_slipping() {
+  if dance.grip == :released and is_any_slipping(dance) {
     return "Oh dear. That’s not enough for all of them."
   }
 
@@ -109,7 +110,7 @@ fn musing(dance: Dance, lesson: Lesson?, attempt: Attempt?) -> Text {
 }
 
 fn concentrating(dance: Dance) -> Text {
-  if dance.grip == :released and dance.is_any_slipping() { return "Ah. There they go." }
+  if dance.grip == :released and is_any_slipping(dance) { return "Ah. There they go." }
   if dance.width() > 0.09 { return "The same again, only a little smaller." }
   if dance.width() > 0.05 {
     "Smaller still. It’s all in the timing."

@@ -1,5 +1,6 @@
 import ./dance
 import ./dance_helpers { Circling, circling, meters_per_pixel, pass, records_in, step, three }
+import ./keeping_up { are_all_in_step }
 import ./movement { Movement }
 import ./outline { Outfit }
 import ./records { Record }
@@ -86,7 +87,7 @@ test "the tempo that she names keeps her first three hoops up, in a sway or a ci
   (width, depth, tempo) = (each(0.16, 0.3), each(0.0, 1.0, -1.0), named[0] * each(0.9, 1.0, 1.1))
   for count in 0..240 * 35 {
     step(edit dance, drag: circling(width, tempo, depth: depth).stride(count))
-    if count > 240 * 5 { expect dance.are_all_in_step() }
+    if count > 240 * 5 { expect are_all_in_step(dance) }
   }
 }
 

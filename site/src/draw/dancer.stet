@@ -4,6 +4,7 @@ import math { pi }
 
 import ../body { Body }
 import ../dance { Dance }
+import ../keeping_up { is_any_slipping }
 import ../outline { shoulders }
 import ../plane { Point, angle_of, point, quarter_turn }
 import ./artwork
@@ -31,7 +32,7 @@ pub fn arms_for(dance: Dance) -> Arms {
 
 fn face_for(dance: Dance) -> List<Mark> {
   if dance.grip != :released or dance.lead is :nobody { return artwork.attentive_face }
-  if dance.is_any_slipping() { artwork.startled_face } else { artwork.serene_face }
+  if is_any_slipping(dance) { artwork.startled_face } else { artwork.serene_face }
 }
 
 pub fn draw_dancer(pen: Pen, dance: Dance, arms: Arms) {

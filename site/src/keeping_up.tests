@@ -1,12 +1,10 @@
-// Whether she says that the hoops are slipping, and starts over on that account.
-import math { tau }
+// Which hoops are in step, when she says that they're slipping, and when she starts over for it.
 import test_tabs { css, wait }
 
 import ./attempt { Attempt }
-import ./body { tick }
-import ./dance { Dance }
 import ./dance_helpers {
-  Notch, between, counts, pass, step, stride_along, three, ticks_in, uneven_circle, uneven_stride,
+  Depth, Notch, between, counts, drag_along, oval, pass, step, stride_along, three, ticks_in,
+  uneven_circle, uneven_stride,
 }
 import ./dares { Dare }
 import ./page_helpers {
@@ -44,6 +42,26 @@ fn drag_unevenly(edit dance: Dance, time: Duration) -> Set<Text> {
 
   dance.let_go()
   said
+}
+
+test "she calls a hoop in step if it orbits once a loop, and not if it doesn't, in any oval" (
+  first: Depth,
+  last: Depth,
+) {
+  var dance = Dance(three)
+  dance.take_hold()
+  for depth in [first, last] {
+    drag_along(edit dance, 4s, t => oval(1.5 * t, F64(depth) / 10.0) * 0.3)
+  }
+
+  dance.let_go()
+  pass(edit dance, 12s)
+  before = counts(dance)
+  pass(edit dance, 8s)
+  for i, hoop in dance.stack.hoops {
+    orbits = F64(hoop.orbits.count - before[i])
+    expect is_in_step(dance, hoop) == orbits.is_near(8.0 * dance.tempo(), 1.0)
+  }
 }
 
 test "she has no complaint of an uneven circle that keeps every hoop up" {
@@ -124,7 +142,7 @@ test "she says so within three seconds as a hoop slides down her coat" {
   dance.shrink()
   while remark_on(dance, none) != "Ah. There they go." {
     step(edit dance)
-    if ticks_since_slow > 0 or not dance.are_all_in_step() { ticks_since_slow += 1 }
+    if ticks_since_slow > 0 or not are_all_in_step(dance) { ticks_since_slow += 1 }
     expect ticks_since_slow <= 240 * 3
   }
 }
@@ -295,4 +313,9 @@ test "she complains, and starts over, only of hoops that lose the beat, in any u
 
     listener.watch(edit dance, origin, dance.tempo())
   }
+}
+
+test "one hoop that's half a turn behind is noticed, though the others keep up" {
+  expect not Turns { hers: 10.0, hoops: [10.0, -9.51, 10.0] }.is_any_half_a_turn_behind()
+  expect Turns { hers: 10.0, hoops: [10.0, -9.49, 10.0] }.is_any_half_a_turn_behind()
 }

@@ -7,12 +7,24 @@ import ./keeping_up { Beat, are_all_in_step, can_carry_on, is_any_slipping }
 import ./lessons { Setting, opening_loop }
 import ./orbits { Orbits }
 import ./outline { Outfit }
-import ./plane { Point, origin, point }
+import ./plane { Point, point }
 import ./records { Record }
-import ./routine { Routine }
+import ./routine { Routine, phase_to_suit }
 import ./rules
 import ./shrinking { Shrinking }
 import ./stack { Kinds, Stack }
+
+// She has reached a new tempo once she's within this many loops a second of it.
+const tempo_tolerance = 0.2
+
+// The part of a change of clothes that she makes in a tick.
+const dressing_ease = 0.03
+
+// With nobody leading, her hips keep this part of their distance from center in each tick.
+const settling = 0.98
+
+// A player who's still dragging gets another go once the hoops have lain this long on the floor.
+const seconds_before_another_go = 1.2
 
 pub type Lead = player(Hand) | herself(Routine) | nobody
 
@@ -127,7 +139,7 @@ pub fn Dance.shrink(edit self) {
   }
 
   if @lead is :player(_) { return }
-  is_settled = can_carry_on(self) and @tempo().is_near(@gesture.tempo, 0.2)
+  is_settled = can_carry_on(self) and @tempo().is_near(@gesture.tempo, tempo_tolerance)
   if not is_settled { @start_over() }
   @runs += 1
   @shrinking = Shrinking(@runs, @gesture.width)
@@ -213,14 +225,7 @@ pub fn Dance.take_hold(edit self) {
 pub fn Dance.let_go(edit self) {
   if @lead is not :player(_) { return }
   if @grip != :released or @stack.are_all_down() { return @start_over() }
-
-  var toward_hoops = origin, whirl = 0.0
-  for hoop in @stack.circling() {
-    toward_hoops += hoop.offset(@body)
-    whirl += hoop.tempo
-  }
-
-  @phase = @gesture.shape.phase_toward(toward_hoops, if whirl >= 0.0 { 1.0 } else { -1.0 })
+  @phase = phase_to_suit(@stack.circling(), @body, @gesture.shape)
   @lead = :herself(Routine(@body, @gesture, @phase))
 }
 
@@ -258,7 +263,7 @@ pub fn Dance.advance(edit self, drag: Point, edit happenings: List<Happening>) {
     }
   }
 
-  @body.outfit += (@outfit - @body.outfit) * 0.03
+  @body.outfit += (@outfit - @body.outfit) * dressing_ease
   @phase = (@phase + @tempo() * tick).floor_mod(1.0)
   @move_hips(drag)
   if @grip == :released { @fly(edit happenings) } else { @hold() }
@@ -268,7 +273,7 @@ fn Dance.move_hips(edit self, drag: Point) {
   width = @width()
   match edit @lead {
     :herself(routine) => routine.lead(edit @body, Gesture { ..@gesture, width }, @phase)
-    :nobody => @body.move_hips(@body.hips * 0.98)
+    :nobody => @body.move_hips(@body.hips * settling)
     :player(hand) => {
       found = hand.lead(edit @body, drag) else return
       (@gesture, @phase) = (found.gesture, found.phase)
@@ -304,9 +309,7 @@ fn Dance.fly(edit self, edit happenings: List<Happening>) {
 
   @seconds_down = if @stack.are_all_down() { @seconds_down + tick } else { 0.0 }
   if @seconds_down > 0.0 and @lead is :herself(_) { @lead = :nobody }
-
-  // A player who's still dragging gets another go.
-  if @seconds_down > 1.2 and @lead is :player(_) { @grip = :waiting }
+  if @seconds_down > seconds_before_another_go and @lead is :player(_) { @grip = :waiting }
 }
 
 // A hoop goes the way that most of the others are going, or else the way of her loop.

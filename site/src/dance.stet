@@ -47,7 +47,7 @@ pub type Dance {
   pub readonly shrinking: Shrinking? = none,
   // What she's been asked to wear. Her body takes a moment to change into it.
   pub readonly outfit: Outfit = Outfit {},
-  // How many times she has begun to shrink her loop.
+  // How many runs of "Smaller each time" she has begun.
   runs: Int = 0,
   // For how long in this drag she has held the hoops with no loop, since she last let them fly.
   pub readonly ticks_waited: Int = 0,

@@ -1,12 +1,16 @@
-// Her notebook has a line for each time that she shrank a loop, with the least that worked.
+// Her notebook has the least loop that worked in each run of "Smaller each time". A change of
+// clothes starts a new line, so one run may have several.
 import fields
 import json { Json }
 
+import ./lessons { Setting }
+import ./wording { hoops_words, outfit_words }
+
 const most_entries = 50
 
-// `run` tells one shrinking from another. The width is in meters.
+// One line. Its key is a random number that tells it from the others, and its width is in meters.
 pub data Entry {
-  run: Int,
+  line_key: Int,
   width: F64,
   tempo: F64,
   hoops: Text,
@@ -15,30 +19,43 @@ pub data Entry {
   is_coasted: Bool = true,
 }
 
-pub Entry is Json
+// Saved notebooks call the key "run".
+pub Entry is Json { line_key as "run" }
 pub Entry is fields.Fields
+
+// The line for a setting that she could hold.
+pub fn entry_for(line_key: Int, setting: Setting) -> Entry {
+  Entry {
+    line_key,
+    width: setting.gesture.width,
+    tempo: setting.gesture.tempo,
+    hoops: hoops_words(setting.hoops),
+    outfit: outfit_words(setting.outfit),
+    is_coasted: false,
+  }
+}
 
 pub data Notebook { entries: List<Entry> = [] }
 pub Notebook is Json
 
-// A run is noted again with each smaller repeat, so nothing is lost if it's interrupted.
+// A line is noted again with each smaller repeat, so nothing is lost if the run is interrupted.
 pub fn Notebook.note(edit self, entry: Entry) {
   claim @entries.last() is some(last) and identical(last, entry)
 
-  // No other run's line is lost until there are 50.
+  // No other line is lost until there are 50.
   claim if old @entries.size < 50 {
-    identical(@entries, (old @entries).filter(other => other.run != entry.run) + [entry])
+    identical(@entries, (old @entries).filter(other => other.line_key != entry.line_key) + [entry])
   }
 
   // No "smallest yet" is lost or made wider, so long as there's any line that could go instead.
-  spec others = (old @entries).filter(other => other.run != entry.run)
+  spec others = (old @entries).filter(other => other.line_key != entry.line_key)
   claim if any i in 0..others.size { others[i].is_coasted or is_matched(others + [entry], i) } {
     every line in others {
       line.is_coasted or any kept in @entries { identical(kept, line) or is_as_good(kept, line) }
     }
   }
 
-  @entries.retain(other => other.run != entry.run)
+  @entries.retain(other => other.line_key != entry.line_key)
   @entries.push(entry)
   if @entries.size > most_entries { _ = @entries.remove(least_missed(@entries)) }
 }

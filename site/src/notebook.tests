@@ -1,18 +1,21 @@
-fn entry(run: Int, width: F64, is_coasted: Bool = false) -> Entry {
-  Entry { run, width, tempo: 1.0, hoops: "Gold", outfit: "", is_coasted }
+fn entry(line_key: Int, width: F64, is_coasted: Bool = false) -> Entry {
+  Entry { line_key, width, tempo: 1.0, hoops: "Gold", outfit: "", is_coasted }
 }
 
-test "a run has one line, however often it's noted" {
+test "a key has one line, however often it's noted" {
   var notebook = Notebook {}
   expect notebook.least("Gold") is none
-  for (run, width) in [(1, 0.05), (1, 0.04), (2, 0.07)] { notebook.note(entry(run, width)) }
+  for (line_key, width) in [(1, 0.05), (1, 0.04), (2, 0.07)] {
+    notebook.note(entry(line_key, width))
+  }
+
   expect notebook.entries == [entry(1, 0.04), entry(2, 0.07)] and notebook.least("Gold") == 0.04
 }
 
 test "if its lines are all for the same hoops, a full notebook drops the widest but for the new one" {
   var notebook = Notebook {}
-  for run in 1..=51 { notebook.note(entry(run, F64(run))) }
-  expect notebook.entries.map(it => it.run) == List.filled_by(49, i => i + 1) + [51]
+  for line_key in 1..=51 { notebook.note(entry(line_key, F64(line_key))) }
+  expect notebook.entries.map(it => it.line_key) == List.filled_by(49, i => i + 1) + [51]
 }
 
 test "a notebook is saved under the names that it has always had" {
@@ -32,7 +35,7 @@ test "a coasted line is never the smallest yet" {
 test "the smallest yet counts only lines with the same hoops, in the same order" {
   var notebook = Notebook {}
   lines = [("Lilac", 0.02), ("Gold, Lilac", 0.06), ("Lilac, Gold", 0.04), ("Gold, Lilac", 0.05)]
-  for run, (hoops, width) in lines { notebook.note(Entry { ..entry(run, width), hoops }) }
+  for line_key, (hoops, width) in lines { notebook.note(Entry { ..entry(line_key, width), hoops }) }
   expect notebook.least("Gold, Lilac") == 0.05 and notebook.least("Lilac, Gold") == 0.04
   expect notebook.least("Lilac") == 0.02 and notebook.least("Gold") is none
 }
@@ -43,7 +46,10 @@ test "if its lines are all for the same hoops, each new one drops just one, and 
   widths: List<Millimeters>,
 ) {
   var notebook = Notebook {}
-  for run in 0..50 { notebook.note(entry(run, F64(run * 37 % 50 + 10) / 1000.0)) }
+  for line_key in 0..50 {
+    notebook.note(entry(line_key, F64(line_key * 37 % 50 + 10) / 1000.0))
+  }
+
   for i, width in widths {
     before = copy notebook.entries
     notebook.note(entry(50 + i, F64(width) / 1000.0))
@@ -57,9 +63,9 @@ test "a full notebook drops its coasted lines, from the widest, before any other
   coasted: List<Millimeters>,
 ) {
   var notebook = Notebook {}
-  for run in 0..50 {
-    width = F64(run * 37 % 50 + 10) / 1000.0
-    notebook.note(entry(run, width, is_coasted: coasted.any(mm => mm % 50 == run)))
+  for line_key in 0..50 {
+    width = F64(line_key * 37 % 50 + 10) / 1000.0
+    notebook.note(entry(line_key, width, is_coasted: coasted.any(mm => mm % 50 == line_key)))
   }
 
   doomed = notebook.entries.filter(line => line.is_coasted).sorted_by(line => -line.width)
@@ -74,8 +80,8 @@ test "a full notebook drops its coasted lines, from the widest, before any other
 type Few = Int where 0 <= it < 8
 type Lines = List<(Few, Few, Bool)> where it.size <= 12
 
-fn line(run: Int, set: Int, cm: Int, is_coasted: Bool = false) -> Entry {
-  Entry { ..entry(run, F64(cm + 1) / 100.0, is_coasted: is_coasted), hoops: "set {set}" }
+fn line(line_key: Int, set: Int, cm: Int, is_coasted: Bool = false) -> Entry {
+  Entry { ..entry(line_key, F64(cm + 1) / 100.0, is_coasted: is_coasted), hoops: "set {set}" }
 }
 
 fn smallest_yet(lines: [Entry], hoops: Str) -> F64? {
@@ -88,9 +94,10 @@ test "a full notebook drops a coasted line, or else the widest that no smallest 
   cm: Few,
 ) {
   // The rest of its lines are each the only one for their hoops.
-  lines = List.filled_by(50, run => {
-    (hoops, width, is_old) = drawn.get(run) else return line(run, run + 8, run % 10)
-    line(run, hoops, width, is_coasted: is_old and hoops == 7)
+  lines = List.filled_by(50, line_key => {
+    (hoops, width, is_old) =
+      drawn.get(line_key) else return line(line_key, line_key + 8, line_key % 10)
+    line(line_key, hoops, width, is_coasted: is_old and hoops == 7)
   })
 
   newest = line(50, set, cm)

@@ -7,7 +7,7 @@ const shrink = 0.95
 const vanishing_width = 0.001
 
 pub type Shrinking {
-  // Tells this shrinking from the dance's others.
+  // A run is one press of "Smaller each time", and the dance numbers them.
   pub readonly run: Int,
   pub readonly width: F64,
   // How far she is through this repeat, in turns, and whether she has changed clothes during it.

@@ -9,6 +9,7 @@ import ./draw/dancer { arms_for }
 import ./history { History }
 import ./lessons { Lesson, Setting, setting_of }
 import ./movement { Movement }
+import ./notebook { entry_for }
 import ./outline { Outfit }
 import ./panels/dare_list
 import ./panels/findings
@@ -48,8 +49,9 @@ pub live lesson = if @last_lesson is some(last) and @dance.setting() == setting_
   none
 }
 
-// Tells this shrinking, in these clothes, from the others in her notebook.
-var run = 0
+// The line of her notebook that the next record goes on. Each run begins a new one, and so does each
+// change of clothes. It's random, since runs are numbered afresh in every tab and at every reload.
+var line_key = 0
 
 // How far the player has dragged since the last tick, in meters.
 var drag = origin
@@ -78,11 +80,11 @@ pub fn pick_up(index: Int) {
 
 pub fn shrink() {
   @is_paused = false
-  start_new_run()
+  start_new_line()
   @dance.shrink()
 }
 
-fn start_new_run() { @run = Random.below(1_000_000_000) }
+fn start_new_line() { @line_key = Random.below(1_000_000_000) }
 
 pub fn stop_shrinking() { @dance.adjust(@dance.width(), @dance.gesture.tempo) }
 
@@ -92,7 +94,7 @@ pub fn toggle_slow_motion() { @is_slow_motion = not @is_slow_motion }
 pub fn adjust_loop(width: F64, tempo: F64) { @dance.adjust(width, tempo) }
 
 pub fn wear(outfit: Outfit) {
-  start_new_run()
+  start_new_line()
   @dance.wear(outfit)
   if @is_paused { @dance.finish_dressing() }
 }
@@ -181,16 +183,16 @@ fn respond_to(happening: Happening) {
   match happening {
     :orbit(kind) => sound.chime(kind, @dance.stack.hoops[0].orbits.count)
     :knock(speed) => sound.clatter(speed)
-    :repeat(dance) => look_for_record(dance, @run)
+    :repeat(dance) => look_for_record(dance, @line_key)
   }
 }
 
 // A worker does this, so that the stage doesn't stutter. If none can be loaded, the page has to.
-action look_for_record(repeat: Dance, line: Int) {
+action look_for_record(repeat: Dance, key: Int) {
   queue if running
 
   found = (await worker.run(() => record_of(repeat))) else record_of(repeat)
   record = found else return
   @dance.note(record)
-  findings.note(line, record)
+  findings.note(entry_for(key, record.setting))
 }

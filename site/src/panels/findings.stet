@@ -4,26 +4,13 @@ import extra/data_table
 
 import ../hoop { Kind }
 import ../notebook { Entry, Notebook }
-import ../records { Record }
-import ../wording { centimeters, hoops_words, outfit_words, tempo_words }
+import ../wording { centimeters, hoops_words, tempo_words }
 
 live saved = storage.slot("notebook", Notebook {})
 
 pub fn least(hoops: [Kind]) -> F64? { @saved.value.least(hoops_words(hoops)) }
 
-pub fn note(run: Int, record: Record) {
-  setting = record.setting
-  entry = Entry {
-    run,
-    width: record.width(),
-    tempo: setting.gesture.tempo,
-    hoops: hoops_words(setting.hoops),
-    outfit: outfit_words(setting.outfit),
-    is_coasted: false,
-  }
-
-  @saved.change(notebook => notebook.note(entry))
-}
+pub fn note(entry: Entry) { @saved.change(notebook => notebook.note(entry)) }
 
 pub view Findings() {
   live columns = [
@@ -34,7 +21,7 @@ pub view Findings() {
   ]
   live table = data_table.table(
     @saved.value.entries,
-    entry => "{entry.run}",
+    entry => "{entry.line_key}",
     @columns,
     default_sort: "width",
     is_paged: false,

@@ -151,8 +151,8 @@ test "a line from before records had to be held is marked, and isn't the smalles
   }
 }
 
-fn line(run: Int, width: F64, hoops: Str) -> Entry {
-  Entry { run, width, tempo: 1.3, hoops, outfit: "her dress", is_coasted: false }
+fn line(line_key: Int, width: F64, hoops: Str) -> Entry {
+  Entry { line_key, width, tempo: 1.3, hoops, outfit: "her dress", is_coasted: false }
 }
 
 test "a full notebook keeps the only record for Gold, Sky and Lilac" {

@@ -11,11 +11,10 @@ import ./lessons { Lesson, Setting, setting_of }
 import ./movement { Movement }
 import ./notebook { entry_for }
 import ./outline { Outfit }
-import ./panels/dare_list
-import ./panels/findings
 import ./plane { Point, origin }
 import ./records { record_of }
 import ./remarks { celebration, hint_for }
+import ./saved
 import ./scores { score_for }
 import ./sound
 import ./stack { Kinds }
@@ -49,8 +48,9 @@ pub live lesson = if @last_lesson is some(last) and @dance.setting() == setting_
   none
 }
 
-// The line of her notebook that the next record goes on. Each run begins a new one, and so does each
-// change of clothes. It's random, since runs are numbered afresh in every tab and at every reload.
+// The line of her notebook that the next record goes on. Each run begins a new one, and so does
+// each change of clothes. It's random, since runs are numbered afresh in every tab and at every
+// reload.
 var line_key = 0
 
 // How far the player has dragged since the last tick, in meters.
@@ -175,7 +175,7 @@ fn watch_for_win(before: Dance) {
   if edit @attempt is some(attempt)
       and attempt.follow(before, @dance, @movement.meters()) is some(meters) {
     score = score_for(meters)
-    if celebration(dare_list.note(attempt.dare, score), score) is some(words) { say(words, 5s) }
+    if celebration(saved.note_win(attempt.dare, score), score) is some(words) { say(words, 5s) }
   }
 }
 
@@ -194,5 +194,5 @@ action look_for_record(repeat: Dance, key: Int) {
   found = (await worker.run(() => record_of(repeat))) else record_of(repeat)
   record = found else return
   @dance.note(record)
-  findings.note(entry_for(key, record.setting))
+  saved.note_line(entry_for(key, record.setting))
 }

@@ -8,6 +8,10 @@ pub fn centimeters(meters: F64, places: Int = 1) -> Text {
 
 pub fn score_words(millimeters: Int) -> Text { centimeters(F64(millimeters) / 1000.0) }
 
+pub fn best_words(millimeters: Int?) -> Text {
+  if millimeters is some(score) { score_words(score) } else { "not won" }
+}
+
 pub fn coat_words(bulk: F64) -> Text {
   if bulk == 0.0 { "none" } else { "{percent(bulk)} bulk" }
 }

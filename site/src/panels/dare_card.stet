@@ -1,10 +1,10 @@
 // How the dare that's on is going.
 import ../attempt { Attempt, orbits_to_win }
 import ../dares { Dare }
+import ../saved
 import ../scores { score_for }
 import ../studio
-import ../wording { centimeters, score_words }
-import ./dare_list
+import ../wording { best_words, centimeters, score_words }
 
 table figure_label(dare: Dare) -> Str {
   :arms                => "Lilac"
@@ -70,7 +70,7 @@ pub view DareCard(attempt: Attempt) {
     <p class="standing">{standing_words(attempt)}</p>
     <footer>
       <p class="movement">"Movement " <b>{centimeters(@movement)}</b></p>
-      <p class="best">"Best " <b>{dare_list.best_words(@dare)}</b></p>
+      <p class="best">"Best " <b>{best_words(saved.best_score(@dare))}</b></p>
     </footer>
     <div class="choices">
       <button class="small" on.click={studio.ask_for_hint(@dare)}>"Hint"</button>

@@ -1,32 +1,20 @@
-// The list of dares, and their scores, which are kept in the browser.
+// The list of dares, with their scores.
 import icons { Icon }
-import storage
 import widgets/menus
 
 import ../dares { Dare }
-import ../scores { Millimeters, Scores, Win }
-import ../wording { score_words }
-
-live saved = storage.slot("scores", Scores())
-
-pub fn note(dare: Dare, score: Millimeters) -> Win {
-  @saved.change(scores => scores.note(dare, score))
-}
-
-pub fn best_words(dare: Dare) -> Text {
-  if @saved.value.of(dare) is some(score) { score_words(score) } else { "not won" }
-}
+import ../saved
+import ../wording { best_words }
 
 pub view DareList(on.choose: Dare) {
   <menus.Menu id="dare-me" popup_label="Dares">
     view label() { "Dare me" <Icon name={icons.chevron_up}/> }
     for dare in Dare.all {
+      best = saved.best_score(dare)
       <menus.MenuItem data-dare={dare.name} on.click={on.choose(dare)}>
         <span class="listing">
           <b>{dare.title}</b>
-          <span class="score" class.won={@saved.value.of(dare) is not none}>
-            {best_words(dare)}
-          </span>
+          <span class="score" class.won={best is not none}>{best_words(best)}</span>
           <small>{dare.aim}</small>
         </span>
       </menus.MenuItem>

@@ -1,16 +1,8 @@
-// Her notebook, which is kept in the browser.
-import storage
+// Her notebook, as a table.
 import extra/data_table
 
-import ../hoop { Kind }
-import ../notebook { Entry, Notebook }
-import ../wording { centimeters, hoops_words, tempo_words }
-
-live saved = storage.slot("notebook", Notebook {})
-
-pub fn least(hoops: [Kind]) -> F64? { @saved.value.least(hoops_words(hoops)) }
-
-pub fn note(entry: Entry) { @saved.change(notebook => notebook.note(entry)) }
+import ../saved
+import ../wording { centimeters, tempo_words }
 
 pub view Findings() {
   live columns = [
@@ -20,7 +12,7 @@ pub view Findings() {
     data_table.column("outfit", "Wearing", cell_class: "wrap"),
   ]
   live table = data_table.table(
-    @saved.value.entries,
+    saved.lines,
     entry => "{entry.line_key}",
     @columns,
     default_sort: "width",
@@ -29,7 +21,7 @@ pub view Findings() {
 
   <section class="findings">
     <h2>"Her notebook"</h2>
-    if @saved.value.entries.is_empty() {
+    if saved.lines.is_empty() {
       <p class="note">
         "Nothing yet. Press “Smaller each time”, and she’ll note the smallest loop that would keep every hoop up for 30 seconds."
       </p>
@@ -46,7 +38,7 @@ pub view Findings() {
       <p class="note">
         "Starting may take a wider loop than keeping going. You can start wider, and then narrow it."
       </p>
-      if @saved.value.entries.any(entry => entry.is_coasted) {
+      if saved.lines.any(entry => entry.is_coasted) {
         <p class="note">"A coasted line is an older record, which she may not be able to hold."</p>
       }
     }

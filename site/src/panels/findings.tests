@@ -1,6 +1,7 @@
 import json
 import test_tabs { BrowserTab, css, wait }
 
+import ../notebook { Entry, Notebook }
 import ../page_helpers { open_settled, open_studio, remark, trends }
 
 with test_tabs

@@ -5,15 +5,15 @@ import ../finger { Finger }
 import ../gesture { narrowest, quickest, slowest, widest }
 import ../outline { Outfit, highest_belt, lowest_belt }
 import ../plane { Point, point }
+import ../saved
 import ../studio
 import ../wording { belt_words, centimeters, coat_words, tempo_words }
-import ./findings
 
 pub view LoopPanel() {
   live width = studio.dance.width()
   live tempo = studio.dance.gesture.tempo
   live hoops = studio.dance.stack.hoops.map(hoop => hoop.kind)
-  live least = findings.least(@hoops)
+  live least = saved.smallest_yet(@hoops)
 
   <section>
     <div class="heading">

@@ -7,6 +7,7 @@ import ./keeping_up { Beat, are_all_in_step, can_carry_on, is_any_slipping }
 import ./lessons { Setting, opening_loop }
 import ./orbits { Orbits }
 import ./outline { Outfit }
+import ./pick_up { way_to_send }
 import ./plane { Point, point }
 import ./records { Record }
 import ./routine { Routine, phase_to_suit }
@@ -297,8 +298,7 @@ fn Dance.hold(edit self) {
 
 fn Dance.fly(edit self, edit happenings: List<Happening>) {
   counts = @stack.hoops.map(hoop => hoop.orbits.count)
-  knock = @stack.advance(@body)
-  if @stack.has_picked_up() { @send_off() }
+  knock = if @stack.has_picked_up() { @advance_picking_up() } else { @stack.advance(@body) }
   if knock > 0.0 { happenings.push(:knock(knock)) }
   for i, hoop in @stack.hoops {
     if hoop.orbits.count > counts[i] { happenings.push(:orbit(hoop.kind)) }
@@ -312,11 +312,13 @@ fn Dance.fly(edit self, edit happenings: List<Happening>) {
   if @seconds_down > seconds_before_another_go and @lead is :player(_) { @grip = :waiting }
 }
 
-// A hoop goes the way that most of the others are going, or else the way of her loop.
-fn Dance.send_off(edit self) {
-  whirl = @stack.circling().sum(hoop => hoop.tempo)
-  way = if whirl > 0.0 { 1.0 } else if whirl < 0.0 { -1.0 } else { @gesture.shape.way() }
-  @stack.send_off(@body, @gesture.shape.angle_at(@phase, way), @tempo() * way)
+// The same tick for the stack, with her hands at work before and after it.
+fn Dance.advance_picking_up(edit self) -> F64 {
+  @stack.raise_picked_up()
+  knock = @stack.advance(@body)
+  way = way_to_send(@stack.circling(), @gesture.shape)
+  @stack.carry_picked_up(@body, @gesture.shape.angle_at(@phase, way), @tempo() * way)
+  knock
 }
 
 fn Dance.count_repeats(edit self, edit happenings: List<Happening>) {

@@ -20,6 +20,9 @@ const cloth = 0.002
 
 pub const micrometers_per_meter = 1_000_000.0
 
+// In micrometers.
+pub const thickness = 24_000
+
 // A hoop's radius is to its inner edge.
 pub table Kind | label: Str | radius: F64 {
   gold         | "Gold"     | 0.52
@@ -86,11 +89,6 @@ pub fn Hoop.fling(edit self, body: Body, tempo: F64) {
   @velocity = rolling + body.velocity_at(@height())
   @spin = tempo * tau * @slack(body) / @kind.radius
   @tempo = tempo
-}
-
-// It stops sliding and spinning as she takes it, and keeps its count.
-pub fn Hoop.pick_up(edit self, pickup: Pickup) {
-  self = Hoop { kind: @kind, level: @level, center: @center, turn: @turn, orbits: @orbits, pickup }
 }
 
 // For a tick, her hands move it this part of the way to resting against her, with its center in
@@ -191,6 +189,9 @@ fn Hoop.meet(edit self, body: Body) {
 fn room_at(body: Body, kind: Kind, center: Point, height: F64) -> F64 {
   kind.radius - body.radius_at(height) - (center - body.center_at(height)).length()
 }
+
+// The climb that would cross this many micrometers in one tick.
+pub fn speed_to_cross(gap: Int) -> F64 { F64(gap) / micrometers_per_meter / tick }
 
 pub fn bearing_of(direction: Point) -> Bearing {
   angle_of(direction).to_degrees().round().to_int_clamped(-180, 180).floor_mod(full_turn)

@@ -1,5 +1,3 @@
-// Picking up a fallen hoop, while the others go on.
-
 import ./dance { Dance }
 import ./dance_helpers {
   Notch, all_five, between, circling, counts, levels, pass, pass_ticks, step, three, ticks_in,

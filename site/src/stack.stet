@@ -1,26 +1,18 @@
 // The hoops that are around her, from top to bottom. Every change of height goes through here.
-import math { tau }
 
 import ./body { Body, tick }
-import ./hoop { Hoop, Kind, Pickup, micrometers_per_meter }
+import ./hoop { Hoop, Kind, micrometers_per_meter, speed_to_cross, thickness }
 import ./orbits { Orbits }
-import ./plane { heading, point }
+import ./pick_up { carry_round, goal_for, raise, take_from_floor }
+import ./plane { point }
 import ./rules
 
-// These are in micrometers. Her arms stop a hoop from climbing past the ceiling.
-pub const thickness = 24_000
+// Her arms stop a hoop from climbing past this level, which is in micrometers.
 pub const ceiling = 1_270_000
 
 // A knock that's faster than this, in meters a second, gives back part of its speed.
 const soft_knock = 0.4
 const bounce = 0.45
-
-// She takes a second and a half to lift a fallen hoop to her waist, which is a meter up.
-const ticks_to_lift = 360
-const waist = 1_000_000
-
-// Her lowest belt holds hoops above this, so one that's lower is on its way down.
-const lowest_perch = 650_000
 
 pub type Kinds = List<Kind> where 1 <= it.size <= 5
 
@@ -71,29 +63,39 @@ pub fn Stack.pick_up(edit self, index: Int) {
 
   goal = goal_for(@hoops, index)
   for i in 0..=index {
-    pickup = Pickup { goal: goal + (index - i) * thickness, ticks_left: ticks_to_lift }
-    if is_piled(@hoops, i) { @hoops[i].pick_up(pickup) }
-  }
-}
-
-// She stops beneath a hoop that's riding below her waist, since pushing it up could make it fall.
-fn goal_for(hoops: [Hoop], index: Int) -> Int {
-  var goal = waist
-  for i, hoop in hoops[..index] {
-    if hoop.level >= lowest_perch and not hoop.is_picked_up() {
-      goal = min(goal, hoop.level - (index - i) * thickness)
+    if is_piled(@hoops, i) {
+      take_from_floor(edit @hoops[i], goal + (index - i) * thickness)
     }
   }
-
-  goal
 }
 
-// Lets the hoops fly for a tick, while she lifts any that she has picked up. Returns the speed of
-// the hardest knock, or 0 if there was none.
+// This comes before `advance`, in each tick that she has a hoop picked up.
+pub fn Stack.raise_picked_up(edit self) {
+  claim every i, hoop in @hoops {
+    identical(hoop, Hoop { ..(old @hoops)[i], climb: hoop.climb })
+      and if hoop.pickup is none { identical(hoop, (old @hoops)[i]) }
+  }
+
+  for edit hoop in @hoops { raise(edit hoop) }
+}
+
+// And this comes after it, once the hoop is at its new level.
+pub fn Stack.carry_picked_up(edit self, body: Body, angle: F64, tempo: F64) {
+  claim rules.are_nearer_flying(old @hoops, @hoops)
+  claim every i, hoop in @hoops {
+    if (old @hoops)[i].pickup is none { identical(hoop, (old @hoops)[i]) }
+  }
+
+  for edit hoop in @hoops { carry_round(edit hoop, body, angle, tempo) }
+}
+
+// Lets the hoops fly for a tick. One that she has picked up just goes at the climb that she has
+// given it. Returns the speed of the hardest knock, or 0 if there was none.
 pub fn Stack.advance(edit self, body: Body) -> F64 {
   claim rules.are_counted(old @hoops, @hoops, body)
   claim rules.are_only_pushed(old @hoops, @hoops, body)
   claim every i, hoop in @hoops { hoop.pickup == (old @hoops)[i].pickup }
+  claim every i, hoop in @hoops { hoop.orbits.count >= (old @hoops)[i].orbits.count }
 
   spec before = @hoops
   for i in 0..@hoops.size {
@@ -106,11 +108,7 @@ pub fn Stack.advance(edit self, body: Body) -> F64 {
     }
 
     is_down = is_piled(@hoops, i)
-    if @hoops[i].pickup is some(pickup) {
-      @hoops[i].climb = speed_to_cross(max(pickup.goal - @hoops[i].level, 0)) * easing(pickup)
-    } else {
-      @hoops[i].fly(body, is_down)
-    }
+    if not @hoops[i].is_picked_up() { @hoops[i].fly(body, is_down) }
   }
 
   var climbs = @hoops.map(hoop => hoop.climb)
@@ -124,27 +122,6 @@ pub fn Stack.advance(edit self, body: Body) -> F64 {
   }
 
   knock
-}
-
-// The part of what's left of its way that a hoop goes in this tick. So it slows steadily, and
-// arrives on its last.
-fn easing(pickup: Pickup) -> F64 { 2.0 / F64(pickup.ticks_left + 1) }
-
-// For a tick, she brings each hoop that she has picked up round to the side that will suit her loop
-// when its time is up, and then sends it off. The side at `angle` would suit it now.
-pub fn Stack.send_off(edit self, body: Body, angle: F64, tempo: F64) {
-  claim rules.are_nearer_flying(old @hoops, @hoops)
-  claim every i, hoop in @hoops {
-    if (old @hoops)[i].pickup is none { identical(hoop, (old @hoops)[i]) }
-  }
-
-  for edit hoop in @hoops {
-    pickup = hoop.pickup else continue
-    ticks_left = pickup.ticks_left - 1
-    hoop.carry(body, heading(angle + tau * tempo * tick * F64(ticks_left)), easing(pickup))
-    hoop.pickup = if ticks_left > 0 { Pickup { ..pickup, ticks_left } } else { none }
-    if ticks_left <= 0 { hoop.fling(body, tempo) }
-  }
 }
 
 pub fn Stack.make_room_for(edit self, body: Body) {
@@ -233,8 +210,6 @@ fn rebound(closing: F64, gap: Int, softest_knock: F64, edit hardest_knock: F64) 
   hardest_knock = max(hardest_knock, closing)
   closing * (1.0 + bounce)
 }
-
-fn speed_to_cross(gap: Int) -> F64 { F64(gap) / micrometers_per_meter / tick }
 
 fn micrometers(meters: F64) -> Int {
   (meters * micrometers_per_meter).round().to_int_clamped(-ceiling, ceiling)

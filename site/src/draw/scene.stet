@@ -4,9 +4,8 @@ import math { tau }
 
 import ../body { Body }
 import ../dance { Dance }
-import ../hoop { Hoop, micrometers_per_meter }
+import ../hoop { Hoop, micrometers_per_meter, thickness }
 import ../plane { Point, point }
-import ../stack { thickness }
 import ../wording { centimeters }
 import ./dancer { Arms, draw_dancer }
 import ./ink { Pen, Sheet, color_of, glow, project, stroke, tilt, trace_line, trace_oval }

@@ -71,8 +71,8 @@ pub fn Dare.lapse(self, before: Dance, after: Dance, movement: F64) -> Lapse? {
   claim (result is none) == keeps_spell(self, before, after, movement)
 
   if before.grip != :released or after.grip != :released { return :held }
-  if before.stack.hoops.first_where(hoop => hoop.is_picked_up()) is some(lifted) {
-    return :picked_up(lifted.kind)
+  if before.stack.hoops.first_where(hoop => hoop.is_picked_up()) is some(taken) {
+    return :picked_up(taken.kind)
   }
 
   for hoop in after.stack.hoops {

@@ -7,11 +7,11 @@ import ./dance_helpers {
   uneven_circle, uneven_stride,
 }
 import ./dares { Dare }
+import ./hoop { Kind }
+import ./outline { Outfit }
 import ./page_helpers {
   dance_at, open_settled, open_studio, open_with_lilac_down, orbits, remark, stage,
 }
-import ./hoop { Kind }
-import ./outline { Outfit }
 import ./plane { Point, origin, point }
 import ./remarks { remark_on }
 import ./stack { Kinds }

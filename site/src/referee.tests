@@ -64,7 +64,7 @@ fn check_push(before: Hoop, after: Hoop, body: Body, was_down: Bool) -> F64 {
 
 // Her hands lift a hoop no faster than it could be seen to rise. It earns nothing until she sends
 // it off, at her waist or beneath another, touching her and at her tempo.
-fn check_lift(before: Hoop, after: Hoop, dance: Dance) {
+fn check_pick_up(before: Hoop, after: Hoop, dance: Dance) {
   expect 0 <= after.level - before.level < 10_000
   expect after.orbits.count == before.orbits.count and after.orbits.contact is none
   if after.pickup is not none { return }
@@ -159,7 +159,7 @@ fn Referee.watch_tick(edit self, edit dance: Dance, drag: Point) {
       return check_push(was[i], now[i], dance.body, is_on_floor(was, i))
     }
 
-    check_lift(was[i], now[i], dance)
+    check_pick_up(was[i], now[i], dance)
     now[i].climb
   })
 

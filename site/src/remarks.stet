@@ -1,10 +1,10 @@
 // What she says. It tells the player what's happening, and what to try.
 import ./attempt { Attempt }
+import ./climbing { has_footing }
 import ./dance { Dance }
 import ./dares { Dare }
 import ./keeping_up { is_any_slipping }
 import ./lessons { Lesson, explanation }
-import ./lift { has_footing }
 import ./scores { Millimeters, Win }
 import ./wording { centimeters, score_words }
 

@@ -135,8 +135,8 @@ pub fn Stack.gather(edit self, body: Body) {
   claim every hoop in @hoops { hoop.orbits == Orbits() and hoop.pickup is none }
 
   count = @hoops.size
-  lifted = List.filled_by(count, i => (31 * @hoops[i].level + held_level(i, count)) / 32)
-  move_levels(edit @hoops, lifted)
+  wanted = List.filled_by(count, i => (31 * @hoops[i].level + held_level(i, count)) / 32)
+  move_levels(edit @hoops, wanted)
   for edit hoop in @hoops {
     hoop.carry(body, point(0.0, 1.0), 0.1)
     hoop = Hoop { kind: hoop.kind, level: hoop.level, turn: hoop.turn, center: hoop.center }

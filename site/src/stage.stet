@@ -47,7 +47,7 @@ fn move(event: PointerEvent) {
   }
 }
 
-fn lift(event: PointerEvent) {
+fn release(event: PointerEvent) {
   _ = @presses.swap_remove(event.id)
   if @drag?.pointer == event.id { end_drag() }
 }
@@ -99,8 +99,8 @@ pub view Stage() {
       on.mount={await paint(element)}
       on.pointerdown={press(event)}
       on.pointermove={move(event)}
-      on.pointerup={lift(event)}
-      on.pointercancel={lift(event)}
+      on.pointerup={release(event)}
+      on.pointercancel={release(event)}
     ></canvas>
     <p class="remark" role="status">{@said}</p>
     // The cue's circle would be too wide or too quick for some of the dares.

@@ -1,10 +1,10 @@
 // Draws each hoop's height over the last ten seconds, beside her outline and where it would climb.
 import browser
 
+import ../climbing { would_climb }
 import ../dance { Dance }
 import ../gesture { Gesture }
 import ../history { History, most_samples }
-import ../lift { would_climb }
 import ../outline { Outfit, knees }
 import ../plane { point }
 import ./ink { Sheet, color_of, dot, fill, stroke, trace_line }

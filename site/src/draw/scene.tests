@@ -2,8 +2,8 @@ import test_tabs { BrowserTab, TestColor, wait }
 
 import ../dance
 import ../dance_helpers { pass, three }
-import ../page_helpers { choose_dare, open_studio, stage_color, staging_of }
 import ../hoop { Kind }
+import ../page_helpers { choose_dare, open_studio, stage_color, staging_of }
 
 with test_tabs
 

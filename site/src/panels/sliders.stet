@@ -108,7 +108,7 @@ view Slider(
     }
   }
 
-  fn lift(event: PointerEvent) {
+  fn release(event: PointerEvent) {
     if @finger is some(finger) and finger.has_chosen(place_of(event)) { obey() }
     @finger = none
   }
@@ -134,7 +134,7 @@ view Slider(
       on.pointermove={move(event)}
       // An input follows each move, unless the finger is back at the value that the slider has.
       on.touchmove={if edit @finger is some(finger) { finger.wanted = none }}
-      on.pointerup={lift(event)}
+      on.pointerup={release(event)}
       // A finger that scrolls has no pointerup, and can still cause inputs until it's lifted.
       on.touchend={@finger = none}
       on.touchcancel={@finger = none}

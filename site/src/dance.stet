@@ -312,11 +312,11 @@ fn Dance.fly(edit self, edit happenings: List<Happening>) {
   if @seconds_down > seconds_before_another_go and @lead is :player(_) { @grip = :waiting }
 }
 
-// The same tick for the stack, with her hands at work before and after it.
+// The stack's tick, with her hands at work before and after it.
 fn Dance.advance_picking_up(edit self) -> F64 {
   @stack.raise_picked_up()
   knock = @stack.advance(@body)
-  way = way_to_send(@stack.circling(), @gesture.shape)
+  way = way_to_send(@stack.hoops, @gesture.shape)
   @stack.carry_picked_up(@body, @gesture.shape.angle_at(@phase, way), @tempo() * way)
   knock
 }

@@ -41,15 +41,13 @@ pub fn take_from_floor(edit hoop: Hoop, goal: Int) {
 
 // Gives a hoop that she has picked up its climb for this tick. Its level is left to the stack,
 // which knows where the other hoops are.
-pub fn raise(edit hoop: Hoop) {
-  pickup = hoop.pickup else return
+pub fn raise(edit hoop: Hoop, pickup: Pickup) {
   hoop.climb = speed_to_cross(max(pickup.goal - hoop.level, 0)) * easing(pickup)
 }
 
 // For a tick, she brings a hoop that she has picked up round to the side that will suit her loop
 // when its time is up. The side at `angle` would suit it now.
-pub fn carry_round(edit hoop: Hoop, body: Body, angle: F64, tempo: F64) {
-  pickup = hoop.pickup else return
+pub fn carry_round(edit hoop: Hoop, pickup: Pickup, body: Body, angle: F64, tempo: F64) {
   ticks_left = pickup.ticks_left - 1
   hoop.carry(body, heading(angle + tau * tempo * tick * F64(ticks_left)), easing(pickup))
   if ticks_left > 0 {
@@ -68,8 +66,8 @@ fn send_off(edit hoop: Hoop, body: Body, tempo: F64) {
 // arrives on its last.
 fn easing(pickup: Pickup) -> F64 { 2.0 / F64(pickup.ticks_left + 1) }
 
-// A hoop goes the way that most of the others are going, or else the way of her loop.
-pub fn way_to_send(others: [Hoop], shape: Shape) -> F64 {
-  whirl = others.sum(hoop => hoop.tempo)
+// A hoop goes the way that most of those still circling are going, or else the way of her loop.
+pub fn way_to_send(hoops: [Hoop], shape: Shape) -> F64 {
+  whirl = hoops.sum(hoop => if hoop.is_circling() { hoop.tempo } else { 0.0 })
   if whirl > 0.0 { 1.0 } else if whirl < 0.0 { -1.0 } else { shape.way() }
 }

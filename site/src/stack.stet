@@ -76,7 +76,9 @@ pub fn Stack.raise_picked_up(edit self) {
       and if hoop.pickup is none { identical(hoop, (old @hoops)[i]) }
   }
 
-  for edit hoop in @hoops { raise(edit hoop) }
+  for edit hoop in @hoops {
+    if hoop.pickup is some(pickup) { raise(edit hoop, pickup) }
+  }
 }
 
 // And this comes after it, once the hoop is at its new level.
@@ -86,7 +88,9 @@ pub fn Stack.carry_picked_up(edit self, body: Body, angle: F64, tempo: F64) {
     if (old @hoops)[i].pickup is none { identical(hoop, (old @hoops)[i]) }
   }
 
-  for edit hoop in @hoops { carry_round(edit hoop, body, angle, tempo) }
+  for edit hoop in @hoops {
+    if hoop.pickup is some(pickup) { carry_round(edit hoop, pickup, body, angle, tempo) }
+  }
 }
 
 // Lets the hoops fly for a tick. One that she has picked up just goes at the climb that she has
@@ -107,8 +111,9 @@ pub fn Stack.advance(edit self, body: Body) -> F64 {
       }
     }
 
+    if @hoops[i].is_picked_up() { continue }
     is_down = is_piled(@hoops, i)
-    if not @hoops[i].is_picked_up() { @hoops[i].fly(body, is_down) }
+    @hoops[i].fly(body, is_down)
   }
 
   var climbs = @hoops.map(hoop => hoop.climb)

@@ -1,5 +1,4 @@
 // Plays dares, with a judge beside the attempt who goes by the rules' own words.
-
 import ./dance
 import ./dance_helpers { Circling, Notch, between, circling, step, ticks_in }
 import ./movement { Movement }

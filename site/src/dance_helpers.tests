@@ -1,5 +1,4 @@
 // What the tests share to play a dance without a page.
-
 import math { tau }
 
 import ./body { tick }

@@ -1,6 +1,5 @@
 // Plays dances, with a lookout who sees only the hoops' heights. Wherever those leave no doubt, the
 // list's word for a hoop has to agree.
-
 import ./dance
 import ./dance_helpers { Circling, Notch, between, circling, step, still, ticks_in }
 import ./gesture { Gesture, Shape }

@@ -1,6 +1,5 @@
 // A hoop can coast for a few loops, so a repeat only sets a record if she could hold it. To find
 // out, a copy of her dances on at that width, off stage.
-
 import ./dance { Dance, Happening }
 import ./keeping_up { Turns, are_all_in_step }
 import ./lessons { Setting }

@@ -1,5 +1,4 @@
 // The hoops that are around her, from top to bottom. Every change of height goes through here.
-
 import ./body { Body, tick }
 import ./hoop { Hoop, Kind, micrometers_per_meter, speed_to_cross, thickness }
 import ./orbits { Orbits }
